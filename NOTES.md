@@ -1,0 +1,30 @@
+# Notes
+
+## Open questions
+SPEC.md is a short brief. These are the choices that its owner may want to change.
+
+- **Who says that two backups share a power source?** The developer does, by naming the same
+  component on both paths. Components don't list dependencies of their own, so sharing that a model
+  leaves out isn't found.
+- **Can a reviewer excuse a shortfall?** No. Rulings are about single points of failure, and the
+  calculated availability always has to reach the promise.
+- **What does a lower figure do during probation?** The probation goes on, but can't end in
+  acceptance while the promise is unsupported.
+- **How does a reopened service get accepted again?** By a whole new probation, even if the figure
+  has gone back up.
+- **Who is "the team"?** One developer speaks for each service. The server doesn't know who their
+  teammates are, so it can't stop one who is a reviewer from reviewing it.
+
+## Rules that must always hold
+1. The availability that I'm shown is exact, rounded down. A component has one chance of failing,
+   however many paths use it.
+2. Every component whose failure alone stops my service is listed, and no other is.
+3. We never accept a service until every figure is confirmed, every single point of failure is
+   tolerated by a reviewer, and the figures support its promise.
+4. No service stays accepted on figures that no longer support it, even for a moment, and none is
+   reopened while they still do.
+5. Nobody but me can confirm or change the figure of a component that I own.
+6. A service is accepted only after a whole probation, with the model and promise that were reviewed.
+7. Only reviewers rule and decide, and never on their own service.
+
+## Other rules
