@@ -1,0 +1,4 @@
+// Availabilities are exact percentages, with six decimal places.
+
+pub type Places = Decimal(6)
+pub type Percent = Places where 0 <= it <= 100
