@@ -28,3 +28,5 @@ SPEC.md is a short brief. These are the choices that its owner may want to chang
 7. Only reviewers rule and decide, and never on their own service.
 
 ## Other rules
+- Accounts are never renamed or deleted, since records name them. To shut someone out, the admin
+  makes them a newcomer again. What they confirmed or decided still stands.

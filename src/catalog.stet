@@ -1,8 +1,9 @@
 // The routes for the catalog of components, which every service's model shares.
 import error
 import json { Json }
-import server/http { Created, Request, Response, SignedIn }
+import server/http { Created, Request, Response }
 import server/verbs { Verbs }
+import ./access { Engineer }
 import ./component { Component }
 import ./name { Name }
 import ./percent { Percent }
@@ -19,8 +20,8 @@ fn view(name: Str, component: Component) -> ComponentView {
 
 data NewComponent is Json { name: Name, availability_percent: Percent }
 
-fn register(caller: SignedIn<Text>, request: Request, new: NewComponent) -> Response {
-  database.write(request, caller, (state, tx) => {
+fn register(engineer: Engineer, request: Request, new: NewComponent) -> Response {
+  database.write(request, engineer.caller, (state, tx) => {
     if state.components.has(new.name) {
       fail error.conflict("a component already has that name", code: "taken")
     }
