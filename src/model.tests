@@ -1,0 +1,45 @@
+fn read(text: Str) -> Group { json.decode_strict<Group>(text) }
+
+test "a group needs between one and all of its members" {
+  expect read(
+    each(
+      `{}`,
+      `{"at_least":0,"components":["a"]}`,
+      `{"at_least":2,"components":["a"]}`,
+      `{"components":["a"],"groups":[{}]}`,
+    )
+  ) fails json.Error { .. }
+}
+
+test "everything in a chain is a weak point, and nothing in two of three" {
+  expect read(`{"components":["a","b"]}`).weak_points() == ["a", "b"]
+  expect read(`{"at_least":2,"components":["a","b","c"]}`).weak_points().is_empty()
+}
+
+test "a database behind both backups is shared, and a weak point" {
+  model = read(
+    `{"components":["dns"],"groups":[{"at_least":1,"groups":[{"components":["east","db"]},{"components":["west","db"]}]}]}`
+  )
+  expect model.names() == ["dns", "east", "db", "west"]
+  expect model.weak_points() == ["dns", "db"]
+  expect model.sharing() == [Sharing { component: "db", group: "model.groups[0]" }]
+}
+
+test "a power feed behind two of three is a weak point only if two are needed" {
+  needed = each(1, 2)
+  racks = `[{"components":["a","feed"]},{"components":["b","feed"]},{"components":["c"]}]`
+  model = read("\{\"at_least\":{needed},\"groups\":{racks}}")
+  expect model.sharing() == [Sharing { component: "feed", group: "model" }]
+  expect model.weak_points().has("feed") == (needed == 2)
+  expect model.weak_points().size == needed - 1
+}
+
+test "a component can't be its own backup" {
+  model = read(`{"at_least":1,"components":["a","a"]}`)
+  expect model.weak_points() == ["a"]
+  expect model.sharing() == [Sharing { component: "a", group: "model" }]
+}
+
+test "members that are all needed aren't backups, so what they share isn't reported" {
+  expect read(`{"groups":[{"components":["a","db"]},{"components":["b","db"]}]}`).sharing() == []
+}
