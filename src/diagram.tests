@@ -1,0 +1,99 @@
+import json
+import random
+
+fn availability_of(text: Str, figure: Percent) -> Percent {
+  model = json.decode_strict<Group>(text)
+  diagram = compile(model, 1_000) else panic("the model is small")
+  diagram.availability(Map.of(model.names(), name => (name, figure)))
+}
+
+test "the textbook cases" {
+  expect availability_of(`{"components":["a"]}`, 99.999999) == 99.999999
+  expect availability_of(`{"components":["a","b"]}`, 99.9) == 99.8001
+  expect availability_of(`{"at_least":1,"components":["a","b"]}`, 99) == 99.99
+  expect availability_of(`{"at_least":2,"components":["a","b","c"]}`, 99) == 99.9702
+  expect availability_of(`{"at_least":2,"components":["a","b","c"]}`, 100) == 100
+  expect availability_of(`{"at_least":2,"components":["a","b","c"]}`, 0) == 0
+}
+
+test "a shared database has one chance of failing" {
+  apart = `{"at_least":1,"groups":[{"components":["a","db1"]},{"components":["b","db2"]}]}`
+  expect availability_of(apart, 99) == 99.960399
+  expect availability_of(apart.replace("db2", "db1"), 99) == 98.9901
+  expect availability_of(`{"components":["a","a"]}`, 90) == 90
+  expect availability_of(`{"at_least":1,"components":["a","a"]}`, 90) == 90
+}
+
+test "nearly perfect is never rounded up to perfect" {
+  expect availability_of(`{"at_least":1,"components":["a","b","c"]}`, 99.999999) == 99.999999
+}
+
+test "a diagram may have just as many forks as it's allowed" {
+  model = Group { at_least: 2, components: ["a", "b", "c"] }
+  expect compile(model, 6) is not none and compile(model, 5) is none
+}
+
+// A plain version, which tries every outage. Bit i of `outage` says that letters[i] is down.
+const letters: List<Name> = ["a", "b", "c", "d", "e", "f", "g"]
+
+fn is_working(group: Group, outage: Int) -> Bool {
+  var working = 0, members = 0
+  for name in group.components {
+    members += 1
+    if ((outage >> (letters.find(name) else panic("it's a letter"))) & 1) == 0 { working += 1 }
+  }
+
+  for inner in group.groups {
+    members += 1
+    if is_working(inner, outage) { working += 1 }
+  }
+
+  working >= (group.at_least else members)
+}
+
+// The figures are whole percentages, so the total is out of 100^7, and fits in an Int.
+fn plain_availability(model: Group, percents: [Int]) -> Int {
+  var total = 0
+  for outage in 0..128 {
+    if not is_working(model, outage) { continue }
+    var product = 1
+    for i, percent in percents {
+      product *= if ((outage >> i) & 1) == 0 { percent } else { 100 - percent }
+    }
+
+    total += product
+  }
+
+  total / 1_000_000
+}
+
+fn random_group(edit rng: random.Rng, depth: Int) -> Group {
+  var components = List<Name>(), groups = List<Group>()
+  size = 1 + rng.below(4)
+  for _ in 0..size {
+    if depth > 0 and rng.below(2) == 0 {
+      groups.push(random_group(edit rng, depth - 1))
+    } else {
+      components.push(letters[rng.below(letters.size)])
+    }
+  }
+
+  Group { at_least: if rng.below(4) == 0 { none } else { 1 + rng.below(size) }, components, groups }
+}
+
+test "availability and weak points agree with trying every outage" (seed: u32) {
+  var rng = random.new(seed), percents = List<Int>(), figures = Figures()
+  model = random_group(edit rng, 3)
+  for name in letters {
+    percent = rng.below(101)
+    percents.push(percent)
+    figures[name] = Places(percent)
+  }
+
+  // No model of seven components needs more forks than a full tree has.
+  diagram = compile(model, 127) else panic("it has too many forks")
+  expect diagram.availability(figures).units == plain_availability(model, percents)
+  for i, name in letters {
+    expect model.weak_points().has(name) == not is_working(model, 1 << i)
+  }
+}
