@@ -10,49 +10,63 @@ import ./model { Group, works }
 import ./name { Name }
 import ./percent { Percent, Places, whole }
 
+part proofs/diagram
+
 pub type Figures = Map<Name, Percent>
 
 // What availability means. Each of `names` is up or down, once and independently, and this adds up
 // the chances of the cases in which the model works. It's out of whole^names.size.
 pub spec fn chance(model: Group, names: [Name], figures: Figures, down: [Name]) -> Int {
   if names.size == 0 { return Int(works(model, down)) }
-  up = units_of(figures, names[0])
-  up * chance(model, names[1..], figures, down)
-    + (whole - up) * chance(model, names[1..], figures, down + [names[0]])
+  when_up = chance(model, names[1..], figures, down)
+  when_down = chance(model, names[1..], figures, down + [names[0]])
+  mix(units_of(figures, names[0]), when_up, when_down)
+}
+
+spec fn mix(up: Int, when_up: Int, when_down: Int) -> Int {
+  up * when_up + (whole - up) * when_down
 }
 
 spec fn units_of(figures: Figures, name: Name) -> Int {
   if figures.get(name) is some(figure) { figure.units } else { 0 }
 }
 
-// Whether `figure` is the model's availability, rounded down.
-pub spec fn is_availability(
-  figure: Percent,
-  model: Group,
-  names: [Name],
-  figures: Figures,
-) -> Bool {
-  scale = big.power(whole, names.size)
-  figure.units * scale <= chance(model, names, figures, []) * whole < (figure.units + 1) * scale
+// Whether `figure` is a chance out of whole^count, rounded down.
+spec fn rounds_to(figure: Percent, exact: Int, count: Int) -> Bool {
+  scale = big.power(whole, count)
+  figure.units * scale <= exact * whole < (figure.units + 1) * scale
 }
 
 // What's left to decide, once some components are known to be up or down.
 type Rest = settled(Bool) | open(Group)
 
-spec fn rest_works(rest: Rest, down: [Name]) -> Bool {
-  match rest {
-    :settled(is_up) => is_up
-    :open(group) => works(group, down)
-  }
-}
-
 fn group_given(group: Group, known: Name, is_up: Bool) -> Rest {
+  claim every down: [Name] {
+    if down.has(known) != is_up { rest_works(result, down) == works(group, down) }
+  }
+
   var needed = group.needed(), components = List<Name>(), groups = List<Group>()
-  for name in group.components {
+  for at, name in group.components {
+    invariant every down: [Name] {
+      if down.has(known) != is_up {
+        count_up(components, down) - needed
+          == count_up(group.components[..at], down) - group.needed()
+      }
+    }
+
     if name != known { components.push(name) } else if is_up { needed -= 1 }
   }
 
-  for inner in group.groups {
+  for at, inner in group.groups {
+    invariant every down: [Name] {
+      if down.has(known) != is_up {
+        count_up(components, down) + count_working(groups, down) - needed
+          == count_up(group.components, down)
+            + count_working(group.groups[..at], down)
+            - group.needed()
+      }
+    }
+
     match group_given(inner, known, is_up) {
       :settled(true) => needed -= 1
       :settled(false) => {}
@@ -66,6 +80,8 @@ fn group_given(group: Group, known: Name, is_up: Bool) -> Rest {
 }
 
 fn Rest.given(self, known: Name, is_up: Bool) -> Rest {
+  claim is_given(result, self, known, is_up)
+
   match self {
     :settled(_) => self
     :open(group) => group_given(group, known, is_up)
@@ -74,8 +90,12 @@ fn Rest.given(self, known: Name, is_up: Bool) -> Rest {
 
 // The distinct cases of one layer.
 type Cases { rests: List<Rest> = [], positions: Map<Rest, Size> = Map() }
+  claim every rest, position in @positions { position < @rests.size and @rests[position] == rest }
 
 fn Cases.add(edit self, take rest: Rest) -> Size {
+  claim result < @rests.size and @rests[result] == rest
+  claim (old @rests).is_prefix_of(@rests)
+
   if @positions.get(rest) is some(position) { return position }
   position = @rests.size
   @positions[rest] = position
@@ -94,10 +114,15 @@ pub Diagram is store.Row
 
 // Returns none if the diagram would have more than `max_forks` forks.
 pub fn compile(model: Group, max_forks: Int) -> Diagram? {
+  claim if result is some(diagram) { diagram.is_of(model, model.names()) }
+
   compile_cases([:open(model)], model.names(), max_forks)
 }
 
 fn compile_cases(rests: [Rest], names: [Name], room: Int) -> Diagram? {
+  proved require every i, name in names { not names[..i].has(name) }
+  claim if result is some(diagram) { decides(diagram.ends, diagram.layers, rests, names) }
+
   if names.is_empty() {
     var ends = List<Bool>()
     for rest in rests {
@@ -111,14 +136,19 @@ fn compile_cases(rests: [Rest], names: [Name], room: Int) -> Diagram? {
   if rests.size > room { return none }
   (forks, below) = split(rests, names[0])
   var diagram = try compile_cases(below, names[1..], room - rests.size)
+  proof decides_above(diagram.ends, diagram.layers, forks, rests, below, names)
   diagram.layers.push(Layer { component: names[0], forks })
   diagram
 }
 
 // Returns a fork for each of `rests`, and the cases that those lead to.
 fn split(rests: [Rest], component: Name) -> (List<Fork>, List<Rest>) {
+  claim splits(result.0, rests, result.1, component)
+
   var forks = List<Fork>(), below = Cases {}
-  for rest in rests {
+  for at, rest in rests {
+    invariant splits(forks, rests[..at], below.rests, component)
+
     if_up = below.add(rest.given(component, true))
     if_down = below.add(rest.given(component, false))
     forks.push(Fork { if_up, if_down })
@@ -130,8 +160,18 @@ fn split(rests: [Rest], component: Name) -> (List<Fork>, List<Rest>) {
 // Rounding down never flatters a model. A promise has the same six places, so comparing it with
 // this gives the same answer as comparing it with the exact value.
 pub fn Diagram.availability(self, figures: Figures) -> Percent {
+  claim every model: Group, names: [Name] {
+    if @is_of(model, names) {
+      rounds_to(result, chance(model, names, figures, []), names.size)
+    }
+  }
+
   var chances = @ends.map(is_up => Integer.from_int(Int(is_up)))
-  for layer in @layers {
+  for at, layer in @layers {
+    invariant every i, each_chance in chances {
+      each_chance.value() == value(@ends, @layers[..at], i, figures)
+    }
+
     figure = figures.get(layer.component) else panic("every component has a figure")
     chances = weigh(layer.forks, figure, chances)
   }
@@ -140,6 +180,14 @@ pub fn Diagram.availability(self, figures: Figures) -> Percent {
 }
 
 fn weigh(forks: [Fork], figure: Percent, below: [Integer]) -> List<Integer> {
+  claim result.size == forks.size
+  claim every i, fork in forks {
+    fork.if_up < below.size
+      and fork.if_down < below.size
+      and result[i].value()
+        == mix(figure.units, below[fork.if_up].value(), below[fork.if_down].value())
+  }
+
   var chances = List<Integer>()
   for fork in forks {
     when_up = below[fork.if_up].mul_int(figure.units)
@@ -150,6 +198,8 @@ fn weigh(forks: [Fork], figure: Percent, below: [Integer]) -> List<Integer> {
 }
 
 fn rounded_down(exact: Integer, component_count: Size) -> Percent {
+  claim rounds_to(result, exact.value(), component_count)
+
   scale = Integer.from_int(whole).pow(component_count)
   division = exact.mul_int(whole).div_rem_floor(scale) else panic("the scale isn't zero")
   units = division.quotient.to_int() else panic("a chance is at most 100%")

@@ -1,0 +1,151 @@
+part of diagram
+
+spec fn rest_works(rest: Rest, down: [Name]) -> Bool {
+  match rest {
+    :settled(is_up) => is_up
+    :open(group) => works(group, down)
+  }
+}
+
+spec fn count_up(components: [Name], down: [Name]) -> Int {
+  components.count(name => not down.has(name))
+}
+
+spec fn count_working(groups: [Group], down: [Name]) -> Int {
+  groups.count(inner => works(inner, down))
+}
+
+// Whether `after` agrees with `before` in every outage that has `known` up, or that has it down.
+spec fn is_given(after: Rest, before: Rest, known: Name, is_up: Bool) -> Bool {
+  every down: [Name] {
+    if down.has(known) != is_up { rest_works(after, down) == rest_works(before, down) }
+  }
+}
+
+spec fn splits(forks: [Fork], rests: [Rest], below: [Rest], component: Name) -> Bool {
+  forks.size == rests.size and every i, fork in forks {
+    fork.if_up < below.size
+      and fork.if_down < below.size
+      and is_given(below[fork.if_up], rests[i], component, true)
+      and is_given(below[fork.if_down], rests[i], component, false)
+  }
+}
+
+spec fn rest_chance(rest: Rest, names: [Name], figures: Figures, down: [Name]) -> Int {
+  claim if rest is :open(group) { result == chance(group, names, figures, down) }
+
+  if names.size == 0 { return Int(rest_works(rest, down)) }
+  when_up = rest_chance(rest, names[1..], figures, down)
+  when_down = rest_chance(rest, names[1..], figures, down + [names[0]])
+  mix(units_of(figures, names[0]), when_up, when_down)
+}
+
+// The chance that the diagram gives to one fork of its top layer.
+spec fn value(ends: [Bool], layers: [Layer], at: Int, figures: Figures) -> Int {
+  if layers.size == 0 { return Int(ends.get(at) == true) }
+  top = layers[layers.size - 1]
+  fork = top.forks.get(at) else return 0
+  when_up = value(ends, layers[..layers.size - 1], fork.if_up, figures)
+  when_down = value(ends, layers[..layers.size - 1], fork.if_down, figures)
+  mix(units_of(figures, top.component), when_up, when_down)
+}
+
+// Whether each fork of the top layer has the chance of its case, whichever other components are
+// down.
+spec fn decides(ends: [Bool], layers: [Layer], rests: [Rest], names: [Name]) -> Bool {
+  layers.size == names.size and every i: Int, figures: Figures, down: [Name] {
+    if 0 <= i < rests.size and is_apart(names, down) {
+      value(ends, layers, i, figures) == rest_chance(rests[i], names, figures, down)
+    }
+  }
+}
+
+// `every down: [Name]` only covers lists that fit in a machine, so this leaves room for the names.
+spec fn is_apart(names: [Name], down: [Name]) -> Bool {
+  down.size + names.size <= 1 << 48 and every name in names { not down.has(name) }
+}
+
+spec fn Diagram.is_of(self, model: Group, names: [Name]) -> Bool {
+  @layers.size == names.size and every figures: Figures {
+    value(@ends, @layers, 0, figures) == chance(model, names, figures, [])
+  }
+}
+
+proof fn same_chance(
+  after: Rest,
+  before: Rest,
+  known: Name,
+  is_up: Bool,
+  names: [Name],
+  figures: Figures,
+  down: [Name],
+) {
+  require is_given(after, before, known, is_up), not names.has(known), down.has(known) != is_up
+  require down.size + names.size <= 1 << 48
+  claim rest_chance(after, names, figures, down) == rest_chance(before, names, figures, down)
+
+  if names.size > 0 {
+    same_chance(after, before, known, is_up, names[1..], figures, down)
+    same_chance(after, before, known, is_up, names[1..], figures, down + [names[0]])
+  } else {
+    prove rest_works(after, down) == rest_works(before, down)
+  }
+}
+
+proof fn decides_above(
+  ends: [Bool],
+  layers: [Layer],
+  forks: List<Fork>,
+  rests: [Rest],
+  below: [Rest],
+  names: [Name],
+) {
+  require names.size > 0, not names[1..].has(names[0])
+  require splits(forks, rests, below, names[0]), decides(ends, layers, below, names[1..])
+  claim decides(ends, layers + [Layer { component: names[0], forks }], rests, names)
+
+  spec above = layers + [Layer { component: names[0], forks }]
+  prove above[..above.size - 1] == layers
+  prove every i: Int, figures: Figures, down: [Name] {
+    if 0 <= i < rests.size and is_apart(names, down) {
+      value(ends, above, i, figures) == rest_chance(rests[i], names, figures, down)
+    }
+  } by {
+    same_chance(below[forks[i].if_up], rests[i], names[0], true, names[1..], figures, down)
+    same_chance(
+      below[forks[i].if_down],
+      rests[i],
+      names[0],
+      false,
+      names[1..],
+      figures,
+      down + [names[0]],
+    )
+    prove is_apart(names[1..], down) and is_apart(names[1..], down + [names[0]])
+    decides_one(ends, layers, below, names[1..], forks[i].if_up, figures, down)
+    decides_one(ends, layers, below, names[1..], forks[i].if_down, figures, down + [names[0]])
+    prove value(ends, above, i, figures) == mix(
+      units_of(figures, names[0]),
+      value(ends, layers, forks[i].if_up, figures),
+      value(ends, layers, forks[i].if_down, figures),
+    )
+    prove rest_chance(rests[i], names, figures, down) == mix(
+      units_of(figures, names[0]),
+      rest_chance(rests[i], names[1..], figures, down),
+      rest_chance(rests[i], names[1..], figures, down + [names[0]]),
+    )
+  }
+}
+
+proof fn decides_one(
+  ends: [Bool],
+  layers: [Layer],
+  rests: [Rest],
+  names: [Name],
+  i: Int,
+  figures: Figures,
+  down: [Name],
+) {
+  require decides(ends, layers, rests, names), 0 <= i < rests.size, is_apart(names, down)
+  claim value(ends, layers, i, figures) == rest_chance(rests[i], names, figures, down)
+}
