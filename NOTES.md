@@ -30,3 +30,5 @@ SPEC.md is a short brief. These are the choices that its owner may want to chang
 ## Other rules
 - Accounts are never renamed or deleted, since records name them. To shut someone out, the admin
   makes them a newcomer again. What they confirmed or decided still stands.
+- A figure is confirmed once for every service that uses it, and doesn't expire. It stays confirmed
+  when the component gets a new owner. Components are never removed.

@@ -1,24 +1,68 @@
 // The routes for the catalog of components, which every service's model shares.
 import error
 import json { Json }
-import server/http { Created, Request, Response }
+import server/http { Created, Request, Response, Staff }
 import server/verbs { Verbs }
 import ./access { Engineer }
 import ./component { Component }
 import ./name { Name }
+import ./paging { PageSize, usual_page_size }
 import ./percent { Percent }
-import ./person
+import ./person { SignatureView }
 import ./state { database }
 
-pub fn add_routes(edit router: http.Router<Text>) { router.write("POST /components", register) }
-
-data ComponentView is Json { name: Text, owner: Text, availability_percent: Percent }
-
-fn view(name: Str, component: Component) -> ComponentView {
-  ComponentView { name, owner: component.owner.name, availability_percent: component.figure }
+pub fn add_routes(edit router: http.Router<Text>) {
+  router.read("GET /components", list)
+  router.read("GET /components/:name", show)
+  router.write("POST /components", register)
+  router.write("PUT /components/:name/figure", confirm)
+  router.write("PUT /components/:name/owner", transfer)
 }
 
-data NewComponent is Json { name: Name, availability_percent: Percent }
+pub data ComponentView {
+  name: Text,
+  owner: Text,
+  availability_percent: Percent,
+  confirmed: SignatureView?,
+}
+
+pub ComponentView is Json { writes_null = true }
+
+pub fn view(name: Str, component: Component) -> ComponentView {
+  ComponentView {
+    name,
+    owner: component.owner.name,
+    availability_percent: component.figure,
+    confirmed: component.confirmed.map(signature => signature.view()),
+  }
+}
+
+data Wanted is http.Query { owner: Text?, from: Text = "", limit: PageSize = usual_page_size }
+
+data ComponentPage { components: List<ComponentView>, next: Text? }
+ComponentPage is Json { writes_null = true }
+
+fn list(_: Engineer, request: Request, wanted: Wanted) -> ComponentPage {
+  people = database.members()
+  database.read(request, state => {
+    page = if wanted.owner is some(owner_name) {
+      owner = error.check_field("owner", people.by_name(owner_name), "must name a member")
+      owned = state.components.all_with_key(it => it.owner, owner.id)
+      owned.page(wanted.from, wanted.limit, (name, component) => view(name, component))
+    } else {
+      state.components.all()
+        .page(wanted.from, wanted.limit, (name, component) => view(name, component))
+    }
+
+    ComponentPage { components: page.items, next: page.next }
+  })
+}
+
+fn show(_: Engineer, request: Request, name: Name) -> ComponentView {
+  database.read(request, state => view(name, error.found(state.components.get(name))))
+}
+
+data NewComponent is Json { name: Name, owner: Text?, availability_percent: Percent }
 
 fn register(engineer: Engineer, request: Request, new: NewComponent) -> Response {
   database.write(request, engineer.caller, (state, tx) => {
@@ -26,8 +70,41 @@ fn register(engineer: Engineer, request: Request, new: NewComponent) -> Response
       fail error.conflict("a component already has that name", code: "taken")
     }
 
-    component = Component { owner: person.acting(tx), figure: new.availability_percent }
+    owner = if new.owner is some(name) {
+      person.named(tx, "owner", name)
+    } else {
+      person.acting(tx)
+    }
+
+    component = Component { owner, figure: new.availability_percent }
     state.components.insert(new.name, component)
     Created(view(new.name, component)).respond()
+  })
+}
+
+data NewFigure is Json { availability_percent: Percent }
+
+fn confirm(engineer: Engineer, request: Request, name: Name, new: NewFigure) -> Response {
+  database.write(request, engineer.caller, (state, tx) => {
+    var component = error.found(state.components.get(name))
+    if component.owner.id != tx.user_id {
+      fail error.forbidden("only a component's owner confirms its figure", code: "not_owner")
+    }
+
+    component.figure = new.availability_percent
+    component.confirmed = person.signature(tx)
+    state.components.put(name, component)
+    http.json_of(200, view(name, component))
+  })
+}
+
+data NewOwner is Json { owner: Text }
+
+fn transfer(admin: Staff<Text>, request: Request, name: Name, new: NewOwner) -> Response {
+  database.write(request, admin, (state, tx) => {
+    var component = error.found(state.components.get(name))
+    component.owner = person.named(tx, "owner", new.owner)
+    state.components.put(name, component)
+    http.json_of(200, view(name, component))
   })
 }

@@ -2,6 +2,7 @@
 import json
 import server/scenarios { Reply, TestClient, anonymous, as_user }
 import ./main
+import ./percent { Percent }
 
 pub fn with_server(scene: fn()) {
   scenarios.run(main.main, settings: ["ADMIN_NAME=root", "ADMIN_PASSWORD=root password"], scene)
@@ -30,3 +31,7 @@ fn with_role(name: Str, role: Str) -> TestClient {
 
 pub fn engineer(name: Str) -> TestClient { with_role(name, "engineer") }
 pub fn reviewer(name: Str) -> TestClient { with_role(name, "reviewer") }
+
+pub fn set_figure(by: TestClient, component: Str, figure: Percent) -> Reply {
+  by.put("/components/{component}/figure", "\{\"availability_percent\":{figure}}")
+}
