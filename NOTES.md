@@ -32,3 +32,5 @@ SPEC.md is a short brief. These are the choices that its owner may want to chang
   makes them a newcomer again. What they confirmed or decided still stands.
 - A figure is confirmed once for every service that uses it, and doesn't expire. It stays confirmed
   when the component gets a new owner. Components are never removed.
+- A model can name only registered components. Something is reported as shared if two members of
+  one group use it, and that group doesn't need all of its members.

@@ -32,7 +32,7 @@ spec fn units_of(figures: Figures, name: Name) -> Int {
 }
 
 // Whether `figure` is a chance out of whole^count, rounded down.
-spec fn rounds_to(figure: Percent, exact: Int, count: Int) -> Bool {
+pub spec fn rounds_to(figure: Percent, exact: Int, count: Int) -> Bool {
   scale = big.power(whole, count)
   figure.units * scale <= exact * whole < (figure.units + 1) * scale
 }
@@ -122,6 +122,7 @@ pub fn compile(model: Group, max_forks: Int) -> Diagram? {
 fn compile_cases(rests: [Rest], names: [Name], room: Int) -> Diagram? {
   proved require every i, name in names { not names[..i].has(name) }
   claim if result is some(diagram) { decides(diagram.ends, diagram.layers, rests, names) }
+  decreases names.size
 
   if names.is_empty() {
     var ends = List<Bool>()

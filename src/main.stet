@@ -12,11 +12,13 @@ import server/saved_state
 import ./access
 import ./accounts
 import ./catalog
+import ./requests
 import ./state { database }
 
 fn add_routes(edit router: http.Router<Text>) {
   accounts.add_routes(edit router)
   catalog.add_routes(edit router)
+  requests.add_routes(edit router)
   router.health("/healthz", () => true)
 }
 

@@ -24,6 +24,11 @@ pub spec fn works(group: Group, down: [Name]) -> Bool {
   working >= (group.at_least else (group.components.size + group.groups.size))
 }
 
+// How many components and groups the group has, at every level.
+pub fn Group.total_size(self) -> Int { @size() + @groups.sum(inner => inner.total_size()) }
+
+pub fn Group.depth(self) -> Int { 1 + (@groups.map(inner => inner.depth()).max() else 0) }
+
 // Each component once, in the order that the model first names them.
 pub fn Group.names(self) -> List<Name> {
   claim every name: Name { result.has(name) == depends_on(self, name) }
@@ -35,7 +40,7 @@ pub fn Group.names(self) -> List<Name> {
 }
 
 // Each component, as often as the model names it.
-pub fn Group.mentions(self) -> List<Name> {
+fn Group.mentions(self) -> List<Name> {
   claim every name: Name { result.has(name) == depends_on(self, name) }
 
   var names = copy @components
@@ -51,7 +56,7 @@ pub fn Group.mentions(self) -> List<Name> {
   names
 }
 
-spec fn depends_on(group: Group, name: Name) -> Bool {
+pub spec fn depends_on(group: Group, name: Name) -> Bool {
   group.components.has(name) or group.groups.count(inner => depends_on(inner, name)) > 0
 }
 

@@ -35,3 +35,24 @@ pub fn reviewer(name: Str) -> TestClient { with_role(name, "reviewer") }
 pub fn set_figure(by: TestClient, component: Str, figure: Percent) -> Reply {
   by.put("/components/{component}/figure", "\{\"availability_percent\":{figure}}")
 }
+
+pub fn register(owner: TestClient, component: Str) {
+  body = json.object().put("name", component).put("availability_percent", 100).finish()
+  expect owner.post("/components", body).status() == 201
+}
+
+// Registers these components, and confirms the same figure for each.
+pub fn provide(owner: TestClient, components: [Str], figure: Percent) {
+  for component in components {
+    register(owner, component)
+    expect set_figure(owner, component, figure).status() == 200
+  }
+}
+
+pub fn submit(by: TestClient, service: Str, promise: Percent, model: Str) -> Reply {
+  by.post("/services", "\{\"name\":\"{service}\",\"promise_percent\":{promise},\"model\":{model}}")
+}
+
+// Two application servers that back each other up, and share a database.
+pub const shared_database =
+  `{"at_least":1,"groups":[{"components":["east","db"]},{"components":["west","db"]}]}`

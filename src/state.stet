@@ -2,17 +2,14 @@
 import server/saved_state { Tx }
 import server/store
 import ./access
-import ./component { Component }
+import ./component { Catalog, Component }
+import ./service { Service }
 
-pub data ComponentIndexes { owner: store.Index<Text> }
-
-pub ComponentIndexes is store.Indexes<Text, Component> {
-  fn add_keys(edit self, _name: Text, component: Component) { @owner.add(component.owner.id) }
+pub type State {
+  pub components: Catalog = store.Table(),
+  pub services: store.Table<Text, Service> = store.Table(),
 }
 
-pub type Catalog = store.Table<Text, Component, store.InMemory, ComponentIndexes>
-
-pub type State { pub components: Catalog = store.Table() }
 pub State is store.Tables
 
 pub const database = saved_state.Database<State>.new()
@@ -22,7 +19,7 @@ pub State is saved_state.Stored {
 
   fn rules(before: State, after: State, edit tx: Tx) {
     // A new table won't compile until it's listed here.
-    State { components } = after
+    State { components, services } = after
 
     components_stay = components.all_changes(before.components, (_, _, now) => now is not none)
     kept_components = tx.keeps_rule("a component is never removed", components_stay)
@@ -43,6 +40,13 @@ pub State is saved_state.Stored {
       "only an admin transfers a component",
       same_owners or tx.role >= access.admin_rank,
     )
+
+    known_components = services.all_new_values(
+      before.services,
+      service => service.proposal.design.model.names(),
+      names => names.all(name => components.has(name)),
+    )
+    tx.guard_rule("a model names only registered components", known_components)
   }
 }
 

@@ -1,6 +1,11 @@
 // These tests break each rule in `State.rules` on purpose. The routes never do, so nothing else
 // would notice if a rule were weakened or removed.
+import ./design { Design }
+import ./model { Group }
+import ./name { Name }
+import ./percent { Percent }
 import ./person { Person, Signature }
+import ./service { Proposal }
 
 const olga = Person { id: "olga", name: "olga" }
 const dev = Person { id: "dev", name: "dev" }
@@ -41,4 +46,26 @@ test "only an admin transfers a component" {
   expect broken_rule(before, dev, :admin, state => state.components.put("db", taken)) is none
   expect broken_rule(before, dev, :reviewer, state => state.components.put("db", taken))
     == "only an admin transfers a component"
+}
+
+// A request from Dev for a service that needs just this component.
+fn service_on(component: Name, promise: Percent) -> Service {
+  design = Design(Group { components: [component] }) catch _ { panic("the model is small") }
+  Service { developer: dev, proposal: Proposal { submitted: signed(dev), promise, design } }
+}
+
+test "a model names only registered components" {
+  before = with_database()
+  expect broken_rule(
+    before,
+    dev,
+    :engineer,
+    state => state.services.put("shop", service_on("db", 99)),
+  ) is none
+  expect broken_rule(
+    before,
+    dev,
+    :engineer,
+    state => state.services.put("shop", service_on("dns", 99)),
+  ) == "a model names only registered components"
 }

@@ -65,7 +65,7 @@ spec fn is_apart(names: [Name], down: [Name]) -> Bool {
   down.size + names.size <= 1 << 48 and every name in names { not down.has(name) }
 }
 
-spec fn Diagram.is_of(self, model: Group, names: [Name]) -> Bool {
+pub spec fn Diagram.is_of(self, model: Group, names: [Name]) -> Bool {
   @layers.size == names.size and every figures: Figures {
     value(@ends, @layers, 0, figures) == chance(model, names, figures, [])
   }

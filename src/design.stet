@@ -1,0 +1,60 @@
+// A model that's small enough to calculate, kept with its diagram.
+import error
+import server/store
+import ./component { Catalog }
+import ./diagram { Diagram, Figures, chance, rounds_to }
+import ./model { Group, depends_on }
+import ./name { Name }
+import ./percent { Percent }
+
+// These bound the work of compiling a model, and of weighing it again when a figure changes.
+const max_components = 32
+const max_total_size = 200
+const max_depth_of_groups = 16
+const max_forks = 4_096  // That's enough for any model of twelve components.
+
+// Only `Design.new` makes one, so the diagram is always that of the model.
+pub type Design { pub readonly model: Group, pub readonly names: List<Name>, diagram: Diagram }
+pub Design is store.Row
+
+pub spec fn Design.is_sound(self) -> Bool {
+  @diagram.is_of(@model, @names)
+    and every name: Name { @names.has(name) == depends_on(@model, name) }
+}
+
+pub fn Design.new(take model: Group) -> Design {
+  claim if succeeds { result.model == old model and result.is_sound() }
+
+  if model.total_size() > max_total_size { fail too_large("it may list 200 components and groups") }
+  if model.depth() > max_depth_of_groups { fail too_large("its groups may nest 16 deep") }
+  names = model.names()
+  if names.size > max_components { fail too_large("it may use 32 different components") }
+  compiled =
+    diagram.compile(model, max_forks) else fail too_large("its sharing is too tangled to calculate")
+  Design { model, names, diagram: compiled }
+}
+
+fn too_large(take reason: error.Sentence) -> error.Error {
+  error.with_field(error.bad_request(reason, code: "model_too_large"), "model")
+}
+
+// The model's availability on the catalog's figures, whether or not they're confirmed.
+pub fn Design.availability(self, catalog: Catalog) -> Percent {
+  claim if @is_sound() {
+    rounds_to(result, chance(@model, @names, figures_of(@names, catalog), []), @names.size)
+  }
+
+  @diagram.availability(figures_of(@names, catalog))
+}
+
+fn figures_of(names: [Name], catalog: Catalog) -> Figures {
+  claim every name in names { result.get(name) == catalog.row(name)?.figure }
+
+  var figures = Figures()
+  for name in names {
+    figures[name] = catalog.read(name, component => component.figure)
+      else panic("a model's components are registered")
+  }
+
+  figures
+}

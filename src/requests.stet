@@ -1,0 +1,49 @@
+// The routes by which developers ask for support, and anyone follows a request.
+import error
+import json { Json }
+import server/http { Request, Response }
+import server/verbs { Verbs }
+import ./access { Engineer }
+import ./component { Catalog }
+import ./design { Design }
+import ./model { Group }
+import ./name { Name }
+import ./percent { Percent }
+import ./person
+import ./report
+import ./service { Proposal, Service }
+import ./state { database }
+
+pub fn add_routes(edit router: http.Router<Text>) {
+  router.read("GET /services/:name", show)
+  router.write("POST /services", submit)
+}
+
+fn show(_: Engineer, request: Request, name: Name) -> Response {
+  database.read(request, state => {
+    report.respond(200, name, error.found(state.services.get(name)), state.components)
+  })
+}
+
+data NewService is Json { name: Name, promise_percent: Percent, model: Group }
+
+fn submit(engineer: Engineer, request: Request, new: NewService) -> Response {
+  design = request.compute(() => Design(new.model))
+  database.write(request, engineer.caller, (state, tx) => {
+    if state.services.has(new.name) {
+      fail error.conflict("a service already has that name", code: "taken")
+    }
+
+    check_registered(design, state.components)
+    proposal = Proposal { submitted: person.signature(tx), promise: new.promise_percent, design }
+    service = Service { developer: person.acting(tx), proposal }
+    state.services.insert(new.name, service)
+    report.respond(201, new.name, service, state.components)
+  })
+}
+
+fn check_registered(design: Design, components: Catalog) {
+  unknown = design.names.first_where(name => not components.has(name)) else return
+  reason = error.any_text("no component is named {unknown}")
+  fail error.with_field(error.bad_request(reason, code: "unknown_component"), "model")
+}
