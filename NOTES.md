@@ -34,3 +34,7 @@ SPEC.md is a short brief. These are the choices that its owner may want to chang
   when the component gets a new owner. Components are never removed.
 - A model can name only registered components. Something is reported as shared if two members of
   one group use it, and that group doesn't need all of its members.
+- Any revision clears all of a service's rulings, even if it changes nothing. A reviewer may replace
+  another's ruling, and only the latest is kept.
+- A component whose figure is 100% is still a single point of failure, if the model can't do
+  without it.

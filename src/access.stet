@@ -21,5 +21,6 @@ pub fn Role.rank(self) -> Int {
   }
 }
 
-// A handler takes this as its caller.
+// A handler takes one of these as its caller.
 pub type Engineer = verbs.HasRole<Text, engineer_rank>
+pub type Reviewer = verbs.HasRole<Text, reviewer_rank>

@@ -119,6 +119,7 @@ pub fn compile(model: Group, max_forks: Int) -> Diagram? {
   compile_cases([:open(model)], model.names(), max_forks)
 }
 
+// allow(deep-input): it goes one level down for each component, and a Design limits those.
 fn compile_cases(rests: [Rest], names: [Name], room: Int) -> Diagram? {
   proved require every i, name in names { not names[..i].has(name) }
   claim if result is some(diagram) { decides(diagram.ends, diagram.layers, rests, names) }

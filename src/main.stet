@@ -13,12 +13,14 @@ import ./access
 import ./accounts
 import ./catalog
 import ./requests
+import ./reviews
 import ./state { database }
 
 fn add_routes(edit router: http.Router<Text>) {
   accounts.add_routes(edit router)
   catalog.add_routes(edit router)
   requests.add_routes(edit router)
+  reviews.add_routes(edit router)
   router.health("/healthz", () => true)
 }
 

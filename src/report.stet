@@ -7,19 +7,28 @@ import ./model { Group, Sharing }
 import ./name { Name }
 import ./percent { Percent }
 import ./person { SignatureView }
-import ./service { Service }
+import ./service { Obstacles, Service, Verdict }
 
-data Report is Json {
+data RulingView is Json { verdict: Verdict, reason: Text, by: Text, at: Moment }
+data WeakPoint { component: Name, ruling: RulingView? }
+WeakPoint is Json { writes_null = true }
+
+data Report {
   name: Text,
   developer: Text,
+  revision: Int,
   submitted: SignatureView,
   promise_percent: Percent,
   availability_percent: Percent,
-  weak_points: List<Name>,
+  is_ready: Bool,
+  obstacles: Obstacles,
+  weak_points: List<WeakPoint>,
   shared: List<Sharing>,
   components: List<ComponentView>,
   model: Group,
 }
+
+Report is Json { writes_null = true }
 
 pub fn respond(status: u16, name: Str, service: Service, components: Catalog) -> http.Response {
   body = json.encode_deep(report(name, service, components)) catch _ {
@@ -34,14 +43,28 @@ fn report(name: Str, service: Service, components: Catalog) -> Report {
   Report {
     name,
     developer: service.developer.name,
+    revision: service.revision,
     submitted: service.proposal.submitted.view(),
     promise_percent: service.proposal.promise,
     availability_percent: design.availability(components),
-    weak_points: design.model.weak_points(),
+    is_ready: service.is_ready(components),
+    obstacles: service.obstacles(components),
+    weak_points: design.model.weak_points().map(component => weak_point(service, component)),
     shared: design.model.sharing(),
     components: design.names.map(used => {
       catalog.view(used, components.get(used) else panic("a model's components are registered"))
     }),
     model: design.model,
   }
+}
+
+fn weak_point(service: Service, component: Name) -> WeakPoint {
+  ruling = service.rulings.get(component).map(found => RulingView {
+    verdict: found.verdict,
+    reason: found.reason,
+    by: found.signed.by.name,
+    at: found.signed.at,
+  })
+
+  WeakPoint { component, ruling }
 }

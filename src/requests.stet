@@ -17,6 +17,7 @@ import ./state { database }
 pub fn add_routes(edit router: http.Router<Text>) {
   router.read("GET /services/:name", show)
   router.write("POST /services", submit)
+  router.write("PUT /services/:name/proposal", revise)
 }
 
 fn show(_: Engineer, request: Request, name: Name) -> Response {
@@ -39,6 +40,28 @@ fn submit(engineer: Engineer, request: Request, new: NewService) -> Response {
     service = Service { developer: person.acting(tx), proposal }
     state.services.insert(new.name, service)
     report.respond(201, new.name, service, state.components)
+  })
+}
+
+data NewProposal is Json { promise_percent: Percent, model: Group }
+
+fn revise(engineer: Engineer, request: Request, name: Name, new: NewProposal) -> Response {
+  design = request.compute(() => Design(new.model))
+  database.write(request, engineer.caller, (state, tx) => {
+    var service = error.found(state.services.get(name))
+    if service.developer.id != tx.user_id {
+      fail error.forbidden("only a service's developer revises it", code: "not_developer")
+    }
+
+    check_registered(design, state.components)
+    service.revise(Proposal {
+      submitted: person.signature(tx),
+      promise: new.promise_percent,
+      design,
+    })
+
+    state.services.put(name, service)
+    report.respond(200, name, service, state.components)
   })
 }
 

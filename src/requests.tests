@@ -10,7 +10,7 @@ test "a report shows that two backups share a database, and follows its figure" 
     reply = scenes.submit(dev, "shop", 99.9, shared_database)
     expect reply.status() == 201
     expect reply.json_at("availability_percent") == "98.990100"
-    expect reply.json_at("weak_points") == `["db"]`
+    expect reply.json_at("weak_points") == `[{"component":"db","ruling":null}]`
     expect reply.json_at("shared") == `[{"component":"db","group":"model"}]`
     expect reply.int_at("components.size") == 3
 

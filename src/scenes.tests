@@ -56,3 +56,30 @@ pub fn submit(by: TestClient, service: Str, promise: Percent, model: Str) -> Rep
 // Two application servers that back each other up, and share a database.
 pub const shared_database =
   `{"at_least":1,"groups":[{"components":["east","db"]},{"components":["west","db"]}]}`
+
+pub fn revise(by: TestClient, service: Str, promise: Percent, model: Str) -> Reply {
+  by.put("/services/{service}/proposal", "\{\"promise_percent\":{promise},\"model\":{model}}")
+}
+
+pub fn rule_on(
+  by: TestClient,
+  service: Str,
+  component: Str,
+  verdict: Str,
+  revision: Int = 1,
+) -> Reply {
+  body = json.object().put("revision", revision).put("verdict", verdict).put("reason", "We met.")
+  by.put("/services/{service}/rulings/{component}", body.finish())
+}
+
+pub data Cast { dev: TestClient, olga: TestClient, rita: TestClient }
+
+// Dev's shop promises 99.89001%, which is just what Olga's figures support. Its weak point, db,
+// still needs a ruling from Rita.
+pub fn shop_in_review() -> Cast {
+  cast = Cast { dev: engineer("dev"), olga: engineer("olga"), rita: reviewer("rita") }
+  provide(cast.olga, ["east", "west"], 99)
+  provide(cast.olga, ["db"], 99.9)
+  expect submit(cast.dev, "shop", 99.89001, shared_database).status() == 201
+  cast
+}

@@ -47,6 +47,27 @@ pub State is saved_state.Stored {
       names => names.all(name => components.has(name)),
     )
     tx.guard_rule("a model names only registered components", known_components)
+
+    only_developers = services.all_changes(
+      before.services,
+      (_, was, now) => respects_developer(was, now, tx.user_id),
+    )
+    kept_only_developers = tx.keeps_rule(
+      "only its developer revises a service, and that clears its rulings",
+      only_developers,
+    )
+    proved require kept_only_developers
+
+    independent = services.all_changes(
+      before.services,
+      (_, was, now) => not is_review(was, now)
+        or (was is some(service) and not service.is_own(tx.user_id)),
+    )
+    kept_independent = tx.keeps_rule("nobody reviews their own service", independent)
+    proved require kept_independent
+
+    has_no_review = services.all_changes(before.services, (_, was, now) => not is_review(was, now))
+    tx.guard_rule("only a reviewer reviews", has_no_review or tx.role >= access.reviewer_rank)
   }
 }
 
@@ -55,4 +76,17 @@ fn respects_owner(before: Component?, after: Component?, user_id: Str) -> Bool {
   was = before else return now.confirmed is none
   if now.figure == was.figure and now.confirmed == was.confirmed { return true }
   was.owner.id == user_id and now.confirmed is some(signature) and signature.by.id == user_id
+}
+
+fn respects_developer(before: Service?, after: Service?, user_id: Str) -> Bool {
+  now = after else return false
+  if before is some(was) and was.revision == now.revision { return was.proposal == now.proposal }
+  developer = before?.developer else now.developer
+  developer.id == user_id and now.proposal.submitted.by.id == user_id and now.rulings.is_empty()
+}
+
+// Whether a service changed in a way that takes a reviewer.
+fn is_review(before: Service?, after: Service?) -> Bool {
+  (some(was), some(now)) = (before, after) else return false
+  now.revision == was.revision and now.rulings != was.rulings
 }

@@ -5,10 +5,11 @@ import ./model { Group }
 import ./name { Name }
 import ./percent { Percent }
 import ./person { Person, Signature }
-import ./service { Proposal }
+import ./service { Proposal, Ruling }
 
 const olga = Person { id: "olga", name: "olga" }
 const dev = Person { id: "dev", name: "dev" }
+const rita = Person { id: "rita", name: "rita" }
 
 fn signed(by: Person) -> Signature { Signature { by, at: Moment.epoch() } }
 
@@ -68,4 +69,36 @@ test "a model names only registered components" {
     :engineer,
     state => state.services.put("shop", service_on("dns", 99)),
   ) == "a model names only registered components"
+}
+
+const tolerated = Ruling { verdict: :tolerated, reason: "It's managed.", signed: signed(rita) }
+
+// Dev's shop promises 99%, and is ready for probation.
+fn with_shop() -> State {
+  var state = State {}, shop = service_on("db", 99)
+  shop.rulings["db"] = tolerated
+  state.components.insert("db", Component { owner: olga, figure: 99.9, confirmed: signed(olga) })
+  state.services.insert("shop", shop)
+  state
+}
+
+fn broken_by_shop(before: State, by: Person, role: access.Role, change: fn(edit Service)) -> Text? {
+  broken_rule(before, by, role, state => { expect state.services.update("shop", change) })
+}
+
+test "only its developer revises a service, and that clears its rulings" {
+  rule = "only its developer revises a service, and that clears its rulings"
+  proposal = service_on("db", 99.5).proposal
+  expect broken_by_shop(with_shop(), dev, :engineer, shop => shop.revise(proposal)) is none
+  expect broken_by_shop(with_shop(), rita, :admin, shop => shop.revise(proposal)) == rule
+  expect broken_by_shop(with_shop(), dev, :engineer, shop => shop.proposal = proposal) == rule
+}
+
+test "only a reviewer rules, and not on their own service" {
+  ruling = Ruling { ..tolerated, verdict: :must_fix }
+  expect broken_by_shop(with_shop(), rita, :reviewer, shop => shop.rulings["db"] = ruling) is none
+  expect broken_by_shop(with_shop(), dev, :reviewer, shop => shop.rulings["db"] = ruling)
+    == "nobody reviews their own service"
+  expect broken_by_shop(with_shop(), olga, :engineer, shop => shop.rulings["db"] = ruling)
+    == "only a reviewer reviews"
 }

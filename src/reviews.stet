@@ -1,0 +1,53 @@
+// The routes by which reviewers rule on a request.
+import error
+import json { Json }
+import server/http { Request, Response }
+import server/verbs { Verbs }
+import ./access { Reviewer }
+import ./component { Catalog }
+import ./name { Name }
+import ./person { Signature }
+import ./report
+import ./service { Reason, Ruling, Service, Verdict }
+import ./state { database }
+
+pub fn add_routes(edit router: http.Router<Text>) {
+  router.write("PUT /services/:name/rulings/:component", rule)
+}
+
+// Takes one step of a service's review, and responds with its report.
+fn review(
+  reviewer: Reviewer,
+  request: Request,
+  name: Name,
+  step: pure fn(edit Service, Catalog, Signature) fails error.Error,
+) -> Response {
+  database.write(request, reviewer.caller, (state, tx) => {
+    var service = error.found(state.services.get(name))
+    if service.is_own(tx.user_id) {
+      fail error.forbidden("nobody reviews their own service", code: "own_service")
+    }
+
+    step(edit service, state.components, person.signature(tx))
+    state.services.put(name, service)
+    report.respond(200, name, service, state.components)
+  })
+}
+
+data NewRuling is Json { revision: Int, verdict: Verdict, reason: Reason }
+
+fn rule(
+  reviewer: Reviewer,
+  request: Request,
+  name: Name,
+  component: Name,
+  new: NewRuling,
+) -> Response {
+  review(reviewer, request, name, (service, _, signed) => {
+    service.rule(new.revision, component, Ruling {
+      verdict: new.verdict,
+      reason: new.reason,
+      signed,
+    })
+  })
+}

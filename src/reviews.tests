@@ -1,0 +1,63 @@
+import server/scenarios
+import ./scenes {
+  Cast, admin, give_role, register, revise, rule_on, set_figure, shared_database, shop_in_review,
+  with_server,
+}
+
+with scenarios
+
+test "a weak point is an obstacle until it's tolerated" {
+  with_server(() => {
+    Cast { dev, rita, .. } = shop_in_review()
+    expect dev.get("/services/shop").json_at("obstacles")
+      == `{"shortfall":false,"unconfirmed":[],"needs_ruling":["db"],"must_fix":[]}`
+
+    refused = rule_on(rita, "shop", "db", "must_fix")
+    expect refused.json_at("obstacles.must_fix") == `["db"]`
+      and refused.json_at("is_ready") == "false"
+
+    tolerated = rule_on(rita, "shop", "db", "tolerated")
+    expect tolerated.text_at("weak_points.0.ruling.by") == "rita"
+    expect tolerated.json_at("is_ready") == "true"
+    expect rule_on(rita, "shop", "east", "tolerated").text_at("error") == "not_a_weak_point"
+
+    blank = `{"revision":1,"verdict":"tolerated","reason":" "}`
+    expect rita.put("/services/shop/rulings/db", blank).text_at("field") == "reason"
+  })
+}
+
+test "no ruling makes up for a shortfall or an unconfirmed figure" {
+  with_server(() => {
+    Cast { dev, olga, rita } = shop_in_review()
+    expect set_figure(olga, "db", 99.899999).status() == 200
+    short = rule_on(rita, "shop", "db", "tolerated")
+    expect short.json_at("obstacles.shortfall") == "true" and short.json_at("is_ready") == "false"
+
+    register(olga, "spare")
+    estimated = revise(dev, "shop", 99, `{"at_least":1,"components":["db","spare"]}`)
+    expect estimated.json_at("obstacles")
+      == `{"shortfall":false,"unconfirmed":["spare"],"needs_ruling":[],"must_fix":[]}`
+    expect estimated.json_at("is_ready") == "false"
+  })
+}
+
+test "a ruling is only for the revision that the reviewer read" {
+  with_server(() => {
+    Cast { dev, olga, rita } = shop_in_review()
+    expect rule_on(rita, "shop", "db", "tolerated").status() == 200
+    expect revise(olga, "shop", 99, shared_database).text_at("error") == "not_developer"
+    expect revise(dev, "shop", 99, `{"components":["dns"]}`).text_at("error") == "unknown_component"
+    expect revise(dev, "shop", 99, shared_database).json_at("obstacles.needs_ruling") == `["db"]`
+    expect rule_on(rita, "shop", "db", "tolerated").text_at("error") == "revised"
+    expect rule_on(rita, "shop", "db", "tolerated", revision: 2).status() == 200
+  })
+}
+
+test "only a reviewer rules, and not on their own service" {
+  with_server(() => {
+    Cast { dev, olga, .. } = shop_in_review()
+    expect rule_on(olga, "shop", "db", "tolerated").status() == 403
+    expect give_role(admin(), "dev", "reviewer").status() == 204
+    expect rule_on(dev, "shop", "db", "tolerated").text_at("error") == "own_service"
+  })
+}
