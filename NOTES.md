@@ -38,3 +38,6 @@ SPEC.md is a short brief. These are the choices that its owner may want to chang
   another's ruling, and only the latest is kept.
 - A component whose figure is 100% is still a single point of failure, if the model can't do
   without it.
+- A probation doesn't end by itself. It lasts until a reviewer accepts or hands back, and its end
+  date is fixed when it begins.
+- A service keeps only its current status, with who gave it and why. There's no history.

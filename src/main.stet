@@ -16,6 +16,8 @@ import ./requests
 import ./reviews
 import ./state { database }
 
+const usual_probation = 24h * 30
+
 fn add_routes(edit router: http.Router<Text>) {
   accounts.add_routes(edit router)
   catalog.add_routes(edit router)
@@ -32,6 +34,7 @@ pub fn main() {
   system.private_file_modes()  // so that this machine's other users can't read what it saves
   host = settings.host("HOST") else "127.0.0.1"
   port = settings.port("PORT") else 8080
+  policy = reviews.Policy { probation: settings.duration("PROBATION") else usual_probation }
   http_config = http.Config {
     max_body: 65_536,
     staff_role: access.admin_rank,
@@ -40,7 +43,7 @@ pub fn main() {
 
   // Check the settings first, since opening the data may upgrade it, and that can't be undone.
   http_config.validate(host)
-  with saved_state.Store = database.open() {
+  with saved_state.Store = database.open(), settings.Given = settings.give(policy) {
     members.add_admin_from_env("ADMIN_NAME", "ADMIN_PASSWORD", database, access.admin_rank)
     cores.each(config.core_count(port), _ => {
       http.serve(

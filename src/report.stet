@@ -6,16 +6,26 @@ import ./component { Catalog }
 import ./model { Group, Sharing }
 import ./name { Name }
 import ./percent { Percent }
-import ./person { SignatureView }
-import ./service { Obstacles, Service, Verdict }
+import ./person { Signature, SignatureView }
+import ./service { Obstacles, Service, Stage, Status, Verdict }
 
 data RulingView is Json { verdict: Verdict, reason: Text, by: Text, at: Moment }
 data WeakPoint { component: Name, ruling: RulingView? }
 WeakPoint is Json { writes_null = true }
 
+// Who gave the service its status, and when. The fields that don't apply are left out.
+data StatusDetails is Json {
+  by: Text? = none,
+  at: Moment? = none,
+  ends: Moment? = none,
+  reason: Text? = none,
+}
+
 data Report {
   name: Text,
   developer: Text,
+  status: Stage,
+  status_details: StatusDetails,
   revision: Int,
   submitted: SignatureView,
   promise_percent: Percent,
@@ -43,6 +53,8 @@ fn report(name: Str, service: Service, components: Catalog) -> Report {
   Report {
     name,
     developer: service.developer.name,
+    status: service.status.stage(),
+    status_details: details_of(service.status),
     revision: service.revision,
     submitted: service.proposal.submitted.view(),
     promise_percent: service.proposal.promise,
@@ -67,4 +79,17 @@ fn weak_point(service: Service, component: Name) -> WeakPoint {
   })
 
   WeakPoint { component, ruling }
+}
+
+fn details_of(status: Status) -> StatusDetails {
+  match status {
+    :in_review => StatusDetails {}
+    :probation(probation) => StatusDetails { ..signed(probation.started), ends: probation.ends }
+    :accepted(signature) => signed(signature)
+    :handed_back(handback) => StatusDetails { ..signed(handback.signed), reason: handback.reason }
+  }
+}
+
+fn signed(signature: Signature) -> StatusDetails {
+  StatusDetails { by: signature.by.name, at: signature.at }
 }

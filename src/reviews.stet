@@ -1,6 +1,7 @@
-// The routes by which reviewers rule on a request.
+// The routes by which reviewers rule on a request, and take it through probation.
 import error
 import json { Json }
+import settings
 import server/http { Request, Response }
 import server/verbs { Verbs }
 import ./access { Reviewer }
@@ -8,12 +9,18 @@ import ./component { Catalog }
 import ./name { Name }
 import ./person { Signature }
 import ./report
-import ./service { Reason, Ruling, Service, Verdict }
+import ./service { Handback, Reason, Ruling, Service, Verdict }
 import ./state { database }
 
 pub fn add_routes(edit router: http.Router<Text>) {
   router.write("PUT /services/:name/rulings/:component", rule)
+  router.write("POST /services/:name/probation", start_probation)
+  router.write("POST /services/:name/acceptance", accept)
+  router.write("POST /services/:name/handback", hand_back)
 }
+
+// The operator sets this, so that no reviewer can shorten a probation.
+pub data Policy { probation: Duration }
 
 // Takes one step of a service's review, and responds with its report.
 fn review(
@@ -49,5 +56,31 @@ fn rule(
       reason: new.reason,
       signed,
     })
+  })
+}
+
+data NewProbation is Json { revision: Int }
+
+fn start_probation(
+  reviewer: Reviewer,
+  request: Request,
+  name: Name,
+  new: NewProbation,
+) -> Response {
+  length = settings.Given<Policy>.get().probation
+  review(reviewer, request, name, (service, catalog, signed) => {
+    service.start_probation(new.revision, catalog, signed, length)
+  })
+}
+
+fn accept(reviewer: Reviewer, request: Request, name: Name) -> Response {
+  review(reviewer, request, name, (service, catalog, signed) => service.accept(catalog, signed))
+}
+
+data NewHandback is Json { reason: Reason }
+
+fn hand_back(reviewer: Reviewer, request: Request, name: Name, new: NewHandback) -> Response {
+  review(reviewer, request, name, (service, _, signed) => {
+    service.hand_back(Handback { reason: new.reason, signed })
   })
 }

@@ -1,7 +1,7 @@
-import server/scenarios
+import server/scenarios { kill, move_clock, start }
 import ./scenes {
-  Cast, admin, give_role, register, revise, rule_on, set_figure, shared_database, shop_in_review,
-  with_server,
+  Cast, admin, begin_probation, give_back, probation_length, shop_in_probation, take_over,
+  give_role, register, revise, rule_on, set_figure, shared_database, shop_in_review, with_server,
 }
 
 with scenarios
@@ -59,5 +59,62 @@ test "only a reviewer rules, and not on their own service" {
     expect rule_on(olga, "shop", "db", "tolerated").status() == 403
     expect give_role(admin(), "dev", "reviewer").status() == 204
     expect rule_on(dev, "shop", "db", "tolerated").text_at("error") == "own_service"
+  })
+}
+
+test "a probation begins only when the service is ready" {
+  with_server(() => {
+    Cast { rita, .. } = shop_in_review()
+    expect begin_probation(rita, "shop").text_at("error") == "not_ready"
+    expect rule_on(rita, "shop", "db", "tolerated").status() == 200
+    expect take_over(rita, "shop").text_at("error") == "wrong_status"
+    expect begin_probation(rita, "shop", revision: 2).text_at("error") == "revised"
+    expect begin_probation(rita, "shop")
+      .text_at("status_details.ends")
+      .starts_with("2027-03-08T09:00")
+    expect begin_probation(rita, "shop").text_at("error") == "wrong_status"
+  })
+}
+
+test "a probation ends in acceptance once it has run its length, whatever the setting is by then" {
+  with_server(() => {
+    Cast { dev, olga, rita } = shop_in_probation()
+    expect revise(dev, "shop", 99, shared_database).text_at("error") == "wrong_status"
+    kill()
+    start(["PROBATION=1s"])
+    move_clock(probation_length - 1m)
+    expect take_over(rita, "shop").text_at("error") == "too_early"
+
+    move_clock(1m)
+    expect dev.get("/services/shop").text_at("status") == "probation"
+    expect take_over(olga, "shop").status() == 403
+    expect take_over(rita, "shop").text_at("status") == "accepted"
+    expect revise(dev, "shop", 99, shared_database).text_at("error") == "wrong_status"
+    expect rule_on(rita, "shop", "db", "must_fix").text_at("error") == "wrong_status"
+    expect give_back(rita, "shop").text_at("status") == "handed_back"
+  })
+}
+
+test "a lower figure or a new ruling during probation blocks the acceptance" {
+  with_server(() => {
+    Cast { olga, rita, .. } = shop_in_probation()
+    move_clock(probation_length)
+    expect set_figure(olga, "east", 98.999999).status() == 200
+    expect take_over(rita, "shop").text_at("error") == "not_ready"
+    expect set_figure(olga, "east", 99).status() == 200
+    expect rule_on(rita, "shop", "db", "must_fix").status() == 200
+    expect take_over(rita, "shop").text_at("error") == "not_ready"
+  })
+}
+
+test "after a handback, the developer can ask again from the start" {
+  with_server(() => {
+    Cast { dev, rita, .. } = shop_in_probation()
+    expect give_back(rita, "shop").text_at("status_details.reason") == "It pages too often."
+    move_clock(probation_length)
+    expect take_over(rita, "shop").text_at("error") == "wrong_status"
+    expect begin_probation(rita, "shop").text_at("error") == "wrong_status"
+    expect revise(dev, "shop", 99, shared_database).text_at("status") == "in_review"
+    expect begin_probation(rita, "shop", revision: 2).text_at("error") == "not_ready"
   })
 }

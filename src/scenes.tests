@@ -5,7 +5,11 @@ import ./main
 import ./percent { Percent }
 
 pub fn with_server(scene: fn()) {
-  scenarios.run(main.main, settings: ["ADMIN_NAME=root", "ADMIN_PASSWORD=root password"], scene)
+  scenarios.run(
+    main.main,
+    settings: ["ADMIN_NAME=root", "ADMIN_PASSWORD=root password", "PROBATION=7d"],
+    scene,
+  )
 }
 
 pub fn sign_up(name: Str) -> TestClient {
@@ -81,5 +85,26 @@ pub fn shop_in_review() -> Cast {
   provide(cast.olga, ["east", "west"], 99)
   provide(cast.olga, ["db"], 99.9)
   expect submit(cast.dev, "shop", 99.89001, shared_database).status() == 201
+  cast
+}
+
+pub const probation_length = 24h * 7
+
+pub fn begin_probation(by: TestClient, service: Str, revision: Int = 1) -> Reply {
+  by.post("/services/{service}/probation", json.object().put("revision", revision).finish())
+}
+
+pub fn take_over(by: TestClient, service: Str) -> Reply {
+  by.post("/services/{service}/acceptance", "")
+}
+
+pub fn give_back(by: TestClient, service: Str) -> Reply {
+  by.post("/services/{service}/handback", `{"reason":"It pages too often."}`)
+}
+
+pub fn shop_in_probation() -> Cast {
+  cast = shop_in_review()
+  expect rule_on(cast.rita, "shop", "db", "tolerated").status() == 200
+  expect begin_probation(cast.rita, "shop").text_at("status") == "probation"
   cast
 }

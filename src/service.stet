@@ -21,9 +21,38 @@ pub Verdict is Json
 
 pub data Ruling { verdict: Verdict, reason: Reason, signed: Signature }
 
+pub data Probation { started: Signature, ends: Moment }
+pub data Handback { reason: Reason, signed: Signature }
+
+pub type Status = in_review | probation(Probation) | accepted(Signature) | handed_back(Handback)
+
+// A status without its details.
+pub type Stage = in_review | probation | accepted | handed_back
+pub Stage is Json
+
+pub fn Status.stage(self) -> Stage {
+  match self {
+    :in_review => :in_review
+    :probation(_) => :probation
+    :accepted(_) => :accepted
+    :handed_back(_) => :handed_back
+  }
+}
+
+pub type Action = revise | rule | start_probation | accept | hand_back
+
+table allows(stage: Stage, action: Action) -> Bool {
+  :in_review   | :revise or :rule or :start_probation => true
+  :probation   | :rule or :accept or :hand_back       => true
+  :accepted    | :hand_back                           => true
+  :handed_back | :revise                              => true
+  _            | _                                    => false
+}
+
 pub data Service {
   developer: Person,
   proposal: Proposal,
+  status: Status = :in_review,
   revision: Int = 1,
   rulings: Map<Name, Ruling> = Map(),  // These are on the weak points of this revision.
 }
@@ -70,18 +99,73 @@ pub fn Service.is_ready(self, catalog: Catalog) -> Bool {
 
 // A weak point that was tolerable under one promise may not be under another, so the rulings go.
 pub fn Service.revise(edit self, take proposal: Proposal) {
+  @check_allowed(:revise)
+  if @status is :handed_back(_) { @status = :in_review }
   @proposal = proposal
   @revision += 1
   @rulings.clear()
 }
 
 pub fn Service.rule(edit self, revision: Int, component: Name, take ruling: Ruling) {
+  @check_allowed(:rule)
   @check_revision(revision)
   if not @proposal.design.model.weak_points().has(component) {
     fail error.conflict("that isn't a single point of failure", code: "not_a_weak_point")
   }
 
   @rulings[component] = ruling
+}
+
+pub fn Service.start_probation(
+  edit self,
+  revision: Int,
+  catalog: Catalog,
+  signed: Signature,
+  length: Duration,
+) {
+  claim if succeeds { (old self).is_ready(catalog) and revision == @revision }
+  claim if succeeds {
+    @status is :probation(probation) and probation.ends == signed.at + length
+  }
+
+  @check_allowed(:start_probation)
+  @check_revision(revision)
+  @check_ready(catalog)
+  @status = :probation(Probation { started: signed, ends: signed.at + length })
+}
+
+pub fn Service.accept(edit self, catalog: Catalog, signed: Signature) {
+  claim succeeds == ((old self).has_served_probation(signed.at) and (old self).is_ready(catalog))
+
+  @check_allowed(:accept)
+  if not @has_served_probation(signed.at) {
+    fail error.conflict("the probation hasn't ended", code: "too_early")
+  }
+
+  // Figures and rulings may have changed since the probation began.
+  @check_ready(catalog)
+  @status = :accepted(signed)
+}
+
+pub fn Service.has_served_probation(self, now: Moment) -> Bool {
+  @status is :probation(probation) and now >= probation.ends
+}
+
+pub fn Service.hand_back(edit self, take handback: Handback) {
+  @check_allowed(:hand_back)
+  @status = :handed_back(handback)
+}
+
+fn Service.check_allowed(self, action: Action) {
+  if not allows(@status.stage(), action) {
+    fail error.conflict("the service's status doesn't allow that", code: "wrong_status")
+  }
+}
+
+fn Service.check_ready(self, catalog: Catalog) {
+  if not @is_ready(catalog) {
+    fail error.conflict("the service's report lists obstacles", code: "not_ready")
+  }
 }
 
 // A reviewer says which revision they read, since the developer may have sent another meanwhile.

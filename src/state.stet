@@ -68,6 +68,21 @@ pub State is saved_state.Stored {
 
     has_no_review = services.all_changes(before.services, (_, was, now) => not is_review(was, now))
     tx.guard_rule("only a reviewer reviews", has_no_review or tx.role >= access.reviewer_rank)
+
+    after_probation =
+      services.all_changes(before.services, (_, was, now) => respects_probation(was, now, tx.now))
+    kept_after_probation = tx.keeps_rule(
+      "a service is accepted after a whole probation, as it was reviewed",
+      after_probation,
+    )
+    proved require kept_after_probation
+
+    only_ready = services.all_changes(
+      before.services,
+      (_, was, now) => is_ready_if_accepted(was, now, components),
+    )
+    kept_only_ready = tx.keeps_rule("a service is accepted only if it's ready", only_ready)
+    proved require kept_only_ready
   }
 }
 
@@ -88,5 +103,23 @@ fn respects_developer(before: Service?, after: Service?, user_id: Str) -> Bool {
 // Whether a service changed in a way that takes a reviewer.
 fn is_review(before: Service?, after: Service?) -> Bool {
   (some(was), some(now)) = (before, after) else return false
-  now.revision == was.revision and now.rulings != was.rulings
+  now.revision == was.revision and (now.rulings != was.rulings or now.status != was.status)
+}
+
+fn respects_probation(before: Service?, after: Service?, time: Moment) -> Bool {
+  now = after else return true
+  was = before else return now.status is :in_review
+  is_same = now.proposal == was.proposal
+  match (was.status, now.status) {
+    (:probation(earlier), :probation(later)) => is_same and later == earlier
+    (:probation(probation), :accepted(_)) => is_same and time >= probation.ends
+    (:accepted(_), :accepted(_)) => is_same and now.rulings == was.rulings
+    (_, :accepted(_)) => false
+    else => true
+  }
+}
+
+fn is_ready_if_accepted(before: Service?, after: Service?, components: Catalog) -> Bool {
+  now = after else return true
+  now.status is not :accepted(_) or before?.status == now.status or now.is_ready(components)
 }

@@ -1,11 +1,12 @@
 // These tests break each rule in `State.rules` on purpose. The routes never do, so nothing else
 // would notice if a rule were weakened or removed.
+import error
 import ./design { Design }
 import ./model { Group }
 import ./name { Name }
 import ./percent { Percent }
 import ./person { Person, Signature }
-import ./service { Proposal, Ruling }
+import ./service { Probation, Proposal, Ruling, Status }
 
 const olga = Person { id: "olga", name: "olga" }
 const dev = Person { id: "dev", name: "dev" }
@@ -14,7 +15,12 @@ const rita = Person { id: "rita", name: "rita" }
 fn signed(by: Person) -> Signature { Signature { by, at: Moment.epoch() } }
 
 // Returns the name of the rule that this edit breaks, if any.
-fn broken_rule(before: State, by: Person, role: access.Role, make_edit: fn(edit State)) -> Text? {
+fn broken_rule(
+  before: State,
+  by: Person,
+  role: access.Role,
+  make_edit: fn(edit State) fails error.Error,
+) -> Text? {
   var after = copy before, tx = saved_state.fake_tx(by.id, Moment.epoch(), role.rank())
   make_edit(edit after)
   saved_state.run_rules(before, after, edit tx)
@@ -82,7 +88,12 @@ fn with_shop() -> State {
   state
 }
 
-fn broken_by_shop(before: State, by: Person, role: access.Role, change: fn(edit Service)) -> Text? {
+fn broken_by_shop(
+  before: State,
+  by: Person,
+  role: access.Role,
+  change: fn(edit Service) fails error.Error,
+) -> Text? {
   broken_rule(before, by, role, state => { expect state.services.update("shop", change) })
 }
 
@@ -101,4 +112,52 @@ test "only a reviewer rules, and not on their own service" {
     == "nobody reviews their own service"
   expect broken_by_shop(with_shop(), olga, :engineer, shop => shop.rulings["db"] = ruling)
     == "only a reviewer reviews"
+}
+
+fn with_shop_in(status: Status) -> State {
+  var state = with_shop()
+  expect state.services.update("shop", shop => shop.status = status)
+  state
+}
+
+fn with_probation_left(left: Duration) -> State {
+  with_shop_in(:probation(Probation { started: signed(rita), ends: Moment.epoch() + left }))
+}
+
+fn broken_by_accepting(before: State) -> Text? {
+  broken_by_shop(before, rita, :reviewer, shop => shop.status = :accepted(signed(rita)))
+}
+
+test "a service is accepted after a whole probation, as it was reviewed" {
+  rule = "a service is accepted after a whole probation, as it was reviewed"
+  expect broken_by_accepting(with_probation_left(0s)) is none
+  expect broken_by_accepting(with_probation_left(1ms)) == rule
+  expect broken_by_accepting(with_shop()) == rule
+
+  shortened = Probation { started: signed(rita), ends: Moment.epoch() }
+  expect broken_by_shop(
+    with_probation_left(1h),
+    rita,
+    :reviewer,
+    shop => shop.status = :probation(shortened),
+  ) == rule
+
+  revised = Service { ..service_on("db", 99.5), revision: 2 }
+  for before in [with_probation_left(1h), with_shop_in(:accepted(signed(rita)))] {
+    expect broken_by_shop(before, dev, :engineer, shop => shop = Service {
+      ..revised,
+      status: shop.status,
+    }) == rule
+  }
+}
+
+test "a service is accepted only if it's ready" {
+  var before = with_probation_left(0s)
+  match each(0..3) {
+    0 => expect before.components.update("db", db => db.figure = 98.999999)
+    1 => expect before.components.update("db", db => db.confirmed = none)
+    else => expect before.services.update("shop", shop => shop.rulings.clear())
+  }
+
+  expect broken_by_accepting(before) == "a service is accepted only if it's ready"
 }
