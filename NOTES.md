@@ -41,3 +41,5 @@ SPEC.md is a short brief. These are the choices that its owner may want to chang
 - A probation doesn't end by itself. It lasts until a reviewer accepts or hands back, and its end
   date is fixed when it begins.
 - A service keeps only its current status, with who gave it and why. There's no history.
+- A reopened service keeps its rulings until it's revised. Nobody is notified of a reopening: it's in
+  the reply to the owner, and in the service's report.

@@ -83,18 +83,17 @@ fn register(engineer: Engineer, request: Request, new: NewComponent) -> Response
 }
 
 data NewFigure is Json { availability_percent: Percent }
+data Confirmation is Json { component: ComponentView, reopened: List<Text> }
 
 fn confirm(engineer: Engineer, request: Request, name: Name, new: NewFigure) -> Response {
   database.write(request, engineer.caller, (state, tx) => {
-    var component = error.found(state.components.get(name))
-    if component.owner.id != tx.user_id {
+    if error.found(state.components.get(name)).owner.id != tx.user_id {
       fail error.forbidden("only a component's owner confirms its figure", code: "not_owner")
     }
 
-    component.figure = new.availability_percent
-    component.confirmed = person.signature(tx)
-    state.components.put(name, component)
-    http.json_of(200, view(name, component))
+    reopened = state.confirm_figure(name, new.availability_percent, person.signature(tx))
+    component = state.components.get(name) else panic("it was found above")
+    http.json_of(200, Confirmation { component: view(name, component), reopened })
   })
 }
 

@@ -52,7 +52,7 @@ test "an admin transfers a component, and its figure stays confirmed" {
     expect admin().put("/components/db/owner", `{"owner":"newcomer"}`).status() == 400
     expect admin().put("/components/db/owner", `{"owner":"dev"}`).text_at("confirmed.by") == "olga"
     expect set_figure(olga, "db", 98).status() == 403
-    expect set_figure(dev, "db", 98).text_at("confirmed.by") == "dev"
+    expect set_figure(dev, "db", 98).text_at("component.confirmed.by") == "dev"
   })
 }
 

@@ -19,6 +19,8 @@ data StatusDetails is Json {
   at: Moment? = none,
   ends: Moment? = none,
   reason: Text? = none,
+  component: Name? = none,
+  lowered_to_percent: Percent? = none,
 }
 
 data Report {
@@ -87,6 +89,11 @@ fn details_of(status: Status) -> StatusDetails {
     :probation(probation) => StatusDetails { ..signed(probation.started), ends: probation.ends }
     :accepted(signature) => signed(signature)
     :handed_back(handback) => StatusDetails { ..signed(handback.signed), reason: handback.reason }
+    :reopened(reopening) => StatusDetails {
+      ..signed(reopening.signed),
+      component: reopening.component,
+      lowered_to_percent: reopening.figure,
+    }
   }
 }
 

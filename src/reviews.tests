@@ -1,7 +1,9 @@
+import tasks
 import server/scenarios { kill, move_clock, start }
 import ./scenes {
-  Cast, admin, begin_probation, give_back, probation_length, shop_in_probation, take_over,
-  give_role, register, revise, rule_on, set_figure, shared_database, shop_in_review, with_server,
+  Cast, admin, shop_accepted, submit, begin_probation, give_back, probation_length,
+  shop_in_probation, take_over, give_role, register, revise, rule_on, set_figure, shared_database,
+  shop_in_review, with_server,
 }
 
 with scenarios
@@ -116,5 +118,76 @@ test "after a handback, the developer can ask again from the start" {
     expect begin_probation(rita, "shop").text_at("error") == "wrong_status"
     expect revise(dev, "shop", 99, shared_database).text_at("status") == "in_review"
     expect begin_probation(rita, "shop", revision: 2).text_at("error") == "not_ready"
+  })
+}
+
+test "lowering a figure reopens just the acceptances that it no longer supports" {
+  with_server(() => {
+    Cast { dev, olga, rita } = shop_accepted()
+    for (name, model) in [("blog", `{"components":["db"]}`), ("wiki", `{"components":["east"]}`)] {
+      weak_point = submit(dev, name, 99, model).text_at("weak_points.0.component")
+      expect rule_on(rita, name, weak_point, "tolerated").status() == 200
+      expect begin_probation(rita, name).status() == 200
+    }
+
+    move_clock(probation_length)
+    for name in ["blog", "wiki"] { expect take_over(rita, name).status() == 200 }
+    expect set_figure(olga, "db", 99.99).json_at("reopened") == "[]"
+    expect set_figure(olga, "db", 99.9).json_at("reopened") == "[]"
+    expect set_figure(olga, "db", 99.899999).json_at("reopened") == `["shop"]`
+    expect set_figure(olga, "db", 0).json_at("reopened") == `["blog"]`
+    expect dev.get("/services/wiki").text_at("status") == "accepted"
+
+    shop = dev.get("/services/shop")
+    expect shop.text_at("status") == "reopened" and shop.text_at("status_details.component") == "db"
+    expect shop.json_at("status_details.lowered_to_percent") == "99.899999"
+  })
+}
+
+test "a reopened service needs a new probation, even if the figure goes back up" {
+  with_server(() => {
+    Cast { dev, olga, rita } = shop_accepted()
+    expect set_figure(olga, "west", 98).json_at("reopened") == `["shop"]`
+    expect begin_probation(rita, "shop").text_at("error") == "not_ready"
+    expect set_figure(olga, "west", 99).status() == 200
+    expect dev.get("/services/shop").text_at("status") == "reopened"
+    expect take_over(rita, "shop").text_at("error") == "wrong_status"
+    expect begin_probation(rita, "shop").status() == 200
+    move_clock(probation_length)
+    expect take_over(rita, "shop").text_at("status") == "accepted"
+  })
+}
+
+test "a reopened service can be revised or handed back" {
+  with_server(() => {
+    Cast { dev, olga, rita } = shop_accepted()
+    expect set_figure(olga, "db", 99).status() == 200
+    expect revise(dev, "shop", 98, shared_database).text_at("status") == "reopened"
+    expect give_back(rita, "shop").text_at("status") == "handed_back"
+  })
+}
+
+test "an acceptance that races a lower figure is refused or reopened" {
+  with_server(() => {
+    Cast { dev, olga, rita } = shop_in_probation()
+    move_clock(probation_length)
+    (acceptance, lowering) = simulate(
+      only: [],
+      () => tasks.all(() => take_over(rita, "shop"), () => set_figure(olga, "db", 99)),
+    )
+    expect lowering.status() == 200
+    expected = if acceptance.status() == 200 { "reopened" } else { "probation" }
+    expect dev.get("/services/shop").text_at("status") == expected
+  })
+}
+
+test "whatever fails, a lower figure and its reopening are saved together" {
+  with_server(() => {
+    Cast { dev, olga, .. } = shop_accepted()
+    reply = simulate(() => set_figure(olga, "db", 99))
+    is_lowered = dev.get("/components/db").json_at("availability_percent") == "99.000000"
+    if reply.end is :status(200) { expect is_lowered }
+    expect dev.get("/services/shop").text_at("status")
+      == if is_lowered { "reopened" } else { "accepted" }
   })
 }

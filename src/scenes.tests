@@ -1,6 +1,6 @@
 // Helpers for the tests that run the real server on a simulated network, disk and clock.
 import json
-import server/scenarios { Reply, TestClient, anonymous, as_user }
+import server/scenarios { Reply, TestClient, anonymous, as_user, move_clock }
 import ./main
 import ./percent { Percent }
 
@@ -106,5 +106,12 @@ pub fn shop_in_probation() -> Cast {
   cast = shop_in_review()
   expect rule_on(cast.rita, "shop", "db", "tolerated").status() == 200
   expect begin_probation(cast.rita, "shop").text_at("status") == "probation"
+  cast
+}
+
+pub fn shop_accepted() -> Cast {
+  cast = shop_in_probation()
+  move_clock(probation_length)
+  expect take_over(cast.rita, "shop").text_at("status") == "accepted"
   cast
 }

@@ -2,6 +2,7 @@
 import error
 import json { Json }
 import unicode
+import server/store
 import ./component { Catalog }
 import ./design { Design }
 import ./model { works }
@@ -24,10 +25,18 @@ pub data Ruling { verdict: Verdict, reason: Reason, signed: Signature }
 pub data Probation { started: Signature, ends: Moment }
 pub data Handback { reason: Reason, signed: Signature }
 
-pub type Status = in_review | probation(Probation) | accepted(Signature) | handed_back(Handback)
+// The change of figure that ended an acceptance.
+pub data Reopening { component: Name, figure: Percent, signed: Signature }
+
+pub type Status =
+  | in_review
+  | probation(Probation)
+  | accepted(Signature)
+  | handed_back(Handback)
+  | reopened(Reopening)
 
 // A status without its details.
-pub type Stage = in_review | probation | accepted | handed_back
+pub type Stage = in_review | probation | accepted | handed_back | reopened
 pub Stage is Json
 
 pub fn Status.stage(self) -> Stage {
@@ -36,6 +45,7 @@ pub fn Status.stage(self) -> Stage {
     :probation(_) => :probation
     :accepted(_) => :accepted
     :handed_back(_) => :handed_back
+    :reopened(_) => :reopened
   }
 }
 
@@ -46,6 +56,7 @@ table allows(stage: Stage, action: Action) -> Bool {
   :probation   | :rule or :accept or :hand_back       => true
   :accepted    | :hand_back                           => true
   :handed_back | :revise                              => true
+  :reopened    | :revise or :rule or :start_probation or :hand_back => true
   _            | _                                    => false
 }
 
@@ -55,6 +66,26 @@ pub data Service {
   status: Status = :in_review,
   revision: Int = 1,
   rulings: Map<Name, Ruling> = Map(),  // These are on the weak points of this revision.
+}
+
+// `accepted_on` finds the accepted services that depend on a component.
+pub data ServiceIndexes { accepted_on: store.Index<Text> }
+
+pub ServiceIndexes is store.Indexes<Text, Service> {
+  fn add_keys(edit self, _name: Text, service: Service) {
+    claim every name: Text {
+      @accepted_on.has(name) == ((old @accepted_on).has(name) or service.is_accepted_on(name))
+    }
+
+    if service.status is not :accepted(_) { return }
+    for component in service.proposal.design.names { @accepted_on.add(component) }
+  }
+}
+
+pub type Services = store.Table<Text, Service, store.InMemory, ServiceIndexes>
+
+pub spec fn Service.is_accepted_on(self, component: Text) -> Bool {
+  @status is :accepted(_) and any name in @proposal.design.names { name == component }
 }
 
 // Someone who wrote the proposal still can't review it once the service has a new developer.

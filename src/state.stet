@@ -3,16 +3,55 @@ import server/saved_state { Tx }
 import server/store
 import ./access
 import ./component { Catalog, Component }
-import ./service { Service }
+import ./name { Name }
+import ./percent { Percent }
+import ./person { Signature }
+import ./service { Reopening, Service, Services }
 
-pub type State {
-  pub components: Catalog = store.Table(),
-  pub services: store.Table<Text, Service> = store.Table(),
-}
+pub type State { pub components: Catalog = store.Table(), pub services: Services = store.Table() }
 
 pub State is store.Tables
 
 pub const database = saved_state.Database<State>.new()
+
+// Saves an owner's figure, and reopens each acceptance that it no longer supports. Returns the
+// names of those services.
+pub fn State.confirm_figure(
+  edit self,
+  name: Name,
+  figure: Percent,
+  signed: Signature,
+) -> List<Text> {
+  require @components.has(name)
+  claim every key: Text {
+    if @services.row(key) is some(service) and service.is_accepted_on(name) {
+      service.is_supported(@components)
+    }
+  }
+
+  _ = @components.update(name, component => {
+    component.figure = figure
+    component.confirmed = signed
+  })
+
+  var reopened = List<Text>()
+  dependents = @services.all_with_key(it => it.accepted_on, name).keys()
+  for done, key in dependents {
+    invariant every other: Text {
+      if @services.row(other) is some(row) and row.is_accepted_on(name) {
+        dependents[done..].has(other) or row.is_supported(@components)
+      }
+    }
+
+    var service = @services.get(key) else panic("an index lists only rows that exist")
+    if service.is_supported(@components) { continue }
+    service.status = :reopened(Reopening { component: name, figure, signed })
+    @services.put(key, service)
+    reopened.push(key)
+  }
+
+  reopened
+}
 
 pub State is saved_state.Stored {
   keeps_members = true
@@ -83,6 +122,23 @@ pub State is saved_state.Stored {
     )
     kept_only_ready = tx.keeps_rule("a service is accepted only if it's ready", only_ready)
     proved require kept_only_ready
+
+    still_supported = components.all_changes(
+      before.components,
+      (name, was, now) => was is none
+        or was?.figure == now?.figure
+        or after.supports_acceptances_on(name),
+    )
+    kept_still_supported =
+      tx.keeps_rule("no acceptance outlasts the figures that support it", still_supported)
+    proved require kept_still_supported
+
+    with_cause = services.all_changes(
+      before.services,
+      (_, was, now) => has_cause_if_reopened(was, now, components),
+    )
+    kept_with_cause = tx.keeps_rule("only an unsupported acceptance is reopened", with_cause)
+    proved require kept_with_cause
   }
 }
 
@@ -103,7 +159,8 @@ fn respects_developer(before: Service?, after: Service?, user_id: Str) -> Bool {
 // Whether a service changed in a way that takes a reviewer.
 fn is_review(before: Service?, after: Service?) -> Bool {
   (some(was), some(now)) = (before, after) else return false
-  now.revision == was.revision and (now.rulings != was.rulings or now.status != was.status)
+  is_decided = now.status != was.status and now.status is not :reopened(_)
+  now.revision == was.revision and (now.rulings != was.rulings or is_decided)
 }
 
 fn respects_probation(before: Service?, after: Service?, time: Moment) -> Bool {
@@ -122,4 +179,17 @@ fn respects_probation(before: Service?, after: Service?, time: Moment) -> Bool {
 fn is_ready_if_accepted(before: Service?, after: Service?, components: Catalog) -> Bool {
   now = after else return true
   now.status is not :accepted(_) or before?.status == now.status or now.is_ready(components)
+}
+
+fn State.supports_acceptances_on(self, component: Text) -> Bool {
+  @services
+    .all_with_key(it => it.accepted_on, component)
+    .values()
+    .all(service => service.is_supported(@components))
+}
+
+fn has_cause_if_reopened(before: Service?, after: Service?, components: Catalog) -> Bool {
+  (some(was), some(now)) = (before, after) else return true
+  if now.status is not :reopened(_) or now.status == was.status { return true }
+  was.status is :accepted(_) and not was.is_supported(components)
 }

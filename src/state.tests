@@ -161,3 +161,22 @@ test "a service is accepted only if it's ready" {
 
   expect broken_by_accepting(before) == "a service is accepted only if it's ready"
 }
+
+test "no acceptance outlasts the figures that support it" {
+  before = with_shop_in(:accepted(signed(rita)))
+  figure: Percent = each(99, 98.999999)
+  broken = broken_rule(before, olga, :engineer, state => {
+    expect state.components.update("db", db => db.figure = figure)
+  })
+
+  expect broken
+    == if figure < 99 { some("no acceptance outlasts the figures that support it") } else { none }
+}
+
+test "only an unsupported acceptance is reopened" {
+  reopened = Status.reopened(Reopening { component: "db", figure: 99.9, signed: signed(olga) })
+  for before in [with_shop(), with_shop_in(:accepted(signed(rita)))] {
+    expect broken_by_shop(before, olga, :engineer, shop => shop.status = reopened)
+      == "only an unsupported acceptance is reopened"
+  }
+}
