@@ -9,6 +9,17 @@ import ./percent { Percent }
 import ./person { Signature, SignatureView }
 import ./service { Obstacles, Service, Stage, Status, Verdict }
 
+pub data Summary is Json { name: Text, developer: Text, status: Stage, promise_percent: Percent }
+
+pub fn summary(name: Str, service: Service) -> Summary {
+  Summary {
+    name,
+    developer: service.developer.name,
+    status: service.status.stage(),
+    promise_percent: service.proposal.promise,
+  }
+}
+
 data RulingView is Json { verdict: Verdict, reason: Text, by: Text, at: Moment }
 data WeakPoint { component: Name, ruling: RulingView? }
 WeakPoint is Json { writes_null = true }

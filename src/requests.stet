@@ -1,23 +1,45 @@
 // The routes by which developers ask for support, and anyone follows a request.
 import error
 import json { Json }
-import server/http { Request, Response }
+import server/http { Request, Response, Staff }
 import server/verbs { Verbs }
 import ./access { Engineer }
 import ./component { Catalog }
 import ./design { Design }
 import ./model { Group }
 import ./name { Name }
+import ./paging { PageSize, usual_page_size }
 import ./percent { Percent }
 import ./person
-import ./report
-import ./service { Proposal, Service }
+import ./report { Summary, summary }
+import ./service { Proposal, Service, Stage }
 import ./state { database }
 
 pub fn add_routes(edit router: http.Router<Text>) {
+  router.read("GET /services", list)
   router.read("GET /services/:name", show)
   router.write("POST /services", submit)
   router.write("PUT /services/:name/proposal", revise)
+  router.write("PUT /services/:name/developer", transfer)
+}
+
+data Wanted is http.Query { status: Stage?, from: Text = "", limit: PageSize = usual_page_size }
+
+data ServicePage { services: List<Summary>, next: Text? }
+ServicePage is Json { writes_null = true }
+
+fn list(_: Engineer, request: Request, wanted: Wanted) -> ServicePage {
+  database.read(request, state => {
+    page = if wanted.status is some(stage) {
+      matching = state.services.all_with_key(it => it.stage, stage.name)
+      matching.page(wanted.from, wanted.limit, (name, service) => summary(name, service))
+    } else {
+      state.services.all()
+        .page(wanted.from, wanted.limit, (name, service) => summary(name, service))
+    }
+
+    ServicePage { services: page.items, next: page.next }
+  })
 }
 
 fn show(_: Engineer, request: Request, name: Name) -> Response {
@@ -60,6 +82,17 @@ fn revise(engineer: Engineer, request: Request, name: Name, new: NewProposal) ->
       design,
     })
 
+    state.services.put(name, service)
+    report.respond(200, name, service, state.components)
+  })
+}
+
+data NewDeveloper is Json { developer: Text }
+
+fn transfer(admin: Staff<Text>, request: Request, name: Name, new: NewDeveloper) -> Response {
+  database.write(request, admin, (state, tx) => {
+    var service = error.found(state.services.get(name))
+    service.developer = person.named(tx, "developer", new.developer)
     state.services.put(name, service)
     report.respond(200, name, service, state.components)
   })

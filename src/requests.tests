@@ -1,5 +1,8 @@
 import server/scenarios { kill, start }
-import ./scenes { engineer, provide, set_figure, shared_database, with_server }
+import ./scenes {
+  Cast, admin, give_role, rule_on, shop_accepted, shop_in_review, engineer, provide, set_figure,
+  shared_database, with_server,
+}
 
 with scenarios
 
@@ -39,5 +42,37 @@ test "a bad model is refused, with the reason" {
     }
 
     expect dev.get("/services/shop").status() == 404
+  })
+}
+
+test "services are listed in pages, and by status" {
+  with_server(() => {
+    Cast { dev, olga, .. } = shop_accepted()
+    expect scenes.submit(dev, "blog", 99, shared_database).status() == 201
+    first = dev.get("/services?limit=1")
+    expect first.json_at("services")
+      == `[{"name":"blog","developer":"dev","status":"in_review","promise_percent":99.000000}]`
+    expect dev.get("/services?from={first.text_at("next")}").text_at("services.0.name") == "shop"
+
+    expect dev.get("/services?status=reopened").int_at("services.size") == 0
+    expect set_figure(olga, "db", 50).status() == 200
+    expect dev.get("/services?status=reopened").text_at("services.0.name") == "shop"
+    expect dev.get("/services?status=accepted").int_at("services.size") == 0
+    expect dev.get("/services?status=lost").status() == 400
+  })
+}
+
+test "an admin transfers a service, and then neither developer can review it" {
+  with_server(() => {
+    Cast { dev, rita, .. } = shop_in_review()
+    expect rita.put("/services/shop/developer", `{"developer":"rita"}`).status() == 403
+    expect admin().put("/services/shop/developer", `{"developer":"rita"}`).status() == 200
+    expect give_role(admin(), "dev", "reviewer").status() == 204
+    for client in [dev, rita] {
+      expect rule_on(client, "shop", "db", "tolerated").text_at("error") == "own_service"
+    }
+
+    expect scenes.revise(dev, "shop", 99, shared_database).status() == 403
+    expect scenes.revise(rita, "shop", 99, shared_database).status() == 200
   })
 }

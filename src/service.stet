@@ -69,7 +69,7 @@ pub data Service {
 }
 
 // `accepted_on` finds the accepted services that depend on a component.
-pub data ServiceIndexes { accepted_on: store.Index<Text> }
+pub data ServiceIndexes { stage: store.Index<Text>, accepted_on: store.Index<Text> }
 
 pub ServiceIndexes is store.Indexes<Text, Service> {
   fn add_keys(edit self, _name: Text, service: Service) {
@@ -77,6 +77,7 @@ pub ServiceIndexes is store.Indexes<Text, Service> {
       @accepted_on.has(name) == ((old @accepted_on).has(name) or service.is_accepted_on(name))
     }
 
+    @stage.add(service.status.stage().name)
     if service.status is not :accepted(_) { return }
     for component in service.proposal.design.names { @accepted_on.add(component) }
   }

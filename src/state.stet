@@ -97,6 +97,15 @@ pub State is saved_state.Stored {
     )
     proved require kept_only_developers
 
+    same_developers = services.all_changes(
+      before.services,
+      (_, was, now) => was is none or was?.developer == now?.developer,
+    )
+    tx.guard_rule(
+      "only an admin transfers a service",
+      same_developers or tx.role >= access.admin_rank,
+    )
+
     independent = services.all_changes(
       before.services,
       (_, was, now) => not is_review(was, now)

@@ -180,3 +180,9 @@ test "only an unsupported acceptance is reopened" {
       == "only an unsupported acceptance is reopened"
   }
 }
+
+test "only an admin transfers a service" {
+  expect broken_by_shop(with_shop(), rita, :admin, shop => shop.developer = olga) is none
+  expect broken_by_shop(with_shop(), rita, :reviewer, shop => shop.developer = olga)
+    == "only an admin transfers a service"
+}
