@@ -1,0 +1,65 @@
+// Tests of the whole server, which find each route by themselves.
+import json
+import server/access_test { Customer }
+import server/request_search
+import server/scenarios { move_clock }
+import ./percent { Percent }
+import ./scenes {
+  admin, begin_probation, engineer, give_back, probation_length, provide, reviewer, revise, rule_on,
+  set_figure, sign_up, submit, take_over, with_server,
+}
+
+with scenarios
+
+// Takes one service through every status, and leaves another accepted, so that generated requests
+// have a working example of each route.
+fn set_up_team(name: Str) -> Customer {
+  (root, dev, rita) = (admin(), engineer("{name}-dev"), reviewer("{name}-reviewer"))
+  (db, shop, blog) = ("{name}-db", "{name}-shop", "{name}-blog")
+  model = `{"at_least":1,"components":["DB"],"groups":[{"components":["DB"]}]}`.replace("DB", db)
+  provide(dev, [db], 99.9)
+  for (service, promise) in [(shop, Percent(99.9)), (blog, Percent(99))] {
+    expect submit(dev, service, promise, model).status() == 201
+    expect rule_on(rita, service, db, "tolerated").status() == 200
+    expect begin_probation(rita, service).status() == 200
+  }
+
+  move_clock(probation_length)
+  for service in [shop, blog] { expect take_over(rita, service).status() == 200 }
+  expect set_figure(dev, db, 99.5).status() == 200
+  expect give_back(rita, shop).status() == 200
+  expect revise(dev, shop, 99, model).status() == 200
+  expect root.put("/components/{db}/owner", json.object().put("owner", dev.name).finish()).status()
+    == 200
+  expect root.put("/services/{shop}/developer", json.object().put("developer", dev.name).finish())
+      .status()
+    == 200
+
+  (newcomer, spare) = (sign_up("{name}-newcomer"), engineer("{name}-spare"))
+  provide(spare, ["{name}-cache"], 99)
+  Customer {
+    people: [root, rita, dev, newcomer],
+    refused: [
+      (newcomer, "/* except /join /login /logout /healthz"),
+      (dev, "/services/:name/rulings/:component"),
+      (dev, "POST /services/:name/*"),
+      (rita, "/members/*"),
+      (rita, "/components/:name/owner"),
+      (rita, "/services/:name/developer"),
+    ],
+    leavers: [
+      (spare, root.new_request("PUT", "/members/{spare.name}/role", `{"role":"newcomer"}`)),
+    ],
+  }
+}
+
+// Everyone who has been let in shares the records, so this tests strangers and the roles.
+test "each route refuses those who lack its role" {
+  set_time_limit(5m)
+  access_test.run(with_server, set_up_team, [:shared("/*")])
+}
+
+test "no sequence of requests breaks a rule or gets a 500" (seed: request_search.Seed) {
+  set_time_limit(5m)
+  request_search.run(with_server, seed, set_up_team)
+}
