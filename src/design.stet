@@ -11,7 +11,7 @@ import ./percent { Percent }
 const max_components = 32
 const max_total_size = 200
 const max_depth_of_groups = 16
-const max_forks = 4_096  // That's enough for any model of twelve components.
+const max_forks = 2_048  // That's enough for any model of eleven components.
 
 // Only `Design.new` makes one, so the diagram is always that of the model.
 pub type Design { pub readonly model: Group, pub readonly names: List<Name>, diagram: Diagram }

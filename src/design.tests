@@ -31,5 +31,17 @@ fn tangle(count: Size) -> Group {
 }
 
 test "a model is refused if its diagram would be too large" {
-  expect fits(tangle(10)) and not fits(tangle(16))
+  expect fits(tangle(9)) and not fits(tangle(16))
+}
+
+test "eight tiers across three zones fit, with each zone's power and network shared" {
+  tiers = List.filled_by(8, tier => {
+    replicas = List.filled_by(3, zone => Group {
+      components: [Name("power{zone}"), Name("net{zone}"), Name("tier{tier}-{zone}")],
+    })
+
+    Group { at_least: 2, groups: replicas }
+  })
+
+  expect fits(Group { components: ["dns", "balancer"], groups: tiers })
 }

@@ -14,6 +14,10 @@ pub State is store.Tables
 
 pub const database = saved_state.Database<State>.new()
 
+// Confirming a figure weighs each accepted service that depends on it, all in one change, and the
+// store gives a change about a second. This leaves room to spare, even with the largest models.
+const max_accepted_on_component = 250
+
 // Saves an owner's figure, and reopens each acceptance that it no longer supports. Returns the
 // names of those services.
 pub fn State.confirm_figure(
@@ -148,6 +152,16 @@ pub State is saved_state.Stored {
     )
     kept_with_cause = tx.keeps_rule("only an unsupported acceptance is reopened", with_cause)
     proved require kept_with_cause
+
+    within_quota = services.all_changes(
+      before.services,
+      (_, _, now) => now is not some(service) or after.has_room_for(service),
+    )
+    tx.guard_rule(
+      "a component has a limited number of accepted dependents",
+      within_quota,
+      message: "At most 250 accepted services may depend on one component.",
+    )
   }
 }
 
@@ -201,4 +215,11 @@ fn has_cause_if_reopened(before: Service?, after: Service?, components: Catalog)
   (some(was), some(now)) = (before, after) else return true
   if now.status is not :reopened(_) or now.status == was.status { return true }
   was.status is :accepted(_) and not was.is_supported(components)
+}
+
+fn State.has_room_for(self, service: Service) -> Bool {
+  service.status is not :accepted(_)
+    or service.proposal.design.names.all(
+      name => @services.count_by(it => it.accepted_on, name) <= max_accepted_on_component
+    )
 }

@@ -186,3 +186,12 @@ test "only an admin transfers a service" {
   expect broken_by_shop(with_shop(), rita, :reviewer, shop => shop.developer = olga)
     == "only an admin transfers a service"
 }
+
+test "at most 250 accepted services depend on one component" {
+  var before = with_probation_left(0s)
+  accepted = Service { ..service_on("db", 99), status: :accepted(signed(rita)) }
+  for i in 0..249 { before.services.insert("other{i}", accepted) }
+  expect broken_by_accepting(before) is none
+  before.services.insert("another", accepted)
+  expect broken_by_accepting(before) == "At most 250 accepted services may depend on one component."
+}

@@ -1,14 +1,21 @@
-// Tries the built server on real sockets and files. PROGRAM is its path, and URL its address.
+// Runs the largest change that the limits allow through the built server: one lower figure that
+// reopens as many services as may depend on it, each with a model at the limits. PROGRAM is the
+// server's path, and URL its address.
 import exec
 import json { Json }
 import settings
+import tasks
 import unix
 import web
 
 data Login is Json { name: Text, password: Text }
 data Joined is Json { token: Text }
+data WeakPoint is Json { component: Text }
+data Report is Json { status: Text, weak_points: List<WeakPoint> }
+data Confirmation is Json { reopened: List<Text> }
 
 const password = "a long password"
+const service_count = 250
 
 // Starts the server, and waits until it says that it's ready.
 fn start() -> exec.Child {
@@ -16,6 +23,7 @@ fn start() -> exec.Child {
   variables: List<exec.EnvVar> = [
     exec.EnvVar { name: "ADMIN_NAME", value: "root" },
     exec.EnvVar { name: "ADMIN_PASSWORD", value: password },
+    exec.EnvVar { name: "PROBATION", value: "0" },
   ]
 
   options = exec.Start {
@@ -30,20 +38,83 @@ fn start() -> exec.Child {
   server
 }
 
-fn main() {
+fn sign_in(path: Url, name: Str) -> web.Client {
   url = settings.url("URL") else panic("URL isn't set")
-  var api = web.Client { site: web.site(url) }, server = start()
-  login = Login { name: "root", password }
-  token = api.post_json<Joined>("/login", json.encode(login)).token
+  var api = web.Client { site: web.site(url) }
+  token = api.post_json<Joined>(path, json.encode(Login { name, password })).token
   api.auth = web.bearer_from_secret(copy token, url)
-  component = `{"name":"db","availability_percent":99.9}`
-  _ = api.post_json<json.Tree>("/components", component)
+  api
+}
 
-  // The component is really on the disk.
+fn put(api: web.Client, path: Url, body: json.Whole) -> List<u8> {
+  api.request(path, web.Request { method: "PUT", body: :json(body) }).body
+}
+
+fn set_figure(owner: web.Client, component: Str, figure: F64) -> Confirmation {
+  body = json.object().put("availability_percent", figure).finish()
+  json.decode<Confirmation>(put(owner, "/components/{component}/figure", body))
+}
+
+data Group is Json { at_least: Int? = none, components: List<Text> = [], groups: List<Group> = [] }
+
+// Nine feeds and nine racks are tangled, so that the diagram has most of its forks above the other
+// components' layers, where the numbers are longest. Repeats bring the model's size to 200.
+fn largest_model(names: [Text]) -> Group {
+  pairs = List.filled_by(9, i => Group { components: [names[i], names[9 + i]] })
+  Group {
+    groups: [
+      Group { at_least: 1, components: copy names[..9] },
+      Group { at_least: 1, groups: pairs },
+      Group { components: copy names[18..] },
+      Group { at_least: 1, components: List.filled(146, names[31]) },
+    ],
+  }
+}
+
+fn take_to_acceptance(developer: web.Client, reviewer: web.Client, name: Str, model: Group) {
+  body = json.encode_deep(NewService { name, promise_percent: 99, model })
+  ruling = json.object()
+    .put("revision", 1)
+    .put("verdict", "tolerated")
+    .put("reason", "x".repeat(4_000))
+    .finish()
+  for weak_point in developer.post_json<Report>("/services", body).weak_points {
+    _ = put(reviewer, "/services/{name}/rulings/{weak_point.component}", ruling)
+  }
+
+  _ = reviewer.post_json<Report>("/services/{name}/probation", `{"revision":1}`)
+  _ = reviewer.post("/services/{name}/acceptance", :empty)
+}
+
+data NewService is Json { name: Text, promise_percent: Int, model: Group }
+
+fn main() {
+  var server = start()
+  (root, dev) = (sign_in("/login", "root"), sign_in("/join", "dev"))
+  _ = put(root, "/members/dev/role", `{"role":"engineer"}`)
+  names = List.filled_by(32, i => i.zero_pad(64))
+  for name in names {
+    _ = dev.post(
+      "/components",
+      :json(json.object().put("name", name).put("availability_percent", 99).finish()),
+    )
+    _ = set_figure(dev, name, 99.999997)
+  }
+
+  model = largest_model(names)
+  _ = tasks.map_index(
+    service_count,
+    max_tasks: 3,
+    i => take_to_acceptance(dev, root, "service{i}", model),
+  )
+
+  if not set_figure(dev, names[31], 99.9).reopened.is_empty() { panic("a service was reopened") }
+  if set_figure(dev, names[31], 50).reopened.size != service_count { panic("one wasn't reopened") }
+
+  // The reopening is really on the disk.
   _ = exec.stop(server, :kill, 0s)
   server = start()
-  again = api.send("/components", web.Request { method: "POST", body: :json(component) })
-  if again.status() != 409 { panic("the component is lost") }
+  if dev.get_json<Report>("/services/service0").status != "reopened" { panic("the change is lost") }
 
   // On Windows, :term is a kill.
   stopped = exec.stop(server, :term, 10s)
