@@ -19,6 +19,7 @@ pub Design is store.Row
 
 pub spec fn Design.is_sound(self) -> Bool {
   @diagram.is_of(@model, @names)
+    and every i, name in @names { not @names[..i].has(name) }
     and every name: Name { @names.has(name) == depends_on(@model, name) }
 }
 

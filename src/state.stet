@@ -60,6 +60,8 @@ pub fn State.confirm_figure(
 pub State is saved_state.Stored {
   keeps_members = true
 
+  // Every rule is checked on every change. Those with a `proved require` are proved too. The
+  // prover doesn't know a caller's role, so the rules about roles are only checked.
   fn rules(before: State, after: State, edit tx: Tx) {
     // A new table won't compile until it's listed here.
     State { components, services } = after
@@ -182,8 +184,14 @@ fn respects_developer(before: Service?, after: Service?, user_id: Str) -> Bool {
 // Whether a service changed in a way that takes a reviewer.
 fn is_review(before: Service?, after: Service?) -> Bool {
   (some(was), some(now)) = (before, after) else return false
-  is_decided = now.status != was.status and now.status is not :reopened(_)
-  now.revision == was.revision and (now.rulings != was.rulings or is_decided)
+  is_revised = now.revision != was.revision
+  is_decided = match (was.status, now.status) {
+    (:accepted(_), :reopened(_)) => false
+    (:handed_back(_), :in_review) => not is_revised
+    else => now.status != was.status
+  }
+
+  is_decided or (not is_revised and now.rulings != was.rulings)
 }
 
 fn respects_probation(before: Service?, after: Service?, time: Moment) -> Bool {

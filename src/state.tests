@@ -176,7 +176,7 @@ test "no acceptance outlasts the figures that support it" {
 test "only an unsupported acceptance is reopened" {
   reopened = Status.reopened(Reopening { component: "db", figure: 99.9, signed: signed(olga) })
   for before in [with_shop(), with_shop_in(:accepted(signed(rita)))] {
-    expect broken_by_shop(before, olga, :engineer, shop => shop.status = reopened)
+    expect broken_by_shop(before, olga, :reviewer, shop => shop.status = reopened)
       == "only an unsupported acceptance is reopened"
   }
 }
@@ -194,4 +194,11 @@ test "at most 250 accepted services depend on one component" {
   expect broken_by_accepting(before) is none
   before.services.insert("another", accepted)
   expect broken_by_accepting(before) == "At most 250 accepted services may depend on one component."
+}
+
+test "a developer can't start a probation along with a revision" {
+  probation = Status.probation(Probation { started: signed(dev), ends: Moment.epoch() })
+  revised = Service { ..service_on("db", 99), revision: 2, status: probation }
+  expect broken_by_shop(with_shop(), dev, :reviewer, shop => shop = revised)
+    == "nobody reviews their own service"
 }
