@@ -1,7 +1,101 @@
 # Taking Over the Pager
 
-An HTTP service that reviews a team's request for operational support, by calculating whether its
-dependencies can sustain the availability that it promises.
+An HTTP service that reviews a team's request for operational support. A developer describes what
+their service depends on, and the availability that it promises. The server calculates what those
+dependencies can sustain, and lists each single point of failure. Owners confirm their components'
+figures, a reviewer rules on the weak points, and a probation ends in acceptance or handback.
+
+    in_review ──▶ probation ──▶ accepted ──(a lower figure)──▶ reopened ──▶ probation again
+        ▲             │             │                              │
+        └─(revised)─ handed_back ◀──┴──────────────────────────────┘
+
+## Running it
 
     stet build
-    tmp/main
+    ADMIN_NAME=root ADMIN_PASSWORD='a long password' PROBATION=2s tmp/main
+
+`PROBATION` is how long a probation lasts, and is `30d` unless it's set. `HOST` and `PORT` default to
+127.0.0.1:8080, and the data is kept in the folder `DATA`, or else in data/.
+
+In another shell, Ann asks for support, and the admin acts as her reviewer:
+
+    api() { curl -s -X "$2" "127.0.0.1:8080$3" -H "Authorization: Bearer $1" ${4:+--json "$4"}; echo; }
+    token() { curl -s "127.0.0.1:8080$1" -d "name=$2&password=a+long+password" | sed 's/.*"token":"\([^"]*\)".*/\1/'; }
+    root=$(token /login root) ann=$(token /join ann)
+    api $root PUT /members/ann/role '{"role":"engineer"}'
+    for name in east west db; do
+      api $ann POST /components '{"name":"'$name'","availability_percent":99.9}'
+      api $ann PUT /components/$name/figure '{"availability_percent":99.9}'
+    done
+
+    # Either server will do, but both use db. So db is a weak point, and the result is 99.8999%.
+    api $ann POST /services '{"name":"shop","promise_percent":99.8,"model":
+      {"at_least":1,"groups":[{"components":["east","db"]},{"components":["west","db"]}]}}'
+    api $root PUT /services/shop/rulings/db '{"revision":1,"verdict":"tolerated","reason":"Restores are rehearsed."}'
+    api $root POST /services/shop/probation '{"revision":1}'
+    sleep 2
+    api $root POST /services/shop/acceptance
+    api $ann PUT /components/db/figure '{"availability_percent":99.5}'  # "reopened":["shop"]
+
+## The API
+
+A model is a group of `components` and inner `groups`. It works while `at_least` of them do, or all
+of them if that's left out. So two of three is `{"at_least":2,"components":["a","b","c"]}`. Different
+components are taken to fail independently. Percentages have up to six decimal places, and names have
+lower-case letters, digits, hyphens and underscores.
+
+Anyone can join, but sees nothing until the admin gives them a role. The roles are `newcomer`,
+`engineer`, `reviewer` and admin, and each includes those before it.
+
+| Request | Who | Body or query |
+|-|-|-|
+| `POST /join`, `POST /login` | anyone | `name`, `password`. Send the reply's `token` as a bearer token |
+| `POST /logout` | a member | |
+| `PUT /members/:name/role` | admin | `role` |
+| `POST /components` | engineer | `name`, an estimated `availability_percent`, and `owner` if it's someone else |
+| `PUT /components/:name/figure` | its owner | `availability_percent`, which is then confirmed. The reply lists what was `reopened` |
+| `PUT /components/:name/owner` | admin | `owner` |
+| `GET /components`, `GET /components/:name` | engineer | `?owner=` |
+| `POST /services` | engineer | `name`, `promise_percent`, `model` |
+| `PUT /services/:name/proposal` | its developer | `promise_percent`, `model`. Not in probation, or while accepted |
+| `PUT /services/:name/developer` | admin | `developer` |
+| `GET /services`, `GET /services/:name` | engineer | `?status=` |
+| `PUT /services/:name/rulings/:component` | reviewer | the `revision` that was read, `verdict` (`tolerated` or `must_fix`), `reason` |
+| `POST /services/:name/probation` | reviewer | `revision` |
+| `POST /services/:name/acceptance` | reviewer | |
+| `POST /services/:name/handback` | reviewer | `reason` |
+| `GET /healthz` | anyone | |
+
+A service's report has its `status`, `availability_percent`, `weak_points` with their rulings, the
+components that are `shared` by backups, and the `obstacles` that block probation and acceptance. A
+list takes `limit`, and `from`, which is the last page's `next`. A refusal has an `error` code and a
+`message`. A write that repeats an `Idempotency-Key` header gets the first reply.
+
+A model may use 32 different components, list 200 components and groups, and nest 16 deep. One with
+over eleven components may also be refused if its sharing is very tangled. At most 250 accepted
+services may depend on one component.
+
+## What's proved, and what's only tested
+
+Proved, for every model:
+- The calculated availability is the sum of the chances of all the outages that the model survives,
+  with one chance of failing for each component, rounded down to six places.
+- The weak points are exactly the components whose failure alone stops the model.
+
+Proved for every route, and checked again as each change is saved:
+- A service is accepted only if its figures are all confirmed and support its promise, and every weak
+  point is tolerated.
+- It's accepted only from a probation whose end date has come. That date can't be moved, and the model
+  and promise can't change during probation or acceptance.
+- After a figure changes, each accepted service that uses it is still supported. Only an acceptance
+  that's unsupported is reopened.
+- Only a component's owner confirms or changes its figure. Only a service's developer revises it, and
+  that clears its rulings.
+- Nobody rules or decides on a service if they're its developer, or wrote its current proposal.
+
+Checked as each change is saved, and tested: that reviewing takes a reviewer, that transfers take an
+admin, that a model's components are registered, and the limit of 250.
+
+Only tested: the list of shared components, the replies' JSON, the limits on a model, that a
+probation gets the length in `PROBATION`, who may read, and surviving crashes and races. The proofs
+trust the server library's store and sign-in.
