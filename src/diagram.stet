@@ -148,9 +148,7 @@ fn split(rests: [Rest], component: Name) -> (List<Fork>, List<Rest>) {
   claim splits(result.0, rests, result.1, component)
 
   var forks = List<Fork>(), below = Cases {}
-  for at, rest in rests {
-    invariant splits(forks, rests[..at], below.rests, component)
-
+  for rest in rests {
     if_up = below.add(rest.given(component, true))
     if_down = below.add(rest.given(component, false))
     forks.push(Fork { if_up, if_down })

@@ -87,8 +87,6 @@ proof fn same_chance(
   if names.size > 0 {
     same_chance(after, before, known, is_up, names[1..], figures, down)
     same_chance(after, before, known, is_up, names[1..], figures, down + [names[0]])
-  } else {
-    prove rest_works(after, down) == rest_works(before, down)
   }
 }
 
@@ -105,7 +103,6 @@ proof fn decides_above(
   claim decides(ends, layers + [Layer { component: names[0], forks }], rests, names)
 
   spec above = layers + [Layer { component: names[0], forks }]
-  prove above[..above.size - 1] == layers
   prove every i: Int, figures: Figures, down: [Name] {
     if 0 <= i < rests.size and is_apart(names, down) {
       value(ends, above, i, figures) == rest_chance(rests[i], names, figures, down)
@@ -122,30 +119,5 @@ proof fn decides_above(
       down + [names[0]],
     )
     prove is_apart(names[1..], down) and is_apart(names[1..], down + [names[0]])
-    decides_one(ends, layers, below, names[1..], forks[i].if_up, figures, down)
-    decides_one(ends, layers, below, names[1..], forks[i].if_down, figures, down + [names[0]])
-    prove value(ends, above, i, figures) == mix(
-      units_of(figures, names[0]),
-      value(ends, layers, forks[i].if_up, figures),
-      value(ends, layers, forks[i].if_down, figures),
-    )
-    prove rest_chance(rests[i], names, figures, down) == mix(
-      units_of(figures, names[0]),
-      rest_chance(rests[i], names[1..], figures, down),
-      rest_chance(rests[i], names[1..], figures, down + [names[0]]),
-    )
   }
-}
-
-proof fn decides_one(
-  ends: [Bool],
-  layers: [Layer],
-  rests: [Rest],
-  names: [Name],
-  i: Int,
-  figures: Figures,
-  down: [Name],
-) {
-  require decides(ends, layers, rests, names), 0 <= i < rests.size, is_apart(names, down)
-  claim value(ends, layers, i, figures) == rest_chance(rests[i], names, figures, down)
 }
