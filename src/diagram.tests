@@ -1,5 +1,6 @@
 import json
 import random
+import ./plain { is_working, letters, plain_availability, random_group }
 
 fn availability_of(text: Str, figure: Percent) -> Percent {
   model = json.decode_strict<Group>(text)
@@ -31,54 +32,6 @@ test "nearly perfect is never rounded up to perfect" {
 test "a diagram may have just as many forks as it's allowed" {
   model = Group { at_least: 2, components: ["a", "b", "c"] }
   expect compile(model, 6) is not none and compile(model, 5) is none
-}
-
-// A plain version, which tries every outage. Bit i of `outage` says that letters[i] is down.
-const letters: List<Name> = ["a", "b", "c", "d", "e", "f", "g"]
-
-fn is_working(group: Group, outage: Int) -> Bool {
-  var working = 0, members = 0
-  for name in group.components {
-    members += 1
-    if ((outage >> (letters.find(name) else panic("it's a letter"))) & 1) == 0 { working += 1 }
-  }
-
-  for inner in group.groups {
-    members += 1
-    if is_working(inner, outage) { working += 1 }
-  }
-
-  working >= (group.at_least else members)
-}
-
-// The figures are whole percentages, so the total is out of 100^7, and fits in an Int.
-fn plain_availability(model: Group, percents: [Int]) -> Int {
-  var total = 0
-  for outage in 0..128 {
-    if not is_working(model, outage) { continue }
-    var product = 1
-    for i, percent in percents {
-      product *= if ((outage >> i) & 1) == 0 { percent } else { 100 - percent }
-    }
-
-    total += product
-  }
-
-  total / 1_000_000
-}
-
-fn random_group(edit rng: random.Rng, depth: Int) -> Group {
-  var components = List<Name>(), groups = List<Group>()
-  size = 1 + rng.below(4)
-  for _ in 0..size {
-    if depth > 0 and rng.below(2) == 0 {
-      groups.push(random_group(edit rng, depth - 1))
-    } else {
-      components.push(letters[rng.below(letters.size)])
-    }
-  }
-
-  Group { at_least: if rng.below(4) == 0 { none } else { 1 + rng.below(size) }, components, groups }
 }
 
 test "availability and weak points agree with trying every outage" (seed: u32) {

@@ -94,17 +94,101 @@ proof fn survives_others(group: Group, name: Name) {
 // `group` is that group's path in the model.
 pub data Sharing is Json { component: Name, group: Text }
 
-pub fn Group.sharing(self, path: Str = "model") -> List<Sharing> {
-  var found = List<Sharing>()
-  if @needed() < @size() {
-    used = @components + @groups.flat_map(inner => inner.names())
-    for component in @names() {
-      if used.count(name => name == component) > 1 {
-        found.push(Sharing { component, group: path })
-      }
+// Whether `sharing` is true of the group at `path`, or of one inside it.
+pub spec fn has_sharing(group: Group, path: [u8], sharing: Sharing) -> Bool {
+  (sharing.group.bytes == path and backups_share(group, sharing.component))
+    or any index in 0..group.groups.size {
+      has_sharing(group.groups[index], inner_path(path, index), sharing)
     }
+}
+
+spec fn inner_path(path: [u8], index: Int) -> [u8] {
+  path + ".groups[" + signed_decimal(index) + "]"
+}
+
+spec fn backups_share(group: Group, name: Name) -> Bool {
+  users = group.components.count(each => each == name)
+    + group.groups.count(inner => depends_on(inner, name))
+  users >= 2 and not needs_all(group)
+}
+
+spec fn needs_all(group: Group) -> Bool {
+  group.at_least is none or group.at_least == group.components.size + group.groups.size
+}
+
+// Whether the model asks for a component outright, with no backup at any level.
+pub spec fn needs_outright(group: Group, name: Name) -> Bool {
+  needs_all(group)
+    and (group.components.has(name) or any inner in group.groups { needs_outright(inner, name) })
+}
+
+pub fn Group.sharing(self, path: Str = "model") -> List<Sharing> {
+  claim every sharing: Sharing { result.has(sharing) == has_sharing(self, path, sharing) }
+
+  // A component that defeats a backup by failing alone never goes unreported.
+  claim every name: Name {
+    works(self, [name])
+      or needs_outright(self, name)
+      or any sharing in result { sharing.component == name }
   }
 
-  for index, inner in @groups { found.append(inner.sharing("{path}.groups[{index}]")) }
+  var found = @shared_by_backups().map(component => Sharing { component, group: path })
+  for index, inner in @groups {
+    invariant every sharing: Sharing {
+      found.has(sharing)
+        == ((sharing.group == path and backups_share(self, sharing.component))
+          or any done in 0..index { has_sharing(@groups[done], inner_path(path, done), sharing) })
+    }
+
+    invariant every name: Name {
+      if backups_share(self, name) or any done in @groups[..index] {
+        not works(done, [name]) and not needs_outright(done, name)
+      } {
+        any sharing in found { sharing.component == name }
+      }
+    }
+
+    found.append(inner.sharing("{path}.groups[{index}]"))
+  }
+
+  prove every name: Name {
+    works(self, [name])
+      or needs_outright(self, name)
+      or backups_share(self, name)
+      or any inner in @groups { not works(inner, [name]) and not needs_outright(inner, name) }
+  } by {
+    failure_has_cause(self, name)
+  }
+
   found
+}
+
+// The components that two of this group's own members use, if it doesn't need them all.
+fn Group.shared_by_backups(self) -> List<Name> {
+  claim every name: Name { result.has(name) == backups_share(self, name) }
+
+  if @needed() == @size() { return [] }
+  var used = copy @components
+  for index, inner in @groups {
+    invariant every name: Name {
+      used.count(each => each == name)
+        == @components.count(each => each == name)
+          + @groups[..index].count(done => depends_on(done, name))
+    }
+
+    used.append(inner.names())
+  }
+
+  @names().filter(name => used.count(each => each == name) > 1)
+}
+
+proof fn failure_has_cause(group: Group, name: Name) {
+  claim works(group, [name])
+    or needs_outright(group, name)
+    or backups_share(group, name)
+    or any inner in group.groups { not works(inner, [name]) and not needs_outright(inner, name) }
+
+  prove every inner in group.groups { depends_on(inner, name) or works(inner, [name]) } by {
+    survives_others(inner, name)
+  }
 }

@@ -1,3 +1,6 @@
+import random
+import ./plain { plain_sharing, random_group }
+
 fn read(text: Str) -> Group { json.decode_strict<Group>(text) }
 
 test "a group needs between one and all of its members" {
@@ -42,4 +45,11 @@ test "a component can't be its own backup" {
 
 test "members that are all needed aren't backups, so what they share isn't reported" {
   expect read(`{"groups":[{"components":["a","db"]},{"components":["b","db"]}]}`).sharing() == []
+}
+
+test "what's shared agrees with a plain version, and is listed once" (seed: u32) {
+  var rng = random.new(seed)
+  model = random_group(edit rng, 3)
+  expect model.sharing().map(found => (found.component, found.group)).sorted()
+    == plain_sharing(model)
 }

@@ -1,0 +1,72 @@
+// Slow, plain versions of the calculations, which try every outage. They call none of the server's
+// functions, so that one slip can't change both.
+import random
+import ./model { Group }
+import ./name { Name }
+
+pub const letters: List<Name> = ["a", "b", "c", "d", "e", "f", "g"]
+
+// Bit i of `outage` says that letters[i] is down.
+pub fn is_working(group: Group, outage: Int) -> Bool {
+  var working = 0, members = 0
+  for name in group.components {
+    members += 1
+    if ((outage >> (letters.find(name) else panic("it's a letter"))) & 1) == 0 { working += 1 }
+  }
+
+  for inner in group.groups {
+    members += 1
+    if is_working(inner, outage) { working += 1 }
+  }
+
+  working >= (group.at_least else members)
+}
+
+// The figures are whole percentages, so the total is out of 100^7, and fits in an Int.
+pub fn plain_availability(model: Group, percents: [Int]) -> Int {
+  var total = 0
+  for outage in 0..128 {
+    if not is_working(model, outage) { continue }
+    var product = 1
+    for i, percent in percents {
+      product *= if ((outage >> i) & 1) == 0 { percent } else { 100 - percent }
+    }
+
+    total += product
+  }
+
+  total / 1_000_000
+}
+
+pub fn random_group(edit rng: random.Rng, depth: Int) -> Group {
+  var components = List<Name>(), groups = List<Group>()
+  size = 1 + rng.below(4)
+  for _ in 0..size {
+    if depth > 0 and rng.below(2) == 0 {
+      groups.push(random_group(edit rng, depth - 1))
+    } else {
+      components.push(letters[rng.below(letters.size)])
+    }
+  }
+
+  Group { at_least: if rng.below(4) == 0 { none } else { 1 + rng.below(size) }, components, groups }
+}
+
+fn uses(group: Group, name: Name) -> Bool {
+  group.components.has(name) or group.groups.any(inner => uses(inner, name))
+}
+
+// Each component that a pair of backups both use, with the path of their group.
+pub fn plain_sharing(model: Group) -> List<(Name, Text)> {
+  var found = List<(Name, Text)>(), waiting: List<(Text, Group)> = [("model", model)]
+  while waiting.pop() is some((path, group)) {
+    for i, inner in group.groups { waiting.push(("{path}.groups[{i}]", inner)) }
+    members = group.components.map(name => Group { components: [name] }) + group.groups
+    if group.at_least is none or group.at_least == members.size { continue }
+    for name in letters {
+      if members.count(member => uses(member, name)) >= 2 { found.push((name, path)) }
+    }
+  }
+
+  found.sorted()
+}
