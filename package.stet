@@ -8,3 +8,5 @@ limits src/main.stet
   may edit ($DATA or data) including $MORE_DATA
   // Every other route has to take a caller with a role, from src/access.stet.
   only src/accounts may use http.SignedIn.admit, http.Anyone.admit
+  // So every route has to prove the rules in src/state.stet.
+  nobody may use saved_state.Tx.skip_proof

@@ -1,11 +1,14 @@
 // A model that's small enough to calculate, kept with its diagram.
+import big
 import error
 import server/store
 import ./component { Catalog }
 import ./diagram { Diagram, Figures, chance, rounds_to }
-import ./model { Group, depends_on }
+import ./model { Group, depends_on, works }
 import ./name { Name }
-import ./percent { Percent }
+import ./percent { Percent, whole }
+
+part proofs/design
 
 // These bound the work of compiling a model, and of weighing it again when a figure changes.
 const max_components = 32
@@ -35,17 +38,51 @@ pub fn Design.new(take model: Group) -> Design {
   Design { model, names, diagram: compiled }
 }
 
+// Carries the proof that a new design is sound into the change that saves it. A Design can't have
+// this claim itself, since the store would have to test it on each row that it reads.
+pub type SoundDesign { inner: Design }
+  claim @inner.is_sound()
+
+pub fn SoundDesign.new(take model: Group) -> SoundDesign {
+  claim if succeeds { result.inner.model == old model }
+
+  SoundDesign { inner: Design(model) }
+}
+
+pub fn SoundDesign.design(self) -> read Design {
+  claim result.is_sound()
+
+  @inner
+}
+
 fn too_large(take reason: error.Sentence) -> error.Error {
   error.with_field(error.bad_request(reason, code: "model_too_large"), "model")
+}
+
+// What availability means. Each of `names` is up or down, once and independently, as often as the
+// catalog says. This adds up the chances of the cases in which the model works, and is out of
+// whole^names.size.
+pub spec fn true_chance(model: Group, names: [Name], catalog: Catalog, down: [Name]) -> Int {
+  if names.size == 0 { return Int(works(model, down)) }
+  up = if catalog.row(names[0]) is some(component) { component.figure.units } else { 0 }
+  up * true_chance(model, names[1..], catalog, down)
+    + (whole - up) * true_chance(model, names[1..], catalog, down + [names[0]])
+}
+
+// Whether the exact availability, with no rounding, is at least `promise`.
+pub spec fn Design.sustains(self, promise: Percent, catalog: Catalog) -> Bool {
+  promise.units * big.power(whole, @names.size) <= true_chance(@model, @names, catalog, []) * whole
 }
 
 // The model's availability on the catalog's figures, whether or not they're confirmed.
 pub fn Design.availability(self, catalog: Catalog) -> Percent {
   claim if @is_sound() {
-    rounds_to(result, chance(@model, @names, figures_of(@names, catalog), []), @names.size)
+    rounds_to(result, true_chance(@model, @names, catalog, []), @names.size)
   }
 
-  @diagram.availability(figures_of(@names, catalog))
+  figures = figures_of(@names, catalog)
+  proof chance_is_true(@model, @names, figures, catalog, [])
+  @diagram.availability(figures)
 }
 
 fn figures_of(names: [Name], catalog: Catalog) -> Figures {

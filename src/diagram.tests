@@ -34,6 +34,25 @@ test "a diagram may have just as many forks as it's allowed" {
   expect compile(model, 6) is not none and compile(model, 5) is none
 }
 
+// The proofs are about diagrams that this build compiles, but the store keeps those of earlier
+// ones.
+test "a diagram that an earlier release saved still means two of three" {
+  layers: List<(Name, List<(Size, Size)>)> = [
+    ("c", [(0, 0), (0, 1), (1, 1)]),
+    ("b", [(0, 1), (1, 2)]),
+    ("a", [(0, 1)]),
+  ]
+  saved = Diagram {
+    ends: [true, false],
+    layers: layers.map(((component, forks)) => Layer {
+      component,
+      forks: forks.map(((if_up, if_down)) => Fork { if_up, if_down }),
+    }),
+  }
+
+  expect saved.availability(Map.of_pairs([("a", 90), ("b", 80), ("c", 60)])) == 87.6
+}
+
 test "availability and weak points agree with trying every outage" (seed: u32) {
   var rng = random.new(seed), percents = List<Int>(), figures = Figures()
   model = random_group(edit rng, 3)

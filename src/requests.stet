@@ -5,7 +5,7 @@ import server/http { Request, Response, Staff }
 import server/verbs { Verbs }
 import ./access { Engineer }
 import ./component { Catalog }
-import ./design { Design }
+import ./design { Design, SoundDesign }
 import ./model { Group }
 import ./name { Name }
 import ./paging { PageSize, usual_page_size }
@@ -51,8 +51,9 @@ fn show(_: Engineer, request: Request, name: Name) -> Response {
 data NewService is Json { name: Name, promise_percent: Percent, model: Group }
 
 fn submit(engineer: Engineer, request: Request, new: NewService) -> Response {
-  design = request.compute(() => Design(new.model))
+  sound = request.compute(() => SoundDesign(new.model))
   database.write(request, engineer.caller, (state, tx) => {
+    design = sound.design()
     if state.services.has(new.name) {
       fail error.conflict("a service already has that name", code: "taken")
     }
@@ -68,8 +69,9 @@ fn submit(engineer: Engineer, request: Request, new: NewService) -> Response {
 data NewProposal is Json { promise_percent: Percent, model: Group }
 
 fn revise(engineer: Engineer, request: Request, name: Name, new: NewProposal) -> Response {
-  design = request.compute(() => Design(new.model))
+  sound = request.compute(() => SoundDesign(new.model))
   database.write(request, engineer.caller, (state, tx) => {
+    design = sound.design()
     var service = error.found(state.services.get(name))
     if service.developer.id != tx.user_id {
       fail error.forbidden("only a service's developer revises it", code: "not_developer")

@@ -5,7 +5,7 @@ import unicode
 import server/store
 import ./component { Catalog }
 import ./design { Design }
-import ./model { works }
+import ./model { depends_on, works }
 import ./name { Name }
 import ./percent { Percent }
 import ./person { Person, Signature }
@@ -95,6 +95,10 @@ pub fn Service.is_own(self, user_id: Str) -> Bool {
 }
 
 pub fn Service.is_supported(self, catalog: Catalog) -> Bool {
+  claim if @proposal.design.is_sound() {
+    result == @proposal.design.sustains(@proposal.promise, catalog)
+  }
+
   @proposal.design.availability(catalog) >= @proposal.promise
 }
 
@@ -117,7 +121,20 @@ pub fn Service.obstacles(self, catalog: Catalog) -> Obstacles {
   }
 }
 
+// What a service has to meet to be accepted, in terms of its model alone.
+pub spec fn Service.is_fit(self, catalog: Catalog) -> Bool {
+  design = @proposal.design
+  design.sustains(@proposal.promise, catalog)
+    and every name: Name {
+      if depends_on(design.model, name) { catalog.row(name)?.confirmed is not none }
+    }
+    and every name: Name {
+      works(design.model, [name]) or @rulings.get(name)?.verdict == :tolerated
+    }
+}
+
 pub fn Service.is_ready(self, catalog: Catalog) -> Bool {
+  claim if @proposal.design.is_sound() { result == @is_fit(catalog) }
   claim result
     == (@is_supported(catalog)
       and every name in @proposal.design.names { catalog.row(name)?.confirmed is not none }

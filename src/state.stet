@@ -3,16 +3,42 @@ import server/saved_state { Tx }
 import server/store
 import ./access
 import ./component { Catalog, Component }
+import ./design
 import ./name { Name }
 import ./percent { Percent }
 import ./person { Signature }
 import ./service { Reopening, Service, Services }
+
+part proofs/state
 
 pub type State { pub components: Catalog = store.Table(), pub services: Services = store.Table() }
 
 pub State is store.Tables
 
 pub const database = saved_state.Database<State>.new()
+
+// What's true of the data at every moment. `State.rules` proves that each change keeps it so.
+pub spec fn State.is_valid(self) -> Bool { @has_sound_designs() and @has_only_fit_acceptances() }
+
+// The claims about a design's availability and components rest on this.
+spec fn State.has_sound_designs(self) -> Bool {
+  every key: Text {
+    if @services.row(key) is some(service) {
+      service.proposal.design.is_sound()
+        and every name in service.proposal.design.names { @components.row(name) is not none }
+    }
+  }
+}
+
+spec fn State.has_only_fit_acceptances(self) -> Bool {
+  every key: Text {
+    if @services.row(key) is some(service) and service.status is :accepted(_) {
+      service.is_fit(@components)
+    }
+  }
+}
+
+pub proof fn new_state_is_valid() { claim State {}.is_valid() }
 
 // Confirming a figure weighs each accepted service that depends on it, all in one change, and the
 // store gives a change about a second. This leaves room to spare, even with the largest models.
@@ -27,6 +53,7 @@ pub fn State.confirm_figure(
   signed: Signature,
 ) -> List<Text> {
   require @components.has(name)
+  claim if (old self).has_sound_designs() { @sustains_acceptances_on(name) }
   claim every key: Text {
     if @services.row(key) is some(service) and service.is_accepted_on(name) {
       service.is_supported(@components)
@@ -44,6 +71,15 @@ pub fn State.confirm_figure(
     invariant every other: Text {
       if @services.row(other) is some(row) and row.is_accepted_on(name) {
         dependents[done..].has(other) or row.is_supported(@components)
+      }
+    }
+
+    invariant if (old self).has_sound_designs() {
+      @has_sound_designs() and every other: Text {
+        if @services.row(other) is some(row) and row.is_accepted_on(name) {
+          dependents[done..].has(other)
+            or row.proposal.design.sustains(row.proposal.promise, @components)
+        }
       }
     }
 
@@ -91,7 +127,9 @@ pub State is saved_state.Stored {
       service => service.proposal.design.model.names(),
       names => names.all(name => components.has(name)),
     )
-    tx.guard_rule("a model names only registered components", known_components)
+    kept_known_components =
+      tx.keeps_rule("a model names only registered components", known_components)
+    proved require kept_known_components
 
     only_developers = services.all_changes(
       before.services,
@@ -164,6 +202,14 @@ pub State is saved_state.Stored {
       within_quota,
       message: "At most 250 accepted services may depend on one component.",
     )
+
+    // These cover the rows that a change doesn't edit too. They're proved, and never run. Only the
+    // tests that break a rule on purpose skip them.
+    if not tx.skips_proof {
+      proved require if before.is_valid() { after.has_sound_designs() }
+      proof acceptances_stay_fit(before, after)
+      proved require if before.is_valid() { after.has_only_fit_acceptances() }
+    }
   }
 }
 
@@ -213,6 +259,8 @@ fn is_ready_if_accepted(before: Service?, after: Service?, components: Catalog) 
 }
 
 fn State.supports_acceptances_on(self, component: Text) -> Bool {
+  claim if result and @has_sound_designs() { @sustains_acceptances_on(component) }
+
   @services
     .all_with_key(it => it.accepted_on, component)
     .values()

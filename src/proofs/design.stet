@@ -1,0 +1,33 @@
+part of design
+
+proof fn chance_is_true(
+  model: Group,
+  names: [Name],
+  figures: Figures,
+  catalog: Catalog,
+  down: [Name],
+) {
+  require every name in names { figures.get(name) == catalog.row(name)?.figure }
+  claim chance(model, names, figures, down) == true_chance(model, names, catalog, down)
+
+  if names.size > 0 {
+    chance_is_true(model, names[1..], figures, catalog, down)
+    chance_is_true(model, names[1..], figures, catalog, down + [names[0]])
+  }
+}
+
+pub proof fn only_its_figures_count(
+  model: Group,
+  names: [Name],
+  before: Catalog,
+  after: Catalog,
+  down: [Name],
+) {
+  require every name in names { before.row(name)?.figure == after.row(name)?.figure }
+  claim true_chance(model, names, before, down) == true_chance(model, names, after, down)
+
+  if names.size > 0 {
+    only_its_figures_count(model, names[1..], before, after, down)
+    only_its_figures_count(model, names[1..], before, after, down + [names[0]])
+  }
+}
