@@ -101,6 +101,7 @@ pub State is saved_state.Stored {
   fn rules(before: State, after: State, edit tx: Tx) {
     // A new table won't compile until it's listed here.
     State { components, services } = after
+    author = Author { id: tx.user_id, name: tx.members.get(tx.user_id)?.name, time: tx.now }
 
     components_stay = components.all_changes(before.components, (_, _, now) => now is not none)
     kept_components = tx.keeps_rule("a component is never removed", components_stay)
@@ -193,6 +194,16 @@ pub State is saved_state.Stored {
     kept_with_cause = tx.keeps_rule("only an unsupported acceptance is reopened", with_cause)
     proved require kept_with_cause
 
+    signed_truly = components.all_changes(
+      before.components,
+      (_, was, now) => now?.confirmed is not some(signature)
+        or was?.confirmed == signature
+        or author.gave(signature),
+    ) and services.all_changes(before.services, (_, was, now) => is_signed_by(was, now, author))
+    kept_signed_truly =
+      tx.keeps_rule("a signature says who made the change, and when", signed_truly)
+    proved require kept_signed_truly
+
     within_quota = services.all_changes(
       before.services,
       (_, _, now) => now is not some(service) or after.has_room_for(service),
@@ -271,6 +282,32 @@ fn has_cause_if_reopened(before: Service?, after: Service?, components: Catalog)
   (some(was), some(now)) = (before, after) else return true
   if now.status is not :reopened(_) or now.status == was.status { return true }
   was.status is :accepted(_) and not was.is_supported(components)
+}
+
+// Who is making a change, and when. Only a member has a name.
+data Author { id: Text, name: Text?, time: Moment }
+
+fn Author.gave(self, signature: Signature) -> Bool {
+  signature.by.id == @id and signature.at == @time and (@name is none or @name == signature.by.name)
+}
+
+// Whether each proposal, ruling and status that a service has just been given is the author's.
+fn is_signed_by(before: Service?, after: Service?, author: Author) -> Bool {
+  now = after else return true
+  is_revised = before?.revision != now.revision
+  has_signed_status = before?.status == now.status or match now.status {
+    :in_review => is_revised
+    :probation(probation) => author.gave(probation.started)
+    :accepted(signature) => author.gave(signature)
+    :handed_back(handback) => author.gave(handback.signed)
+    :reopened(reopening) => author.gave(reopening.signed)
+  }
+
+  has_signed_status
+    and (not is_revised or author.gave(now.proposal.submitted))
+    and now.rulings.all((name, ruling) => {
+      (before is some(was) and was.rulings.get(name) == ruling) or author.gave(ruling.signed)
+    })
 }
 
 fn State.has_room_for(self, service: Service) -> Bool {

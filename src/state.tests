@@ -1,12 +1,13 @@
 // These tests break each rule in `State.rules` on purpose. The routes never do, so nothing else
 // would notice if a rule were weakened or removed.
 import error
+import server/members
 import ./design { Design }
 import ./model { Group }
 import ./name { Name }
 import ./percent { Percent }
 import ./person { Person, Signature }
-import ./service { Probation, Proposal, Ruling, Status }
+import ./service { Handback, Probation, Proposal, Ruling, Status }
 
 const olga = Person { id: "olga", name: "olga" }
 const dev = Person { id: "dev", name: "dev" }
@@ -201,4 +202,63 @@ test "a developer can't start a probation along with a revision" {
   revised = Service { ..service_on("db", 99), revision: 2, status: probation }
   expect broken_by_shop(with_shop(), dev, :reviewer, shop => shop = revised)
     == "nobody reviews their own service"
+}
+
+const signature_rule = "a signature says who made the change, and when"
+
+test "a ruling or a decision is signed by the reviewer who makes it, at that time" {
+  signature = each(signed(rita), signed(olga), Signature { by: rita, at: Moment.epoch() - 1ms })
+  expected = if signature == signed(rita) { none } else { some(signature_rule) }
+  ruling = Ruling { verdict: :must_fix, reason: "It's fragile.", signed: signature }
+  expect broken_by_shop(with_shop(), rita, :reviewer, shop => shop.rulings["db"] = ruling)
+    == expected
+
+  probation = Probation { started: signature, ends: Moment.epoch() + 24h }
+  expect broken_by_shop(with_shop(), rita, :reviewer, shop => shop.status = :probation(probation))
+    == expected
+
+  handback = Handback { reason: "It pages too often.", signed: signature }
+  for status in [Status.accepted(signature), :handed_back(handback)] {
+    expect broken_by_shop(with_probation_left(0s), rita, :reviewer, shop => shop.status = status)
+      == expected
+  }
+}
+
+test "a figure, a reopening and a proposal are signed in the same way" {
+  earlier = Signature { by: olga, at: Moment.epoch() - 1ms }
+  expect broken_rule(with_database(), olga, :engineer, state => {
+    _ = state.confirm_figure("db", 99, earlier)
+  }) == signature_rule
+
+  reopening = Reopening { component: "db", figure: 50, signed: signed(rita) }
+  expect broken_rule(with_shop_in(:accepted(signed(rita))), olga, :engineer, state => {
+    _ = state.confirm_figure("db", 50, signed(olga))
+    expect state.services.update("shop", shop => shop.status = :reopened(reopening))
+  }) == signature_rule
+
+  proposal = Proposal {
+    ..service_on("db", 99).proposal,
+    submitted: Signature { ..earlier, by: dev },
+  }
+
+  expect broken_by_shop(with_shop(), dev, :engineer, shop => shop.revise(proposal))
+    == signature_rule
+}
+
+test "a decision can't be taken back without a signature" {
+  before = with_shop_in(:accepted(signed(rita)))
+  expect broken_by_shop(before, rita, :reviewer, shop => shop.status = :in_review) == signature_rule
+}
+
+test "a signature has its member's own name, which is what a report shows" {
+  var tx = saved_state.fake_tx("", Moment.epoch(), access.reviewer_rank)
+  member = members.add_account(edit tx, "rita", members.no_password(), database).to_member()
+  saved_state.act_as(edit tx, member.id)
+  name = each("rita", "olga")
+  ruling = Ruling { ..tolerated, signed: signed(Person { id: member.id, name }) }
+  var after = with_shop()
+  expect after.services.update("shop", shop => shop.rulings["db"] = ruling)
+  saved_state.run_rules(with_shop(), after, edit tx)
+  expect tx.broken_rule.map(rule => "{rule.text()}")
+    == if name == "rita" { none } else { some(signature_rule) }
 }
