@@ -14,6 +14,7 @@ import ./accounts
 import ./catalog
 import ./requests
 import ./reviews
+import ./service { Policy }
 import ./state { database }
 
 const usual_probation = 24h * 30
@@ -34,7 +35,7 @@ pub fn main() {
   system.private_file_modes()  // so that this machine's other users can't read what it saves
   host = settings.host("HOST") else "127.0.0.1"
   port = settings.port("PORT") else 8080
-  policy = reviews.Policy { probation: settings.duration("PROBATION") else usual_probation }
+  policy = Policy { probation: settings.duration("PROBATION") else usual_probation }
   http_config = http.Config {
     max_body: 65_536,
     staff_role: access.admin_rank,

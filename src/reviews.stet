@@ -9,7 +9,7 @@ import ./component { Catalog }
 import ./name { Name }
 import ./person { Signature }
 import ./report
-import ./service { Handback, Reason, Ruling, Service, Verdict }
+import ./service { Handback, Policy, Reason, Ruling, Service, Verdict }
 import ./state { database }
 
 pub fn add_routes(edit router: http.Router<Text>) {
@@ -18,9 +18,6 @@ pub fn add_routes(edit router: http.Router<Text>) {
   router.write("POST /services/:name/acceptance", accept)
   router.write("POST /services/:name/handback", hand_back)
 }
-
-// The operator sets this, so that no reviewer can shorten a probation.
-pub data Policy { probation: Duration }
 
 // Takes one step of a service's review, and responds with its report.
 fn review(
@@ -67,8 +64,8 @@ fn start_probation(
   name: Name,
   new: NewProbation,
 ) -> Response {
-  length = settings.Given<Policy>.get().probation
   review(reviewer, request, name, (service, catalog, signed) => {
+    length = settings.Given<Policy>.get().probation
     service.start_probation(new.revision, catalog, signed, length)
   })
 }

@@ -22,6 +22,9 @@ pub Verdict is Json
 
 pub data Ruling { verdict: Verdict, reason: Reason, signed: Signature }
 
+// The operator sets this, so that no reviewer can shorten a probation.
+pub data Policy { probation: Duration }
+
 pub data Probation { started: Signature, ends: Moment }
 pub data Handback { reason: Reason, signed: Signature }
 

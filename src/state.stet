@@ -1,4 +1,5 @@
 // The stored data, and the rules that every change to it has to keep.
+import settings
 import server/saved_state { Tx }
 import server/store
 import ./access
@@ -7,7 +8,7 @@ import ./design
 import ./name { Name }
 import ./percent { Percent }
 import ./person { Signature }
-import ./service { Reopening, Service, Services }
+import ./service { Policy, Reopening, Service, Services }
 
 part proofs/state
 
@@ -53,6 +54,11 @@ pub fn State.confirm_figure(
   signed: Signature,
 ) -> List<Text> {
   require @components.has(name)
+  claim every key: Text {
+    result.has(key) or identical(@services.row(key), (old @services).row(key))
+  }
+
+  claim every key in result { @services.row(key)?.status is some(:reopened(_)) }
   claim if (old self).has_sound_designs() { @sustains_acceptances_on(name) }
   claim every key: Text {
     if @services.row(key) is some(service) and service.is_accepted_on(name) {
@@ -162,6 +168,15 @@ pub State is saved_state.Stored {
     has_no_review = services.all_changes(before.services, (_, was, now) => not is_review(was, now))
     tx.guard_rule("only a reviewer reviews", has_no_review or tx.role >= access.reviewer_rank)
 
+    length = settings.Given<Policy>.get().probation
+    begun_fairly = services.all_changes(
+      before.services,
+      (_, was, now) => is_fair_if_begun(was, now, components, tx.now + length),
+    )
+    kept_begun_fairly =
+      tx.keeps_rule("a probation begins with no obstacles, and has the set length", begun_fairly)
+    proved require kept_begun_fairly
+
     after_probation =
       services.all_changes(before.services, (_, was, now) => respects_probation(was, now, tx.now))
     kept_after_probation = tx.keeps_rule(
@@ -249,6 +264,13 @@ fn is_review(before: Service?, after: Service?) -> Bool {
   }
 
   is_decided or (not is_revised and now.rulings != was.rulings)
+}
+
+fn is_fair_if_begun(before: Service?, after: Service?, components: Catalog, ends: Moment) -> Bool {
+  now = after else return true
+  if before?.status is some(:probation(_)) { return true }
+  :probation(probation) = now.status else return true
+  probation.ends == ends and now.is_ready(components)
 }
 
 fn respects_probation(before: Service?, after: Service?, time: Moment) -> Bool {

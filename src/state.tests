@@ -1,13 +1,16 @@
 // These tests break each rule in `State.rules` on purpose. The routes never do, so nothing else
 // would notice if a rule were weakened or removed.
 import error
+import settings
 import server/members
 import ./design { Design }
 import ./model { Group }
 import ./name { Name }
 import ./percent { Percent }
 import ./person { Person, Signature }
-import ./service { Handback, Probation, Proposal, Ruling, Status }
+import ./service { Handback, Policy, Probation, Proposal, Ruling, Status }
+
+with settings.Given = settings.give(Policy { probation: 24h })
 
 const olga = Person { id: "olga", name: "olga" }
 const dev = Person { id: "dev", name: "dev" }
@@ -152,15 +155,37 @@ test "a service is accepted after a whole probation, as it was reviewed" {
   }
 }
 
-test "a service is accepted only if it's ready" {
-  var before = with_probation_left(0s)
-  match each(0..3) {
-    0 => expect before.components.update("db", db => db.figure = 98.999999)
-    1 => expect before.components.update("db", db => db.confirmed = none)
-    else => expect before.services.update("shop", shop => shop.rulings.clear())
+fn with_an_obstacle(take state: State) -> State {
+  match each(0..4) {
+    0 => expect state.components.update("db", db => db.figure = 98.999999)
+    1 => expect state.components.update("db", db => db.confirmed = none)
+    2 => expect state.services.update("shop", shop => shop.rulings.clear())
+    else => expect state.services.update("shop", shop => {
+      shop.rulings["db"] = Ruling { ..tolerated, verdict: :must_fix }
+    })
   }
 
-  expect broken_by_accepting(before) == "a service is accepted only if it's ready"
+  state
+}
+
+test "a service is accepted only if it's ready" {
+  expect broken_by_accepting(with_an_obstacle(with_probation_left(0s)))
+    == "a service is accepted only if it's ready"
+}
+
+fn broken_by_beginning(before: State, length: Duration) -> Text? {
+  probation = Probation { started: signed(rita), ends: Moment.epoch() + length }
+  broken_by_shop(before, rita, :reviewer, shop => shop.status = :probation(probation))
+}
+
+test "a probation begins with no obstacles, and has the set length" {
+  rule = "a probation begins with no obstacles, and has the set length"
+  expect broken_by_beginning(with_shop(), 24h) is none
+  for length in [0s, 24h - 1ms, 24h + 1ms] {
+    expect broken_by_beginning(with_shop(), length) == rule
+  }
+
+  expect broken_by_beginning(with_an_obstacle(with_shop()), 24h) == rule
 }
 
 test "no acceptance outlasts the figures that support it" {
