@@ -9,7 +9,7 @@ import ./name { Name }
 import ./paging { PageSize, usual_page_size }
 import ./percent { Percent }
 import ./person { SignatureView }
-import ./state { database }
+import ./state { State, database }
 
 pub fn add_routes(edit router: http.Router<Text>) {
   router.read("GET /components", list)
@@ -87,8 +87,9 @@ data Confirmation is Json { component: ComponentView, reopened: List<Text> }
 
 fn confirm(engineer: Engineer, request: Request, name: Name, new: NewFigure) -> Response {
   database.write(request, engineer.caller, (state, tx) => {
-    if error.found(state.components.get(name)).owner.id != tx.user_id {
-      fail error.forbidden("only a component's owner confirms its figure", code: "not_owner")
+    claim fails == (State.confirm_figure failed _)
+    claim before http.json_of<Confirmation>(_, reply) {
+      last State.confirm_figure returned names and reply.reopened == names
     }
 
     reopened = state.confirm_figure(name, new.availability_percent, person.signature(tx))

@@ -65,3 +65,30 @@ spec fn State.sustains_acceptances_on(self, component: Text) -> Bool {
     }
   }
 }
+
+spec fn confirms_a_figure(before: Catalog, after: Catalog) -> Bool {
+  any name: Text {
+    before.row(name) is some(was)
+      and after.row(name) is some(now)
+      and (now.figure != was.figure or now.confirmed != was.confirmed)
+  }
+}
+
+proof fn only_dependents_fall_short(before: State, after: Catalog, changed: Text) {
+  require after.differs_only_at(before.components, changed)
+  claim every key: Text {
+    if before.is_valid() and falls_short(before.services.row(key), after) {
+      before.services.row(key) is some(was) and was.is_accepted_on(changed)
+    }
+  } by {
+    if before.services.row(key) is some(was) and has_same_figures(was, before.components, after) {
+      design.only_its_figures_count(
+        was.proposal.design.model,
+        was.proposal.design.names,
+        before.components,
+        after,
+        [],
+      )
+    }
+  }
+}
