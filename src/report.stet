@@ -3,7 +3,9 @@ import json { Json }
 import server/http
 import ./catalog { ComponentView }
 import ./component { Catalog }
-import ./model { Group, Sharing }
+import ./design { true_chance }
+import ./diagram { rounds_to }
+import ./model { Group, Sharing, has_sharing, works }
 import ./name { Name }
 import ./percent { Percent }
 import ./person { Signature, SignatureView }
@@ -54,6 +56,8 @@ data Report {
 Report is Json { writes_null = true }
 
 pub fn respond(status: u16, name: Str, service: Service, components: Catalog) -> http.Response {
+  claim before http.json(_, body) { last report returned made and json.spells(body, made) }
+
   body = json.encode_deep(report(name, service, components)) catch _ {
     panic("a design's depth is limited")
   }
@@ -62,6 +66,43 @@ pub fn respond(status: u16, name: Str, service: Service, components: Catalog) ->
 }
 
 fn report(name: Str, service: Service, components: Catalog) -> Report {
+  claim result.model == service.proposal.design.model
+    and result.promise_percent == service.proposal.promise
+    and result.revision == service.revision
+
+  // `State.is_valid` says that every saved design is sound.
+  claim if service.proposal.design.is_sound() {
+    names = service.proposal.design.names
+    rounds_to(
+      result.availability_percent,
+      true_chance(result.model, names, components, []),
+      names.size,
+    )
+      and result.obstacles.are_of(service, components)
+      and result.is_ready == service.is_fit(components)
+  }
+
+  claim every failed: Name {
+    (any point in result.weak_points { point.component == failed })
+      == not works(result.model, [failed])
+  }
+
+  claim every point in result.weak_points {
+    ruling = service.rulings.get(point.component)
+    point.ruling?.verdict == ruling?.verdict and point.ruling?.by == ruling?.signed.by.name
+  }
+
+  claim every sharing: Sharing {
+    result.shared.has(sharing) == has_sharing(result.model, "model", sharing)
+  }
+
+  // The figures that it shows are the ones that the availability was worked out from.
+  claim result.components.size == service.proposal.design.names.size
+    and every i, used in service.proposal.design.names {
+      result.components[i].name == used
+        and components.row(used)?.figure == result.components[i].availability_percent
+    }
+
   design = service.proposal.design
   Report {
     name,

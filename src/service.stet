@@ -113,7 +113,22 @@ pub data Obstacles is Json {
   must_fix: List<Name>,
 }
 
+// Whether these are all of a service's obstacles, and nothing else.
+pub spec fn Obstacles.are_of(self, service: Service, catalog: Catalog) -> Bool {
+  design = service.proposal.design
+  @shortfall == not design.sustains(service.proposal.promise, catalog) and every name: Name {
+    is_weak = not works(design.model, [name])
+    verdict = service.rulings.get(name)?.verdict
+    @unconfirmed.has(name)
+        == (depends_on(design.model, name) and catalog.row(name)?.confirmed is none)
+      and @needs_ruling.has(name) == (is_weak and verdict is none)
+      and @must_fix.has(name) == (is_weak and verdict == :must_fix)
+  }
+}
+
 pub fn Service.obstacles(self, catalog: Catalog) -> Obstacles {
+  claim if @proposal.design.is_sound() { result.are_of(self, catalog) }
+
   design = @proposal.design
   weak_points = design.model.weak_points()
   Obstacles {
