@@ -166,6 +166,9 @@ pub fn Service.is_ready(self, catalog: Catalog) -> Bool {
 
 // A weak point that was tolerable under one promise may not be under another, so the rulings go.
 pub fn Service.revise(edit self, take proposal: Proposal) {
+  claim succeeds == ((old @status) is not :probation(_) | :accepted(_))
+  claim if succeeds { @proposal == old proposal and @revision > old @revision }
+
   @check_allowed(:revise)
   if @status is :handed_back(_) { @status = :in_review }
   @proposal = proposal
@@ -174,6 +177,17 @@ pub fn Service.revise(edit self, take proposal: Proposal) {
 }
 
 pub fn Service.rule(edit self, revision: Int, component: Name, take ruling: Ruling) {
+  claim succeeds
+    == ((old @status) is :in_review | :probation(_) | :reopened(_)
+      and revision == @revision
+      and not works(@proposal.design.model, [component]))
+  claim if succeeds {
+    every name: Name {
+      @rulings.get(name)
+        == if name == component { some(old ruling) } else { (old @rulings).get(name) }
+    }
+  }
+
   @check_allowed(:rule)
   @check_revision(revision)
   if not @proposal.design.model.weak_points().has(component) {
@@ -190,7 +204,10 @@ pub fn Service.start_probation(
   signed: Signature,
   length: Duration,
 ) {
-  claim if succeeds { (old self).is_ready(catalog) and revision == @revision }
+  claim succeeds
+    == ((old @status) is :in_review | :reopened(_)
+      and revision == @revision
+      and (old self).is_ready(catalog))
   claim if succeeds {
     @status is :probation(probation) and probation.ends == signed.at + length
   }
@@ -203,6 +220,7 @@ pub fn Service.start_probation(
 
 pub fn Service.accept(edit self, catalog: Catalog, signed: Signature) {
   claim succeeds == ((old self).has_served_probation(signed.at) and (old self).is_ready(catalog))
+  claim if succeeds { @status == :accepted(signed) }
 
   @check_allowed(:accept)
   if not @has_served_probation(signed.at) {
@@ -219,6 +237,9 @@ pub fn Service.has_served_probation(self, now: Moment) -> Bool {
 }
 
 pub fn Service.hand_back(edit self, take handback: Handback) {
+  claim succeeds == ((old @status) is :probation(_) | :accepted(_) | :reopened(_))
+  claim if succeeds { @status == :handed_back(old handback) }
+
   @check_allowed(:hand_back)
   @status = :handed_back(handback)
 }
