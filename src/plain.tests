@@ -52,7 +52,7 @@ pub fn random_group(edit rng: random.Rng, depth: Int) -> Group {
   Group { at_least: if rng.below(4) == 0 { none } else { 1 + rng.below(size) }, components, groups }
 }
 
-fn uses(group: Group, name: Name) -> Bool {
+pub fn uses(group: Group, name: Name) -> Bool {
   group.components.has(name) or group.groups.any(inner => uses(inner, name))
 }
 

@@ -1,0 +1,134 @@
+import random
+import server/scenarios { Reply, TestClient, kill, move_clock, start }
+import ./percent { Places }
+import ./plain { letters, plain_availability, plain_sharing, uses }
+import ./plain_review { PlainReview, PlainService, Turn, owner_of }
+import ./scenes {
+  begin_probation, engineer, give_back, log_in, probation_length, register, reviewer, revise,
+  rule_on, set_figure, submit, take_over, with_server,
+}
+
+const turns_in_a_run = 80
+
+fn send(client: TestClient, turn: Turn, plain: PlainReview) -> Reply {
+  name = turn.service
+  match turn.step {
+    :confirm(component, percent) => set_figure(client, letters[component], Places(percent))
+    :propose(model, promise) => if plain.services.has(name) {
+      revise(client, name, Places.units(promise), json.encode_deep(model))
+    } else {
+      submit(client, name, Places.units(promise), json.encode_deep(model))
+    }
+    :rule(component, is_tolerated, revision) => {
+      rule_on(client, name, letters[component], verdict_for(is_tolerated), revision)
+    }
+    :begin(revision) => begin_probation(client, name, revision)
+    :accept => take_over(client, name)
+    :hand_back => give_back(client, name)
+    :wait_half_a_probation => client.get("/services")
+  }
+}
+
+fn verdict_for(is_tolerated: Bool) -> Str {
+  if is_tolerated { "tolerated" } else { "must_fix" }
+}
+
+fn list_at<T: Ordered + Owned>(reply: Reply, path: Str, read_item: fn(Str) -> T) -> List<T> {
+  List.filled_by(reply.int_at("{path}.size"), i => read_item("{path}.{i}")).sorted()
+}
+
+fn names_at(reply: Reply, path: Str) -> List<Text> { list_at(reply, path, at => reply.text_at(at)) }
+
+// This reads the JSON by its documented names, and not through the server's own types.
+fn expect_report(reply: Reply, plain: PlainReview, service: PlainService) {
+  expect reply.text_at("status") == service.status.name
+  expect reply.text_at("developer") == service.developer.name
+  expect reply.int_at("revision") == service.revision
+  if service.decided_by is some(member) { expect reply.text_at("status_details.by") == member.name }
+  expect json.decode<Group>(reply.json_at("model")) == service.model
+  expect reply.json_at("promise_percent") == "{Places.units(service.promise)}"
+  expect reply.json_at("availability_percent")
+    == "{Places.units(plain_availability(service.model, plain.percents))}"
+  expect list_at(reply, "components", at => reply.text_at("{at}.name"))
+    == letters.filter(name => uses(service.model, name))
+  expect list_at(reply, "shared", at => {
+    (Name(reply.text_at("{at}.component")), reply.text_at("{at}.group"))
+  }) == plain_sharing(service.model)
+
+  weak_points = service.weak_points()
+  expect list_at(reply, "weak_points", at => weak_point_at(reply, at)) == weak_points.map(name => {
+    (is_tolerated, by) = service.rulings.get(name) else return "{name}"
+    "{name}: {verdict_for(is_tolerated)} by {by.name}"
+  })
+
+  expect reply.json_at("is_ready") == "{plain.is_ready(service)}"
+  expect reply.json_at("obstacles.shortfall") == "{plain.is_short(service)}"
+  expect names_at(reply, "obstacles.unconfirmed") == plain.unconfirmed(service)
+  expect names_at(reply, "obstacles.needs_ruling")
+    == weak_points.filter(name => not service.rulings.has(name))
+  expect names_at(reply, "obstacles.must_fix")
+    == weak_points.filter(name => service.rulings.get(name) is some((false, _)))
+}
+
+fn weak_point_at(reply: Reply, at: Str) -> Text {
+  name = reply.text_at("{at}.component")
+  if reply.json_at("{at}.ruling") == "null" { return name }
+  "{name}: {reply.text_at("{at}.ruling.verdict")} by {reply.text_at("{at}.ruling.by")}"
+}
+
+test "every reply and report agrees with a plain version of the review" (seed: u32) with scenarios {
+  set_time_limit(5m)
+  with_server(() => {
+    var rng = random.new(seed), plain = PlainReview {}
+    var clients = [reviewer("ann"), reviewer("bo"), engineer("cy")]
+    for i, name in letters { register(clients[Int(owner_of(i))], name) }
+
+    for _ in 0..turns_in_a_run {
+      turn = plain.draw_turn(edit rng)
+      if turn.step is :wait_half_a_probation {
+        move_clock(probation_length / 2)
+        for edit client in clients { client = log_in(client.name) }  // Sessions expire.
+      }
+
+      reply = send(clients[Int(turn.by)], turn, plain)
+      if plain.refusal(turn) is some(code) {
+        expect reply.text_at("error") == code
+      } else {
+        is_new = turn.step is :propose(_, _) and not plain.services.has(turn.service)
+        expect reply.status() == if is_new { 201 } else { 200 }
+        reopened = plain.apply(turn)
+        match turn.step {
+          :confirm(_, _) => expect names_at(reply, "reopened") == reopened
+          :wait_half_a_probation => {}
+          else =>
+            expect_report(reply, plain, plain.services.get(turn.service) else panic("it's saved"))
+        }
+      }
+
+      if rng.below(40) == 0 {
+        kill()
+        start([])
+      }
+
+      for name, service in plain.services {
+        expect_report(clients[2].get("/services/{name}"), plain, service)
+      }
+    }
+  })
+}
+
+test "the drawn turns reach every refusal, and reopen one service or both" {
+  var seen = Set<Text>()
+  for seed in 0..30 {
+    var rng = random.new(seed), plain = PlainReview {}
+    for _ in 0..turns_in_a_run {
+      turn = plain.draw_turn(edit rng)
+      seen.add(plain.refusal(turn) else "{plain.apply(turn).size} reopened")
+    }
+  }
+
+  expect seen.keys().sorted() == [
+    "0 reopened", "1 reopened", "2 reopened", "forbidden", "not_a_weak_point", "not_developer",
+    "not_found", "not_owner", "not_ready", "own_service", "revised", "too_early", "wrong_status",
+  ]
+}
