@@ -2,7 +2,8 @@
 import json
 import server/access_test { Customer }
 import server/request_search
-import server/scenarios { move_clock }
+import server/scenarios { anonymous, move_clock }
+import server/two_worlds
 import ./percent { Percent }
 import ./scenes {
   admin, begin_probation, engineer, give_back, probation_length, provide, reviewer, revise, rule_on,
@@ -57,6 +58,18 @@ fn set_up_team(name: Str) -> Customer {
 test "each route refuses those who lack its role" {
   set_time_limit(5m)
   access_test.run(with_server, set_up_team, [:shared("/*")])
+}
+
+// The records say where the organization is weakest, so even their names are kept from outsiders.
+test "a newcomer or a stranger can't tell what has been registered or submitted" {
+  set_time_limit(5m)
+  two_worlds.run(with_server, worlds => {
+    (dev, newcomer) = (engineer("dev"), sign_up("newcomer"))
+    _ = worlds.secretly(owner: dev, outsiders: [newcomer, anonymous()], () => {
+      provide(dev, ["db"], 99.9)
+      submit(dev, "shop", 99, `{"components":["db"]}`)
+    })
+  })
 }
 
 test "no sequence of requests breaks a rule or gets a 500" (seed: request_search.Seed) {

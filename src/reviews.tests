@@ -181,6 +181,41 @@ test "an acceptance that races a lower figure is refused or reopened" {
   })
 }
 
+test "two lower figures that race reopen a service once, though neither would alone" {
+  with_server(() => {
+    Cast { dev, olga, .. } = shop_accepted()
+    expect set_figure(olga, "db", 99.92).status() == 200
+    (east, west) = simulate(
+      only: [],
+      () => tasks.all(() => set_figure(olga, "east", 98), () => set_figure(olga, "west", 98)),
+    )
+    expect [east.json_at("reopened"), west.json_at("reopened")].sorted() == [`["shop"]`, "[]"]
+    expect dev.get("/services/shop").text_at("status") == "reopened"
+  })
+}
+
+test "a probation that races a revision never begins on the unreviewed one" {
+  with_server(() => {
+    Cast { dev, rita, .. } = shop_in_review()
+    expect rule_on(rita, "shop", "db", "tolerated").status() == 200
+
+    // This model has no obstacles, so only its revision keeps it from probation.
+    other = `{"at_least":1,"components":["east","west"]}`
+    (probation, revision) = simulate(
+      only: [],
+      () => tasks.all(() => begin_probation(rita, "shop"), () => revise(dev, "shop", 99, other)),
+    )
+    shop = dev.get("/services/shop")
+    if probation.status() == 200 {
+      expect revision.text_at("error") == "wrong_status"
+      expect shop.text_at("status") == "probation" and shop.int_at("revision") == 1
+    } else {
+      expect probation.text_at("error") == "revised"
+      expect shop.text_at("status") == "in_review" and shop.int_at("revision") == 2
+    }
+  })
+}
+
 test "whatever fails, a lower figure and its reopening are saved together" {
   with_server(() => {
     Cast { dev, olga, .. } = shop_accepted()
