@@ -1,4 +1,4 @@
-// Runs the largest change that the limits allow through the built server: one lower figure that
+// Runs the slowest change that the limits allow through the built server: one lower figure that
 // reopens as many services as may depend on it, each with a model at the limits. PROGRAM is the
 // server's path, and URL its address.
 import exec
@@ -55,7 +55,11 @@ fn set_figure(owner: web.Client, component: Str, figure: F64) -> Confirmation {
   json.decode<Confirmation>(put(owner, "/components/{component}/figure", body))
 }
 
-data Group is Json { at_least: Int? = none, components: List<Text> = [], groups: List<Group> = [] }
+pub data Group is Json {
+  at_least: Int? = none,
+  components: List<Text> = [],
+  groups: List<Group> = [],
+}
 
 // Nine feeds and nine racks are tangled, so that the diagram has most of its forks above the other
 // components' layers, where the numbers are longest. Repeats bring the model's size to 200.
@@ -88,7 +92,10 @@ fn take_to_acceptance(developer: web.Client, reviewer: web.Client, name: Str, mo
 
 data NewService is Json { name: Text, promise_percent: Int, model: Group }
 
-fn main() {
+fn main() { lower_a_figure_under(largest_model) }
+
+// `make_model` is given the names of 32 components, and has to depend on the last.
+pub fn lower_a_figure_under(make_model: fn([Text]) -> Group) {
   var server = start()
   (root, dev) = (sign_in("/login", "root"), sign_in("/join", "dev"))
   _ = put(root, "/members/dev/role", `{"role":"engineer"}`)
@@ -101,7 +108,7 @@ fn main() {
     _ = set_figure(dev, name, 99.999997)
   }
 
-  model = largest_model(names)
+  model = make_model(names)
   _ = tasks.map_index(
     service_count,
     max_tasks: 3,
