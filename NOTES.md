@@ -26,6 +26,11 @@ SPEC.md is a short brief. These are the choices that its owner may want to chang
 5. Nobody but me can confirm or change the figure of a component that I own.
 6. A service is accepted only after a whole probation, with the model and promise that were reviewed.
 7. Only reviewers rule and decide, and never on their own service.
+8. A probation begins only when nothing stands in the way, and has the length that the operator set.
+9. The name and time on a figure, proposal, ruling or decision are those of its making.
+10. My lower figure is never refused for what it does to other people's services, and I'm told
+    exactly which ones it reopened.
+11. Everything that my supposed backups share is listed, and nothing else is.
 
 ## Other rules
 - Accounts are never renamed or deleted, since records name them. To shut someone out, the admin

@@ -77,25 +77,57 @@ services may depend on one component.
 
 ## What's proved, and what's only tested
 
-Proved, for every model:
-- The calculated availability is the sum of the chances of all the outages that the model survives,
-  with one chance of failing for each component, rounded down to six places.
-- The weak points are exactly the components whose failure alone stops the model.
+**Proved of the saved data, after every change.** The server doesn't check these two as it runs.
+- Each saved model names only registered components, and the diagram saved with it gives its true
+  availability. That's the sum of the chances of all the outages that the model survives, with one
+  chance of failing for each component.
+- Every accepted service has a true availability of at least its promise, on the current figures.
+  Each component in its model is confirmed, and each single point of failure is tolerated.
 
-Proved for every route, and checked again as each change is saved:
-- A service is accepted only if its figures are all confirmed and support its promise, and every weak
-  point is tolerated.
-- It's accepted only from a probation whose end date has come. That date can't be moved, and the model
-  and promise can't change during probation or acceptance.
+That proof begins with an empty store, and covers this build's routes. One example tests that a
+diagram from an earlier release is still read the same way.
+
+**Proved for every route, and checked again as each change is saved:**
+- A probation begins only when there are no obstacles, and its end date is that moment plus the
+  configured length. That date can't be moved.
+- A service is accepted only from a probation whose end date has come, and with no obstacles. Its
+  model and promise can't change during probation or acceptance.
 - After a figure changes, each accepted service that uses it is still supported. Only an acceptance
   that's unsupported is reopened.
 - Only a component's owner confirms or changes its figure. Only a service's developer revises it, and
   that clears its rulings.
 - Nobody rules or decides on a service if they're its developer, or wrote its current proposal.
+- Each figure, proposal, ruling and decision is signed with the member who made it, and the time.
 
-Checked as each change is saved, and tested: that reviewing takes a reviewer, that transfers take an
-admin, that a model's components are registered, and the limit of 250.
+**Proved of a service's report,** through to its JSON:
+- Its availability is the true one on the figures that it shows, rounded down to six places.
+- Its weak points are exactly the components whose failure alone stops the model, each with its saved
+  verdict and reviewer. It lists every obstacle and no other, and is ready just when there are none.
+- It lists as shared exactly the components that two members of a group use, where the group doesn't
+  need all of its members. So every weak point is listed as shared, unless the model needs it
+  outright, with no backup at any level.
 
-Only tested: the list of shared components, the replies' JSON, the limits on a model, that a
-probation gets the length in `PROBATION`, who may read, and surviving crashes and races. The proofs
-trust the server library's store and sign-in.
+That a route reports on the right service, and the report's other fields, are only tested.
+
+**Proved of a new figure:**
+- It's refused only if the component is missing or someone else's, and no rule on the data refuses it.
+- The reply's `reopened` list names exactly the accepted services that it leaves short of their
+  promises. Those are reopened, and no other service changes.
+
+That the change finishes without a panic, and within the store's limits on time and size, is only
+tested, at the largest sizes by the scripts in test/. Like any write, it can be refused if the disk or
+the memory is full.
+
+**Proved of each step of a review:** the statuses, revisions and obstacles under which a revision, a
+ruling, a probation, an acceptance or a handback is allowed or refused. That its route lets the right
+member take that step is only tested.
+
+**Checked as each change is saved, and tested:** that reviewing takes a reviewer, that transfers take
+an admin, and the limit of 250.
+
+**Only tested:** reading requests and `PROBATION`, the lists, the limits on a model, who may read and
+that outsiders learn nothing of the records, and surviving crashes and races. Drawn sequences of
+requests are also run against a plain version of the review, which tries every outage, and each
+refusal, report and `reopened` list has to agree.
+
+The proofs cover calls that don't panic, and trust the server library's store, clock and sign-in.
