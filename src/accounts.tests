@@ -1,4 +1,4 @@
-import server/scenarios
+import server/scenarios { anonymous }
 import ./scenes { admin, reviewer, give_role, sign_up, with_server }
 
 with scenarios
@@ -23,5 +23,14 @@ test "only an admin gives roles, and can't add or remove an admin" {
     expect give_role(root, "ann", "admin").status() == 400
     expect give_role(root, "root", "engineer").status() == 403
     expect give_role(root, "nobody", "engineer").status() == 404
+  })
+}
+
+test "an email address is refused as a name, and leaves no account behind" {
+  with_server(() => {
+    login = `{"name":"ann@example.com","password":"a long password"}`
+    refused = anonymous().post("/join", login)
+    expect refused.status() == 400 and refused.text_at("error") == "bad_name"
+    expect anonymous().post("/login", login).status() == 401
   })
 }
