@@ -1,5 +1,7 @@
+import json
+import random
 import server/scenarios { anonymous }
-import ./scenes { admin, reviewer, give_role, sign_up, with_server }
+import ./scenes { admin, reviewer, give_role, shop_in_review, sign_up, with_server }
 
 with scenarios
 
@@ -32,5 +34,40 @@ test "an email address is refused as a name, and leaves no account behind" {
     refused = anonymous().post("/join", login)
     expect refused.status() == 400 and refused.text_at("error") == "bad_name"
     expect anonymous().post("/login", login).status() == 401
+  })
+}
+
+// These mean something in an address, a path or a query, or have another case.
+const name_pieces: List<Text> = [
+  "ann", "Bo", "é", "İ", "@", "x.org", ".", "..", "/", "\\", " ", "+", "%2F", "?", "#", "&", ";",
+  "*",
+]
+
+test "whoever can join can be let in, and be given a component and a service" (seed: u32) {
+  set_time_limit(5m)
+  with_server(() => {
+    var rng = random.new(seed)
+    _ = shop_in_review()
+    root = admin()
+    for _ in 0..12 {
+      var name = ""
+      for _ in 0..=rng.below(3) { name.add(name_pieces[rng.below(name_pieces.size)]) }
+      login = json.object().put("name", name).put("password", "a long password").finish()
+      joined = anonymous().post("/join", login)
+      if joined.status() != 200 {
+        expect joined.text_at("error") is "bad_name" | "taken"
+        continue
+      }
+
+      expect give_role(root, name.percent_encode(), "engineer").status() == 204
+      expect root.put("/components/db/owner", json.object().put("owner", name).finish())
+          .text_at("owner")
+        == name
+      expect root.get("/components?owner={name.percent_encode()}").text_at("components.0.name")
+        == "db"
+      expect root.put("/services/shop/developer", json.object().put("developer", name).finish())
+          .text_at("developer")
+        == name
+    }
   })
 }
