@@ -45,7 +45,9 @@ components are taken to fail independently. Percentages have up to six decimal p
 lower-case letters, digits, hyphens and underscores.
 
 Anyone can join, but sees nothing until the admin gives them a role. The roles are `newcomer`,
-`engineer`, `reviewer` and admin, and each includes those before it.
+`engineer`, `reviewer` and admin, and each includes those before it. Nobody can join under an email
+address, which is any name with an @ after its first character. Names aren't verified, so the admin
+should hear from a person that a name is theirs before giving it a role.
 
 | Request | Who | Body or query |
 |-|-|-|

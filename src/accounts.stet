@@ -1,6 +1,7 @@
 // Signing up, logging in and out, and roles. Accounts are never deleted, since records name them.
 import error
 import json { Json }
+import server/account
 import server/http { Anyone, NoLimit, Request, Response, SignedIn, Staff }
 import server/members
 import server/verbs { Verbs }
@@ -18,9 +19,22 @@ pub fn add_routes(edit router: http.Router<Text>) {
   })
 }
 
-// server/members limits these two itself.
+// server/members limits joining and logging in itself.
 fn join(_: Anyone<NoLimit>, request: Request) -> Response {
-  members.sign_up_by_name(request, database)
+  name = account.text_in(request, "name") catch _ { fail bad_name("is missing or isn't valid") }
+  login = members.Login(name, account.password_in(request))
+  members.sign_up_and_log_in(request, login, database, (_, member) => {
+    // This server sends no mail to confirm an address, so `by_name` would never find its member.
+    if member.unconfirmed {
+      fail bad_name("can't be an email address, so leave out the @")
+    }
+
+    member.to_member().to_response()
+  })
+}
+
+fn bad_name(take reason: error.Sentence) -> error.Error {
+  error.with_field(error.bad_request(reason, code: "bad_name"), "name")
 }
 
 fn log_in(_: Anyone<NoLimit>, request: Request) -> Response {
