@@ -1,5 +1,6 @@
 import tasks
-import server/scenarios { kill, move_clock, start }
+import server/scenarios { kill, main_host, move_clock, power_loss, start }
+import ./percent { Percent }
 import ./scenes {
   Cast, admin, shop_accepted, submit, begin_probation, give_back, probation_length,
   shop_in_probation, take_over, give_role, register, revise, rule_on, set_figure, shared_database,
@@ -224,5 +225,31 @@ test "whatever fails, a lower figure and its reopening are saved together" {
     if reply.end is :status(200) { expect is_lowered }
     expect dev.get("/services/shop").text_at("status")
       == if is_lowered { "reopened" } else { "accepted" }
+  })
+}
+
+test "a full disk doesn't keep a service accepted on a figure that its owner has lowered" {
+  with_server(() => {
+    Cast { dev, olga, .. } = shop_accepted()
+    expect set_figure(olga, "db", 99.92).status() == 200
+    main_host().edit_disk(disk => disk.free_bytes = 0)
+
+    // The store may have found out already, or else a lower figure is the first write to fail.
+    if each(true, false) {
+      expect submit(dev, "blog", 99, shared_database).status() == 507
+    }
+
+    // The first of these reopens nothing, but the second wouldn't without it.
+    expect set_figure(olga, "east", 98).json_at("reopened") == "[]"
+    expect set_figure(olga, "west", 98).json_at("reopened") == `["shop"]`
+
+    // Other figures can wait, and mustn't use up the store's reserve.
+    for figure in [Percent(98), Percent(99)] {
+      expect set_figure(olga, "west", figure).status() == 507
+    }
+
+    power_loss()
+    start([])
+    expect dev.get("/services/shop").text_at("status") == "reopened"
   })
 }
