@@ -92,6 +92,12 @@ fn confirm(engineer: Engineer, request: Request, name: Name, new: NewFigure) -> 
       last State.confirm_figure returned names and reply.reopened == names
     }
 
+    // Refusing a lower figure could leave services accepted on the old one, so it may use the
+    // store's reserve.
+    if state.components.get(name) is some(was) and new.availability_percent < was.figure {
+      tx.allow_when_full()
+    }
+
     reopened = state.confirm_figure(name, new.availability_percent, person.signature(tx))
     component = state.components.get(name) else panic("it was found above")
     http.json_of(200, Confirmation { component: view(name, component), reopened })
