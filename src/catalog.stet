@@ -88,6 +88,10 @@ data Confirmation is Json { component: ComponentView, reopened: List<Text> }
 fn confirm(engineer: Engineer, request: Request, name: Name, new: NewFigure) -> Response {
   database.write(request, engineer.caller, (state, tx) => {
     claim fails == (State.confirm_figure failed _)
+    claim before State.confirm_figure(_, confirmed, figure, _) {
+      confirmed == name and figure == new.availability_percent
+    }
+
     claim before http.json_of<Confirmation>(_, reply) {
       last State.confirm_figure returned names and reply.reopened == names
     }

@@ -219,7 +219,10 @@ pub fn Service.start_probation(
 }
 
 pub fn Service.accept(edit self, catalog: Catalog, signed: Signature) {
-  claim succeeds == ((old self).has_served_probation(signed.at) and (old self).is_ready(catalog))
+  claim succeeds
+    == ((old @status) is :probation(probation)
+      and signed.at >= probation.ends
+      and (old self).is_ready(catalog))
   claim if succeeds { @status == :accepted(signed) }
 
   @check_allowed(:accept)
@@ -232,7 +235,7 @@ pub fn Service.accept(edit self, catalog: Catalog, signed: Signature) {
   @status = :accepted(signed)
 }
 
-pub fn Service.has_served_probation(self, now: Moment) -> Bool {
+fn Service.has_served_probation(self, now: Moment) -> Bool {
   @status is :probation(probation) and now >= probation.ends
 }
 

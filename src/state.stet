@@ -212,7 +212,7 @@ pub State is saved_state.Stored {
     independent = services.all_changes(
       before.services,
       (_, was, now) => not is_review(was, now)
-        or (was is some(service) and not service.is_own(tx.user_id)),
+        or (was is some(service) and is_independent(service, tx.user_id)),
     )
     kept_independent = tx.keeps_rule("nobody reviews their own service", independent)
     proved require kept_independent
@@ -322,6 +322,11 @@ fn is_review(before: Service?, after: Service?) -> Bool {
   }
 
   is_decided or (not is_revised and now.rulings != was.rulings)
+}
+
+// This doesn't call `Service.is_own`, as the routes do, so that one slip can't change both.
+fn is_independent(service: Service, reviewer_id: Str) -> Bool {
+  reviewer_id != service.developer.id and reviewer_id != service.proposal.submitted.by.id
 }
 
 fn is_fair_if_begun(before: Service?, after: Service?, components: Catalog, ends: Moment) -> Bool {

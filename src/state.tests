@@ -118,6 +118,14 @@ test "only a reviewer rules, and not on their own service" {
     == "only a reviewer reviews"
 }
 
+test "whoever wrote a proposal can't rule on it once the service has been transferred" {
+  var before = with_shop()
+  expect before.services.update("shop", shop => shop.developer = olga)
+  ruling = Ruling { ..tolerated, signed: signed(dev) }
+  expect broken_by_shop(before, dev, :reviewer, shop => shop.rulings["db"] = ruling)
+    == "nobody reviews their own service"
+}
+
 fn with_shop_in(status: Status) -> State {
   var state = with_shop()
   expect state.services.update("shop", shop => shop.status = status)
