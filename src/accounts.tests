@@ -1,7 +1,7 @@
 import json
 import random
 import server/scenarios { anonymous }
-import ./scenes { admin, reviewer, give_role, shop_in_review, sign_up, with_server }
+import ./scenes { admin, engineer, reviewer, give_role, shop_in_review, sign_up, with_server }
 
 with scenarios
 
@@ -12,6 +12,18 @@ test "a member can use the service only while the admin lets them" {
     expect ann.post("/components", body).status() == 403
     expect give_role(admin(), "ann", "engineer").status() == 204
     expect ann.post("/components", body).status() == 201
+    expect give_role(admin(), "ann", "newcomer").status() == 204
+    expect ann.post("/components", body).status() == 403
+  })
+}
+
+test "a repeated write gets its first reply, but not once its member is shut out" {
+  with_server(() => {
+    ann = engineer("ann").with_header("idempotency-key", "first-component")
+    body = `{"name":"db","availability_percent":99.95}`
+    first = ann.post("/components", body)
+    repeat = ann.post("/components", body)
+    expect repeat.status() == 201 and repeat.body == first.body
     expect give_role(admin(), "ann", "newcomer").status() == 204
     expect ann.post("/components", body).status() == 403
   })

@@ -6,8 +6,8 @@ import server/scenarios { anonymous, move_clock }
 import server/two_worlds
 import ./percent { Percent }
 import ./scenes {
-  admin, begin_probation, engineer, give_back, probation_length, provide, reviewer, revise, rule_on,
-  set_figure, sign_up, submit, take_over, with_server,
+  admin, begin_probation, engineer, give_back, give_role, probation_length, provide, reviewer,
+  revise, rule_on, set_figure, sign_up, submit, take_over, with_server,
 }
 
 with scenarios
@@ -36,20 +36,21 @@ fn set_up_team(name: Str) -> Customer {
       .status()
     == 200
 
+  // The spare is shut out, though they still own a component and speak for a service.
   (newcomer, spare) = (sign_up("{name}-newcomer"), engineer("{name}-spare"))
   provide(spare, ["{name}-cache"], 99)
+  expect submit(spare, "{name}-wiki", 99, model).status() == 201
+  expect give_role(root, spare.name, "newcomer").status() == 204
   Customer {
-    people: [root, rita, dev, newcomer],
+    people: [root, rita, dev, newcomer, spare],
     refused: [
       (newcomer, "/* except /join /login /logout /healthz"),
+      (spare, "/* except /join /login /logout /healthz"),
       (dev, "/services/:name/rulings/:component"),
       (dev, "POST /services/:name/*"),
       (rita, "/members/*"),
       (rita, "/components/:name/owner"),
       (rita, "/services/:name/developer"),
-    ],
-    leavers: [
-      (spare, root.new_request("PUT", "/members/{spare.name}/role", `{"role":"newcomer"}`)),
     ],
   }
 }
