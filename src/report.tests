@@ -4,8 +4,8 @@ import ./percent { Places }
 import ./plain { letters, plain_availability, plain_sharing, uses }
 import ./plain_review { PlainReview, PlainService, Turn, owner_of }
 import ./scenes {
-  begin_probation, engineer, give_back, log_in, probation_length, register, reviewer, revise,
-  rule_on, set_figure, submit, take_over, with_server,
+  Cast, shop_in_review, begin_probation, engineer, give_back, log_in, probation_length, register,
+  reviewer, revise, rule_on, set_figure, submit, take_over, with_server,
 }
 
 const turns_in_a_run = 80
@@ -131,4 +131,38 @@ test "the drawn turns reach every refusal, and reopen one service or both" {
     "0 reopened", "1 reopened", "2 reopened", "forbidden", "not_a_weak_point", "not_developer",
     "not_found", "not_owner", "not_ready", "own_service", "revised", "too_early", "wrong_status",
   ]
+}
+
+// Each step is an hour after the last, so that a report can't show one's time for another's.
+test "a report says who did each thing, when and why" with scenarios {
+  with_server(() => {
+    Cast { dev, olga, rita } = shop_in_review()
+    move_clock(1h)
+    expect set_figure(olga, "db", 99.9).status() == 200
+    move_clock(1h)
+    expect rule_on(rita, "shop", "db", "tolerated").status() == 200
+    move_clock(1h)
+    shop = begin_probation(rita, "shop")
+    expect shop.text_at("name") == "shop"
+    expect signed_at(shop, "submitted") == "dev 2027-03-01T09:00"
+    expect shop.text_at("components.1.name") == "db"
+      and shop.text_at("components.1.owner") == "olga"
+    expect signed_at(shop, "components.1.confirmed") == "olga 2027-03-01T10:00"
+    expect signed_at(shop, "weak_points.0.ruling") == "rita 2027-03-01T11:00"
+    expect shop.text_at("weak_points.0.ruling.reason") == "We met."
+    expect signed_at(shop, "status_details") == "rita 2027-03-01T12:00"
+
+    move_clock(probation_length + 1h)
+    expect signed_at(take_over(rita, "shop"), "status_details") == "rita 2027-03-08T13:00"
+    move_clock(1h)
+    expect set_figure(olga, "db", 99).status() == 200
+    expect signed_at(dev.get("/services/shop"), "status_details") == "olga 2027-03-08T14:00"
+    move_clock(1h)
+    expect signed_at(give_back(rita, "shop"), "status_details") == "rita 2027-03-08T15:00"
+  })
+}
+
+// A signature's name, and its time to the minute.
+fn signed_at(reply: Reply, path: Str) -> Text {
+  "{reply.text_at("{path}.by")} {reply.text_at("{path}.at").first_bytes(16)}"
 }
