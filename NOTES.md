@@ -3,6 +3,22 @@
 ## Open questions
 SPEC.md is a short brief. These are the choices that its owner may want to change.
 
+- **Should each member have a quota?** There's none, and nothing is ever removed. One engineer can
+  fill a server's memory by submitting services, and strangers can do it far more slowly by joining.
+  A lower figure that reopens many services is then refused until there's more memory, which breaks
+  rule 10. A quota would prevent that, but only the owner knows how much a real team needs.
+- **Will over 250 accepted services ever share a component,** as they might a power source? The next
+  one is refused, and finds out only at the end of its probation. The limit keeps a reopening within
+  one change. It could be shown as an obstacle, or lifted by saving reopenings in another way.
+- **May a developer confirm the figures that their own service rests on?** Yes. Whoever registers a
+  component may name themselves as its owner, even if it's a second name for someone else's, and the
+  admin can take any component over. The report names each owner, for the reviewer to judge. The
+  alternative is to have an admin approve each owner.
+- **How large is a "small model"?** Some natural ones are refused as too tangled. Two tiers that each
+  need two of their machines, and share seven hosts, fit. With eight hosts they don't. Allowing more
+  makes each reopening slower.
+- **What if a password leaks?** Nobody can change one. A member can be shut out and join again, but an
+  admin can't be shut out, even by another admin. That would take a new route, or a higher role.
 - **Who says that two backups share a power source?** The developer does, by naming the same
   component on both paths. Components don't list dependencies of their own, so sharing that a model
   leaves out isn't found.
@@ -29,12 +45,15 @@ SPEC.md is a short brief. These are the choices that its owner may want to chang
 8. A probation begins only when nothing stands in the way, and has the length that the operator set.
 9. The name and time on a figure, proposal, ruling or decision are those of its making.
 10. My lower figure is never refused for what it does to other people's services, and I'm told
-    exactly which ones it reopened.
+    exactly which ones it reopened. (A full memory or disk can still break this: see README.md.)
 11. Everything that my supposed backups share is listed, and nothing else is.
+12. Whoever can join can be let in by the admin.
 
 ## Other rules
 - Accounts are never renamed or deleted, since records name them. To shut someone out, the admin
   makes them a newcomer again. What they confirmed or decided still stands.
+- When the disk is full, a figure that's the same or higher is refused, to keep the store's reserve
+  for lower ones.
 - A figure is confirmed once for every service that uses it, and doesn't expire. It stays confirmed
   when the component gets a new owner. Components are never removed.
 - A model can name only registered components. Something is reported as shared if two members of

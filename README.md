@@ -17,6 +17,10 @@ figures, a reviewer rules on the weak points, and a probation ends in acceptance
 `PROBATION` is how long a probation lasts, and is `30d` unless it's set. `HOST` and `PORT` default to
 127.0.0.1:8080, and the data is kept in the folder `DATA`, or else in data/.
 
+All of the data is also held in memory, which `STET_MEMORY` limits. `512M` is enough for the largest
+reopening. Raise it before the data takes half, since nothing is ever removed, and a full memory can
+refuse a lower figure.
+
 In another shell, Ann asks for support, and the admin acts as her reviewer:
 
     api() { curl -s -X "$2" "127.0.0.1:8080$3" -H "Authorization: Bearer $1" ${4:+--json "$4"}; echo; }
@@ -75,7 +79,8 @@ list takes `limit`, and `from`, which is the last page's `next`. A refusal has a
 
 A model may use 32 different components, list 200 components and groups, and nest 16 deep. One with
 over eleven components may also be refused if its sharing is very tangled. At most 250 accepted
-services may depend on one component.
+services may depend on one component. That limit isn't among a report's `obstacles`, so a service
+can be ready, serve its probation, and then have its acceptance refused.
 
 ## What's proved, and what's only tested
 
@@ -104,7 +109,8 @@ diagram from an earlier release is still read the same way.
 **Proved of a service's report,** through to its JSON:
 - Its availability is the true one on the figures that it shows, rounded down to six places.
 - Its weak points are exactly the components whose failure alone stops the model, each with its saved
-  verdict and reviewer. It lists every obstacle and no other, and is ready just when there are none.
+  verdict and reviewer. Its obstacles are exactly its shortfall, unconfirmed figures and untolerated
+  weak points, and it's ready just when there are none.
 - It lists as shared exactly the components that two members of a group use, where the group doesn't
   need all of its members. So every weak point is listed as shared, unless the model needs it
   outright, with no backup at any level.
@@ -112,24 +118,27 @@ diagram from an earlier release is still read the same way.
 That a route reports on the right service, and the report's other fields, are only tested.
 
 **Proved of a new figure:**
+- The figure that's saved is the one that was read from the request, for the component that it names.
 - It's refused only if the component is missing or someone else's, and no rule on the data refuses it.
 - The reply's `reopened` list names exactly the accepted services that it leaves short of their
   promises. Those are reopened, and no other service changes.
 
 That the change finishes without a panic, and within the store's limits on time and size, is only
-tested, at the largest sizes by the scripts in test/. Like any write, it can be refused if the disk or
-the memory is full.
+tested, at the largest sizes by the scripts in test/. So is that a lower figure is saved when the disk
+is full. It then uses the store's reserve of about 1 MB, and is refused if it needs more than is left.
+When the memory is full, one that reopens many services is refused. A refusal changes nothing, so
+those services stay accepted until the owner sends the figure again.
 
 **Proved of each step of a review:** the statuses, revisions and obstacles under which a revision, a
 ruling, a probation, an acceptance or a handback is allowed or refused. That its route lets the right
-member take that step is only tested.
+member take that step is only tested, and the limit of 250 can still refuse an acceptance.
 
 **Checked as each change is saved, and tested:** that reviewing takes a reviewer, that transfers take
 an admin, and the limit of 250.
 
-**Only tested:** reading requests and `PROBATION`, the lists, the limits on a model, who may read and
-that outsiders learn nothing of the records, and surviving crashes and races. Drawn sequences of
-requests are also run against a plain version of the review, which tries every outage, and each
-refusal, report and `reopened` list has to agree.
+**Only tested:** reading requests and `PROBATION`, the lists, the limits on a model, that whoever joins
+can be let in, who may read and that outsiders learn nothing of the records, and surviving crashes and
+races. Drawn sequences of requests are also run against a plain version of the review, which tries
+every outage, and each refusal, report and `reopened` list has to agree.
 
 The proofs cover calls that don't panic, and trust the server library's store, clock and sign-in.

@@ -24,6 +24,7 @@ fn start() -> exec.Child {
     exec.EnvVar { name: "ADMIN_NAME", value: "root" },
     exec.EnvVar { name: "ADMIN_PASSWORD", value: password },
     exec.EnvVar { name: "PROBATION", value: "0" },
+    exec.EnvVar { name: "STET_MEMORY", value: "512M" },  // README.md says that this is enough.
   ]
 
   options = exec.Start {
