@@ -10,26 +10,10 @@ SPEC.md is a short brief. These are the choices that its owner may want to chang
 - **Will over 250 accepted services ever share a component,** as they might a power source? The next
   one is refused, and finds out only at the end of its probation. The limit keeps a reopening within
   one change. It could be shown as an obstacle, or lifted by saving reopenings in another way.
-- **May a developer confirm the figures that their own service rests on?** Yes. Whoever registers a
-  component may name themselves as its owner, even if it's a second name for someone else's, and the
-  admin can take any component over. The report names each owner, for the reviewer to judge. The
-  alternative is to have an admin approve each owner.
 - **How large is a "small model"?** Some natural ones are refused as too tangled. Two tiers that each
   need two of their machines, and share seven hosts, fit. With eight hosts they don't. Allowing more
   makes each reopening slower.
-- **What if a password leaks?** Nobody can change one. A member can be shut out and join again, but an
-  admin can't be shut out, even by another admin. That would take a new route, or a higher role.
-- **Who says that two backups share a power source?** The developer does, by naming the same
-  component on both paths. Components don't list dependencies of their own, so sharing that a model
-  leaves out isn't found.
-- **Can a reviewer excuse a shortfall?** No. Rulings are about single points of failure, and the
-  calculated availability always has to reach the promise.
-- **What does a lower figure do during probation?** The probation goes on, but can't end in
-  acceptance while the promise is unsupported.
-- **How does a reopened service get accepted again?** By a whole new probation, even if the figure
-  has gone back up.
-- **Who is "the team"?** One developer speaks for each service. The server doesn't know who their
-  teammates are, so it can't stop one who is a reviewer from reviewing it.
+- **What if a password leaks?** Nobody can change one.
 
 ## Rules that must always hold
 1. The availability that I'm shown is exact, rounded down. A component has one chance of failing,
@@ -52,18 +36,33 @@ SPEC.md is a short brief. These are the choices that its owner may want to chang
 ## Other rules
 - Accounts are never renamed or deleted, since records name them. To shut someone out, the admin
   makes them a newcomer again. What they confirmed or decided still stands.
+- No admin can be shut out, even by another admin.
+- A developer may own their service's components, and so confirm the figures that it rests on.
+  Whoever registers a component may name themselves as its owner, even if it's a second name for
+  someone else's, and the admin can take any component over. The report names each owner, for the
+  reviewer to judge.
+- One developer speaks for each service. The server doesn't know who their teammates are, so one who
+  is a reviewer may review it.
 - When the disk is full, a figure that's the same or higher is refused, to keep the store's reserve
   for lower ones.
 - A figure is confirmed once for every service that uses it, and doesn't expire. It stays confirmed
   when the component gets a new owner. Components are never removed.
 - A model can name only registered components. Something is reported as shared if two members of
   one group use it, and that group doesn't need all of its members.
+- The developer says that two backups share something, by naming the same component on both paths.
+  Components don't list dependencies of their own, so sharing that a model leaves out isn't found.
+- A reviewer can't excuse a shortfall. Rulings are about single points of failure, and the
+  calculated availability always has to reach the promise.
 - Any revision clears all of a service's rulings, even if it changes nothing. A reviewer may replace
   another's ruling, and only the latest is kept.
 - A component whose figure is 100% is still a single point of failure, if the model can't do
   without it.
 - A probation doesn't end by itself. It lasts until a reviewer accepts or hands back, and its end
   date is fixed when it begins.
+- A probation goes on after a lower figure, but can't end in acceptance while the promise is
+  unsupported.
+- A reopened service is accepted again only after a whole new probation, even if the figure has gone
+  back up.
 - A service keeps only its current status, with who gave it and why. There's no history.
 - A reopened service keeps its rulings until it's revised. Nobody is notified of a reopening: it's in
   the reply to the owner, and in the service's report.
