@@ -1,5 +1,5 @@
 import server/scenarios { anonymous, kill, start }
-import ./scenes { admin, engineer, set_figure, sign_up, with_server }
+import ./scenes { admin, engineer, register_for, set_figure, sign_up, with_server }
 
 with scenarios
 
@@ -70,5 +70,24 @@ test "components are listed in pages, and by owner" {
     second = dev.get("/components?owner=olga&limit=1&from={first.text_at("next")}")
     expect second.text_at("components.0.name") == "power" and second.json_at("next") == "null"
     expect dev.get("/components?owner=nobody").status() == 400
+  })
+}
+
+test "a member may register 2,000 components in all, whoever owns them" {
+  set_time_limit(2m)
+  with_server(() => {
+    (ann, bob) = (engineer("ann"), engineer("bob"))
+    for i in 0..2_000 {
+      expect register_for(bob, "c{i}", "ann").status() == 201
+      if i == 1_000 {
+        expect register_for(bob, "c0", "ann").text_at("error") == "taken"
+      }
+    }
+
+    refused = register_for(bob, "extra", "ann")
+    expect refused.status() == 409 and refused.text_at("error") == "over_quota"
+    expect refused.text_at("message").contains("2,000")
+    expect register_for(ann, "extra", "ann").status() == 201
+    for name in ["c0", "c1999"] { expect set_figure(ann, name, 99).status() == 200 }
   })
 }

@@ -1,7 +1,7 @@
 import server/scenarios { kill, start }
 import ./scenes {
   Cast, admin, give_role, rule_on, shop_accepted, shop_in_review, engineer, provide, set_figure,
-  shared_database, with_server,
+  on_power, shared_database, with_server,
 }
 
 with scenarios
@@ -74,5 +74,29 @@ test "an admin transfers a service, and then neither developer can review it" {
 
     expect scenes.revise(dev, "shop", 99, shared_database).status() == 403
     expect scenes.revise(rita, "shop", 99, shared_database).status() == 200
+  })
+}
+
+test "a member may submit 300 services in all" {
+  set_time_limit(2m)
+  with_server(() => {
+    (ann, bob) = (engineer("ann"), engineer("bob"))
+    provide(ann, ["power"], 99.9)
+    for i in 0..300 {
+      expect scenes.submit(bob, "s{i}", 99.8, on_power).status() == 201
+    }
+
+    refused = scenes.submit(bob, "extra", 99.8, on_power)
+    expect refused.status() == 409 and refused.text_at("error") == "over_quota"
+    expect refused.text_at("message").contains("300")
+    expect bob.get("/services?limit=1").text_at("services.0.name") == "s0"
+
+    kill()
+    start([])
+    expect scenes.submit(bob, "extra", 99.8, on_power).text_at("error") == "over_quota"
+    expect admin().put("/services/s0/developer", `{"developer":"ann"}`).status() == 200
+    expect scenes.submit(bob, "extra", 99.8, on_power).text_at("error") == "over_quota"
+    expect scenes.revise(bob, "s1", 99, on_power).status() == 200
+    expect scenes.submit(ann, "extra", 99.8, on_power).status() == 201
   })
 }

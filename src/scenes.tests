@@ -40,6 +40,11 @@ pub fn set_figure(by: TestClient, component: Str, figure: Percent) -> Reply {
   by.put("/components/{component}/figure", "\{\"availability_percent\":{figure}}")
 }
 
+pub fn register_for(by: TestClient, component: Str, owner: Str) -> Reply {
+  body = json.object().put("name", component).put("owner", owner).put("availability_percent", 100)
+  by.post("/components", body.finish())
+}
+
 pub fn register(owner: TestClient, component: Str) {
   body = json.object().put("name", component).put("availability_percent", 100).finish()
   expect owner.post("/components", body).status() == 201
@@ -60,6 +65,8 @@ pub fn submit(by: TestClient, service: Str, promise: Percent, model: Str) -> Rep
 // Two application servers that back each other up, and share a database.
 pub const shared_database =
   `{"at_least":1,"groups":[{"components":["east","db"]},{"components":["west","db"]}]}`
+
+pub const on_power = `{"components":["power"]}`
 
 pub fn revise(by: TestClient, service: Str, promise: Percent, model: Str) -> Reply {
   by.put("/services/{service}/proposal", "\{\"promise_percent\":{promise},\"model\":{model}}")

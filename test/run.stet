@@ -12,19 +12,20 @@ data Login is Json { name: Text, password: Text }
 data Joined is Json { token: Text }
 data WeakPoint is Json { component: Text }
 data Report is Json { status: Text, weak_points: List<WeakPoint> }
-data Confirmation is Json { reopened: List<Text> }
+pub data Confirmation is Json { reopened: List<Text> }
 
 const password = "a long password"
-const service_count = 250
+const enough_memory: Setting = "512M"  // README.md says that this is enough.
+pub const service_count = 250
 
 // Starts the server, and waits until it says that it's ready.
-fn start() -> exec.Child {
+pub fn start(memory: Setting) -> exec.Child {
   program = settings.program("PROGRAM") else panic("PROGRAM isn't set")
   variables: List<exec.EnvVar> = [
     exec.EnvVar { name: "ADMIN_NAME", value: "root" },
     exec.EnvVar { name: "ADMIN_PASSWORD", value: password },
     exec.EnvVar { name: "PROBATION", value: "0" },
-    exec.EnvVar { name: "STET_MEMORY", value: "512M" },  // README.md says that this is enough.
+    exec.EnvVar { name: "STET_MEMORY", value: memory },
   ]
 
   options = exec.Start {
@@ -39,7 +40,7 @@ fn start() -> exec.Child {
   server
 }
 
-fn sign_in(path: Url, name: Str) -> web.Client {
+pub fn sign_in(path: Url, name: Str) -> web.Client {
   url = settings.url("URL") else panic("URL isn't set")
   var api = web.Client { site: web.site(url) }
   token = api.post_json<Joined>(path, json.encode(Login { name, password })).token
@@ -51,9 +52,26 @@ fn put(api: web.Client, path: Url, body: json.Whole) -> List<u8> {
   api.request(path, web.Request { method: "PUT", body: :json(body) }).body
 }
 
-fn set_figure(owner: web.Client, component: Str, figure: F64) -> Confirmation {
+pub fn set_figure(owner: web.Client, component: Str, figure: F64) -> Confirmation {
   body = json.object().put("availability_percent", figure).finish()
   json.decode<Confirmation>(put(owner, "/components/{component}/figure", body))
+}
+
+pub fn engineer(root: web.Client, name: Str) -> web.Client {
+  member = sign_in("/join", name)
+  _ = put(root, "/members/{name}/role", `{"role":"engineer"}`)
+  member
+}
+
+// Registers these components, and confirms the same figure for each.
+pub fn provide(owner: web.Client, names: [Text], figure: F64) {
+  for name in names {
+    _ = owner.post(
+      "/components",
+      :json(json.object().put("name", name).put("availability_percent", 99).finish()),
+    )
+    _ = set_figure(owner, name, figure)
+  }
 }
 
 pub data Group is Json {
@@ -76,8 +94,8 @@ fn largest_model(names: [Text]) -> Group {
   }
 }
 
-fn take_to_acceptance(developer: web.Client, reviewer: web.Client, name: Str, model: Group) {
-  body = json.encode_deep(NewService { name, promise_percent: 99, model })
+pub fn take_to_acceptance(developer: web.Client, reviewer: web.Client, service: NewService) {
+  (name, body) = (service.name, json.encode_deep(service))
   ruling = json.object()
     .put("revision", 1)
     .put("verdict", "tolerated")
@@ -91,37 +109,30 @@ fn take_to_acceptance(developer: web.Client, reviewer: web.Client, name: Str, mo
   _ = reviewer.post("/services/{name}/acceptance", :empty)
 }
 
-data NewService is Json { name: Text, promise_percent: Int, model: Group }
+pub data NewService is Json { name: Text, promise_percent: F64, model: Group }
 
 fn main() { lower_a_figure_under(largest_model) }
 
 // `make_model` is given the names of 32 components, and has to depend on the last.
 pub fn lower_a_figure_under(make_model: fn([Text]) -> Group) {
-  var server = start()
-  (root, dev) = (sign_in("/login", "root"), sign_in("/join", "dev"))
-  _ = put(root, "/members/dev/role", `{"role":"engineer"}`)
+  var server = start(enough_memory)
+  root = sign_in("/login", "root")
+  dev = engineer(root, "dev")
   names = List.filled_by(32, i => i.zero_pad(64))
-  for name in names {
-    _ = dev.post(
-      "/components",
-      :json(json.object().put("name", name).put("availability_percent", 99).finish()),
-    )
-    _ = set_figure(dev, name, 99.999997)
-  }
-
+  provide(dev, names, 99.999997)
   model = make_model(names)
-  _ = tasks.map_index(
-    service_count,
-    max_tasks: 3,
-    i => take_to_acceptance(dev, root, "service{i}", model),
-  )
+  _ = tasks.map_index(service_count, max_tasks: 3, i => take_to_acceptance(dev, root, NewService {
+    name: "service{i}",
+    promise_percent: 99,
+    model,
+  }))
 
   if not set_figure(dev, names[31], 99.9).reopened.is_empty() { panic("a service was reopened") }
   if set_figure(dev, names[31], 50).reopened.size != service_count { panic("one wasn't reopened") }
 
   // The reopening is really on the disk.
   _ = exec.stop(server, :kill, 0s)
-  server = start()
+  server = start(enough_memory)
   if dev.get_json<Report>("/services/service0").status != "reopened" { panic("the change is lost") }
 
   // On Windows, :term is a kill.
