@@ -76,7 +76,7 @@ fn register(engineer: Engineer, request: Request, new: NewComponent) -> Response
       person.acting(tx)
     }
 
-    component = Component { owner, figure: new.availability_percent }
+    component = Component { owner, figure: new.availability_percent, added_by: tx.user_id }
     state.components.insert(new.name, component)
     Created(view(new.name, component)).respond()
   })

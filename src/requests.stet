@@ -60,7 +60,7 @@ fn submit(engineer: Engineer, request: Request, new: NewService) -> Response {
 
     check_registered(design, state.components)
     proposal = Proposal { submitted: person.signature(tx), promise: new.promise_percent, design }
-    service = Service { developer: person.acting(tx), proposal }
+    service = Service { developer: person.acting(tx), proposal, added_by: tx.user_id }
     state.services.insert(new.name, service)
     report.respond(201, new.name, service, state.components)
   })

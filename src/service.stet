@@ -69,10 +69,15 @@ pub data Service {
   status: Status = :in_review,
   revision: Int = 1,
   rulings: Map<Name, Ruling> = Map(),  // These are on the weak points of this revision.
+  added_by: Text? = none,  // The id of the member whose quota it uses. Older rows have none.
 }
 
 // `accepted_on` finds the accepted services that depend on a component.
-pub data ServiceIndexes { stage: store.Index<Text>, accepted_on: store.Index<Text> }
+pub data ServiceIndexes {
+  stage: store.Index<Text>,
+  accepted_on: store.Index<Text>,
+  added_by: store.Index<Text>,
+}
 
 pub ServiceIndexes is store.Indexes<Text, Service> {
   fn add_keys(edit self, _name: Text, service: Service) {
@@ -80,6 +85,11 @@ pub ServiceIndexes is store.Indexes<Text, Service> {
       @accepted_on.has(name) == ((old @accepted_on).has(name) or service.is_accepted_on(name))
     }
 
+    claim every id: Text {
+      @added_by.has(id) == ((old @added_by).has(id) or service.added_by == id)
+    }
+
+    if service.added_by is some(member_id) { @added_by.add(member_id) }
     @stage.add(service.status.stage().name)
     if service.status is not :accepted(_) { return }
     for component in service.proposal.design.names { @accepted_on.add(component) }

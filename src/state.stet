@@ -9,6 +9,7 @@ import ./design
 import ./name { Name }
 import ./percent { Percent }
 import ./person { Signature }
+import ./quota
 import ./service { Policy, Reopening, Service, Services }
 
 part proofs/state
@@ -271,13 +272,38 @@ pub State is saved_state.Stored {
       tx.keeps_rule("a signature says who made the change, and when", signed_truly)
     proved require kept_signed_truly
 
-    within_quota = services.all_changes(
+    counted = components.all_changes(
+      before.components,
+      (_, was, now) => now?.added_by == if was is none { some(tx.user_id) } else { was?.added_by },
+    )
+      and services.all_changes(
+        before.services,
+        (_, was, now) => now?.added_by
+          == if was is none { some(tx.user_id) } else { was?.added_by },
+      )
+    kept_counted = tx.keeps_rule("a record always counts toward the member who added it", counted)
+    proved require kept_counted
+
+    within_quota = components.all_changes(
+      before.components,
+      (_, was, _) => was is not none
+        or components.count_by(it => it.added_by, tx.user_id) <= quota.max_components,
+    )
+      and services.all_changes(
+        before.services,
+        (_, was, _) => was is not none
+          or services.count_by(it => it.added_by, tx.user_id) <= quota.max_services,
+      )
+    kept_within_quota = tx.keeps_rule("no member adds more than their quota", within_quota)
+    proved require kept_within_quota
+
+    within_limit = services.all_changes(
       before.services,
       (_, _, now) => now is not some(service) or after.has_room_for(service),
     )
     tx.guard_rule(
       "a component has a limited number of accepted dependents",
-      within_quota,
+      within_limit,
       message: "At most 250 accepted services may depend on one component.",
     )
 
@@ -291,7 +317,7 @@ pub State is saved_state.Stored {
       // No rule may refuse an owner's figure, or services would stay accepted on the old one. So
       // this lists each rule that isn't proved for every change.
       proved require if confirms_a_figure(before.components, components) {
-        same_owners and same_developers and has_no_review and within_quota
+        same_owners and same_developers and has_no_review and within_limit
       }
     }
   }

@@ -62,7 +62,8 @@ test "only an admin transfers a component" {
 // A request from Dev for a service that needs just this component.
 fn service_on(component: Name, promise: Percent) -> Service {
   design = Design(Group { components: [component] }) catch _ { panic("the model is small") }
-  Service { developer: dev, proposal: Proposal { submitted: signed(dev), promise, design } }
+  proposal = Proposal { submitted: signed(dev), promise, design }
+  Service { developer: dev, proposal, added_by: dev.id }
 }
 
 test "a model names only registered components" {
@@ -294,4 +295,42 @@ test "a signature has its member's own name, which is what a report shows" {
   saved_state.run_rules(with_shop(), after, edit tx)
   expect tx.broken_rule.map(rule => "{rule.text()}")
     == if name == "rita" { none } else { some(signature_rule) }
+}
+
+test "a record always counts toward the member who added it" {
+  added_by = each(some(dev.id), some(olga.id), none)
+  rule = "a record always counts toward the member who added it"
+  expected = if added_by == dev.id { none } else { some(rule) }
+  expect broken_rule(with_shop(), dev, :admin, state => {
+    state.components.insert("dns", Component { owner: olga, figure: 99, added_by })
+  }) == expected
+
+  expect broken_rule(with_shop(), dev, :admin, state => {
+    state.services.insert("blog", Service { ..service_on("db", 99), added_by })
+  }) == expected
+
+  expect broken_by_shop(with_shop(), olga, :admin, shop => shop.added_by = added_by) == expected
+  expect broken_rule(with_shop(), olga, :admin, state => {
+    expect state.components.update("db", db => db.added_by = olga.id)
+  }) == rule
+}
+
+test "no member adds more than their quota, and older records use none of it" {
+  (service, component) =
+    (service_on("db", 99), Component { owner: dev, figure: 99, added_by: dev.id })
+  var before = with_database()
+  before.services.insert("older", Service { ..service, added_by: none })
+  before.components.insert("older", Component { ..component, added_by: none })
+  for i in 0..299 { before.services.insert("s{i}", service) }
+  for i in 0..1_999 { before.components.insert("c{i}", component) }
+
+  count = each(1, 2)
+  expected = if count == 1 { none } else { some("no member adds more than their quota") }
+  expect broken_rule(before, dev, :admin, state => {
+    for i in 0..count { state.services.insert("new{i}", service) }
+  }) == expected
+
+  expect broken_rule(before, dev, :admin, state => {
+    for i in 0..count { state.components.insert("new{i}", component) }
+  }) == expected
 }
