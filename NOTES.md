@@ -3,10 +3,10 @@
 ## Open questions
 SPEC.md is a short brief. These are the choices that its owner may want to change.
 
-- **Should each member have a quota?** There's none, and nothing is ever removed. One engineer can
-  fill a server's memory by submitting services, and strangers can do it far more slowly by joining.
-  A lower figure that reopens many services is then refused until there's more memory, which breaks
-  rule 10. A quota would prevent that, but only the owner knows how much a real team needs.
+- **Should anything else that takes memory be limited?** The quotas limit each member's services and
+  components. They don't limit how many members are let in, strangers who join, reviewers' reasons,
+  or the idempotency keys that are kept for a day. Together those can still fill a small server, and
+  a lower figure that reopens many services is then refused. README.md has the sizes.
 - **Will over 250 accepted services ever share a component,** as they might a power source? The next
   one is refused, and finds out only at the end of its probation. The limit keeps a reopening within
   one change. It could be shown as an obstacle, or lifted by saving reopenings in another way.
@@ -32,6 +32,7 @@ SPEC.md is a short brief. These are the choices that its owner may want to chang
     exactly which ones it reopened. (A full memory or disk can still break this: see README.md.)
 11. Everything that my supposed backups share is listed, and nothing else is.
 12. Whoever can join can be let in by the admin.
+13. No member ever adds more services or components than their quota, and no quota refuses a figure.
 
 ## Other rules
 - Accounts are never renamed or deleted, since records name them. To shut someone out, the admin
@@ -43,6 +44,8 @@ SPEC.md is a short brief. These are the choices that its owner may want to chang
   reviewer to judge.
 - One developer speaks for each service. The server doesn't know who their teammates are, so one who
   is a reviewer may review it.
+- A request gets `over_quota` only if nothing else is wrong with it, so a name that's taken gets
+  `taken` even from a member who has used up their quota.
 - When the disk is full, a figure that's the same or higher is refused, to keep the store's reserve
   for lower ones.
 - A figure is confirmed once for every service that uses it, and doesn't expire. It stays confirmed

@@ -21,6 +21,12 @@ All of the data is also held in memory, which `STET_MEMORY` limits. `512M` is en
 reopening. Raise it before the data takes half, since nothing is ever removed, and a full memory can
 refuse a lower figure.
 
+Each member, even an admin, has a quota: they may submit 300 services and register 2,000 components
+in all, whoever owns them or is given them later. The next gets 409 `over_quota`. Refused and repeated
+requests use none of it, and nor do records that were saved before there were quotas. A member who
+uses all of it on the largest models takes about 20 MB. Outside the quotas, the longest rulings on
+those services can take 40 MB more, and a member's idempotency keys about 50 MB for a day.
+
 In another shell, Ann asks for support, and the admin acts as her reviewer:
 
     api() { curl -s -X "$2" "127.0.0.1:8080$3" -H "Authorization: Bearer $1" ${4:+--json "$4"}; echo; }
@@ -105,6 +111,8 @@ diagram from an earlier release is still read the same way.
   that clears its rulings.
 - Nobody rules or decides on a service if they're its developer, or wrote its current proposal.
 - Each figure, proposal, ruling and decision is signed with the member who made it, and the time.
+- Each new service or component counts for good toward the member who added it, and nobody adds more
+  than their quota. That a request within the quota is let through is only tested.
 
 **Proved of a service's report,** through to its JSON:
 - Its availability is the true one on the figures that it shows, rounded down to six places.

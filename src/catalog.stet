@@ -9,6 +9,7 @@ import ./name { Name }
 import ./paging { PageSize, usual_page_size }
 import ./percent { Percent }
 import ./person { SignatureView }
+import ./quota
 import ./state { State, database }
 
 pub fn add_routes(edit router: http.Router<Text>) {
@@ -76,6 +77,7 @@ fn register(engineer: Engineer, request: Request, new: NewComponent) -> Response
       person.acting(tx)
     }
 
+    quota.check_may_register(state.components, tx.user_id)
     component = Component { owner, figure: new.availability_percent, added_by: tx.user_id }
     state.components.insert(new.name, component)
     Created(view(new.name, component)).respond()

@@ -1,5 +1,20 @@
 // How much one member may add. Nothing is ever removed, so without a quota one member could fill
 // the memory that a lower figure needs to reopen services.
+import error
+import ./component { Catalog }
+import ./service { Services }
 
 pub const max_services = 300
 pub const max_components = 2_000
+
+pub fn check_may_submit(services: Services, member_id: Text) {
+  if services.count_by(it => it.added_by, member_id) >= max_services {
+    fail error.conflict("a member may submit 300 services in all", code: "over_quota")
+  }
+}
+
+pub fn check_may_register(components: Catalog, member_id: Text) {
+  if components.count_by(it => it.added_by, member_id) >= max_components {
+    fail error.conflict("a member may register 2,000 components in all", code: "over_quota")
+  }
+}

@@ -11,6 +11,7 @@ import ./name { Name }
 import ./paging { PageSize, usual_page_size }
 import ./percent { Percent }
 import ./person
+import ./quota
 import ./report { Summary, summary }
 import ./service { Proposal, Service, Stage }
 import ./state { database }
@@ -59,6 +60,7 @@ fn submit(engineer: Engineer, request: Request, new: NewService) -> Response {
     }
 
     check_registered(design, state.components)
+    quota.check_may_submit(state.services, tx.user_id)
     proposal = Proposal { submitted: person.signature(tx), promise: new.promise_percent, design }
     service = Service { developer: person.acting(tx), proposal, added_by: tx.user_id }
     state.services.insert(new.name, service)

@@ -1,3 +1,4 @@
+import tasks
 import server/scenarios { kill, start }
 import ./scenes {
   Cast, admin, give_role, rule_on, shop_accepted, shop_in_review, engineer, provide, set_figure,
@@ -98,5 +99,30 @@ test "a member may submit 300 services in all" {
     expect scenes.submit(bob, "extra", 99.8, on_power).text_at("error") == "over_quota"
     expect scenes.revise(bob, "s1", 99, on_power).status() == 200
     expect scenes.submit(ann, "extra", 99.8, on_power).status() == 201
+  })
+}
+
+test "an admin's last service goes to one of several requests, and repeats and refusals use none" {
+  set_time_limit(2m)
+  with_server(() => {
+    root = admin()
+    provide(root, ["power"], 99.9)
+    repeater = root.with_header("idempotency-key", "first-service")
+    for i in 1..299 {
+      expect scenes.submit(root, "s{i}", 99.8, on_power).status() == 201
+    }
+
+    for _ in 0..2 {
+      expect scenes.submit(repeater, "s0", 99.8, on_power).status() == 201
+    }
+
+    expect scenes.submit(root, "s0", 99.8, on_power).text_at("error") == "taken"
+    expect scenes.submit(root, "shop", 99, shared_database).text_at("error") == "unknown_component"
+
+    statuses = tasks.map_index(4, i => scenes.submit(root, "last{i}", 99.8, on_power).status())
+    expect statuses.sorted() == [201, 409, 409, 409]
+    expect scenes.submit(repeater, "s0", 99.8, on_power).status() == 201
+    expect scenes.submit(root, "s0", 99.8, on_power).text_at("error") == "taken"
+    expect set_figure(root, "power", 99).status() == 200
   })
 }
