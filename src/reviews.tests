@@ -1,10 +1,10 @@
 import tasks
-import server/scenarios { kill, main_host, move_clock, power_loss, start }
+import server/scenarios { Reply, TestClient, kill, main_host, move_clock, power_loss, start }
 import ./percent { Percent }
 import ./scenes {
   Cast, admin, shop_accepted, submit, begin_probation, give_back, probation_length,
   shop_in_probation, take_over, give_role, register, revise, rule_on, set_figure, shared_database,
-  shop_in_review, with_server,
+  shop_in_review, with_server, engineer, on_power, provide, reviewer,
 }
 
 with scenarios
@@ -251,5 +251,71 @@ test "a full disk doesn't keep a service accepted on a figure that its owner has
     power_loss()
     start([])
     expect dev.get("/services/shop").text_at("status") == "reopened"
+  })
+}
+
+// Ann submits a service on power, and Rita tolerates its weak point.
+fn tolerate_on_power(
+  ann: TestClient,
+  rita: TestClient,
+  name: Str,
+  promise: Percent = 99.8,
+) -> Reply {
+  expect submit(ann, name, promise, on_power).status() == 201
+  rule_on(rita, name, "power", "tolerated")
+}
+
+// Has 249 services accepted on Ann's component, and two more ready, a and b. Returns Ann and Rita.
+fn one_place_left() -> (TestClient, TestClient) {
+  kill()
+  start(["PROBATION=0"])
+  (ann, rita) = (engineer("ann"), reviewer("rita"))
+  provide(ann, ["power"], 99.9)
+  for i in 0..249 {
+    _ = tolerate_on_power(ann, rita, "s{i}")
+    expect begin_probation(rita, "s{i}").status() == 200
+    expect take_over(rita, "s{i}").status() == 200
+  }
+
+  for name in ["a", "b"] {
+    expect tolerate_on_power(ann, rita, name).json_at("is_ready") == "true"
+  }
+
+  (ann, rita)
+}
+
+fn readiness(report: Reply) -> Text {
+  "{report.json_at("is_ready")} {report.json_at("obstacles.full")}"
+}
+
+test "a service holds a place from when its probation begins until it's handed back or reopened" {
+  set_time_limit(2m)
+  with_server(() => {
+    (ann, rita) = one_place_left()
+    for name in ["a", "b"] { expect readiness(ann.get("/services/{name}")) == "true []" }
+    expect readiness(begin_probation(rita, "a")) == "true []"
+    expect readiness(ann.get("/services/b")) == `false ["power"]`
+    refused = begin_probation(rita, "b")
+    expect refused.status() == 409 and refused.text_at("error") == "not_ready"
+    expect readiness(take_over(rita, "a")) == "true []"
+
+    expect give_back(rita, "a").status() == 200
+    expect readiness(ann.get("/services/b")) == "true []"
+    expect begin_probation(rita, "b").status() == 200
+    expect take_over(rita, "b").text_at("status") == "accepted"
+
+    expect readiness(tolerate_on_power(ann, rita, "c", promise: 99)) == `false ["power"]`
+    expect set_figure(ann, "power", 99.5).int_at("reopened.size") == 250
+    expect readiness(ann.get("/services/c")) == "true []"
+  })
+}
+
+test "of the probations that race for the last place, just one begins, and it can be accepted" {
+  set_time_limit(2m)
+  with_server(() => {
+    (_, rita) = one_place_left()
+    (a, b) = tasks.all(() => begin_probation(rita, "a"), () => begin_probation(rita, "b"))
+    expect [a.status(), b.status()].sorted() == [200, 409]
+    expect take_over(rita, if a.status() == 200 { "a" } else { "b" }).status() == 200
   })
 }
