@@ -72,10 +72,12 @@ pub data Service {
   added_by: Text? = none,  // The id of the member whose quota it uses. Older rows have none.
 }
 
-// `accepted_on` finds the accepted services that depend on a component.
+// `accepted_on` and `in_probation_on` find the services with that status that depend on a
+// component.
 pub data ServiceIndexes {
   stage: store.Index<Text>,
   accepted_on: store.Index<Text>,
+  in_probation_on: store.Index<Text>,
   added_by: store.Index<Text>,
 }
 
@@ -85,14 +87,23 @@ pub ServiceIndexes is store.Indexes<Text, Service> {
       @accepted_on.has(name) == ((old @accepted_on).has(name) or service.is_accepted_on(name))
     }
 
+    claim every name: Text {
+      @in_probation_on.has(name)
+        == ((old @in_probation_on).has(name) or service.is_in_probation_on(name))
+    }
+
     claim every id: Text {
       @added_by.has(id) == ((old @added_by).has(id) or service.added_by == id)
     }
 
     if service.added_by is some(member_id) { @added_by.add(member_id) }
     @stage.add(service.status.stage().name)
-    if service.status is not :accepted(_) { return }
-    for component in service.proposal.design.names { @accepted_on.add(component) }
+    components = service.proposal.design.names
+    match service.status {
+      :accepted(_) => for component in components { @accepted_on.add(component) }
+      :probation(_) => for component in components { @in_probation_on.add(component) }
+      :in_review | :handed_back(_) | :reopened(_) => {}
+    }
   }
 }
 
@@ -100,6 +111,20 @@ pub type Services = store.Table<Text, Service, store.InMemory, ServiceIndexes>
 
 pub spec fn Service.is_accepted_on(self, component: Text) -> Bool {
   @status is :accepted(_) and any name in @proposal.design.names { name == component }
+}
+
+pub spec fn Service.is_in_probation_on(self, component: Text) -> Bool {
+  @status is :probation(_) and any name in @proposal.design.names { name == component }
+}
+
+// Confirming a figure weighs each accepted service that depends on it, all in one change, and the
+// store gives a change about a second. This leaves room to spare, even with the largest models.
+pub const places_on_component = 250
+
+// A service holds a place on each of its components while it's in probation or accepted.
+pub fn places_taken(services: Services, component: Text) -> Int {
+  services.count_by(it => it.in_probation_on, component)
+    + services.count_by(it => it.accepted_on, component)
 }
 
 // Someone who wrote the proposal still can't review it once the service has a new developer.

@@ -10,7 +10,7 @@ import ./name { Name }
 import ./percent { Percent }
 import ./person { Signature }
 import ./quota
-import ./service { Policy, Reopening, Service, Services }
+import ./service { Policy, Reopening, Service, Services, places_on_component, places_taken }
 
 part proofs/state
 
@@ -42,10 +42,6 @@ spec fn State.has_only_fit_acceptances(self) -> Bool {
 }
 
 pub proof fn new_state_is_valid() { claim State {}.is_valid() }
-
-// Confirming a figure weighs each accepted service that depends on it, all in one change, and the
-// store gives a change about a second. This leaves room to spare, even with the largest models.
-const max_accepted_on_component = 250
 
 // Whether this is an accepted service whose promise is more than the catalog's figures sustain.
 pub spec fn falls_short(row: Service?, catalog: Catalog) -> Bool {
@@ -230,6 +226,13 @@ pub State is saved_state.Stored {
       tx.keeps_rule("a probation begins with no obstacles, and has the set length", begun_fairly)
     proved require kept_begun_fairly
 
+    placed = services.all_changes(
+      before.services,
+      (_, was, now) => has_places_if_begun(was, now, services),
+    )
+    kept_placed = tx.keeps_rule("a probation takes only places that are free", placed)
+    proved require kept_placed
+
     after_probation =
       services.all_changes(before.services, (_, was, now) => respects_probation(was, now, tx.now))
     kept_after_probation = tx.keeps_rule(
@@ -297,6 +300,7 @@ pub State is saved_state.Stored {
     kept_within_quota = tx.keeps_rule("no member adds more than their quota", within_quota)
     proved require kept_within_quota
 
+    // Only data from before there were places can have more probations than this leaves room for.
     within_limit = services.all_changes(
       before.services,
       (_, _, now) => now is not some(service) or after.has_room_for(service),
@@ -362,6 +366,12 @@ fn is_fair_if_begun(before: Service?, after: Service?, components: Catalog, ends
   probation.ends == ends and now.is_ready(components)
 }
 
+fn has_places_if_begun(before: Service?, after: Service?, services: Services) -> Bool {
+  now = after else return true
+  if before?.status is some(:probation(_)) or now.status is not :probation(_) { return true }
+  now.proposal.design.names.all(name => places_taken(services, name) <= places_on_component)
+}
+
 fn respects_probation(before: Service?, after: Service?, time: Moment) -> Bool {
   now = after else return true
   was = before else return now.status is :in_review
@@ -424,6 +434,6 @@ fn is_signed_by(before: Service?, after: Service?, author: Author) -> Bool {
 fn State.has_room_for(self, service: Service) -> Bool {
   service.status is not :accepted(_)
     or service.proposal.design.names.all(
-      name => @services.count_by(it => it.accepted_on, name) <= max_accepted_on_component
+      name => @services.count_by(it => it.accepted_on, name) <= places_on_component
     )
 }

@@ -231,6 +231,17 @@ test "at most 250 accepted services depend on one component" {
   expect broken_by_accepting(before) == "At most 250 accepted services may depend on one component."
 }
 
+test "a probation takes only places that are free" {
+  probation = Status.probation(Probation { started: signed(rita), ends: Moment.epoch() })
+  holder = Service { ..service_on("db", 99), status: each(probation, :accepted(signed(rita))) }
+  var before = with_shop()
+  for i in 0..249 { before.services.insert("other{i}", holder) }
+  before.services.insert("waiting", service_on("db", 99))
+  expect broken_by_beginning(before, 24h) is none
+  before.services.insert("another", holder)
+  expect broken_by_beginning(before, 24h) == "a probation takes only places that are free"
+}
+
 test "a developer can't start a probation along with a revision" {
   probation = Status.probation(Probation { started: signed(dev), ends: Moment.epoch() })
   revised = Service { ..service_on("db", 99), revision: 2, status: probation }
