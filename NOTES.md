@@ -7,9 +7,6 @@ SPEC.md is a short brief. These are the choices that its owner may want to chang
   components. They don't limit how many members are let in, strangers who join, reviewers' reasons,
   or the idempotency keys that are kept for a day. Together those can still fill a small server, and
   a lower figure that reopens many services is then refused. README.md has the sizes.
-- **Will over 250 accepted services ever share a component,** as they might a power source? The next
-  one is refused, and finds out only at the end of its probation. The limit keeps a reopening within
-  one change. It could be shown as an obstacle, or lifted by saving reopenings in another way.
 - **How large is a "small model"?** Some natural ones are refused as too tangled. Two tiers that each
   need two of their machines, and share seven hosts, fit. With eight hosts they don't. Allowing more
   makes each reopening slower.
@@ -32,7 +29,10 @@ SPEC.md is a short brief. These are the choices that its owner may want to chang
     exactly which ones it reopened. (A full memory or disk can still break this: see README.md.)
 11. Everything that my supposed backups share is listed, and nothing else is.
 12. Whoever can join can be let in by the admin.
-13. No member ever adds more services or components than their quota, and no quota refuses a figure.
+13. No member ever adds more services or components than their quota, and no quota or lack of
+    places refuses a figure.
+14. Once my probation has begun, other services can't take the room that my acceptance needs. (In
+    data from before there were places, a component may be overbooked already: see README.md.)
 
 ## Other rules
 - Accounts are never renamed or deleted, since records name them. To shut someone out, the admin

@@ -84,9 +84,13 @@ list takes `limit`, and `from`, which is the last page's `next`. A refusal has a
 `message`. A write that repeats an `Idempotency-Key` header gets the first reply.
 
 A model may use 32 different components, list 200 components and groups, and nest 16 deep. One with
-over eleven components may also be refused if its sharing is very tangled. At most 250 accepted
-services may depend on one component. That limit isn't among a report's `obstacles`, so a service
-can be ready, serve its probation, and then have its acceptance refused.
+over eleven components may also be refused if its sharing is very tangled.
+
+A component has 250 places. A service takes one on each of its components when its probation begins,
+and gives them up when it's handed back or reopened. The obstacle `full` lists the components that
+have none left, and is empty for a service that's in probation or accepted. Data from before there
+were places may have more than 250 of those on a component. There, only 250 can be accepted, and no
+new probation begins until a place is free.
 
 ## What's proved, and what's only tested
 
@@ -102,7 +106,8 @@ diagram from an earlier release is still read the same way.
 
 **Proved for every route, and checked again as each change is saved:**
 - A probation begins only when there are no obstacles, and its end date is that moment plus the
-  configured length. That date can't be moved.
+  configured length. That date can't be moved. Counting the new probation, at most 250 services then
+  hold a place on each of its components.
 - A service is accepted only from a probation whose end date has come, and with no obstacles. Its
   model and promise can't change during probation or acceptance.
 - After a figure changes, each accepted service that uses it is still supported. Only an acceptance
@@ -117,8 +122,8 @@ diagram from an earlier release is still read the same way.
 **Proved of a service's report,** through to its JSON:
 - Its availability is the true one on the figures that it shows, rounded down to six places.
 - Its weak points are exactly the components whose failure alone stops the model, each with its saved
-  verdict and reviewer. Its obstacles are exactly its shortfall, unconfirmed figures and untolerated
-  weak points, and it's ready just when there are none.
+  verdict and reviewer. Its obstacles are exactly its shortfall, unconfirmed figures, untolerated
+  weak points and components with no place left, and it's ready just when there are none.
 - It lists as shared exactly the components that two members of a group use, where the group doesn't
   need all of its members. So every weak point is listed as shared, unless the model needs it
   outright, with no backup at any level.
@@ -139,10 +144,10 @@ those services stay accepted until the owner sends the figure again.
 
 **Proved of each step of a review:** the statuses, revisions and obstacles under which a revision, a
 ruling, a probation, an acceptance or a handback is allowed or refused. That its route lets the right
-member take that step is only tested, and the limit of 250 can still refuse an acceptance.
+member take that step is only tested, and so is that the limit of 250 accepted services then has room.
 
 **Checked as each change is saved, and tested:** that reviewing takes a reviewer, that transfers take
-an admin, and the limit of 250.
+an admin, and the limit of 250 accepted services.
 
 **Only tested:** reading requests and `PROBATION`, the lists, the limits on a model, that whoever joins
 can be let in, who may read and that outsiders learn nothing of the records, and surviving crashes and

@@ -2,7 +2,6 @@
 import json { Json }
 import server/http
 import ./catalog { ComponentView }
-import ./component { Catalog }
 import ./design { true_chance }
 import ./diagram { rounds_to }
 import ./model { Group, Sharing, has_sharing, works }
@@ -10,6 +9,7 @@ import ./name { Name }
 import ./percent { Percent }
 import ./person { Signature, SignatureView }
 import ./service { Obstacles, Service, Stage, Status, Verdict }
+import ./state { State }
 
 pub data Summary is Json { name: Text, developer: Text, status: Stage, promise_percent: Percent }
 
@@ -55,17 +55,17 @@ data Report {
 
 Report is Json { writes_null = true }
 
-pub fn respond(status: u16, name: Str, service: Service, components: Catalog) -> http.Response {
+pub fn respond(status: u16, name: Str, service: Service, state: State) -> http.Response {
   claim before http.json(_, body) { last report returned made and json.spells(body, made) }
 
-  body = json.encode_deep(report(name, service, components)) catch _ {
+  body = json.encode_deep(report(name, service, state)) catch _ {
     panic("a design's depth is limited")
   }
 
   http.json(status, body)
 }
 
-fn report(name: Str, service: Service, components: Catalog) -> Report {
+fn report(name: Str, service: Service, state: State) -> Report {
   claim result.model == service.proposal.design.model
     and result.promise_percent == service.proposal.promise
     and result.revision == service.revision
@@ -75,11 +75,12 @@ fn report(name: Str, service: Service, components: Catalog) -> Report {
     names = service.proposal.design.names
     rounds_to(
       result.availability_percent,
-      true_chance(result.model, names, components, []),
+      true_chance(result.model, names, state.components, []),
       names.size,
     )
-      and result.obstacles.are_of(service, components)
-      and result.is_ready == service.is_fit(components)
+      and result.obstacles.are_of(service, state.components, state.services)
+      and result.is_ready
+        == (service.is_fit(state.components) and service.has_places(state.services))
   }
 
   claim every failed: Name {
@@ -100,9 +101,10 @@ fn report(name: Str, service: Service, components: Catalog) -> Report {
   claim result.components.size == service.proposal.design.names.size
     and every i, used in service.proposal.design.names {
       result.components[i].name == used
-        and components.row(used)?.figure == result.components[i].availability_percent
+        and state.components.row(used)?.figure == result.components[i].availability_percent
     }
 
+  State { components, services } = state
   design = service.proposal.design
   Report {
     name,
@@ -113,8 +115,8 @@ fn report(name: Str, service: Service, components: Catalog) -> Report {
     submitted: service.proposal.submitted.view(),
     promise_percent: service.proposal.promise,
     availability_percent: design.availability(components),
-    is_ready: service.is_ready(components),
-    obstacles: service.obstacles(components),
+    is_ready: service.is_ready(components, services),
+    obstacles: service.obstacles(components, services),
     weak_points: design.model.weak_points().map(component => weak_point(service, component)),
     shared: design.model.sharing(),
     components: design.names.map(used => {

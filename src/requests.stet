@@ -45,7 +45,7 @@ fn list(_: Engineer, request: Request, wanted: Wanted) -> ServicePage {
 
 fn show(_: Engineer, request: Request, name: Name) -> Response {
   database.read(request, state => {
-    report.respond(200, name, error.found(state.services.get(name)), state.components)
+    report.respond(200, name, error.found(state.services.get(name)), state)
   })
 }
 
@@ -64,7 +64,7 @@ fn submit(engineer: Engineer, request: Request, new: NewService) -> Response {
     proposal = Proposal { submitted: person.signature(tx), promise: new.promise_percent, design }
     service = Service { developer: person.acting(tx), proposal, added_by: tx.user_id }
     state.services.insert(new.name, service)
-    report.respond(201, new.name, service, state.components)
+    report.respond(201, new.name, service, state)
   })
 }
 
@@ -87,7 +87,7 @@ fn revise(engineer: Engineer, request: Request, name: Name, new: NewProposal) ->
     })
 
     state.services.put(name, service)
-    report.respond(200, name, service, state.components)
+    report.respond(200, name, service, state)
   })
 }
 
@@ -98,7 +98,7 @@ fn transfer(admin: Staff<Text>, request: Request, name: Name, new: NewDeveloper)
     var service = error.found(state.services.get(name))
     service.developer = person.named(tx, "developer", new.developer)
     state.services.put(name, service)
-    report.respond(200, name, service, state.components)
+    report.respond(200, name, service, state)
   })
 }
 

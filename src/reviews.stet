@@ -5,12 +5,11 @@ import settings
 import server/http { Request, Response }
 import server/verbs { Verbs }
 import ./access { Reviewer }
-import ./component { Catalog }
 import ./name { Name }
 import ./person { Signature }
 import ./report
 import ./service { Handback, Policy, Reason, Ruling, Service, Verdict }
-import ./state { database }
+import ./state { State, database }
 
 pub fn add_routes(edit router: http.Router<Text>) {
   router.write("PUT /services/:name/rulings/:component", rule)
@@ -24,7 +23,7 @@ fn review(
   reviewer: Reviewer,
   request: Request,
   name: Name,
-  step: pure fn(edit Service, Catalog, Signature) fails error.Error,
+  step: pure fn(edit Service, State, Signature) fails error.Error,
 ) -> Response {
   database.write(request, reviewer.caller, (state, tx) => {
     var service = error.found(state.services.get(name))
@@ -32,9 +31,9 @@ fn review(
       fail error.forbidden("nobody reviews their own service", code: "own_service")
     }
 
-    step(edit service, state.components, person.signature(tx))
+    step(edit service, state, person.signature(tx))
     state.services.put(name, service)
-    report.respond(200, name, service, state.components)
+    report.respond(200, name, service, state)
   })
 }
 
@@ -64,14 +63,16 @@ fn start_probation(
   name: Name,
   new: NewProbation,
 ) -> Response {
-  review(reviewer, request, name, (service, catalog, signed) => {
+  review(reviewer, request, name, (service, state, signed) => {
     length = settings.Given<Policy>.get().probation
-    service.start_probation(new.revision, catalog, signed, length)
+    service.start_probation(new.revision, state.components, state.services, signed, length)
   })
 }
 
 fn accept(reviewer: Reviewer, request: Request, name: Name) -> Response {
-  review(reviewer, request, name, (service, catalog, signed) => service.accept(catalog, signed))
+  review(reviewer, request, name, (service, state, signed) => {
+    service.accept(state.components, state.services, signed)
+  })
 }
 
 data NewHandback is Json { reason: Reason }

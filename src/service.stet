@@ -127,6 +127,29 @@ pub fn places_taken(services: Services, component: Text) -> Int {
     + services.count_by(it => it.accepted_on, component)
 }
 
+pub spec fn places_held(services: Services, component: Text) -> Int {
+  services.rows_with(it => it.in_probation_on, component).size()
+    + services.rows_with(it => it.accepted_on, component).size()
+}
+
+// Whether a service has yet to get its place on a component, and there's none left.
+pub spec fn Service.lacks_place_on(self, component: Name, services: Services) -> Bool {
+  @status is not :probation(_) | :accepted(_)
+    and @proposal.design.names.has(component)
+    and places_held(services, component) >= places_on_component
+}
+
+pub spec fn Service.has_places(self, services: Services) -> Bool {
+  every component in @proposal.design.names { not @lacks_place_on(component, services) }
+}
+
+fn Service.full_components(self, services: Services) -> List<Name> {
+  claim every name: Name { result.has(name) == @lacks_place_on(name, services) }
+
+  if @status is :probation(_) | :accepted(_) { return [] }
+  @proposal.design.names.filter(name => places_taken(services, name) >= places_on_component)
+}
+
 // Someone who wrote the proposal still can't review it once the service has a new developer.
 pub fn Service.is_own(self, user_id: Str) -> Bool {
   @developer.id == user_id or @proposal.submitted.by.id == user_id
@@ -146,10 +169,11 @@ pub data Obstacles is Json {
   unconfirmed: List<Name>,
   needs_ruling: List<Name>,
   must_fix: List<Name>,
+  full: List<Name>,
 }
 
 // Whether these are all of a service's obstacles, and nothing else.
-pub spec fn Obstacles.are_of(self, service: Service, catalog: Catalog) -> Bool {
+pub spec fn Obstacles.are_of(self, service: Service, catalog: Catalog, services: Services) -> Bool {
   design = service.proposal.design
   @shortfall == not design.sustains(service.proposal.promise, catalog) and every name: Name {
     is_weak = not works(design.model, [name])
@@ -158,11 +182,12 @@ pub spec fn Obstacles.are_of(self, service: Service, catalog: Catalog) -> Bool {
         == (depends_on(design.model, name) and catalog.row(name)?.confirmed is none)
       and @needs_ruling.has(name) == (is_weak and verdict is none)
       and @must_fix.has(name) == (is_weak and verdict == :must_fix)
+      and @full.has(name) == service.lacks_place_on(name, services)
   }
 }
 
-pub fn Service.obstacles(self, catalog: Catalog) -> Obstacles {
-  claim if @proposal.design.is_sound() { result.are_of(self, catalog) }
+pub fn Service.obstacles(self, catalog: Catalog, services: Services) -> Obstacles {
+  claim if @proposal.design.is_sound() { result.are_of(self, catalog, services) }
 
   design = @proposal.design
   weak_points = design.model.weak_points()
@@ -171,6 +196,7 @@ pub fn Service.obstacles(self, catalog: Catalog) -> Obstacles {
     unconfirmed: design.names.filter(name => catalog.get(name)?.confirmed is none),
     needs_ruling: weak_points.filter(name => not @rulings.has(name)),
     must_fix: weak_points.filter(name => @rulings.get(name)?.verdict == :must_fix),
+    full: @full_components(services),
   }
 }
 
@@ -186,17 +212,24 @@ pub spec fn Service.is_fit(self, catalog: Catalog) -> Bool {
     }
 }
 
-pub fn Service.is_ready(self, catalog: Catalog) -> Bool {
-  claim if @proposal.design.is_sound() { result == @is_fit(catalog) }
+pub fn Service.is_ready(self, catalog: Catalog, services: Services) -> Bool {
+  claim if @proposal.design.is_sound() { result == (@is_fit(catalog) and @has_places(services)) }
   claim result
     == (@is_supported(catalog)
+      and @has_places(services)
       and every name in @proposal.design.names { catalog.row(name)?.confirmed is not none }
       and every name: Name {
         works(@proposal.design.model, [name]) or @rulings.get(name)?.verdict == :tolerated
       })
 
-  Obstacles { shortfall, unconfirmed, needs_ruling, must_fix } = @obstacles(catalog)
-  not shortfall and unconfirmed.is_empty() and needs_ruling.is_empty() and must_fix.is_empty()
+  Obstacles { shortfall, unconfirmed, needs_ruling, must_fix, full } = @obstacles(catalog, services)
+  prove if not full.is_empty() { @lacks_place_on(full[0], services) }
+  prove full.is_empty() == @has_places(services)
+  not shortfall
+    and unconfirmed.is_empty()
+    and needs_ruling.is_empty()
+    and must_fix.is_empty()
+    and full.is_empty()
 }
 
 // A weak point that was tolerable under one promise may not be under another, so the rulings go.
@@ -236,28 +269,29 @@ pub fn Service.start_probation(
   edit self,
   revision: Int,
   catalog: Catalog,
+  services: Services,
   signed: Signature,
   length: Duration,
 ) {
   claim succeeds
     == ((old @status) is :in_review | :reopened(_)
       and revision == @revision
-      and (old self).is_ready(catalog))
+      and (old self).is_ready(catalog, services))
   claim if succeeds {
     @status is :probation(probation) and probation.ends == signed.at + length
   }
 
   @check_allowed(:start_probation)
   @check_revision(revision)
-  @check_ready(catalog)
+  @check_ready(catalog, services)
   @status = :probation(Probation { started: signed, ends: signed.at + length })
 }
 
-pub fn Service.accept(edit self, catalog: Catalog, signed: Signature) {
+pub fn Service.accept(edit self, catalog: Catalog, services: Services, signed: Signature) {
   claim succeeds
     == ((old @status) is :probation(probation)
       and signed.at >= probation.ends
-      and (old self).is_ready(catalog))
+      and (old self).is_ready(catalog, services))
   claim if succeeds { @status == :accepted(signed) }
 
   @check_allowed(:accept)
@@ -266,7 +300,7 @@ pub fn Service.accept(edit self, catalog: Catalog, signed: Signature) {
   }
 
   // Figures and rulings may have changed since the probation began.
-  @check_ready(catalog)
+  @check_ready(catalog, services)
   @status = :accepted(signed)
 }
 
@@ -288,8 +322,8 @@ fn Service.check_allowed(self, action: Action) {
   }
 }
 
-fn Service.check_ready(self, catalog: Catalog) {
-  if not @is_ready(catalog) {
+fn Service.check_ready(self, catalog: Catalog, services: Services) {
+  if not @is_ready(catalog, services) {
     fail error.conflict("the service's report lists obstacles", code: "not_ready")
   }
 }

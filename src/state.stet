@@ -220,7 +220,7 @@ pub State is saved_state.Stored {
     length = settings.Given<Policy>.get().probation
     begun_fairly = services.all_changes(
       before.services,
-      (_, was, now) => is_fair_if_begun(was, now, components, tx.now + length),
+      (_, was, now) => is_fair_if_begun(was, now, after, tx.now + length),
     )
     kept_begun_fairly =
       tx.keeps_rule("a probation begins with no obstacles, and has the set length", begun_fairly)
@@ -241,10 +241,8 @@ pub State is saved_state.Stored {
     )
     proved require kept_after_probation
 
-    only_ready = services.all_changes(
-      before.services,
-      (_, was, now) => is_ready_if_accepted(was, now, components),
-    )
+    only_ready =
+      services.all_changes(before.services, (_, was, now) => is_ready_if_accepted(was, now, after))
     kept_only_ready = tx.keeps_rule("a service is accepted only if it's ready", only_ready)
     proved require kept_only_ready
 
@@ -359,11 +357,11 @@ fn is_independent(service: Service, reviewer_id: Str) -> Bool {
   reviewer_id != service.developer.id and reviewer_id != service.proposal.submitted.by.id
 }
 
-fn is_fair_if_begun(before: Service?, after: Service?, components: Catalog, ends: Moment) -> Bool {
+fn is_fair_if_begun(before: Service?, after: Service?, state: State, ends: Moment) -> Bool {
   now = after else return true
   if before?.status is some(:probation(_)) { return true }
   :probation(probation) = now.status else return true
-  probation.ends == ends and now.is_ready(components)
+  probation.ends == ends and now.is_ready(state.components, state.services)
 }
 
 fn has_places_if_begun(before: Service?, after: Service?, services: Services) -> Bool {
@@ -385,9 +383,11 @@ fn respects_probation(before: Service?, after: Service?, time: Moment) -> Bool {
   }
 }
 
-fn is_ready_if_accepted(before: Service?, after: Service?, components: Catalog) -> Bool {
+fn is_ready_if_accepted(before: Service?, after: Service?, state: State) -> Bool {
   now = after else return true
-  now.status is not :accepted(_) or before?.status == now.status or now.is_ready(components)
+  now.status is not :accepted(_)
+    or before?.status == now.status
+    or now.is_ready(state.components, state.services)
 }
 
 fn State.supports_acceptances_on(self, component: Text) -> Bool {
