@@ -33,11 +33,13 @@ pub data PlainService {
   rulings: Map<Name, (Bool, Member)> = Map(),
 }
 
-// Each component begins with an estimate of 100%.
+// Each component begins with an estimate of 100%. `bystanders` counts, for each component, the
+// services that are in probation on it and take no turns.
 pub data PlainReview {
   percents: List<Int> = List.filled(7, 100),
   confirmed: Set<Name> = Set(),
   services: Map<Text, PlainService> = Map(),
+  bystanders: Map<Name, Int> = Map(),
 }
 
 pub fn owner_of(component: Int) -> Member { Member.all[component % 3] }
@@ -56,9 +58,20 @@ pub fn PlainReview.is_short(self, service: PlainService) -> Bool {
   plain_availability(service.model, @percents) < service.promise
 }
 
+pub fn PlainReview.full(self, service: PlainService) -> List<Name> {
+  if service.status is :probation | :accepted { return [] }
+  letters.filter(name => {
+    holders = @services.count(
+      (_, other) => other.status is :probation | :accepted and uses(other.model, name)
+    )
+    uses(service.model, name) and holders + (@bystanders.get(name) else 0) >= 250
+  })
+}
+
 pub fn PlainReview.is_ready(self, service: PlainService) -> Bool {
   not @is_short(service)
     and @unconfirmed(service).is_empty()
+    and @full(service).is_empty()
     and service.weak_points().all(name => service.rulings.get(name) is some((true, _)))
 }
 
@@ -203,6 +216,11 @@ fn PlainReview.any_step(self, edit rng: random.Rng, revision: Int) -> Step {
 fn PlainReview.proposal(self, edit rng: random.Rng, model: Group) -> Step {
   most = plain_availability(model, @percents)
   :propose(model, [most, most, min(most + 1, 100_000_000), most * 9 / 10][rng.below(4)])
+}
+
+// A review in which these components are confirmed, and have just one place left.
+pub fn crowded_on(components: [Name]) -> PlainReview {
+  PlainReview { confirmed: Set.of(components), bystanders: Map.of(components, name => (name, 249)) }
 }
 
 fn draw_percent(edit rng: random.Rng) -> Int { [0, 50, 90, 97, 99, 99, 100][rng.below(7)] }

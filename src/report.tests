@@ -2,7 +2,7 @@ import random
 import server/scenarios { Reply, TestClient, kill, move_clock, start }
 import ./percent { Places }
 import ./plain { letters, plain_availability, plain_sharing, uses }
-import ./plain_review { PlainReview, PlainService, Turn, owner_of }
+import ./plain_review { PlainReview, PlainService, Turn, crowded_on, owner_of }
 import ./scenes {
   Cast, shop_in_review, begin_probation, engineer, give_back, log_in, probation_length, register,
   reviewer, revise, rule_on, set_figure, submit, take_over, with_server,
@@ -68,6 +68,7 @@ fn expect_report(reply: Reply, plain: PlainReview, service: PlainService) {
     == weak_points.filter(name => not service.rulings.has(name))
   expect names_at(reply, "obstacles.must_fix")
     == weak_points.filter(name => service.rulings.get(name) is some((false, _)))
+  expect names_at(reply, "obstacles.full") == plain.full(service)
 }
 
 fn weak_point_at(reply: Reply, at: Str) -> Text {
@@ -76,45 +77,88 @@ fn weak_point_at(reply: Reply, at: Str) -> Text {
   "{name}: {reply.text_at("{at}.ruling.verdict")} by {reply.text_at("{at}.ruling.by")}"
 }
 
-test "every reply and report agrees with a plain version of the review" (seed: u32) with scenarios {
-  set_time_limit(5m)
-  with_server(() => {
-    var rng = random.new(seed), plain = PlainReview {}
-    var clients = [reviewer("ann"), reviewer("bo"), engineer("cy")]
-    for i, name in letters { register(clients[Int(owner_of(i))], name) }
+// Returns a client for each member, once they've registered their components.
+fn set_up() -> List<TestClient> {
+  clients: List<TestClient> = [reviewer("ann"), reviewer("bo"), engineer("cy")]
+  for i, name in letters { register(clients[Int(owner_of(i))], name) }
+  clients
+}
 
-    for _ in 0..turns_in_a_run {
-      turn = plain.draw_turn(edit rng)
-      if turn.step is :wait_half_a_probation {
-        move_clock(probation_length / 2)
-        for edit client in clients { client = log_in(client.name) }  // Sessions expire.
-      }
+fn compare_drawn_turns(take clients: List<TestClient>, take plain: PlainReview, seed: u32) {
+  var rng = random.new(seed)
+  for _ in 0..turns_in_a_run {
+    turn = plain.draw_turn(edit rng)
+    if turn.step is :wait_half_a_probation {
+      move_clock(probation_length / 2)
+      for edit client in clients { client = log_in(client.name) }  // Sessions expire.
+    }
 
-      reply = send(clients[Int(turn.by)], turn, plain)
-      if plain.refusal(turn) is some(code) {
-        expect reply.text_at("error") == code
-      } else {
-        is_new = turn.step is :propose(_, _) and not plain.services.has(turn.service)
-        expect reply.status() == if is_new { 201 } else { 200 }
-        reopened = plain.apply(turn)
-        match turn.step {
-          :confirm(_, _) => expect names_at(reply, "reopened") == reopened
-          :wait_half_a_probation => {}
-          else =>
-            expect_report(reply, plain, plain.services.get(turn.service) else panic("it's saved"))
-        }
-      }
-
-      if rng.below(40) == 0 {
-        kill()
-        start([])
-      }
-
-      for name, service in plain.services {
-        expect_report(clients[2].get("/services/{name}"), plain, service)
+    reply = send(clients[Int(turn.by)], turn, plain)
+    if plain.refusal(turn) is some(code) {
+      expect reply.text_at("error") == code
+    } else {
+      is_new = turn.step is :propose(_, _) and not plain.services.has(turn.service)
+      expect reply.status() == if is_new { 201 } else { 200 }
+      reopened = plain.apply(turn)
+      match turn.step {
+        :confirm(_, _) => expect names_at(reply, "reopened") == reopened
+        :wait_half_a_probation => {}
+        else =>
+          expect_report(reply, plain, plain.services.get(turn.service) else panic("it's saved"))
       }
     }
+
+    if rng.below(40) == 0 {
+      kill()
+      start([])
+    }
+
+    for name, service in plain.services {
+      expect_report(clients[2].get("/services/{name}"), plain, service)
+    }
+  }
+}
+
+test "every reply and report agrees with a plain version of the review" (seed: u32) with scenarios {
+  set_time_limit(5m)
+  with_server(() => compare_drawn_turns(set_up(), PlainReview {}, seed))
+}
+
+const crowded: List<Name> = ["a", "b", "c"]
+
+test "they agree too when some components have one place left" (seed: u32) with scenarios {
+  set_time_limit(5m)
+  with_server(() => {
+    clients = set_up()
+    for i, name in crowded {
+      expect set_figure(clients[Int(owner_of(i))], name, 100).status() == 200
+    }
+
+    model = json.encode_deep(Group { at_least: 1, components: crowded })
+    for i in 0..249 {
+      expect submit(clients[2], "bystander{i}", 0, model).status() == 201
+      expect begin_probation(clients[0], "bystander{i}").status() == 200
+    }
+
+    compare_drawn_turns(clients, crowded_on(crowded), seed)
   })
+}
+
+test "the drawn turns refuse a probation for lack of a place alone" {
+  var refusals = 0
+  for seed in 0..10 {
+    var rng = random.new(seed), plain = crowded_on(crowded)
+    for _ in 0..turns_in_a_run {
+      turn = plain.draw_turn(edit rng)
+      if plain.refusal(turn) is none {
+        _ = plain.apply(turn)
+      } else if PlainReview { ..plain, bystanders: Map() }.refusal(turn) is none {
+        refusals += 1
+      }
+    }
+  }
+
+  expect refusals >= 10
 }
 
 test "the drawn turns reach every refusal, and reopen one service or both" {

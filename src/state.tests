@@ -345,3 +345,17 @@ test "no member adds more than their quota, and older records use none of it" {
     for i in 0..count { state.components.insert("new{i}", component) }
   }) == expected
 }
+
+test "data that was overbooked before there were places takes no more, and refuses no figure" {
+  var before = with_shop()
+  probation = Status.probation(Probation { started: signed(rita), ends: Moment.epoch() })
+  for i in 0..252 {
+    status = if i < 250 { Status.accepted(signed(rita)) } else { probation }
+    before.services.insert("other{i}", Service { ..service_on("db", 99), status, added_by: none })
+  }
+
+  expect broken_by_beginning(before, 24h) == "a probation takes only places that are free"
+  expect broken_rule(before, olga, :engineer, state => {
+    expect state.confirm_figure("db", 98, signed(olga)).size == 250
+  }) is none
+}
