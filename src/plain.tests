@@ -70,3 +70,14 @@ pub fn plain_sharing(model: Group) -> List<(Name, Text)> {
 
   found.sorted()
 }
+
+// Needs both a web tier and a database tier. Each host runs one machine of each, and a tier needs
+// this many of its machines.
+pub fn two_tiers(hosts: Size, web_needed: Int, db_needed: Int) -> Group {
+  Group { groups: [tier("web", hosts, web_needed), tier("db", hosts, db_needed)] }
+}
+
+fn tier(kind: Str, hosts: Size, needed: Int) -> Group {
+  machines = List.filled_by(hosts, i => Group { components: [Name("{kind}{i}"), Name("host{i}")] })
+  Group { at_least: needed, groups: machines }
+}

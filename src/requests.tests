@@ -1,5 +1,7 @@
+import json
 import tasks
 import server/scenarios { kill, start }
+import ./plain { two_tiers }
 import ./scenes {
   Cast, admin, give_role, rule_on, shop_accepted, shop_in_review, engineer, provide, set_figure,
   on_power, shared_database, with_server,
@@ -124,5 +126,32 @@ test "an admin's last service goes to one of several requests, and repeats and r
     expect scenes.submit(repeater, "s0", 99.8, on_power).status() == 201
     expect scenes.submit(root, "s0", 99.8, on_power).text_at("error") == "taken"
     expect set_figure(root, "power", 99).status() == 200
+  })
+}
+
+test "two tiers that share up to ten hosts get their availability" {
+  with_server(() => {
+    dev = engineer("dev")
+    for kind in ["web", "db", "host"] {
+      for i in 0..10 { provide(dev, ["{kind}{i}"], 90) }
+    }
+
+    cases = [(7, 2, "99.946350"), (8, 2, "99.988269"), (10, 2, "99.999468"), (10, 5, "99.083379")]
+    for (hosts, needed, availability) in cases {
+      usual = two_tiers(hosts, needed, needed)
+      var backward = copy usual, hosts_first = copy usual
+      backward.groups[1].groups.reverse()
+      for edit tier in hosts_first.groups {
+        for edit machine in tier.groups { machine.components.reverse() }
+      }
+
+      for i, model in [usual, backward, hosts_first] {
+        reply = scenes.submit(dev, "shop-{hosts}-{needed}-{i}", 99, json.encode_deep(model))
+        expect reply.status() == 201
+        expect reply.json_at("availability_percent") == availability
+        expect reply.json_at("weak_points") == "[]"
+        for at, name in model.names() { expect reply.text_at("components.{at}.name") == name }
+      }
+    }
   })
 }
