@@ -1,3 +1,7 @@
+import random
+import ./percent { Places }
+import ./plain { shuffle, two_tier_availability, two_tiers }
+
 fn numbered(prefix: Str, count: Size) -> List<Name> {
   List.filled_by(count, i => Name("{prefix}{i}"))
 }
@@ -44,4 +48,37 @@ test "eight tiers across three zones fit, with each zone's power and network sha
   })
 
   expect fits(Group { components: ["dns", "balancer"], groups: tiers })
+}
+
+// Lists the model in a drawn order, and weighs it on drawn figures.
+fn expect_two_tiers_fit(hosts: Size, web_needed: Int, db_needed: Int, edit rng: random.Rng) {
+  var model = two_tiers(hosts, web_needed, db_needed), percents = Map<Name, Int>()
+  for name in model.names() { percents[name] = 50 + rng.below(51) }
+
+  // A perfect power feed leaves the availability as it is.
+  if rng.below(2) == 0 {
+    model.components.push("power")
+    percents["power"] = 100
+  }
+
+  shuffle(edit model, edit rng)
+  figures = Map.of_pairs(percents.map((name, percent) => (name, Percent(Places(percent)))))
+  expect Design(model).diagram.availability(figures).units
+    == two_tier_availability(hosts, web_needed, db_needed, percents)
+}
+
+test "two tiers on ten hosts fit and are exact, however many machines each needs" {
+  set_time_limit(2m)
+  var rng = random.new(0)
+  for web_needed in 1..=10 {
+    for db_needed in 1..=10 { expect_two_tiers_fit(10, web_needed, db_needed, edit rng) }
+  }
+}
+
+test "two tiers on up to ten hosts fit and are exact, in any order" (seed: u32) {
+  set_time_limit(2m)
+  var rng = random.new(seed)
+  hosts = 1 + rng.below(10)
+  (web_needed, db_needed) = (1 + rng.below(hosts), 1 + rng.below(hosts))
+  expect_two_tiers_fit(hosts, web_needed, db_needed, edit rng)
 }

@@ -1,5 +1,6 @@
 // Slow, plain versions of the calculations, which try every outage. They call none of the server's
 // functions, so that one slip can't change both.
+import big { Integer }
 import random
 import ./model { Group }
 import ./name { Name }
@@ -80,4 +81,48 @@ pub fn two_tiers(hosts: Size, web_needed: Int, db_needed: Int) -> Group {
 fn tier(kind: Str, hosts: Size, needed: Int) -> Group {
   machines = List.filled_by(hosts, i => Group { components: [Name("{kind}{i}"), Name("host{i}")] })
   Group { at_least: needed, groups: machines }
+}
+
+// The availability of `two_tiers`, in millionths of a percent. This goes host by host, and keeps
+// the chance of each pair of counts of working machines. The figures are whole percentages.
+pub fn two_tier_availability(
+  hosts: Size,
+  web_needed: Int,
+  db_needed: Int,
+  percents: Map<Name, Int>,
+) -> Int {
+  var chances = Map.of_pairs([((0, 0), Integer.from_int(1))])
+  for i in 0..hosts {
+    var next = Map<(Int, Int), Integer>()
+    for up in 0..8 {
+      (host, web, db) = (up & 1, (up >> 1) & 1, up >> 2)
+      var odds = 1
+      for (kind, is_up) in [("host", host), ("web", web), ("db", db)] {
+        percent = percents.get(Name("{kind}{i}")) else panic("it has a figure")
+        odds *= if is_up == 1 { percent } else { 100 - percent }
+      }
+
+      for (webs, dbs), chance in chances {
+        edit total = next.get_or_insert((webs + host * web, dbs + host * db), Integer.from_int(0))
+        total = total.add(chance.mul_int(odds))
+      }
+    }
+
+    chances = next
+  }
+
+  var total = Integer.from_int(0)
+  for (webs, dbs), chance in chances {
+    if webs >= web_needed and dbs >= db_needed { total = total.add(chance) }
+  }
+
+  division = total.mul_int(100_000_000).div_rem_floor(Integer.from_int(100).pow(3 * hosts))
+  division?.quotient.to_int() else panic("a chance is at most 100%")
+}
+
+// Lists the members of each group in a random order, which doesn't change what the model means.
+pub fn shuffle(edit group: Group, edit rng: random.Rng) {
+  rng.shuffle(edit group.components)
+  rng.shuffle(edit group.groups)
+  for edit inner in group.groups { shuffle(edit inner, edit rng) }
 }
