@@ -7,9 +7,6 @@ SPEC.md is a short brief. These are the choices that its owner may want to chang
   components. They don't limit how many members are let in, strangers who join, reviewers' reasons,
   or the idempotency keys that are kept for a day. Together those can still fill a small server, and
   a lower figure that reopens many services is then refused. README.md has the sizes.
-- **How large is a "small model"?** Some natural ones are refused as too tangled. Two tiers that each
-  need two of their machines, and share seven hosts, fit. With eight hosts they don't. Allowing more
-  makes each reopening slower.
 - **What if a password leaks?** Nobody can change one.
 
 ## Rules that must always hold

@@ -84,7 +84,8 @@ list takes `limit`, and `from`, which is the last page's `next`. A refusal has a
 `message`. A write that repeats an `Idempotency-Key` header gets the first reply.
 
 A model may use 32 different components, list 200 components and groups, and nest 16 deep. One with
-over eleven components may also be refused if its sharing is very tangled.
+over eleven components may also be refused if its sharing is very tangled. Two tiers whose machines
+share up to ten hosts always fit, however many machines each needs, and in any order.
 
 A component has 250 places. A service takes one on each of its components when its probation begins,
 and gives them up when it's handed back or reopened. The obstacle `full` lists the components that

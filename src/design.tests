@@ -27,15 +27,27 @@ test "a model may reach each limit, and not pass it" {
   expect fits(nested(16)) and not fits(nested(17))
 }
 
-// Each set of feeds that's down leaves a different choice of racks, so no cases merge.
+// Each set of feeds that's down leaves a different choice of racks, so no cases merge if the feeds
+// are asked about first.
 fn tangle(count: Size) -> Group {
   (feeds, racks) = (numbered("feed", count), numbered("rack", count))
   pairs = List.filled_by(count, i => Group { components: [feeds[i], racks[i]] })
   Group { groups: [Group { at_least: 1, components: feeds }, Group { at_least: 1, groups: pairs }] }
 }
 
-test "a model is refused if its diagram would be too large" {
-  expect fits(tangle(9)) and not fits(tangle(16))
+// Each feed is paired with four racks, so asking about them group by group doesn't help.
+fn mesh(count: Size) -> Group {
+  (feeds, racks) = (numbered("feed", count), numbered("rack", count))
+  pairs = [0, 1, 3, 7].flat_map(offset => {
+    List.filled_by(count, i => Group { components: [feeds[i], racks[(i + offset) % count]] })
+  })
+
+  Group { at_least: count, groups: pairs }
+}
+
+test "a model is refused if its diagram would be too large in both orders" {
+  expect fits(tangle(9)) and fits(tangle(16))
+  expect fits(mesh(5)) and not fits(mesh(16))
 }
 
 test "eight tiers across three zones fit, with each zone's power and network shared" {

@@ -8,6 +8,7 @@ import big { Integer }
 import server/store
 import ./model { Group, works }
 import ./name { Name }
+import ./order
 import ./percent { Percent, Places, whole }
 
 part proofs/diagram
@@ -112,11 +113,21 @@ data Layer { component: Name, forks: List<Fork> }
 pub type Diagram { ends: List<Bool>, layers: List<Layer> }
 pub Diagram is store.Row
 
-// Returns none if the diagram would have more than `max_forks` forks.
+// Asks about the components in the order that the model names them, or if that takes more than
+// `max_forks` forks, group by group. Returns none if that does too.
 pub fn compile(model: Group, max_forks: Int) -> Diagram? {
   claim if result is some(diagram) { diagram.is_of(model, model.names()) }
 
-  compile_cases([:open(model)], model.names(), max_forks)
+  as_listed = compile_cases([:open(model)], model.names(), max_forks)
+  if as_listed is not none { return as_listed }
+  regrouped = order.group_by_group(model)
+  prove every figures: Figures {
+    chance(model, regrouped, figures, []) == chance(model, model.names(), figures, [])
+  } by {
+    any_order(model, regrouped, model.names(), figures, [])
+  }
+
+  compile_cases([:open(model)], regrouped, max_forks)
 }
 
 // allow(deep-input): it goes one level down for each component, and a Design limits those.

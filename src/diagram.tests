@@ -65,6 +65,8 @@ test "availability and weak points agree with trying every outage" (seed: u32) {
   // No model of seven components needs more forks than a full tree has.
   diagram = compile(model, 127) else panic("it has too many forks")
   expect diagram.availability(figures).units == plain_availability(model, percents)
+  regrouped = compile_cases([:open(model)], order.group_by_group(model), 127)
+  expect regrouped?.availability(figures) == diagram.availability(figures)
   for i, name in letters {
     expect model.weak_points().has(name) == not is_working(model, 1 << i)
   }

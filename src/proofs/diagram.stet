@@ -121,3 +121,83 @@ proof fn decides_above(
     prove is_apart(names[1..], down) and is_apart(names[1..], down + [names[0]])
   }
 }
+
+// The order in which the components are asked about doesn't change a model's chance.
+proof fn any_order(model: Group, names: [Name], others: [Name], figures: Figures, down: [Name]) {
+  require is_permutation(names, others)
+  claim chance(model, names, figures, down) == chance(model, others, figures, down)
+
+  if names.size > 0 and others.find(names[0]) is some(at) {
+    ask_first(model, others, at, figures, down)
+    any_order(model, names[1..], without(others, at), figures, down)
+    any_order(model, names[1..], without(others, at), figures, down + [names[0]])
+  }
+}
+
+spec fn without(names: [Name], at: Int) -> [Name] { names[..at] + names[at + 1..] }
+
+// Any one of the components can be asked about first.
+proof fn ask_first(model: Group, names: [Name], at: Int, figures: Figures, down: [Name]) {
+  require 0 <= at < names.size
+  claim chance(model, names, figures, down) == mix(
+    units_of(figures, names[at]),
+    chance(model, without(names, at), figures, down),
+    chance(model, without(names, at), figures, down + [names[at]]),
+  )
+
+  if at > 0 {
+    spec first = names[0]
+    spec moved = names[at]
+    spec rest = without(names[1..], at - 1)
+    prove without(names, at)[0] == first and without(names, at)[1..] == rest
+    ask_first(model, names[1..], at - 1, figures, down)
+    ask_first(model, names[1..], at - 1, figures, down + [first])
+    same_outage_same_chance(
+      model,
+      rest,
+      figures,
+      down + [first] + [moved],
+      down + [moved] + [first],
+    )
+    mixes_commute(
+      units_of(figures, first),
+      units_of(figures, moved),
+      chance(model, rest, figures, down),
+      chance(model, rest, figures, down + [moved]),
+      chance(model, rest, figures, down + [first]),
+      chance(model, rest, figures, down + [first] + [moved]),
+    )
+  }
+}
+
+proof fn mixes_commute(a: Int, b: Int, both_up: Int, b_down: Int, a_down: Int, both_down: Int) {
+  claim mix(a, mix(b, both_up, b_down), mix(b, a_down, both_down))
+    == mix(b, mix(a, both_up, a_down), mix(a, b_down, both_down))
+}
+
+proof fn same_outage_same_chance(
+  model: Group,
+  names: [Name],
+  figures: Figures,
+  down: [Name],
+  also_down: [Name],
+) {
+  require every name: Name { down.has(name) == also_down.has(name) }
+  claim chance(model, names, figures, down) == chance(model, names, figures, also_down)
+
+  if names.size == 0 {
+    same_outage_same_result(model, down, also_down)
+  } else {
+    same_outage_same_chance(model, names[1..], figures, down, also_down)
+    same_outage_same_chance(model, names[1..], figures, down + [names[0]], also_down + [names[0]])
+  }
+}
+
+proof fn same_outage_same_result(group: Group, down: [Name], also_down: [Name]) {
+  require every name: Name { down.has(name) == also_down.has(name) }
+  claim works(group, down) == works(group, also_down)
+
+  prove every inner in group.groups { works(inner, down) == works(inner, also_down) } by {
+    same_outage_same_result(inner, down, also_down)
+  }
+}
