@@ -319,3 +319,32 @@ test "of the probations that race for the last place, just one begins, and it ca
     expect take_over(rita, if a.status() == 200 { "a" } else { "b" }).status() == 200
   })
 }
+
+// Gives Dev's shop a ruling and then a handback for this reason. Both are saved as they were sent,
+// or else both are refused and change nothing.
+fn is_taken_as_reason(cast: Cast, reason: Str) -> Bool {
+  before = cast.dev.get("/services/shop").body
+  ruling = rule_on(cast.rita, "shop", "db", "must_fix", reason: reason)
+  handback = give_back(cast.rita, "shop", reason)
+  if ruling.status() == 200 {
+    expect ruling.text_at("weak_points.0.ruling.reason") == reason
+    expect handback.text_at("status_details.reason") == reason
+    return true
+  }
+
+  for reply in [ruling, handback] {
+    expect reply.status() == 400 and reply.text_at("error") == "bad_request"
+    expect reply.text_at("field") == "reason"
+  }
+
+  expect cast.dev.get("/services/shop").body == before
+  false
+}
+
+test "a reason needs a letter or a digit" {
+  with_server(() => {
+    cast = shop_in_probation()
+    for reason in [" ", "\u{200B}", "..."] { expect not is_taken_as_reason(cast, reason) }
+    expect is_taken_as_reason(cast, each("ok", "7", "可以"))
+  })
+}

@@ -78,8 +78,9 @@ pub fn rule_on(
   component: Str,
   verdict: Str,
   revision: Int = 1,
+  reason: Str = "We met.",
 ) -> Reply {
-  body = json.object().put("revision", revision).put("verdict", verdict).put("reason", "We met.")
+  body = json.object().put("revision", revision).put("verdict", verdict).put("reason", reason)
   by.put("/services/{service}/rulings/{component}", body.finish())
 }
 
@@ -105,8 +106,8 @@ pub fn take_over(by: TestClient, service: Str) -> Reply {
   by.post("/services/{service}/acceptance", "")
 }
 
-pub fn give_back(by: TestClient, service: Str) -> Reply {
-  by.post("/services/{service}/handback", `{"reason":"It pages too often."}`)
+pub fn give_back(by: TestClient, service: Str, reason: Str = "It pages too often.") -> Reply {
+  by.post("/services/{service}/handback", json.object().put("reason", reason).finish())
 }
 
 pub fn shop_in_probation() -> Cast {
