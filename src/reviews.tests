@@ -1,3 +1,4 @@
+import random
 import tasks
 import server/scenarios { Reply, TestClient, kill, main_host, move_clock, power_loss, start }
 import ./percent { Percent }
@@ -346,5 +347,29 @@ test "a reason needs a letter or a digit" {
     cast = shop_in_probation()
     for reason in [" ", "\u{200B}", "..."] { expect not is_taken_as_reason(cast, reason) }
     expect is_taken_as_reason(cast, each("ok", "7", "可以"))
+  })
+}
+
+// Spaces, controls, joiners, marks, punctuation and symbols. The last four are Hangul's fillers,
+// which Unicode counts as letters, though they show nothing.
+const wordless = " \n\u{7}\u{A0}\u{AD}\u{200B}\u{200D}\u{202E}\u{2060}\u{FEFF}\u{FE0F}\u{E0041}\u{301}\u{2800}._。€👍\u{115F}\u{1160}\u{3164}\u{FFA0}"
+
+const letters_and_digits = "aZéжשक可한𐐷0٣７"
+
+fn draw_char(chars: Str, edit rng: random.Rng) -> Text {
+  "{chars.char_list()[rng.below(chars.char_count())]}"
+}
+
+test "a reason is taken just when it shows a letter or a digit, of any script" (seed: u32) {
+  set_time_limit(5m)
+  with_server(() => {
+    var rng = random.new(seed)
+    cast = shop_in_probation()
+    for char in wordless.chars { expect not is_taken_as_reason(cast, "{char}") }
+    var pieces = List.filled_by(1 + rng.below(5), _ => draw_char(wordless, edit rng))
+    expect not is_taken_as_reason(cast, pieces.join(""))
+    pieces.push(draw_char(letters_and_digits, edit rng))
+    rng.shuffle(edit pieces)
+    expect is_taken_as_reason(cast, pieces.join(""))
   })
 }
