@@ -55,6 +55,8 @@ SPEC.md is a short brief. These are the choices that its owner may want to chang
   calculated availability always has to reach the promise.
 - Any revision clears all of a service's rulings, even if it changes nothing. A reviewer may replace
   another's ruling, and only the latest is kept.
+- A letter that shows nothing, such as the Hangul filler U+3164, doesn't count as a reason's letter.
+  Reasons that were saved before they needed one stay as they are.
 - A component whose figure is 100% is still a single point of failure, if the model can't do
   without it.
 - A probation doesn't end by itself. It lasts until a reviewer accepts or hands back, and its end

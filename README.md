@@ -52,7 +52,8 @@ In another shell, Ann asks for support, and the admin acts as her reviewer:
 A model is a group of `components` and inner `groups`. It works while `at_least` of them do, or all
 of them if that's left out. So two of three is `{"at_least":2,"components":["a","b","c"]}`. Different
 components are taken to fail independently. Percentages have up to six decimal places, and names have
-lower-case letters, digits, hyphens and underscores.
+lower-case letters, digits, hyphens and underscores. A new `reason` has up to 4,000 bytes, and needs a
+letter or a digit, of any script.
 
 Anyone can join, but sees nothing until the admin gives them a role. The roles are `newcomer`,
 `engineer`, `reviewer` and admin, and each includes those before it. Nobody can join under an email

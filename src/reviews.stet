@@ -8,7 +8,7 @@ import ./access { Reviewer }
 import ./name { Name }
 import ./person { Signature }
 import ./report
-import ./service { Handback, Policy, Reason, Ruling, Service, Verdict }
+import ./service { Handback, NewReason, Policy, Ruling, Service, Verdict }
 import ./state { State, database }
 
 pub fn add_routes(edit router: http.Router<Text>) {
@@ -37,7 +37,7 @@ fn review(
   })
 }
 
-data NewRuling is Json { revision: Int, verdict: Verdict, reason: Reason }
+data NewRuling is Json { revision: Int, verdict: Verdict, reason: NewReason }
 
 fn rule(
   reviewer: Reviewer,
@@ -75,7 +75,7 @@ fn accept(reviewer: Reviewer, request: Request, name: Name) -> Response {
   })
 }
 
-data NewHandback is Json { reason: Reason }
+data NewHandback is Json { reason: NewReason }
 
 fn hand_back(reviewer: Reviewer, request: Request, name: Name, new: NewHandback) -> Response {
   review(reviewer, request, name, (service, _, signed) => {
