@@ -48,7 +48,7 @@ pub fn sign_in(path: Url, name: Str) -> web.Client {
   api
 }
 
-fn put(api: web.Client, path: Url, body: json.Whole) -> List<u8> {
+pub fn put(api: web.Client, path: Url, body: json.Whole) -> List<u8> {
   api.request(path, web.Request { method: "PUT", body: :json(body) }).body
 }
 

@@ -1,0 +1,53 @@
+// Starts the server on data that was saved before there were quotas, places or a rule on reasons.
+// The release at commit e66a93d wrote the files in earlier/. There, Ann has 301 services on her
+// component `power`, each tolerated for the reason "...". s0 to s248 are accepted, and the rest are
+// at the end of their probations.
+import error
+import exec
+import gzip
+import io
+import json
+import web
+import ./run { Group, NewService, put, set_figure, sign_in, start }
+
+const earlier_files = embed "earlier/"
+
+fn check(holds: Bool, what: Str) {
+  if not holds { panic("expected that {what}") }
+}
+
+fn report(reader: web.Client, service: Str) -> json.Doc {
+  json.parse(reader.request("/services/{service}", web.Request {}).body)
+}
+
+fn is_refused(reviewer: web.Client, service: Str, step: Str, take body: web.Body = :empty) -> Bool {
+  _ = reviewer.post("/services/{service}/{step}", body) catch error.Error { code: "409", .. } {
+    return true
+  }
+
+  false
+}
+
+fn main() {
+  io.make_folders("data")
+  for (name, bytes) in earlier_files {
+    io.save("data/{name.trim_suffix(".gz")}", gzip.decompress(bytes))
+  }
+
+  var server = start("128M")
+  (root, ann) = (sign_in("/login", "root"), sign_in("/login", "ann"))
+  ruling = report(ann, "s0").at("weak_points").item(0).at("ruling").tree()
+  check(ruling.at("reason").text() == "...", "an older reason is shown")
+
+  // Her older services use none of Ann's quota, but they do hold places.
+  new = NewService { name: "new", promise_percent: 99, model: Group { components: ["power"] } }
+  _ = ann.post("/services", :json(json.encode_deep(new)))
+  _ = put(root, "/services/new/rulings/power", `{"revision":1,"verdict":"tolerated","reason":"ok"}`)
+  check(is_refused(root, "new", "probation", :json(`{"revision":1}`)), "no new probation begins")
+
+  check(not is_refused(root, "s300", "acceptance"), "the 250th service is accepted")
+  check(is_refused(root, "s299", "acceptance"), "the 251st isn't")
+  check(set_figure(ann, "power", 99.5).reopened.size == 250, "a lower figure reopens all 250")
+  check(not is_refused(root, "new", "probation", :json(`{"revision":1}`)), "that frees places")
+  _ = exec.stop(server, :kill, 0s)
+}
