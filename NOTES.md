@@ -7,7 +7,6 @@ SPEC.md is a short brief. These are the choices that its owner may want to chang
   components. They don't limit how many members are let in, strangers who join, reviewers' reasons,
   or the idempotency keys that are kept for a day. Together those can still fill a small server, and
   a lower figure that reopens many services is then refused. README.md has the sizes.
-- **What if a password leaks?** Nobody can change one.
 
 ## Rules that must always hold
 1. The availability that I'm shown is exact, rounded down. A component has one chance of failing,
@@ -30,11 +29,13 @@ SPEC.md is a short brief. These are the choices that its owner may want to chang
     places refuses a figure.
 14. Once my probation has begun, other services can't take the room that my acceptance needs. (In
     data from before there were places, a component may be overbooked already: see README.md.)
+15. Once I've changed my password, neither the old one nor any earlier token of mine works, even after
+    a restart.
 
 ## Other rules
 - Accounts are never renamed or deleted, since records name them. To shut someone out, the admin
   makes them a newcomer again. What they confirmed or decided still stands.
-- No admin can be shut out, even by another admin.
+- No admin can be shut out, even by another admin. A password that's forgotten can't be reset.
 - A developer may own their service's components, and so confirm the figures that it rests on.
   Whoever registers a component may name themselves as its owner, even if it's a second name for
   someone else's, and the admin can take any component over. The report names each owner, for the

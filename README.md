@@ -15,7 +15,8 @@ figures, a reviewer rules on the weak points, and a probation ends in acceptance
     ADMIN_NAME=root ADMIN_PASSWORD='a long password' PROBATION=2s tmp/main
 
 `PROBATION` is how long a probation lasts, and is `30d` unless it's set. `HOST` and `PORT` default to
-127.0.0.1:8080, and the data is kept in the folder `DATA`, or else in data/.
+127.0.0.1:8080, and the data is kept in the folder `DATA`, or else in data/. `ADMIN_PASSWORD` is only
+the admin's first password, so a restart doesn't undo a change to it.
 
 All of the data is also held in memory, which `STET_MEMORY` limits. `512M` is enough for the largest
 reopening. Raise it before the data takes half, since nothing is ever removed, and a full memory can
@@ -64,6 +65,7 @@ should hear from a person that a name is theirs before giving it a role.
 |-|-|-|
 | `POST /join`, `POST /login` | anyone | `name`, `password`. Send the reply's `token` as a bearer token |
 | `POST /logout` | a member | |
+| `PUT /password` | a member | `password`, `new_password`. The reply is a login's, and their earlier tokens stop working. A wrong `password` gets 403 |
 | `PUT /members/:name/role` | admin | `role` |
 | `POST /components` | engineer | `name`, an estimated `availability_percent`, and `owner` if it's someone else |
 | `PUT /components/:name/figure` | its owner | `availability_percent`, which is then confirmed. The reply lists what was `reopened` |
@@ -151,8 +153,8 @@ member take that step is only tested, and so is that the limit of 250 accepted s
 **Checked as each change is saved, and tested:** that reviewing takes a reviewer, that transfers take
 an admin, and the limit of 250 accepted services.
 
-**Only tested:** reading requests and `PROBATION`, the lists, the limits on a model, that whoever joins
-can be let in, who may read and that outsiders learn nothing of the records, and surviving crashes and
+**Only tested:** reading requests and `PROBATION`, the lists, the limits on a model, what counts as a
+reason, changing a password, opening older data, that whoever joins can be let in, who may read and that outsiders learn nothing of the records, and surviving crashes and
 races. Drawn sequences of requests are also run against a plain version of the review, which tries
 every outage, and each refusal, report and `reopened` list has to agree.
 

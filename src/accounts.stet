@@ -1,4 +1,5 @@
-// Signing up, logging in and out, and roles. Accounts are never deleted, since records name them.
+// Signing up, logging in and out, passwords and roles. Accounts are never deleted, since records
+// name them.
 import error
 import json { Json }
 import server/account
@@ -16,6 +17,7 @@ pub fn add_routes(edit router: http.Router<Text>) {
   router.with(members.slow, group => {
     group.write("POST /join", join)
     group.write("POST /login", log_in)
+    group.write("PUT /password", set_password)
   })
 }
 
@@ -43,6 +45,12 @@ fn log_in(_: Anyone<NoLimit>, request: Request) -> Response {
 
 fn log_out(caller: SignedIn<Text>, request: Request) -> Response {
   members.log_out(request, caller, database)
+}
+
+// This ends all of the member's sessions, and replies with a new one.
+fn set_password(caller: SignedIn<Text>, request: Request) -> Response {
+  (current, new) = (account.password_in(request), account.password_in(request, "new_password"))
+  members.new_password(request, caller, current, new, database, (_, member) => member.to_response())
 }
 
 data NewRole is Json { role: Role }

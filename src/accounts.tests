@@ -1,7 +1,10 @@
 import json
 import random
-import server/scenarios { anonymous }
-import ./scenes { admin, engineer, reviewer, give_role, shop_in_review, sign_up, with_server }
+import tasks
+import server/scenarios { Reply, anonymous, kill, start }
+import ./scenes {
+  admin, change_password, engineer, reviewer, give_role, shop_in_review, sign_up, with_server,
+}
 
 with scenarios
 
@@ -80,6 +83,69 @@ test "whoever can join can be let in, and be given a component and a service" (s
       expect root.put("/services/shop/developer", json.object().put("developer", name).finish())
           .text_at("developer")
         == name
+    }
+  })
+}
+
+fn try_login(name: Str, password: Str) -> Reply {
+  anonymous().post("/login", json.object().put("name", name).put("password", password).finish())
+}
+
+test "a new password ends every earlier session, and a restart doesn't bring the old one back" {
+  with_server(() => {
+    (first, second, ann) = (admin(), admin(), engineer("ann"))
+    expect change_password(first, "a wrong password", "a new password").status() == 403
+    expect try_login("root", "a new password").status() == 401
+    for client in [first, second] { expect client.get("/services").status() == 200 }
+
+    changed = change_password(first, "root password", "a new password")
+    expect changed.status() == 200 and changed.text_at("name") == "root"
+    root = anonymous().with_login(changed)
+    for restarts in [false, true] {
+      if restarts {
+        kill()
+        start([])
+      }
+
+      expect give_role(root, "ann", "reviewer").status() == 204
+      expect ann.get("/services").status() == 200
+      for client in [first, second] { expect client.get("/services").status() == 401 }
+      expect try_login("root", "root password").status() == 401
+      expect try_login("root", "a new password").status() == 200
+    }
+  })
+}
+
+test "even a newcomer can change their password, under the same rules as at joining" {
+  with_server(() => {
+    ann = sign_up("ann")
+    for weak in ["", "7 chars", "password", "x".repeat(4_097)] {
+      at_joining =
+        anonymous().post("/join", json.object().put("name", "bob").put("password", weak).finish())
+      refused = change_password(ann, "ann password", weak)
+      expect refused.status() == 400 and refused.text_at("error") == at_joining.text_at("error")
+    }
+
+    expect ann.put("/password", `{"new_password":"a new password"}`).status() == 400
+    expect change_password(anonymous(), "ann password", "a new password").status() == 401
+    changed = change_password(ann, "ann password", "a new password")
+    expect anonymous().with_login(changed).get("/services").status() == 403
+  })
+}
+
+test "a login with the old password that races its change leaves no token that works" {
+  with_server(() => {
+    ann = engineer("ann")
+    (changed, login) = simulate(
+      only: [],
+      () => tasks.all(
+        () => change_password(ann, "ann password", "a new password"),
+        () => try_login("ann", "ann password"),
+      ),
+    )
+    expect changed.status() == 200
+    if login.status() == 200 {
+      expect anonymous().with_login(login).get("/services").status() == 401
     }
   })
 }

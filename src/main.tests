@@ -6,8 +6,8 @@ import server/scenarios { anonymous, move_clock }
 import server/two_worlds
 import ./percent { Percent }
 import ./scenes {
-  admin, begin_probation, engineer, give_back, give_role, probation_length, provide, reviewer,
-  revise, rule_on, set_figure, sign_up, submit, take_over, with_server,
+  admin, begin_probation, change_password, log_in, engineer, give_back, give_role, probation_length,
+  provide, reviewer, revise, rule_on, set_figure, sign_up, submit, take_over, with_server,
 }
 
 with scenarios
@@ -15,7 +15,10 @@ with scenarios
 // Takes one service through every status, and leaves another accepted, so that generated requests
 // have a working example of each route.
 fn set_up_team(name: Str) -> Customer {
-  (root, dev, rita) = (admin(), engineer("{name}-dev"), reviewer("{name}-reviewer"))
+  (root, dev) = (admin(), engineer("{name}-dev"))
+  password = "{name}-reviewer password"
+  expect change_password(reviewer("{name}-reviewer"), password, password).status() == 200
+  rita = log_in("{name}-reviewer")
   (db, shop, blog) = ("{name}-db", "{name}-shop", "{name}-blog")
   model = `{"at_least":1,"components":["DB"],"groups":[{"components":["DB"]}]}`.replace("DB", db)
   provide(dev, [db], 99.9)
@@ -44,8 +47,8 @@ fn set_up_team(name: Str) -> Customer {
   Customer {
     people: [root, rita, dev, newcomer, spare],
     refused: [
-      (newcomer, "/* except /join /login /logout /healthz"),
-      (spare, "/* except /join /login /logout /healthz"),
+      (newcomer, "/* except /join /login /logout /password /healthz"),
+      (spare, "/* except /join /login /logout /password /healthz"),
       (dev, "/services/:name/rulings/:component"),
       (dev, "POST /services/:name/*"),
       (rita, "/members/*"),
@@ -70,6 +73,8 @@ test "a newcomer or a stranger can't tell what has been registered or submitted"
       provide(dev, ["db"], 99.9)
       submit(dev, "shop", 99, `{"components":["db"]}`)
     })
+
+    expect change_password(newcomer, "a wrong password", "a new password").status() == 403
   })
 }
 

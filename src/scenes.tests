@@ -21,6 +21,11 @@ pub fn log_in(name: Str) -> TestClient {
     .with_login(anonymous().post("/login", "name={name}&password={name}+password", :form))
 }
 
+pub fn change_password(by: TestClient, password: Str, new_password: Str) -> Reply {
+  body = json.object().put("password", password).put("new_password", new_password)
+  by.put("/password", body.finish())
+}
+
 pub fn admin() -> TestClient { log_in("root") }
 
 pub fn give_role(by: TestClient, name: Str, role: Str) -> Reply {
