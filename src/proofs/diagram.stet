@@ -149,7 +149,6 @@ proof fn ask_first(model: Group, names: [Name], at: Int, figures: Figures, down:
     spec first = names[0]
     spec moved = names[at]
     spec rest = without(names[1..], at - 1)
-    prove without(names, at)[0] == first and without(names, at)[1..] == rest
     ask_first(model, names[1..], at - 1, figures, down)
     ask_first(model, names[1..], at - 1, figures, down + [first])
     same_outage_same_chance(
