@@ -153,6 +153,8 @@ pub State is saved_state.Stored {
 
   // Every rule is checked on every change. Those with a `proved require` are proved too. The
   // prover doesn't know a caller's role, so the rules about roles are only checked.
+  //
+  // Each pass over the changed services adds about 4% to the largest reopening.
   fn rules(before: State, after: State, edit tx: Tx) {
     // A new table won't compile until it's listed here.
     State { components, services } = after
@@ -206,15 +208,16 @@ pub State is saved_state.Stored {
       same_developers or tx.role >= access.admin_rank,
     )
 
-    independent = services.all_changes(
-      before.services,
-      (_, was, now) => not is_review(was, now)
-        or (was is some(service) and is_independent(service, tx.user_id)),
-    )
+    has_no_review = services.all_changes(before.services, (_, was, now) => not is_review(was, now))
+    independent = has_no_review
+      or services.all_changes(
+        before.services,
+        (_, was, now) => not is_review(was, now)
+          or (was is some(service) and is_independent(service, tx.user_id)),
+      )
     kept_independent = tx.keeps_rule("nobody reviews their own service", independent)
     proved require kept_independent
 
-    has_no_review = services.all_changes(before.services, (_, was, now) => not is_review(was, now))
     tx.guard_rule("only a reviewer reviews", has_no_review or tx.role >= access.reviewer_rank)
 
     length = settings.Given<Policy>.get().probation
@@ -225,13 +228,6 @@ pub State is saved_state.Stored {
     kept_begun_fairly =
       tx.keeps_rule("a probation begins with no obstacles, and has the set length", begun_fairly)
     proved require kept_begun_fairly
-
-    placed = services.all_changes(
-      before.services,
-      (_, was, now) => has_places_if_begun(was, now, services),
-    )
-    kept_placed = tx.keeps_rule("a probation takes only places that are free", placed)
-    proved require kept_placed
 
     after_probation =
       services.all_changes(before.services, (_, was, now) => respects_probation(was, now, tx.now))
@@ -273,29 +269,24 @@ pub State is saved_state.Stored {
       tx.keeps_rule("a signature says who made the change, and when", signed_truly)
     proved require kept_signed_truly
 
-    counted = components.all_changes(
-      before.components,
-      (_, was, now) => now?.added_by == if was is none { some(tx.user_id) } else { was?.added_by },
-    )
-      and services.all_changes(
-        before.services,
-        (_, was, now) => now?.added_by
-          == if was is none { some(tx.user_id) } else { was?.added_by },
-      )
-    kept_counted = tx.keeps_rule("a record always counts toward the member who added it", counted)
-    proved require kept_counted
-
     within_quota = components.all_changes(
       before.components,
-      (_, was, _) => was is not none
-        or components.count_by(it => it.added_by, tx.user_id) <= quota.max_components,
+      (_, was, now) => if was is some(component) {
+        now?.added_by == component.added_by
+      } else {
+        now?.added_by == tx.user_id
+          and components.count_by(it => it.added_by, tx.user_id) <= quota.max_components
+      },
     )
-      and services.all_changes(
-        before.services,
-        (_, was, _) => was is not none
-          or services.count_by(it => it.added_by, tx.user_id) <= quota.max_services,
-      )
-    kept_within_quota = tx.keeps_rule("no member adds more than their quota", within_quota)
+      and services.all_changes(before.services, (_, was, now) => if was is some(service) {
+        now?.added_by == service.added_by
+      } else {
+        now?.added_by == tx.user_id
+          and services.count_by(it => it.added_by, tx.user_id) <= quota.max_services
+      })
+
+    kept_within_quota =
+      tx.keeps_rule("each record stays within the quota of the member who added it", within_quota)
     proved require kept_within_quota
 
     // Only data from before there were places can have more probations than this leaves room for.
@@ -361,13 +352,11 @@ fn is_fair_if_begun(before: Service?, after: Service?, state: State, ends: Momen
   now = after else return true
   if before?.status is some(:probation(_)) { return true }
   :probation(probation) = now.status else return true
-  probation.ends == ends and now.is_ready(state.components, state.services)
-}
 
-fn has_places_if_begun(before: Service?, after: Service?, services: Services) -> Bool {
-  now = after else return true
-  if before?.status is some(:probation(_)) or now.status is not :probation(_) { return true }
-  now.proposal.design.names.all(name => places_taken(services, name) <= places_on_component)
+  // It holds its places by now, so `is_ready` can't say whether they were free.
+  has_room =
+    now.proposal.design.names.all(name => places_taken(state.services, name) <= places_on_component)
+  probation.ends == ends and now.is_ready(state.components, state.services) and has_room
 }
 
 fn respects_probation(before: Service?, after: Service?, time: Moment) -> Bool {

@@ -239,7 +239,8 @@ test "a probation takes only places that are free" {
   before.services.insert("waiting", service_on("db", 99))
   expect broken_by_beginning(before, 24h) is none
   before.services.insert("another", holder)
-  expect broken_by_beginning(before, 24h) == "a probation takes only places that are free"
+  expect broken_by_beginning(before, 24h)
+    == "a probation begins with no obstacles, and has the set length"
 }
 
 test "a developer can't start a probation along with a revision" {
@@ -308,10 +309,11 @@ test "a signature has its member's own name, which is what a report shows" {
     == if name == "rita" { none } else { some(signature_rule) }
 }
 
+const quota_rule = "each record stays within the quota of the member who added it"
+
 test "a record always counts toward the member who added it" {
   added_by = each(some(dev.id), some(olga.id), none)
-  rule = "a record always counts toward the member who added it"
-  expected = if added_by == dev.id { none } else { some(rule) }
+  expected = if added_by == dev.id { none } else { some(quota_rule) }
   expect broken_rule(with_shop(), dev, :admin, state => {
     state.components.insert("dns", Component { owner: olga, figure: 99, added_by })
   }) == expected
@@ -323,7 +325,7 @@ test "a record always counts toward the member who added it" {
   expect broken_by_shop(with_shop(), olga, :admin, shop => shop.added_by = added_by) == expected
   expect broken_rule(with_shop(), olga, :admin, state => {
     expect state.components.update("db", db => db.added_by = olga.id)
-  }) == rule
+  }) == quota_rule
 }
 
 test "no member adds more than their quota, and older records use none of it" {
@@ -336,7 +338,7 @@ test "no member adds more than their quota, and older records use none of it" {
   for i in 0..1_999 { before.components.insert("c{i}", component) }
 
   count = each(1, 2)
-  expected = if count == 1 { none } else { some("no member adds more than their quota") }
+  expected = if count == 1 { none } else { some(quota_rule) }
   expect broken_rule(before, dev, :admin, state => {
     for i in 0..count { state.services.insert("new{i}", service) }
   }) == expected
@@ -354,7 +356,8 @@ test "data that was overbooked before there were places takes no more, and refus
     before.services.insert("other{i}", Service { ..service_on("db", 99), status, added_by: none })
   }
 
-  expect broken_by_beginning(before, 24h) == "a probation takes only places that are free"
+  expect broken_by_beginning(before, 24h)
+    == "a probation begins with no obstacles, and has the set length"
   expect broken_rule(before, olga, :engineer, state => {
     expect state.confirm_figure("db", 98, signed(olga)).size == 250
   }) is none
