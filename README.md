@@ -148,14 +148,16 @@ those services stay accepted until the owner sends the figure again.
 
 **Proved of each step of a review:** the statuses, revisions and obstacles under which a revision, a
 ruling, a probation, an acceptance or a handback is allowed or refused. That its route lets the right
-member take that step is only tested, and so is that the limit of 250 accepted services then has room.
+member take that step is only tested. So is that a service which got its places is never refused by
+the limit of 250 accepted services.
 
 **Checked as each change is saved, and tested:** that reviewing takes a reviewer, that transfers take
 an admin, and the limit of 250 accepted services.
 
-**Only tested:** reading requests and `PROBATION`, the lists, the limits on a model, what counts as a
-reason, changing a password, opening older data, that whoever joins can be let in, who may read and that outsiders learn nothing of the records, and surviving crashes and
-races. Drawn sequences of requests are also run against a plain version of the review, which tries
-every outage, and each refusal, report and `reopened` list has to agree.
+**Only tested:** reading requests and `PROBATION`, the lists, the order of `full`, which models fit,
+what counts as a reason, changing a password, opening older data, that whoever joins can be let in,
+who may read and that outsiders learn nothing of the records, and surviving crashes and races. Drawn
+sequences of requests are also run against a plain version of the review, which tries every outage,
+and each refusal, report and `reopened` list has to agree.
 
 The proofs cover calls that don't panic, and trust the server library's store, clock and sign-in.

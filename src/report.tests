@@ -68,7 +68,9 @@ fn expect_report(reply: Reply, plain: PlainReview, service: PlainService) {
     == weak_points.filter(name => not service.rulings.has(name))
   expect names_at(reply, "obstacles.must_fix")
     == weak_points.filter(name => service.rulings.get(name) is some((false, _)))
-  expect names_at(reply, "obstacles.full") == plain.full(service)
+  shown = List.filled_by(reply.int_at("components.size"), i => reply.text_at("components.{i}.name"))
+  full = plain.full(service)
+  expect reply.json_at("obstacles.full") == json.encode(shown.filter(name => full.has(Name(name))))
 }
 
 fn weak_point_at(reply: Reply, at: Str) -> Text {
