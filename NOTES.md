@@ -1,26 +1,21 @@
 # Notes
 
 ## Open questions
-SPEC.md is a short brief. These are the choices that its owner may want to change.
-
-- **Should anything else that takes memory be limited?** The quotas limit each member's services and
-  components. They don't limit how many members are let in, strangers who join, reviewers' reasons,
-  or the idempotency keys that are kept for a day. Together those can still fill a small server, and
-  a lower figure that reopens many services is then refused. README.md has the sizes.
+None.
 
 ## Rules that must always hold
-1. The availability that I'm shown is exact, rounded down. A component has one chance of failing,
-   however many paths use it.
+1. The availability that I'm shown is exact for today's needs, rounded down. A component has one
+   chance of failing, however many paths use it.
 2. Every component whose failure alone stops my service is listed, and no other is.
 3. We never accept a service until every figure is confirmed, every single point of failure is
    tolerated by a reviewer, and the figures support its promise.
-4. No service stays accepted on figures that no longer support it, even for a moment, and none is
-   reopened while they still do.
-5. Nobody but me can confirm or change the figure of a component that I own.
+4. No service stays accepted with an obstacle, even for a moment, and none is reopened unless a new
+   figure or new needs leave it with one.
+5. Nobody but me can confirm or change the figure, or list the needs, of a component that I own.
 6. A service is accepted only after a whole probation, with the model and promise that were reviewed.
 7. Only reviewers rule and decide, and never on their own service.
 8. A probation begins only when nothing stands in the way, and has the length that the operator set.
-9. The name and time on a figure, proposal, ruling or decision are those of its making.
+9. The name and time on a figure, list of needs, proposal, ruling or decision are those of its making.
 10. My lower figure is never refused for what it does to other people's services, and I'm told
     exactly which ones it reopened. (A full memory or disk can still break this: see README.md.)
 11. Everything that my supposed backups share is listed, and nothing else is.
@@ -31,6 +26,9 @@ SPEC.md is a short brief. These are the choices that its owner may want to chang
     data from before there were places, a component may be overbooked already: see README.md.)
 15. Once I've changed my password, neither the old one nor any earlier token of mine works, even after
     a restart.
+16. No component ever needs itself, however long the chain.
+17. A service in probation or accepted always fits, and holds a place on all that it reaches. No other
+    service ever blocks a change of needs.
 
 ## Other rules
 - Accounts are never renamed or deleted, since records name them. To shut someone out, the admin
@@ -42,30 +40,37 @@ SPEC.md is a short brief. These are the choices that its owner may want to chang
   reviewer to judge.
 - One developer speaks for each service. The server doesn't know who their teammates are, so one who
   is a reviewer may review it.
+- Only services and components have quotas. Members, reasons and idempotency keys have none.
 - A request gets `over_quota` only if nothing else is wrong with it, so a name that's taken gets
   `taken` even from a member who has used up their quota.
 - When the disk is full, a figure that's the same or higher is refused, to keep the store's reserve
   for lower ones.
 - A figure is confirmed once for every service that uses it, and doesn't expire. It stays confirmed
-  when the component gets a new owner. Components are never removed.
+  when the component gets a new owner, and its needs stay too. Components are never removed.
 - A model can name only registered components. Something is reported as shared if two members of
-  one group use it, and that group doesn't need all of its members.
-- The developer says that two backups share something, by naming the same component on both paths.
-  Components don't list dependencies of their own, so sharing that a model leaves out isn't found.
+  one group reach it, and that group doesn't need all of its members.
+- Sharing is found if the model names the same component on both paths, or if needs lead to it from
+  both. Sharing that neither says isn't found.
+- A model has to fit as it's written, as well as with all that it reaches.
+- While a service is `too_large`, its `shortfall`, and the weak points that can be ruled on, are those
+  of its model as written.
+- A change of needs is judged as a whole. A service that it reopens takes no places, and those that
+  it gives up can go to another service in the same change. But it still has to fit.
 - A reviewer can't excuse a shortfall. Rulings are about single points of failure, and the
   calculated availability always has to reach the promise.
-- Any revision clears all of a service's rulings, even if it changes nothing. A reviewer may replace
-  another's ruling, and only the latest is kept.
+- Any revision clears all of a service's rulings, even if it changes nothing. Until then a ruling is
+  kept, and applies whenever its component is a weak point. A reviewer may replace another's ruling,
+  and only the latest is kept.
 - A letter that shows nothing, such as the Hangul filler U+3164, doesn't count as a reason's letter.
   Reasons that were saved before they needed one stay as they are.
 - A component whose figure is 100% is still a single point of failure, if the model can't do
   without it.
 - A probation doesn't end by itself. It lasts until a reviewer accepts or hands back, and its end
   date is fixed when it begins.
-- A probation goes on after a lower figure, but can't end in acceptance while the promise is
-  unsupported.
+- A probation goes on after a lower figure or a change of needs, but can't end in acceptance while
+  there's an obstacle.
 - A reopened service is accepted again only after a whole new probation, even if the figure has gone
-  back up.
+  back up or the needs have shrunk.
 - A service keeps only its current status, with who gave it and why. There's no history.
 - A reopened service keeps its rulings until it's revised. Nobody is notified of a reopening: it's in
   the reply to the owner, and in the service's report.
