@@ -4,7 +4,7 @@ import json { Json }
 import server/http { Created, Request, Response, Staff }
 import server/verbs { Verbs }
 import ./access { Engineer }
-import ./component { Component }
+import ./component { Component, NeedList }
 import ./name { Name }
 import ./paging { PageSize, usual_page_size }
 import ./percent { Percent }
@@ -17,6 +17,7 @@ pub fn add_routes(edit router: http.Router<Text>) {
   router.read("GET /components/:name", show)
   router.write("POST /components", register)
   router.write("PUT /components/:name/figure", confirm)
+  router.write("PUT /components/:name/needs", list_needs)
   router.write("PUT /components/:name/owner", transfer)
 }
 
@@ -25,6 +26,8 @@ pub data ComponentView {
   owner: Text,
   availability_percent: Percent,
   confirmed: SignatureView?,
+  needs: List<Name>,
+  needs_listed: SignatureView?,
 }
 
 pub ComponentView is Json { writes_null = true }
@@ -35,6 +38,8 @@ pub fn view(name: Str, component: Component) -> ComponentView {
     owner: component.owner.name,
     availability_percent: component.figure,
     confirmed: component.confirmed.map(signature => signature.view()),
+    needs: component.needs,
+    needs_listed: component.needs_listed.map(signature => signature.view()),
   }
 }
 
@@ -105,6 +110,28 @@ fn confirm(engineer: Engineer, request: Request, name: Name, new: NewFigure) -> 
     }
 
     reopened = state.confirm_figure(name, new.availability_percent, person.signature(tx))
+    component = state.components.get(name) else panic("it was found above")
+    http.json_of(200, Confirmation { component: view(name, component), reopened })
+  })
+}
+
+data NewNeeds is Json { needs: NeedList }
+
+fn list_needs(
+  engineer: Engineer,
+  request: Request,
+  name: Name,
+  body: http.Later<NewNeeds>,
+) -> Response {
+  // The library would name a bad item, as in needs[0], but a bad list's field is always `needs`.
+  new = body.read() catch e {
+    is_about_an_item = e.problems().any(problem => problem.field.starts_with("needs["))
+    if not is_about_an_item { fail e }
+    fail error.with_field(error.bad_request("must be names of components"), "needs")
+  }
+
+  database.write(request, engineer.caller, (state, tx) => {
+    reopened = state.list_needs(name, new.needs, person.signature(tx))
     component = state.components.get(name) else panic("it was found above")
     http.json_of(200, Confirmation { component: view(name, component), reopened })
   })

@@ -9,7 +9,7 @@ test "a component's name is taken once, even across a crash" {
     body = `{"name":"db","availability_percent":99.95}`
     expect anonymous().post("/components", body).status() == 401
     expect ann.post("/components", body).body
-      == `{"name":"db","owner":"ann","availability_percent":99.950000,"confirmed":null}`
+      == `{"name":"db","owner":"ann","availability_percent":99.950000,"confirmed":null,"needs":[],"needs_listed":null}`
 
     kill()
     start([])

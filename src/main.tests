@@ -6,8 +6,9 @@ import server/scenarios { anonymous, move_clock }
 import server/two_worlds
 import ./percent { Percent }
 import ./scenes {
-  admin, begin_probation, change_password, log_in, engineer, give_back, give_role, probation_length,
-  provide, reviewer, revise, rule_on, set_figure, sign_up, submit, take_over, with_server,
+  admin, begin_probation, change_password, list_needs, log_in, engineer, give_back, give_role,
+  probation_length, provide, reviewer, revise, rule_on, set_figure, sign_up, submit, take_over,
+  with_server,
 }
 
 with scenarios
@@ -22,6 +23,8 @@ fn set_up_team(name: Str) -> Customer {
   (db, shop, blog) = ("{name}-db", "{name}-shop", "{name}-blog")
   model = `{"at_least":1,"components":["DB"],"groups":[{"components":["DB"]}]}`.replace("DB", db)
   provide(dev, [db], 99.9)
+  provide(dev, ["{name}-queue"], 100)
+  expect list_needs(dev, "{name}-queue", [db]).status() == 200
   for (service, promise) in [(shop, Percent(99.9)), (blog, Percent(99))] {
     expect submit(dev, service, promise, model).status() == 201
     expect rule_on(rita, service, db, "tolerated").status() == 200

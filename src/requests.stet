@@ -4,8 +4,8 @@ import json { Json }
 import server/http { Request, Response, Staff }
 import server/verbs { Verbs }
 import ./access { Engineer }
-import ./component { Catalog }
-import ./design { Design, SoundDesign }
+import ./component { check_registered }
+import ./design { SoundDesign }
 import ./model { Group }
 import ./name { Name }
 import ./paging { PageSize, usual_page_size }
@@ -59,7 +59,7 @@ fn submit(engineer: Engineer, request: Request, new: NewService) -> Response {
       fail error.conflict("a service already has that name", code: "taken")
     }
 
-    check_registered(design, state.components)
+    check_registered(design.names, state.components, "model")
     quota.check_may_submit(state.services, tx.user_id)
     proposal = Proposal { submitted: person.signature(tx), promise: new.promise_percent, design }
     service = Service { developer: person.acting(tx), proposal, added_by: tx.user_id }
@@ -79,7 +79,7 @@ fn revise(engineer: Engineer, request: Request, name: Name, new: NewProposal) ->
       fail error.forbidden("only a service's developer revises it", code: "not_developer")
     }
 
-    check_registered(design, state.components)
+    check_registered(design.names, state.components, "model")
     service.revise(Proposal {
       submitted: person.signature(tx),
       promise: new.promise_percent,
@@ -100,10 +100,4 @@ fn transfer(admin: Staff<Text>, request: Request, name: Name, new: NewDeveloper)
     state.services.put(name, service)
     report.respond(200, name, service, state)
   })
-}
-
-fn check_registered(design: Design, components: Catalog) {
-  unknown = design.names.first_where(name => not components.has(name)) else return
-  reason = error.any_text("no component is named {unknown}")
-  fail error.with_field(error.bad_request(reason, code: "unknown_component"), "model")
 }

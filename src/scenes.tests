@@ -45,6 +45,10 @@ pub fn set_figure(by: TestClient, component: Str, figure: Percent) -> Reply {
   by.put("/components/{component}/figure", "\{\"availability_percent\":{figure}}")
 }
 
+pub fn list_needs(by: TestClient, component: Str, needs: [Str]) -> Reply {
+  by.put("/components/{component}/needs", json.object().put("needs", needs).finish())
+}
+
 pub fn register_for(by: TestClient, component: Str, owner: Str) -> Reply {
   body = json.object().put("name", component).put("owner", owner).put("availability_percent", 100)
   by.post("/components", body.finish())

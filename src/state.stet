@@ -4,9 +4,10 @@ import settings
 import server/saved_state { Tx }
 import server/store
 import ./access
-import ./component { Catalog, Component }
+import ./component { Catalog, Component, NeedList, check_registered }
 import ./design
 import ./name { Name }
+import ./needs { needs_itself }
 import ./percent { Percent }
 import ./person { Signature }
 import ./quota
@@ -148,6 +149,25 @@ pub fn State.confirm_figure(
   reopened
 }
 
+// Saves what an owner says that their component needs. Returns the names of the services that this
+// reopens. A failure may leave edits behind, so the caller has to discard them, as the store does.
+pub fn State.list_needs(edit self, name: Name, needed: NeedList, signed: Signature) -> List<Text> {
+  var component = error.found(@components.get(name))
+  if component.owner.id != signed.by.id {
+    fail error.forbidden("only a component's owner lists its needs", code: "not_owner")
+  }
+
+  check_registered(needed, @components, "needs")
+  component.needs = needed
+  component.needs_listed = signed
+  @components.put(name, component)
+  if needs_itself(@components, name) {
+    fail error.conflict("that would make the component need itself", code: "cycle")
+  }
+
+  []
+}
+
 pub State is saved_state.Stored {
   keeps_members = true
 
@@ -170,6 +190,20 @@ pub State is saved_state.Stored {
     )
     kept_only_owners = tx.keeps_rule("only its owner confirms or changes a figure", only_owners)
     proved require kept_only_owners
+
+    owners_list =
+      components.all_changes(before.components, (_, was, now) => has_owners_needs(was, now, author))
+    kept_owners_list =
+      tx.keeps_rule("only its owner lists a component's needs, and signs them", owners_list)
+    proved require kept_owners_list
+
+    sound_needs = components.all_changes(
+      before.components,
+      (name, was, now) => has_sound_needs_if_new(name, was, now, components),
+    )
+    kept_sound_needs =
+      tx.keeps_rule("a component needs only registered ones, and never itself", sound_needs)
+    proved require kept_sound_needs
 
     same_owners = components.all_changes(
       before.components,
@@ -321,6 +355,24 @@ fn respects_owner(before: Component?, after: Component?, user_id: Str) -> Bool {
   was = before else return now.confirmed is none
   if now.figure == was.figure and now.confirmed == was.confirmed { return true }
   was.owner.id == user_id and now.confirmed is some(signature) and signature.by.id == user_id
+}
+
+fn has_owners_needs(before: Component?, after: Component?, author: Author) -> Bool {
+  now = after else return true
+  was = before else return now.needs.is_empty() and now.needs_listed is none
+  if now.needs == was.needs and now.needs_listed == was.needs_listed { return true }
+  was.owner.id == author.id and now.needs_listed is some(signature) and author.gave(signature)
+}
+
+fn has_sound_needs_if_new(
+  name: Text,
+  before: Component?,
+  after: Component?,
+  components: Catalog,
+) -> Bool {
+  now = after else return true
+  if now.needs.is_empty() or before?.needs == now.needs { return true }
+  now.needs.all(need => components.has(need)) and not needs_itself(components, name)
 }
 
 fn respects_developer(before: Service?, after: Service?, user_id: Str) -> Bool {

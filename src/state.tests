@@ -51,6 +51,42 @@ test "only its owner confirms or changes a figure" {
   expect broken_rule(before, dev, :admin, state => state.components.put("new", lowered)) == rule
 }
 
+// Gives db these needs, in a catalog where Olga's queue needs db, and her power needs nothing.
+fn broken_by_listing(by: Person, needed: NeedList, signature: Signature?) -> Text? {
+  var before = with_database()
+  before.components.insert("queue", Component { owner: olga, figure: 99, needs: ["db"] })
+  before.components.insert("power", Component { owner: olga, figure: 99 })
+  broken_rule(before, by, :admin, state => {
+    expect state.components.update("db", db => {
+      db.needs = needed
+      db.needs_listed = signature
+    })
+  })
+}
+
+test "only its owner lists a component's needs, and signs them" {
+  rule = "only its owner lists a component's needs, and signs them"
+  expect broken_by_listing(olga, ["power"], signed(olga)) is none
+  expect broken_by_listing(dev, ["power"], signed(dev)) == rule
+  expect broken_by_listing(dev, [], signed(dev)) == rule
+  for signature in [
+    none,
+    some(signed(dev)),
+    some(Signature { by: olga, at: Moment.epoch() - 1ms }),
+  ] {
+    expect broken_by_listing(olga, ["power"], signature) == rule
+  }
+
+  new = Component { owner: olga, figure: 99, added_by: dev.id, needs: ["db"] }
+  expect broken_rule(with_database(), dev, :admin, state => state.components.put("new", new))
+    == rule
+}
+
+test "a component needs only registered ones, and never itself" {
+  expect broken_by_listing(olga, ["power", each("dns", "db", "queue")], signed(olga))
+    == "a component needs only registered ones, and never itself"
+}
+
 test "only an admin transfers a component" {
   taken = Component { owner: dev, figure: 99.9 }
   before = with_database()
