@@ -4,8 +4,9 @@ import error
 import server/store
 import ./component { Catalog }
 import ./diagram { Diagram, Figures, chance, rounds_to }
-import ./model { Group, depends_on, works }
+import ./model { Group, reaches, works }
 import ./name { Name }
+import ./needs { Needs, are_distinct }
 import ./percent { Percent, whole }
 
 part proofs/design
@@ -16,27 +17,38 @@ const max_total_size = 200
 const max_depth_of_groups = 16
 const max_forks = 2_048  // That's enough for any model of eleven components.
 
-// Only `Design.new` makes one, so the diagram is always that of the model.
-pub type Design { pub readonly model: Group, pub readonly names: List<Name>, diagram: Diagram }
+// Only `Design.new` makes one, so the diagram is always that of the model and these needs. `names`
+// is all that the model reaches through them.
+pub type Design {
+  pub readonly model: Group,
+  pub readonly names: List<Name>,
+  diagram: Diagram,
+  pub readonly needs: Needs = Needs {},
+}
+
 pub Design is store.Row
 
 pub spec fn Design.is_sound(self) -> Bool {
-  @diagram.is_of(@model, @names)
-    and every i, name in @names { not @names[..i].has(name) }
-    and every name: Name { @names.has(name) == depends_on(@model, name) }
+  @diagram.is_of(@model, @needs, @names)
+    and are_distinct(@names)
+    and every name: Name { @names.has(name) == reaches(@model, @needs, name) }
 }
 
-pub fn Design.new(take model: Group) -> Design {
-  claim if succeeds { result.model == old model and result.is_sound() }
+pub fn Design.new(take model: Group, take needs: Needs = Needs {}) -> Design {
+  claim if succeeds {
+    result.model == old model and result.needs == old needs and result.is_sound()
+  }
 
   if model.total_size() > max_total_size { fail too_large("it may list 200 components and groups") }
   if model.depth() > max_depth_of_groups { fail too_large("its groups may nest 16 deep") }
-  names = model.names()
+  names = model.reach(needs)
   if names.size > max_components { fail too_large("it may use 32 different components") }
-  compiled =
-    diagram.compile(model, max_forks) else fail too_large("its sharing is too tangled to calculate")
-  Design { model, names, diagram: compiled }
+  compiled = diagram.compile(model, needs, max_forks)
+    else fail too_large("its sharing is too tangled to calculate")
+  Design { model, names, diagram: compiled, needs }
 }
+
+pub fn Design.weak_points(self) -> List<Name> { @model.weak_points(@needs) }
 
 // Carries the proof that a new design is sound into the change that saves it. A Design can't have
 // this claim itself, since the store would have to test it on each row that it reads.
@@ -62,26 +74,33 @@ fn too_large(take reason: error.Sentence) -> error.Error {
 // What availability means. Each of `names` is up or down, once and independently, as often as the
 // catalog says. This adds up the chances of the cases in which the model works, and is out of
 // whole^names.size.
-pub spec fn true_chance(model: Group, names: [Name], catalog: Catalog, down: [Name]) -> Int {
-  if names.size == 0 { return Int(works(model, down)) }
+pub spec fn true_chance(
+  model: Group,
+  needs: Needs,
+  names: [Name],
+  catalog: Catalog,
+  down: [Name],
+) -> Int {
+  if names.size == 0 { return Int(works(model, needs.stopped(down))) }
   up = if catalog.row(names[0]) is some(component) { component.figure.units } else { 0 }
-  up * true_chance(model, names[1..], catalog, down)
-    + (whole - up) * true_chance(model, names[1..], catalog, down + [names[0]])
+  up * true_chance(model, needs, names[1..], catalog, down)
+    + (whole - up) * true_chance(model, needs, names[1..], catalog, down + [names[0]])
 }
 
 // Whether the exact availability, with no rounding, is at least `promise`.
 pub spec fn Design.sustains(self, promise: Percent, catalog: Catalog) -> Bool {
-  promise.units * big.power(whole, @names.size) <= true_chance(@model, @names, catalog, []) * whole
+  promise.units * big.power(whole, @names.size)
+    <= true_chance(@model, @needs, @names, catalog, []) * whole
 }
 
 // The model's availability on the catalog's figures, whether or not they're confirmed.
 pub fn Design.availability(self, catalog: Catalog) -> Percent {
   claim if @is_sound() {
-    rounds_to(result, true_chance(@model, @names, catalog, []), @names.size)
+    rounds_to(result, true_chance(@model, @needs, @names, catalog, []), @names.size)
   }
 
   figures = figures_of(@names, catalog)
-  proof chance_is_true(@model, @names, figures, catalog, [])
+  proof chance_is_true(@model, @needs, @names, figures, catalog, [])
   @diagram.availability(figures)
 }
 

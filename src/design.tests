@@ -1,6 +1,7 @@
 import random
 import ./percent { Places }
-import ./plain { shuffle, two_tier_availability, two_tiers }
+import ./plain { NeedLists, shuffle, two_bare_tiers, two_tier_availability, two_tiers }
+import ./scenes { needs_of }
 
 fn numbered(prefix: Str, count: Size) -> List<Name> {
   List.filled_by(count, i => Name("{prefix}{i}"))
@@ -10,8 +11,8 @@ fn nested(depth: Int) -> Group {
   if depth == 1 { Group { components: ["a"] } } else { Group { groups: [nested(depth - 1)] } }
 }
 
-fn fits(model: Group) -> Bool {
-  _ = Design(model) catch e {
+fn fits(model: Group, lists: NeedLists = NeedLists()) -> Bool {
+  _ = Design(model, needs_of(model, lists)) catch e {
     expect e.client_code() == "model_too_large"
     return false
   }
@@ -25,6 +26,18 @@ test "a model may reach each limit, and not pass it" {
   expect fits(Group { components: List.filled(200, Name("a")) })
   expect not fits(Group { components: List.filled(201, Name("a")) })
   expect fits(nested(16)) and not fits(nested(17))
+}
+
+// Each of these components needs the next.
+fn chain(names: [Name]) -> NeedLists {
+  Map.of_pairs(List.filled_by(names.size - 1, i => (names[i], copy names[i + 1..i + 2])))
+}
+
+test "the limit of 32 counts what a model reaches, and those of 200 and 16 only what's written" {
+  for model in [nested(16), Group { at_least: 100, components: List.filled(200, Name("a")) }] {
+    expect fits(model, chain([Name("a")] + numbered("c", 31)))
+    expect not fits(model, chain([Name("a")] + numbered("c", 32)))
+  }
 }
 
 // Each set of feeds that's down leaves a different choice of racks, so no cases merge if the feeds
@@ -75,8 +88,20 @@ fn expect_two_tiers_fit(hosts: Size, web_needed: Int, db_needed: Int, edit rng: 
 
   shuffle(edit model, edit rng)
   figures = Map.of_pairs(percents.map((name, percent) => (name, Percent(Places(percent)))))
-  expect Design(model).diagram.availability(figures).units
-    == two_tier_availability(hosts, web_needed, db_needed, percents)
+  expected = two_tier_availability(hosts, web_needed, db_needed, percents)
+  expect Design(model).diagram.availability(figures).units == expected
+
+  // It's the same if each machine lists its host, whether or not the model names the hosts too.
+  var bare = two_bare_tiers(hosts, web_needed, db_needed), lists = NeedLists()
+  for i in 0..hosts {
+    for kind in ["web", "db"] { lists[Name("{kind}{i}")] = [Name("host{i}")] }
+    if percents.has("power") and rng.below(2) == 0 { lists[Name("host{i}")] = ["power"] }
+  }
+
+  shuffle(edit bare, edit rng)
+  for written in [bare, model] {
+    expect Design(written, needs_of(written, lists)).diagram.availability(figures).units == expected
+  }
 }
 
 test "two tiers on ten hosts fit and are exact, however many machines each needs" {

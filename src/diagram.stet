@@ -8,6 +8,7 @@ import big { Integer }
 import server/store
 import ./model { Group, works }
 import ./name { Name }
+import ./needs { Needs }
 import ./order
 import ./percent { Percent, Places, whole }
 
@@ -17,10 +18,16 @@ pub type Figures = Map<Name, Percent>
 
 // What availability means. Each of `names` is up or down, once and independently, and this adds up
 // the chances of the cases in which the model works. It's out of whole^names.size.
-pub spec fn chance(model: Group, names: [Name], figures: Figures, down: [Name]) -> Int {
-  if names.size == 0 { return Int(works(model, down)) }
-  when_up = chance(model, names[1..], figures, down)
-  when_down = chance(model, names[1..], figures, down + [names[0]])
+pub spec fn chance(
+  model: Group,
+  needs: Needs,
+  names: [Name],
+  figures: Figures,
+  down: [Name],
+) -> Int {
+  if names.size == 0 { return Int(works(model, needs.stopped(down))) }
+  when_up = chance(model, needs, names[1..], figures, down)
+  when_down = chance(model, needs, names[1..], figures, down + [names[0]])
   mix(units_of(figures, names[0]), when_up, when_down)
 }
 
@@ -38,32 +45,32 @@ pub spec fn rounds_to(figure: Percent, exact: Int, count: Int) -> Bool {
   figure.units * scale <= exact * whole < (figure.units + 1) * scale
 }
 
-// What's left to decide, once some components are known to be up or down.
+// What's left to decide, once some components are known to work or not.
 type Rest = settled(Bool) | open(Group)
 
-fn group_given(group: Group, known: Name, is_up: Bool) -> Rest {
-  claim every down: [Name] {
-    if down.has(known) != is_up { rest_works(result, down) == works(group, down) }
+fn group_given(group: Group, known: [Name], is_up: Bool) -> Rest {
+  claim every down: [Name], all_down: [Name] {
+    if is_with(all_down, down, known, is_up) { rest_works(result, down) == works(group, all_down) }
   }
 
   var needed = group.needed(), components = List<Name>(), groups = List<Group>()
   for at, name in group.components {
-    invariant every down: [Name] {
-      if down.has(known) != is_up {
+    invariant every down: [Name], all_down: [Name] {
+      if is_with(all_down, down, known, is_up) {
         count_up(components, down) - needed
-          == count_up(group.components[..at], down) - group.needed()
+          == count_up(group.components[..at], all_down) - group.needed()
       }
     }
 
-    if name != known { components.push(name) } else if is_up { needed -= 1 }
+    if not known.has(name) { components.push(name) } else if is_up { needed -= 1 }
   }
 
   for at, inner in group.groups {
-    invariant every down: [Name] {
-      if down.has(known) != is_up {
+    invariant every down: [Name], all_down: [Name] {
+      if is_with(all_down, down, known, is_up) {
         count_up(components, down) + count_working(groups, down) - needed
-          == count_up(group.components, down)
-            + count_working(group.groups[..at], down)
+          == count_up(group.components, all_down)
+            + count_working(group.groups[..at], all_down)
             - group.needed()
       }
     }
@@ -80,7 +87,7 @@ fn group_given(group: Group, known: Name, is_up: Bool) -> Rest {
   :open(Group { at_least: needed, components, groups })
 }
 
-fn Rest.given(self, known: Name, is_up: Bool) -> Rest {
+fn Rest.given(self, known: [Name], is_up: Bool) -> Rest {
   claim is_given(result, self, known, is_up)
 
   match self {
@@ -113,27 +120,36 @@ data Layer { component: Name, forks: List<Fork> }
 pub type Diagram { ends: List<Bool>, layers: List<Layer> }
 pub Diagram is store.Row
 
-// Asks about the components in the order that the model names them, or if that takes more than
-// `max_forks` forks, group by group. Returns none if that does too.
-pub fn compile(model: Group, max_forks: Int) -> Diagram? {
-  claim if result is some(diagram) { diagram.is_of(model, model.names()) }
+// Asks about the components in the order that the model names them, or group by group. Returns none
+// if each takes more than `max_forks` forks. With needs, the second is usually far smaller, so it's
+// tried first.
+pub fn compile(model: Group, needs: Needs, max_forks: Int) -> Diagram? {
+  claim if result is some(diagram) { diagram.is_of(model, needs, model.reach(needs)) }
 
-  as_listed = compile_cases([:open(model)], model.names(), max_forks)
-  if as_listed is not none { return as_listed }
-  regrouped = order.group_by_group(model)
-  prove every figures: Figures {
-    chance(model, regrouped, figures, []) == chance(model, model.names(), figures, [])
-  } by {
-    any_order(model, regrouped, model.names(), figures, [])
+  whole_model = [Rest.open(model)]
+  for is_listed in [needs.is_empty(), not needs.is_empty()] {
+    names = if is_listed {
+      order.as_listed(model, needs)
+    } else {
+      order.group_by_group(model, needs)
+    }
+
+    prove every figures: Figures {
+      chance(model, needs, names, figures, [])
+        == chance(model, needs, model.reach(needs), figures, [])
+    } by {
+      any_order(model, needs, names, model.reach(needs), figures, [])
+    }
+
+    if compile_cases(whole_model, needs, names, max_forks) is some(diagram) { return diagram }
   }
 
-  compile_cases([:open(model)], regrouped, max_forks)
+  none
 }
 
 // allow(deep-input): it goes one level down for each component, and a Design limits those.
-fn compile_cases(rests: [Rest], names: [Name], room: Int) -> Diagram? {
-  proved require every i, name in names { not names[..i].has(name) }
-  claim if result is some(diagram) { decides(diagram.ends, diagram.layers, rests, names) }
+fn compile_cases(rests: [Rest], needs: Needs, names: [Name], room: Int) -> Diagram? {
+  claim if result is some(diagram) { decides(diagram.ends, diagram.layers, rests, needs, names) }
   decreases names.size
 
   if names.is_empty() {
@@ -147,21 +163,28 @@ fn compile_cases(rests: [Rest], names: [Name], room: Int) -> Diagram? {
   }
 
   if rests.size > room { return none }
-  (forks, below) = split(rests, names[0])
-  var diagram = try compile_cases(below, names[1..], room - rests.size)
-  proof decides_above(diagram.ends, diagram.layers, forks, rests, below, names)
+
+  // A failure stops all that relies on it. A component works once the last thing that it relies on
+  // is known to be up, since an earlier failure would have taken it out of the case.
+  stopped = needs.stopped_by(names[0])
+  working = stopped.filter(name => not needs.reach([name]).any(other => names[1..].has(other)))
+  (forks, below) = split(rests, working, stopped)
+  var diagram = try compile_cases(below, needs, names[1..], room - rests.size)
+  proof decides_above(
+    diagram.ends, diagram.layers, forks, rests, below, needs, names, working, stopped,
+  )
   diagram.layers.push(Layer { component: names[0], forks })
   diagram
 }
 
 // Returns a fork for each of `rests`, and the cases that those lead to.
-fn split(rests: [Rest], component: Name) -> (List<Fork>, List<Rest>) {
-  claim splits(result.0, rests, result.1, component)
+fn split(rests: [Rest], working: [Name], stopped: [Name]) -> (List<Fork>, List<Rest>) {
+  claim splits(result.0, rests, result.1, working, stopped)
 
   var forks = List<Fork>(), below = Cases {}
   for rest in rests {
-    if_up = below.add(rest.given(component, true))
-    if_down = below.add(rest.given(component, false))
+    if_up = below.add(rest.given(working, true))
+    if_down = below.add(rest.given(stopped, false))
     forks.push(Fork { if_up, if_down })
   }
 
@@ -171,9 +194,9 @@ fn split(rests: [Rest], component: Name) -> (List<Fork>, List<Rest>) {
 // Rounding down never flatters a model. A promise has the same six places, so comparing it with
 // this gives the same answer as comparing it with the exact value.
 pub fn Diagram.availability(self, figures: Figures) -> Percent {
-  claim every model: Group, names: [Name] {
-    if @is_of(model, names) {
-      rounds_to(result, chance(model, names, figures, []), names.size)
+  claim every model: Group, needs: Needs, names: [Name] {
+    if @is_of(model, needs, names) {
+      rounds_to(result, chance(model, needs, names, figures, []), names.size)
     }
   }
 

@@ -1,10 +1,13 @@
 import json
 import random
-import ./plain { is_working, letters, plain_availability, random_group }
+import ./plain {
+  NeedLists, is_working, letters, plain_availability, random_group, random_needs, written_out,
+}
+import ./scenes { needs_of }
 
 fn availability_of(text: Str, figure: Percent) -> Percent {
   model = json.decode_strict<Group>(text)
-  diagram = compile(model, 1_000) else panic("the model is small")
+  diagram = compile(model, Needs {}, 1_000) else panic("the model is small")
   diagram.availability(Map.of(model.names(), name => (name, figure)))
 }
 
@@ -31,7 +34,7 @@ test "nearly perfect is never rounded up to perfect" {
 
 test "a diagram may have just as many forks as it's allowed" {
   model = Group { at_least: 2, components: ["a", "b", "c"] }
-  expect compile(model, 6) is not none and compile(model, 5) is none
+  expect compile(model, Needs {}, 6) is not none and compile(model, Needs {}, 5) is none
 }
 
 // The proofs are about diagrams that this build compiles, but the store keeps those of earlier
@@ -62,12 +65,19 @@ test "availability and weak points agree with trying every outage" (seed: u32) {
     figures[name] = Places(percent)
   }
 
-  // No model of seven components needs more forks than a full tree has.
-  diagram = compile(model, 127) else panic("it has too many forks")
-  expect diagram.availability(figures).units == plain_availability(model, percents)
-  regrouped = compile_cases([:open(model)], order.group_by_group(model), 127)
-  expect regrouped?.availability(figures) == diagram.availability(figures)
-  for i, name in letters {
-    expect model.weak_points().has(name) == not is_working(model, 1 << i)
+  for lists in [NeedLists(), random_needs(edit rng)] {
+    (needs, plain) = (needs_of(model, lists), written_out(model, lists))
+
+    // No model of seven components needs more forks than a full tree has.
+    diagram = compile(model, needs, 127) else panic("it has too many forks")
+    expect diagram.availability(figures).units == plain_availability(plain, percents)
+    for names in [order.as_listed(model, needs), order.group_by_group(model, needs)] {
+      reordered = compile_cases([:open(model)], needs, names, 127)
+      expect reordered?.availability(figures) == diagram.availability(figures)
+    }
+
+    for i, name in letters {
+      expect model.weak_points(needs).has(name) == not is_working(plain, 1 << i)
+    }
   }
 }

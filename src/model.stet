@@ -2,6 +2,7 @@
 // places, and is the same component in each.
 import json { Json }
 import ./name { Name }
+import ./needs { Needs, are_distinct }
 
 // A group works while `at_least` of its components and groups do. Without that, it needs them all.
 pub data Group is Json {
@@ -17,7 +18,7 @@ pub fn Group.size(self) -> Int { @components.size + @groups.size }
 
 pub fn Group.needed(self) -> Int { @at_least else @size() }
 
-// What a model means: whether it works while just the components in `down` have failed.
+// What a model means: whether it works while just the components in `down` don't.
 pub spec fn works(group: Group, down: [Name]) -> Bool {
   working = group.components.count(name => not down.has(name))
     + group.groups.count(inner => works(inner, down))
@@ -32,7 +33,7 @@ pub fn Group.depth(self) -> Int { 1 + (@groups.map(inner => inner.depth()).max()
 // Each component once, in the order that the model first names them.
 pub fn Group.names(self) -> List<Name> {
   claim every name: Name { result.has(name) == depends_on(self, name) }
-  claim every i, name in result { not result[..i].has(name) }
+  claim are_distinct(result)
 
   var names = List<Name>()
   for name in @mentions() { names.push_unique(name) }
@@ -60,45 +61,67 @@ pub spec fn depends_on(group: Group, name: Name) -> Bool {
   group.components.has(name) or group.groups.count(inner => depends_on(inner, name)) > 0
 }
 
-fn Group.survives(self, failed: Name) -> Bool {
-  claim result == works(self, [failed])
+// Whether a group names a component, or one that relies on it.
+pub spec fn reaches(group: Group, needs: Needs, other: Name) -> Bool {
+  any name: Name { depends_on(group, name) and needs.ties(name, other) }
+}
 
-  var working = @components.count(name => name != failed)
+// The components that the model names, and then the rest that it reaches, in order of name.
+pub fn Group.reach(self, needs: Needs) -> List<Name> {
+  claim every name: Name { result.has(name) == reaches(self, needs, name) }
+  claim are_distinct(result)
+
+  needs.reach(@names())
+}
+
+// Whether a component's failure alone stops the group.
+pub spec fn is_stopped_by(group: Group, needs: Needs, failed: Name) -> Bool {
+  not works(group, needs.stopped([failed]))
+}
+
+fn Group.survives(self, stopped: [Name]) -> Bool {
+  claim result == works(self, stopped)
+
+  var working = @components.count(name => not stopped.has(name))
   for inner in @groups {
-    if inner.survives(failed) { working += 1 }
+    if inner.survives(stopped) { working += 1 }
   }
 
   working >= @needed()
 }
 
 // The single points of failure.
-pub fn Group.weak_points(self) -> List<Name> {
-  claim every name: Name { result.has(name) == not works(self, [name]) }
+pub fn Group.weak_points(self, needs: Needs) -> List<Name> {
+  claim every name: Name { result.has(name) == is_stopped_by(self, needs, name) }
 
-  prove every name: Name { depends_on(self, name) or works(self, [name]) } by {
-    survives_others(self, name)
+  prove every name: Name {
+    reaches(self, needs, name) or not is_stopped_by(self, needs, name)
+  } by {
+    survives_others(self, needs, name)
   }
 
-  @names().filter(name => not @survives(name))
+  @reach(needs).filter(name => not @survives(needs.stopped_by(name)))
 }
 
-proof fn survives_others(group: Group, name: Name) {
-  claim depends_on(group, name) or works(group, [name])
+proof fn survives_others(group: Group, needs: Needs, name: Name) {
+  claim reaches(group, needs, name) or not is_stopped_by(group, needs, name)
 
-  prove every inner in group.groups { depends_on(inner, name) or works(inner, [name]) } by {
-    survives_others(inner, name)
+  prove every inner in group.groups {
+    reaches(inner, needs, name) or not is_stopped_by(inner, needs, name)
+  } by {
+    survives_others(inner, needs, name)
   }
 }
 
-// A component that several members of one group use, though they're meant to back each other up.
+// A component that several members of one group reach, though they're meant to back each other up.
 // `group` is that group's path in the model.
 pub data Sharing is Json { component: Name, group: Text }
 
 // Whether `sharing` is true of the group at `path`, or of one inside it.
-pub spec fn has_sharing(group: Group, path: [u8], sharing: Sharing) -> Bool {
-  (sharing.group.bytes == path and backups_share(group, sharing.component))
+pub spec fn has_sharing(group: Group, needs: Needs, path: [u8], sharing: Sharing) -> Bool {
+  (sharing.group.bytes == path and backups_share(group, needs, sharing.component))
     or any index in 0..group.groups.size {
-      has_sharing(group.groups[index], inner_path(path, index), sharing)
+      has_sharing(group.groups[index], needs, inner_path(path, index), sharing)
     }
 }
 
@@ -106,9 +129,9 @@ spec fn inner_path(path: [u8], index: Int) -> [u8] {
   path + ".groups[" + signed_decimal(index) + "]"
 }
 
-spec fn backups_share(group: Group, name: Name) -> Bool {
-  users = group.components.count(each => each == name)
-    + group.groups.count(inner => depends_on(inner, name))
+spec fn backups_share(group: Group, needs: Needs, name: Name) -> Bool {
+  users = group.components.count(each => needs.ties(each, name))
+    + group.groups.count(inner => reaches(inner, needs, name))
   users >= 2 and not needs_all(group)
 }
 
@@ -116,79 +139,96 @@ spec fn needs_all(group: Group) -> Bool {
   group.at_least is none or group.at_least == group.components.size + group.groups.size
 }
 
-// Whether the model asks for a component outright, with no backup at any level.
-pub spec fn needs_outright(group: Group, name: Name) -> Bool {
+// Whether the model asks outright for a component, or for one that relies on it, with no backup at
+// any level.
+pub spec fn needs_outright(group: Group, needs: Needs, name: Name) -> Bool {
   needs_all(group)
-    and (group.components.has(name) or any inner in group.groups { needs_outright(inner, name) })
+    and ((any each in group.components { needs.ties(each, name) })
+      or any inner in group.groups { needs_outright(inner, needs, name) })
 }
 
-pub fn Group.sharing(self, path: Str = "model") -> List<Sharing> {
-  claim every sharing: Sharing { result.has(sharing) == has_sharing(self, path, sharing) }
+spec fn defeats_a_backup(group: Group, needs: Needs, name: Name) -> Bool {
+  is_stopped_by(group, needs, name) and not needs_outright(group, needs, name)
+}
+
+pub fn Group.sharing(self, needs: Needs, path: Str = "model") -> List<Sharing> {
+  claim every sharing: Sharing {
+    result.has(sharing) == has_sharing(self, needs, path, sharing)
+  }
 
   // A component that defeats a backup by failing alone never goes unreported.
   claim every name: Name {
-    works(self, [name])
-      or needs_outright(self, name)
-      or any sharing in result { sharing.component == name }
+    if defeats_a_backup(self, needs, name) {
+      any sharing in result { sharing.component == name }
+    }
   }
 
-  var found = @shared_by_backups().map(component => Sharing { component, group: path })
+  var found = @shared_by_backups(needs).map(component => Sharing { component, group: path })
   for index, inner in @groups {
     invariant every sharing: Sharing {
       found.has(sharing)
-        == ((sharing.group == path and backups_share(self, sharing.component))
-          or any done in 0..index { has_sharing(@groups[done], inner_path(path, done), sharing) })
+        == ((sharing.group == path and backups_share(self, needs, sharing.component))
+          or any done in 0..index {
+            has_sharing(@groups[done], needs, inner_path(path, done), sharing)
+          })
     }
 
     invariant every name: Name {
-      if backups_share(self, name) or any done in @groups[..index] {
-        not works(done, [name]) and not needs_outright(done, name)
-      } {
+      if backups_share(self, needs, name)
+          or any done in @groups[..index] { defeats_a_backup(done, needs, name) } {
         any sharing in found { sharing.component == name }
       }
     }
 
-    found.append(inner.sharing("{path}.groups[{index}]"))
+    found.append(inner.sharing(needs, "{path}.groups[{index}]"))
   }
 
   prove every name: Name {
-    works(self, [name])
-      or needs_outright(self, name)
-      or backups_share(self, name)
-      or any inner in @groups { not works(inner, [name]) and not needs_outright(inner, name) }
+    not defeats_a_backup(self, needs, name)
+      or backups_share(self, needs, name)
+      or any inner in @groups { defeats_a_backup(inner, needs, name) }
   } by {
-    failure_has_cause(self, name)
+    failure_has_cause(self, needs, name)
   }
 
   found
 }
 
-// The components that two of this group's own members use, if it doesn't need them all.
-fn Group.shared_by_backups(self) -> List<Name> {
-  claim every name: Name { result.has(name) == backups_share(self, name) }
+// The components that two of this group's own members reach, if it doesn't need them all.
+fn Group.shared_by_backups(self, needs: Needs) -> List<Name> {
+  claim every name: Name { result.has(name) == backups_share(self, needs, name) }
 
   if @needed() == @size() { return [] }
-  var used = copy @components
+  var used = List<Name>()
+  for index, member in @components {
+    invariant every name: Name {
+      used.count(each => each == name) == @components[..index].count(done => needs.ties(done, name))
+    }
+
+    used.append(needs.reach([member]))
+  }
+
   for index, inner in @groups {
     invariant every name: Name {
       used.count(each => each == name)
-        == @components.count(each => each == name)
-          + @groups[..index].count(done => depends_on(done, name))
+        == @components.count(each => needs.ties(each, name))
+          + @groups[..index].count(done => reaches(done, needs, name))
     }
 
-    used.append(inner.names())
+    used.append(inner.reach(needs))
   }
 
-  @names().filter(name => used.count(each => each == name) > 1)
+  @reach(needs).filter(name => used.count(each => each == name) > 1)
 }
 
-proof fn failure_has_cause(group: Group, name: Name) {
-  claim works(group, [name])
-    or needs_outright(group, name)
-    or backups_share(group, name)
-    or any inner in group.groups { not works(inner, [name]) and not needs_outright(inner, name) }
+proof fn failure_has_cause(group: Group, needs: Needs, name: Name) {
+  claim not defeats_a_backup(group, needs, name)
+    or backups_share(group, needs, name)
+    or any inner in group.groups { defeats_a_backup(inner, needs, name) }
 
-  prove every inner in group.groups { depends_on(inner, name) or works(inner, [name]) } by {
-    survives_others(inner, name)
+  prove every inner in group.groups {
+    reaches(inner, needs, name) or not is_stopped_by(inner, needs, name)
+  } by {
+    survives_others(inner, needs, name)
   }
 }

@@ -53,6 +53,32 @@ pub fn random_group(edit rng: random.Rng, depth: Int) -> Group {
   Group { at_least: if rng.below(4) == 0 { none } else { 1 + rng.below(size) }, components, groups }
 }
 
+pub type NeedLists = Map<Name, List<Name>>
+
+// Each letter may need those that come before it in a drawn order, so there's no cycle.
+pub fn random_needs(edit rng: random.Rng) -> NeedLists {
+  var order = copy letters
+  rng.shuffle(edit order)
+  var lists = NeedLists()
+  for i, name in order { lists[name] = order[..i].filter(_ => rng.below(4) == 0) }
+  lists
+}
+
+// The model that a developer would have to write if there were no needs. Each component becomes a
+// group of itself and its needs, after the model's own groups, so that those keep their paths.
+pub fn written_out(model: Group, lists: NeedLists) -> Group {
+  Group {
+    at_least: model.at_least,
+    groups: model.groups.map(inner => written_out(inner, lists))
+      + model.components.map(name => with_its_needs(name, lists)),
+  }
+}
+
+fn with_its_needs(name: Name, lists: NeedLists) -> Group {
+  needed = lists.get(name) else return Group { components: [name] }
+  Group { components: [name], groups: needed.map(need => with_its_needs(need, lists)) }
+}
+
 pub fn uses(group: Group, name: Name) -> Bool {
   group.components.has(name) or group.groups.any(inner => uses(inner, name))
 }
@@ -81,6 +107,16 @@ pub fn two_tiers(hosts: Size, web_needed: Int, db_needed: Int) -> Group {
 fn tier(kind: Str, hosts: Size, needed: Int) -> Group {
   machines = List.filled_by(hosts, i => Group { components: [Name("{kind}{i}"), Name("host{i}")] })
   Group { at_least: needed, groups: machines }
+}
+
+// The same two tiers, for machines that list their hosts as their needs.
+pub fn two_bare_tiers(hosts: Size, web_needed: Int, db_needed: Int) -> Group {
+  Group {
+    groups: [("web", web_needed), ("db", db_needed)].map(((kind, needed)) => Group {
+      at_least: needed,
+      components: List.filled_by(hosts, i => Name("{kind}{i}")),
+    }),
+  }
 }
 
 // The availability of `two_tiers`, in millionths of a percent. This goes host by host, and keeps

@@ -4,7 +4,7 @@ import server/http
 import ./catalog { ComponentView }
 import ./design { true_chance }
 import ./diagram { rounds_to }
-import ./model { Group, Sharing, has_sharing, works }
+import ./model { Group, Sharing, has_sharing, is_stopped_by }
 import ./name { Name }
 import ./percent { Percent }
 import ./person { Signature, SignatureView }
@@ -75,7 +75,7 @@ fn report(name: Str, service: Service, state: State) -> Report {
     names = service.proposal.design.names
     rounds_to(
       result.availability_percent,
-      true_chance(result.model, names, state.components, []),
+      true_chance(result.model, service.proposal.design.needs, names, state.components, []),
       names.size,
     )
       and result.obstacles.are_of(service, state.components, state.services)
@@ -85,7 +85,7 @@ fn report(name: Str, service: Service, state: State) -> Report {
 
   claim every failed: Name {
     (any point in result.weak_points { point.component == failed })
-      == not works(result.model, [failed])
+      == is_stopped_by(result.model, service.proposal.design.needs, failed)
   }
 
   claim every point in result.weak_points {
@@ -94,7 +94,8 @@ fn report(name: Str, service: Service, state: State) -> Report {
   }
 
   claim every sharing: Sharing {
-    result.shared.has(sharing) == has_sharing(result.model, "model", sharing)
+    result.shared.has(sharing)
+      == has_sharing(result.model, service.proposal.design.needs, "model", sharing)
   }
 
   // The figures that it shows are the ones that the availability was worked out from.
@@ -117,8 +118,8 @@ fn report(name: Str, service: Service, state: State) -> Report {
     availability_percent: design.availability(components),
     is_ready: service.is_ready(components, services),
     obstacles: service.obstacles(components, services),
-    weak_points: design.model.weak_points().map(component => weak_point(service, component)),
-    shared: design.model.sharing(),
+    weak_points: design.weak_points().map(component => weak_point(service, component)),
+    shared: design.model.sharing(design.needs),
     components: design.names.map(used => {
       catalog.view(used, components.get(used) else panic("a model's components are registered"))
     }),

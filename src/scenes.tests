@@ -1,8 +1,13 @@
 // Helpers for the tests that run the real server on a simulated network, disk and clock.
 import json
 import server/scenarios { Reply, TestClient, anonymous, as_user, move_clock }
+import ./component { Catalog, Component }
 import ./main
+import ./model { Group }
+import ./needs { Needs }
 import ./percent { Percent }
+import ./person { Person }
+import ./plain { NeedLists }
 
 pub fn with_server(scene: fn()) {
   scenarios.run(
@@ -47,6 +52,17 @@ pub fn set_figure(by: TestClient, component: Str, figure: Percent) -> Reply {
 
 pub fn list_needs(by: TestClient, component: Str, needs: [Str]) -> Reply {
   by.put("/components/{component}/needs", json.object().put("needs", needs).finish())
+}
+
+// What the server would read for this model, from a catalog with these lists.
+pub fn needs_of(model: Group, lists: NeedLists) -> Needs {
+  var catalog = Catalog()
+  owner = Person { id: "ann", name: "ann" }
+  for name, needed in lists {
+    catalog.insert(name, Component { owner, figure: 100, needs: needed })
+  }
+
+  Needs.read(model.names(), catalog, 100) else panic("the lists are short")
 }
 
 pub fn register_for(by: TestClient, component: Str, owner: Str) -> Reply {

@@ -5,7 +5,7 @@ import unicode
 import server/store
 import ./component { Catalog }
 import ./design { Design }
-import ./model { depends_on, works }
+import ./model { is_stopped_by, reaches }
 import ./name { Name }
 import ./percent { Percent }
 import ./person { Person, Signature }
@@ -186,10 +186,10 @@ pub data Obstacles is Json {
 pub spec fn Obstacles.are_of(self, service: Service, catalog: Catalog, services: Services) -> Bool {
   design = service.proposal.design
   @shortfall == not design.sustains(service.proposal.promise, catalog) and every name: Name {
-    is_weak = not works(design.model, [name])
+    is_weak = is_stopped_by(design.model, design.needs, name)
     verdict = service.rulings.get(name)?.verdict
     @unconfirmed.has(name)
-        == (depends_on(design.model, name) and catalog.row(name)?.confirmed is none)
+        == (reaches(design.model, design.needs, name) and catalog.row(name)?.confirmed is none)
       and @needs_ruling.has(name) == (is_weak and verdict is none)
       and @must_fix.has(name) == (is_weak and verdict == :must_fix)
       and @full.has(name) == service.lacks_place_on(name, services)
@@ -200,7 +200,7 @@ pub fn Service.obstacles(self, catalog: Catalog, services: Services) -> Obstacle
   claim if @proposal.design.is_sound() { result.are_of(self, catalog, services) }
 
   design = @proposal.design
-  weak_points = design.model.weak_points()
+  weak_points = design.weak_points()
   Obstacles {
     shortfall: not @is_supported(catalog),
     unconfirmed: design.names.filter(name => catalog.get(name)?.confirmed is none),
@@ -215,10 +215,11 @@ pub spec fn Service.is_fit(self, catalog: Catalog) -> Bool {
   design = @proposal.design
   design.sustains(@proposal.promise, catalog)
     and every name: Name {
-      if depends_on(design.model, name) { catalog.row(name)?.confirmed is not none }
+      if reaches(design.model, design.needs, name) { catalog.row(name)?.confirmed is not none }
     }
     and every name: Name {
-      works(design.model, [name]) or @rulings.get(name)?.verdict == :tolerated
+      not is_stopped_by(design.model, design.needs, name)
+        or @rulings.get(name)?.verdict == :tolerated
     }
 }
 
@@ -229,7 +230,8 @@ pub fn Service.is_ready(self, catalog: Catalog, services: Services) -> Bool {
       and @has_places(services)
       and every name in @proposal.design.names { catalog.row(name)?.confirmed is not none }
       and every name: Name {
-        works(@proposal.design.model, [name]) or @rulings.get(name)?.verdict == :tolerated
+        not is_stopped_by(@proposal.design.model, @proposal.design.needs, name)
+          or @rulings.get(name)?.verdict == :tolerated
       })
 
   Obstacles { shortfall, unconfirmed, needs_ruling, must_fix, full } = @obstacles(catalog, services)
@@ -258,7 +260,7 @@ pub fn Service.rule(edit self, revision: Int, component: Name, take ruling: Ruli
   claim succeeds
     == ((old @status) is :in_review | :probation(_) | :reopened(_)
       and revision == @revision
-      and not works(@proposal.design.model, [component]))
+      and is_stopped_by(@proposal.design.model, @proposal.design.needs, component))
   claim if succeeds {
     every name: Name {
       @rulings.get(name)
@@ -268,7 +270,7 @@ pub fn Service.rule(edit self, revision: Int, component: Name, take ruling: Ruli
 
   @check_allowed(:rule)
   @check_revision(revision)
-  if not @proposal.design.model.weak_points().has(component) {
+  if not @proposal.design.weak_points().has(component) {
     fail error.conflict("that isn't a single point of failure", code: "not_a_weak_point")
   }
 

@@ -2,32 +2,36 @@ part of design
 
 proof fn chance_is_true(
   model: Group,
+  needs: Needs,
   names: [Name],
   figures: Figures,
   catalog: Catalog,
   down: [Name],
 ) {
   require every name in names { figures.get(name) == catalog.row(name)?.figure }
-  claim chance(model, names, figures, down) == true_chance(model, names, catalog, down)
+  claim chance(model, needs, names, figures, down)
+    == true_chance(model, needs, names, catalog, down)
 
   if names.size > 0 {
-    chance_is_true(model, names[1..], figures, catalog, down)
-    chance_is_true(model, names[1..], figures, catalog, down + [names[0]])
+    chance_is_true(model, needs, names[1..], figures, catalog, down)
+    chance_is_true(model, needs, names[1..], figures, catalog, down + [names[0]])
   }
 }
 
 pub proof fn only_its_figures_count(
   model: Group,
+  needs: Needs,
   names: [Name],
   before: Catalog,
   after: Catalog,
   down: [Name],
 ) {
   require every name in names { before.row(name)?.figure == after.row(name)?.figure }
-  claim true_chance(model, names, before, down) == true_chance(model, names, after, down)
+  claim true_chance(model, needs, names, before, down)
+    == true_chance(model, needs, names, after, down)
 
   if names.size > 0 {
-    only_its_figures_count(model, names[1..], before, after, down)
-    only_its_figures_count(model, names[1..], before, after, down + [names[0]])
+    only_its_figures_count(model, needs, names[1..], before, after, down)
+    only_its_figures_count(model, needs, names[1..], before, after, down + [names[0]])
   }
 }

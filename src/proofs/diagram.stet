@@ -15,28 +15,50 @@ spec fn count_working(groups: [Group], down: [Name]) -> Int {
   groups.count(inner => works(inner, down))
 }
 
-// Whether `after` agrees with `before` in every outage that has `known` up, or that has it down.
-spec fn is_given(after: Rest, before: Rest, known: Name, is_up: Bool) -> Bool {
-  every down: [Name] {
-    if down.has(known) != is_up { rest_works(after, down) == rest_works(before, down) }
+// Whether `all_down` is like `down`, except that all of `known` work, or that none of them do.
+spec fn is_with(all_down: [Name], down: [Name], known: [Name], is_up: Bool) -> Bool {
+  every name: Name {
+    all_down.has(name) == if known.has(name) { not is_up } else { down.has(name) }
   }
 }
 
-spec fn splits(forks: [Fork], rests: [Rest], below: [Rest], component: Name) -> Bool {
+// Whether `after` is what's left of `before`, once it's known that all of `known` work, or that
+// none of them do.
+spec fn is_given(after: Rest, before: Rest, known: [Name], is_up: Bool) -> Bool {
+  every down: [Name], all_down: [Name] {
+    if is_with(all_down, down, known, is_up) {
+      rest_works(after, down) == rest_works(before, all_down)
+    }
+  }
+}
+
+spec fn splits(
+  forks: [Fork],
+  rests: [Rest],
+  below: [Rest],
+  working: [Name],
+  stopped: [Name],
+) -> Bool {
   forks.size == rests.size and every i, fork in forks {
     fork.if_up < below.size
       and fork.if_down < below.size
-      and is_given(below[fork.if_up], rests[i], component, true)
-      and is_given(below[fork.if_down], rests[i], component, false)
+      and is_given(below[fork.if_up], rests[i], working, true)
+      and is_given(below[fork.if_down], rests[i], stopped, false)
   }
 }
 
-spec fn rest_chance(rest: Rest, names: [Name], figures: Figures, down: [Name]) -> Int {
-  claim if rest is :open(group) { result == chance(group, names, figures, down) }
+spec fn rest_chance(
+  rest: Rest,
+  needs: Needs,
+  names: [Name],
+  figures: Figures,
+  down: [Name],
+) -> Int {
+  claim if rest is :open(group) { result == chance(group, needs, names, figures, down) }
 
-  if names.size == 0 { return Int(rest_works(rest, down)) }
-  when_up = rest_chance(rest, names[1..], figures, down)
-  when_down = rest_chance(rest, names[1..], figures, down + [names[0]])
+  if names.size == 0 { return Int(rest_works(rest, needs.stopped(down))) }
+  when_up = rest_chance(rest, needs, names[1..], figures, down)
+  when_down = rest_chance(rest, needs, names[1..], figures, down + [names[0]])
   mix(units_of(figures, names[0]), when_up, when_down)
 }
 
@@ -50,43 +72,59 @@ spec fn value(ends: [Bool], layers: [Layer], at: Int, figures: Figures) -> Int {
   mix(units_of(figures, top.component), when_up, when_down)
 }
 
-// Whether each fork of the top layer has the chance of its case, whichever other components are
-// down.
-spec fn decides(ends: [Bool], layers: [Layer], rests: [Rest], names: [Name]) -> Bool {
-  layers.size == names.size and every i: Int, figures: Figures, down: [Name] {
-    if 0 <= i < rests.size and is_apart(names, down) {
-      value(ends, layers, i, figures) == rest_chance(rests[i], names, figures, down)
+// Whether each fork of the top layer has the chance of its case.
+spec fn decides(ends: [Bool], layers: [Layer], rests: [Rest], needs: Needs, names: [Name]) -> Bool {
+  layers.size == names.size and every i: Int, figures: Figures {
+    if 0 <= i < rests.size {
+      value(ends, layers, i, figures) == rest_chance(rests[i], needs, names, figures, [])
     }
   }
 }
 
-// `every down: [Name]` only covers lists that fit in a machine, so this leaves room for the names.
-spec fn is_apart(names: [Name], down: [Name]) -> Bool {
-  down.size + names.size <= 1 << 48 and every name in names { not down.has(name) }
-}
-
-pub spec fn Diagram.is_of(self, model: Group, names: [Name]) -> Bool {
+pub spec fn Diagram.is_of(self, model: Group, needs: Needs, names: [Name]) -> Bool {
   @layers.size == names.size and every figures: Figures {
-    value(@ends, @layers, 0, figures) == chance(model, names, figures, [])
+    value(@ends, @layers, 0, figures) == chance(model, needs, names, figures, [])
   }
 }
 
 proof fn same_chance(
   after: Rest,
   before: Rest,
-  known: Name,
+  known: [Name],
   is_up: Bool,
+  needs: Needs,
   names: [Name],
   figures: Figures,
   down: [Name],
+  all_down: [Name],
 ) {
-  require is_given(after, before, known, is_up), not names.has(known), down.has(known) != is_up
-  require down.size + names.size <= 1 << 48
-  claim rest_chance(after, names, figures, down) == rest_chance(before, names, figures, down)
+  require is_given(after, before, known, is_up)
+  require is_with(needs.stopped(all_down), needs.stopped(down), known, is_up)
+  require if is_up {
+    every name in known {
+      every later in names { not needs.ties(name, later) }
+    }
+  }
+
+  // `every down: [Name]` only covers lists that fit in a machine.
+  require max(down.size, all_down.size) + names.size + needs.reliances.size <= 1 << 48
+  claim rest_chance(after, needs, names, figures, down)
+    == rest_chance(before, needs, names, figures, all_down)
 
   if names.size > 0 {
-    same_chance(after, before, known, is_up, names[1..], figures, down)
-    same_chance(after, before, known, is_up, names[1..], figures, down + [names[0]])
+    spec first = [names[0]]
+    same_chance(after, before, known, is_up, needs, names[1..], figures, down, all_down)
+    same_chance(
+      after,
+      before,
+      known,
+      is_up,
+      needs,
+      names[1..],
+      figures,
+      down + first,
+      all_down + first,
+    )
   }
 }
 
@@ -96,63 +134,88 @@ proof fn decides_above(
   forks: List<Fork>,
   rests: [Rest],
   below: [Rest],
+  needs: Needs,
   names: [Name],
+  working: [Name],
+  stopped: [Name],
 ) {
-  require names.size > 0, not names[1..].has(names[0])
-  require splits(forks, rests, below, names[0]), decides(ends, layers, below, names[1..])
-  claim decides(ends, layers + [Layer { component: names[0], forks }], rests, names)
+  require names.size > 0, names.size + needs.reliances.size <= 1 << 48
+  require every name: Name { stopped.has(name) == needs.ties(name, names[0]) }
+  require every name in working {
+    every later in names[1..] { not needs.ties(name, later) }
+  }
+
+  require splits(forks, rests, below, working, stopped),
+    decides(ends, layers, below, needs, names[1..])
+  claim decides(ends, layers + [Layer { component: names[0], forks }], rests, needs, names)
 
   spec above = layers + [Layer { component: names[0], forks }]
-  prove every i: Int, figures: Figures, down: [Name] {
-    if 0 <= i < rests.size and is_apart(names, down) {
-      value(ends, above, i, figures) == rest_chance(rests[i], names, figures, down)
+  prove every i: Int, figures: Figures {
+    if 0 <= i < rests.size {
+      value(ends, above, i, figures) == rest_chance(rests[i], needs, names, figures, [])
     }
   } by {
-    same_chance(below[forks[i].if_up], rests[i], names[0], true, names[1..], figures, down)
+    same_chance(below[forks[i].if_up], rests[i], working, true, needs, names[1..], figures, [], [])
     same_chance(
       below[forks[i].if_down],
       rests[i],
-      names[0],
+      stopped,
       false,
+      needs,
       names[1..],
       figures,
-      down + [names[0]],
+      [],
+      [names[0]],
     )
-    prove is_apart(names[1..], down) and is_apart(names[1..], down + [names[0]])
   }
 }
 
 // The order in which the components are asked about doesn't change a model's chance.
-proof fn any_order(model: Group, names: [Name], others: [Name], figures: Figures, down: [Name]) {
+proof fn any_order(
+  model: Group,
+  needs: Needs,
+  names: [Name],
+  others: [Name],
+  figures: Figures,
+  down: [Name],
+) {
   require is_permutation(names, others)
-  claim chance(model, names, figures, down) == chance(model, others, figures, down)
+  claim chance(model, needs, names, figures, down) == chance(model, needs, others, figures, down)
 
   if names.size > 0 and others.find(names[0]) is some(at) {
-    ask_first(model, others, at, figures, down)
-    any_order(model, names[1..], without(others, at), figures, down)
-    any_order(model, names[1..], without(others, at), figures, down + [names[0]])
+    ask_first(model, needs, others, at, figures, down)
+    any_order(model, needs, names[1..], without(others, at), figures, down)
+    any_order(model, needs, names[1..], without(others, at), figures, down + [names[0]])
   }
 }
 
 spec fn without(names: [Name], at: Int) -> [Name] { names[..at] + names[at + 1..] }
 
 // Any one of the components can be asked about first.
-proof fn ask_first(model: Group, names: [Name], at: Int, figures: Figures, down: [Name]) {
+proof fn ask_first(
+  model: Group,
+  needs: Needs,
+  names: [Name],
+  at: Int,
+  figures: Figures,
+  down: [Name],
+) {
   require 0 <= at < names.size
-  claim chance(model, names, figures, down) == mix(
+  claim chance(model, needs, names, figures, down) == mix(
     units_of(figures, names[at]),
-    chance(model, without(names, at), figures, down),
-    chance(model, without(names, at), figures, down + [names[at]]),
+    chance(model, needs, without(names, at), figures, down),
+    chance(model, needs, without(names, at), figures, down + [names[at]]),
   )
 
   if at > 0 {
     spec first = names[0]
     spec moved = names[at]
     spec rest = without(names[1..], at - 1)
-    ask_first(model, names[1..], at - 1, figures, down)
-    ask_first(model, names[1..], at - 1, figures, down + [first])
+    ask_first(model, needs, names[1..], at - 1, figures, down)
+    ask_first(model, needs, names[1..], at - 1, figures, down + [first])
     same_outage_same_chance(
       model,
+      needs,
       rest,
       figures,
       down + [first] + [moved],
@@ -161,10 +224,10 @@ proof fn ask_first(model: Group, names: [Name], at: Int, figures: Figures, down:
     mixes_commute(
       units_of(figures, first),
       units_of(figures, moved),
-      chance(model, rest, figures, down),
-      chance(model, rest, figures, down + [moved]),
-      chance(model, rest, figures, down + [first]),
-      chance(model, rest, figures, down + [first] + [moved]),
+      chance(model, needs, rest, figures, down),
+      chance(model, needs, rest, figures, down + [moved]),
+      chance(model, needs, rest, figures, down + [first]),
+      chance(model, needs, rest, figures, down + [first] + [moved]),
     )
   }
 }
@@ -176,19 +239,28 @@ proof fn mixes_commute(a: Int, b: Int, both_up: Int, b_down: Int, a_down: Int, b
 
 proof fn same_outage_same_chance(
   model: Group,
+  needs: Needs,
   names: [Name],
   figures: Figures,
   down: [Name],
   also_down: [Name],
 ) {
   require every name: Name { down.has(name) == also_down.has(name) }
-  claim chance(model, names, figures, down) == chance(model, names, figures, also_down)
+  claim chance(model, needs, names, figures, down)
+    == chance(model, needs, names, figures, also_down)
 
   if names.size == 0 {
-    same_outage_same_result(model, down, also_down)
+    same_outage_same_result(model, needs.stopped(down), needs.stopped(also_down))
   } else {
-    same_outage_same_chance(model, names[1..], figures, down, also_down)
-    same_outage_same_chance(model, names[1..], figures, down + [names[0]], also_down + [names[0]])
+    same_outage_same_chance(model, needs, names[1..], figures, down, also_down)
+    same_outage_same_chance(
+      model,
+      needs,
+      names[1..],
+      figures,
+      down + [names[0]],
+      also_down + [names[0]],
+    )
   }
 }
 

@@ -49,6 +49,7 @@ proof fn acceptances_stay_fit(before: State, after: State) {
         and has_same_figures(now, before.components, after.components) {
       design.only_its_figures_count(
         now.proposal.design.model,
+        now.proposal.design.needs,
         now.proposal.design.names,
         before.components,
         after.components,
@@ -84,6 +85,7 @@ proof fn only_dependents_fall_short(before: State, after: Catalog, changed: Text
     if before.services.row(key) is some(was) and has_same_figures(was, before.components, after) {
       design.only_its_figures_count(
         was.proposal.design.model,
+        was.proposal.design.needs,
         was.proposal.design.names,
         before.components,
         after,
