@@ -4,7 +4,7 @@ import error
 import server/store
 import ./component { Catalog }
 import ./diagram { Diagram, Figures, chance, rounds_to }
-import ./model { Group, reaches, works }
+import ./model { Group, depends_on, reaches, works }
 import ./name { Name }
 import ./needs { Needs, are_distinct }
 import ./percent { Percent, whole }
@@ -42,10 +42,27 @@ pub fn Design.new(take model: Group, take needs: Needs = Needs {}) -> Design {
   if model.total_size() > max_total_size { fail too_large("it may list 200 components and groups") }
   if model.depth() > max_depth_of_groups { fail too_large("its groups may nest 16 deep") }
   names = model.reach(needs)
-  if names.size > max_components { fail too_large("it may use 32 different components") }
+  if names.size > max_components { fail too_many_components() }
   compiled = diagram.compile(model, needs, max_forks)
     else fail too_large("its sharing is too tangled to calculate")
   Design { model, names, diagram: compiled, needs }
+}
+
+pub spec fn Design.is_current(self, catalog: Catalog) -> Bool {
+  every name: Name {
+    if depends_on(@model, name) { @needs.is_current_for(name, catalog) }
+  }
+}
+
+// What the model's components rely on today. Fails if that's plainly too much to fit.
+pub fn Design.current_needs(self, catalog: Catalog) -> Needs {
+  claim if succeeds {
+    every name: Name {
+      if depends_on(@model, name) { result.is_current_for(name, catalog) }
+    }
+  }
+
+  Needs.read(@model.names(), catalog, max_components) else fail too_many_components()
 }
 
 pub fn Design.weak_points(self) -> List<Name> { @model.weak_points(@needs) }
@@ -66,6 +83,8 @@ pub fn SoundDesign.design(self) -> read Design {
 
   @inner
 }
+
+fn too_many_components() -> error.Error { too_large("it may use 32 different components") }
 
 fn too_large(take reason: error.Sentence) -> error.Error {
   error.with_field(error.bad_request(reason, code: "model_too_large"), "model")

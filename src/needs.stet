@@ -67,18 +67,18 @@ pub spec fn Needs.stopped(self, down: [Name]) -> [Name] {
     .map(reliance => reliance.component)
 }
 
-// Whether these are what the catalog says today, for each of `names`.
-pub spec fn Needs.are_current(self, names: [Name], catalog: Catalog) -> Bool {
-  every name in names {
-    every other: Name {
-      @ties(name, other) == (name == other or relies_on(catalog, name, other))
-    }
+// Whether these say what the catalog does about `name`.
+pub spec fn Needs.is_current_for(self, name: Name, catalog: Catalog) -> Bool {
+  every other: Name {
+    @ties(name, other) == (name == other or relies_on(catalog, name, other))
   }
 }
 
 // Returns none if one of `names` relies on more than `limit` components.
 pub fn Needs.read(names: [Name], catalog: Catalog, limit: Int) -> Needs? {
-  claim if result is some(needs) { needs.are_current(names, catalog) }
+  claim if result is some(needs) {
+    every name in names { needs.is_current_for(name, catalog) }
+  }
 
   var reliances = List<Reliance>()
   for component in names {

@@ -1,4 +1,5 @@
-// What clients are sent about a service. It's worked out from the current figures each time.
+// What clients are sent about a service. It's worked out from the current figures and needs each
+// time.
 import json { Json }
 import server/http
 import ./catalog { ComponentView }
@@ -44,7 +45,7 @@ data Report {
   revision: Int,
   submitted: SignatureView,
   promise_percent: Percent,
-  availability_percent: Percent,
+  availability_percent: Percent?,
   is_ready: Bool,
   obstacles: Obstacles,
   weak_points: List<WeakPoint>,
@@ -66,18 +67,22 @@ pub fn respond(status: u16, name: Str, service: Service, state: State) -> http.R
 }
 
 fn report(name: Str, service: Service, state: State) -> Report {
-  claim result.model == service.proposal.design.model
+  claim result.model == service.design().model
     and result.promise_percent == service.proposal.promise
     and result.revision == service.revision
 
+  claim (result.availability_percent is not none) == service.fits()
+
   // `State.is_valid` says that every saved design is sound.
-  claim if service.proposal.design.is_sound() {
-    names = service.proposal.design.names
-    rounds_to(
-      result.availability_percent,
-      true_chance(result.model, service.proposal.design.needs, names, state.components, []),
-      names.size,
-    )
+  claim if service.design().is_sound() {
+    names = service.design().names
+    (if result.availability_percent is some(shown) {
+      rounds_to(
+        shown,
+        true_chance(result.model, service.design().needs, names, state.components, []),
+        names.size,
+      )
+    })
       and result.obstacles.are_of(service, state.components, state.services)
       and result.is_ready
         == (service.is_fit(state.components) and service.has_places(state.services))
@@ -85,7 +90,7 @@ fn report(name: Str, service: Service, state: State) -> Report {
 
   claim every failed: Name {
     (any point in result.weak_points { point.component == failed })
-      == is_stopped_by(result.model, service.proposal.design.needs, failed)
+      == is_stopped_by(result.model, service.design().needs, failed)
   }
 
   claim every point in result.weak_points {
@@ -95,18 +100,18 @@ fn report(name: Str, service: Service, state: State) -> Report {
 
   claim every sharing: Sharing {
     result.shared.has(sharing)
-      == has_sharing(result.model, service.proposal.design.needs, "model", sharing)
+      == has_sharing(result.model, service.design().needs, "model", sharing)
   }
 
   // The figures that it shows are the ones that the availability was worked out from.
-  claim result.components.size == service.proposal.design.names.size
-    and every i, used in service.proposal.design.names {
+  claim result.components.size == service.design().names.size
+    and every i, used in service.design().names {
       result.components[i].name == used
         and state.components.row(used)?.figure == result.components[i].availability_percent
     }
 
   State { components, services } = state
-  design = service.proposal.design
+  design = service.design()
   Report {
     name,
     developer: service.developer.name,
@@ -115,7 +120,7 @@ fn report(name: Str, service: Service, state: State) -> Report {
     revision: service.revision,
     submitted: service.proposal.submitted.view(),
     promise_percent: service.proposal.promise,
-    availability_percent: design.availability(components),
+    availability_percent: if service.fits() { design.availability(components) } else { none },
     is_ready: service.is_ready(components, services),
     obstacles: service.obstacles(components, services),
     weak_points: design.weak_points().map(component => weak_point(service, component)),

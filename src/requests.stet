@@ -13,7 +13,7 @@ import ./percent { Percent }
 import ./person
 import ./quota
 import ./report { Summary, summary }
-import ./service { Proposal, Service, Stage }
+import ./service { Proposal, Reach, Service, Stage }
 import ./state { database }
 
 pub fn add_routes(edit router: http.Router<Text>) {
@@ -44,9 +44,7 @@ fn list(_: Engineer, request: Request, wanted: Wanted) -> ServicePage {
 }
 
 fn show(_: Engineer, request: Request, name: Name) -> Response {
-  database.read(request, state => {
-    report.respond(200, name, error.found(state.services.get(name)), state)
-  })
+  database.read(request, state => { report.respond(200, name, state.service(name), state) })
 }
 
 data NewService is Json { name: Name, promise_percent: Percent, model: Group }
@@ -55,6 +53,7 @@ fn submit(engineer: Engineer, request: Request, new: NewService) -> Response {
   sound = request.compute(() => SoundDesign(new.model))
   database.write(request, engineer.caller, (state, tx) => {
     design = sound.design()
+    reach = Reach(design, design.current_needs(state.components))
     if state.services.has(new.name) {
       fail error.conflict("a service already has that name", code: "taken")
     }
@@ -62,7 +61,7 @@ fn submit(engineer: Engineer, request: Request, new: NewService) -> Response {
     check_registered(design.names, state.components, "model")
     quota.check_may_submit(state.services, tx.user_id)
     proposal = Proposal { submitted: person.signature(tx), promise: new.promise_percent, design }
-    service = Service { developer: person.acting(tx), proposal, added_by: tx.user_id }
+    service = Service { developer: person.acting(tx), proposal, added_by: tx.user_id, reach }
     state.services.insert(new.name, service)
     report.respond(201, new.name, service, state)
   })
@@ -74,18 +73,15 @@ fn revise(engineer: Engineer, request: Request, name: Name, new: NewProposal) ->
   sound = request.compute(() => SoundDesign(new.model))
   database.write(request, engineer.caller, (state, tx) => {
     design = sound.design()
+    reach = Reach(design, design.current_needs(state.components))
     var service = error.found(state.services.get(name))
     if service.developer.id != tx.user_id {
       fail error.forbidden("only a service's developer revises it", code: "not_developer")
     }
 
     check_registered(design.names, state.components, "model")
-    service.revise(Proposal {
-      submitted: person.signature(tx),
-      promise: new.promise_percent,
-      design,
-    })
-
+    proposal = Proposal { submitted: person.signature(tx), promise: new.promise_percent, design }
+    service.revise(proposal, reach)
     state.services.put(name, service)
     report.respond(200, name, service, state)
   })
@@ -95,7 +91,7 @@ data NewDeveloper is Json { developer: Text }
 
 fn transfer(admin: Staff<Text>, request: Request, name: Name, new: NewDeveloper) -> Response {
   database.write(request, admin, (state, tx) => {
-    var service = error.found(state.services.get(name))
+    var service = state.service(name)
     service.developer = person.named(tx, "developer", new.developer)
     state.services.put(name, service)
     report.respond(200, name, service, state)

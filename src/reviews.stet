@@ -26,7 +26,7 @@ fn review(
   step: pure fn(edit Service, State, Signature) fails error.Error,
 ) -> Response {
   database.write(request, reviewer.caller, (state, tx) => {
-    var service = error.found(state.services.get(name))
+    var service = state.service(name)
     if service.is_own(tx.user_id) {
       fail error.forbidden("nobody reviews their own service", code: "own_service")
     }

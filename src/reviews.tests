@@ -14,7 +14,7 @@ test "a weak point is an obstacle until it's tolerated" {
   with_server(() => {
     Cast { dev, rita, .. } = shop_in_review()
     expect dev.get("/services/shop").json_at("obstacles")
-      == `{"shortfall":false,"unconfirmed":[],"needs_ruling":["db"],"must_fix":[],"full":[]}`
+      == `{"shortfall":false,"unconfirmed":[],"needs_ruling":["db"],"must_fix":[],"full":[],"too_large":false}`
 
     refused = rule_on(rita, "shop", "db", "must_fix")
     expect refused.json_at("obstacles.must_fix") == `["db"]`
@@ -40,7 +40,7 @@ test "no ruling makes up for a shortfall or an unconfirmed figure" {
     register(olga, "spare")
     estimated = revise(dev, "shop", 99, `{"at_least":1,"components":["db","spare"]}`)
     expect estimated.json_at("obstacles")
-      == `{"shortfall":false,"unconfirmed":["spare"],"needs_ruling":[],"must_fix":[],"full":[]}`
+      == `{"shortfall":false,"unconfirmed":["spare"],"needs_ruling":[],"must_fix":[],"full":[],"too_large":false}`
     expect estimated.json_at("is_ready") == "false"
   })
 }

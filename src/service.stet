@@ -7,11 +7,20 @@ import ./component { Catalog }
 import ./design { Design }
 import ./model { is_stopped_by, reaches }
 import ./name { Name }
+import ./needs { Needs }
 import ./percent { Percent }
 import ./person { Person, Signature }
 
 // What the developer asks reviewers to believe.
 pub data Proposal { submitted: Signature, promise: Percent, design: Design }
+
+// What a proposal's model comes to, with all that its components need.
+pub type Reach = as_written | with_needs(Design) | too_large
+
+// Fails if the model doesn't fit with these needs.
+pub fn Reach.new(written: Design, take needs: Needs) -> Reach {
+  if needs.is_empty() { :as_written } else { :with_needs(Design(written.model, needs)) }
+}
 
 // What's saved. Older reasons may be only punctuation, or invisible, so this can't be narrowed.
 pub type Reason = Text
@@ -80,6 +89,34 @@ pub data Service {
   revision: Int = 1,
   rulings: Map<Name, Ruling> = Map(),  // These are on the weak points of this revision.
   added_by: Text? = none,  // The id of the member whose quota it uses. Older rows have none.
+
+  // Any number of services may reach a component, so a change of needs can't update them all. Read
+  // a service with `State.service`, which brings this up to date.
+  reach: Reach = :as_written,
+}
+
+// What the service is judged by. For one that no longer fits, that's its model as written.
+pub fn Service.design(self) -> read Design {
+  match @reach {
+    :with_needs(design) => design
+    :as_written | :too_large => @proposal.design
+  }
+}
+
+pub fn Service.fits(self) -> Bool { @reach is not :too_large }
+
+// Whether the service fits, and its design has all of today's needs and no others.
+pub spec fn Service.is_current(self, catalog: Catalog) -> Bool {
+  @fits() and @design().is_current(catalog)
+}
+
+pub fn Service.follow_needs(edit self, catalog: Catalog) {
+  {
+    needs = @proposal.design.current_needs(catalog)
+    if not @fits() or needs != @design().needs { @reach = Reach(@proposal.design, needs) }
+  } catch _ {
+    @reach = :too_large
+  }
 }
 
 // `accepted_on` and `in_probation_on` find the services with that status that depend on a
@@ -108,7 +145,7 @@ pub ServiceIndexes is store.Indexes<Text, Service> {
 
     if service.added_by is some(member_id) { @added_by.add(member_id) }
     @stage.add(service.status.stage().name)
-    components = service.proposal.design.names
+    components = service.design().names
     match service.status {
       :accepted(_) => for component in components { @accepted_on.add(component) }
       :probation(_) => for component in components { @in_probation_on.add(component) }
@@ -120,11 +157,11 @@ pub ServiceIndexes is store.Indexes<Text, Service> {
 pub type Services = store.Table<Text, Service, store.InMemory, ServiceIndexes>
 
 pub spec fn Service.is_accepted_on(self, component: Text) -> Bool {
-  @status is :accepted(_) and any name in @proposal.design.names { name == component }
+  @status is :accepted(_) and any name in @design().names { name == component }
 }
 
 pub spec fn Service.is_in_probation_on(self, component: Text) -> Bool {
-  @status is :probation(_) and any name in @proposal.design.names { name == component }
+  @status is :probation(_) and any name in @design().names { name == component }
 }
 
 // Confirming a figure weighs each accepted service that depends on it, all in one change, and the
@@ -145,19 +182,19 @@ pub spec fn places_held(services: Services, component: Text) -> Int {
 // Whether a service has yet to get its place on a component, and there's none left.
 pub spec fn Service.lacks_place_on(self, component: Name, services: Services) -> Bool {
   @status is not :probation(_) | :accepted(_)
-    and @proposal.design.names.has(component)
+    and @design().names.has(component)
     and places_held(services, component) >= places_on_component
 }
 
 pub spec fn Service.has_places(self, services: Services) -> Bool {
-  every component in @proposal.design.names { not @lacks_place_on(component, services) }
+  every component in @design().names { not @lacks_place_on(component, services) }
 }
 
 fn Service.full_components(self, services: Services) -> List<Name> {
   claim every name: Name { result.has(name) == @lacks_place_on(name, services) }
 
   if @status is :probation(_) | :accepted(_) { return [] }
-  @proposal.design.names.filter(name => places_taken(services, name) >= places_on_component)
+  @design().names.filter(name => places_taken(services, name) >= places_on_component)
 }
 
 // Someone who wrote the proposal still can't review it once the service has a new developer.
@@ -166,11 +203,9 @@ pub fn Service.is_own(self, user_id: Str) -> Bool {
 }
 
 pub fn Service.is_supported(self, catalog: Catalog) -> Bool {
-  claim if @proposal.design.is_sound() {
-    result == @proposal.design.sustains(@proposal.promise, catalog)
-  }
+  claim if @design().is_sound() { result == @design().sustains(@proposal.promise, catalog) }
 
-  @proposal.design.availability(catalog) >= @proposal.promise
+  @design().availability(catalog) >= @proposal.promise
 }
 
 // What stands between a service and its acceptance, apart from probation.
@@ -180,26 +215,29 @@ pub data Obstacles is Json {
   needs_ruling: List<Name>,
   must_fix: List<Name>,
   full: List<Name>,
+  too_large: Bool,
 }
 
 // Whether these are all of a service's obstacles, and nothing else.
 pub spec fn Obstacles.are_of(self, service: Service, catalog: Catalog, services: Services) -> Bool {
-  design = service.proposal.design
-  @shortfall == not design.sustains(service.proposal.promise, catalog) and every name: Name {
-    is_weak = is_stopped_by(design.model, design.needs, name)
-    verdict = service.rulings.get(name)?.verdict
-    @unconfirmed.has(name)
-        == (reaches(design.model, design.needs, name) and catalog.row(name)?.confirmed is none)
-      and @needs_ruling.has(name) == (is_weak and verdict is none)
-      and @must_fix.has(name) == (is_weak and verdict == :must_fix)
-      and @full.has(name) == service.lacks_place_on(name, services)
-  }
+  design = service.design()
+  @too_large == not service.fits()
+    and @shortfall == not design.sustains(service.proposal.promise, catalog)
+    and every name: Name {
+      is_weak = is_stopped_by(design.model, design.needs, name)
+      verdict = service.rulings.get(name)?.verdict
+      @unconfirmed.has(name)
+          == (reaches(design.model, design.needs, name) and catalog.row(name)?.confirmed is none)
+        and @needs_ruling.has(name) == (is_weak and verdict is none)
+        and @must_fix.has(name) == (is_weak and verdict == :must_fix)
+        and @full.has(name) == service.lacks_place_on(name, services)
+    }
 }
 
 pub fn Service.obstacles(self, catalog: Catalog, services: Services) -> Obstacles {
-  claim if @proposal.design.is_sound() { result.are_of(self, catalog, services) }
+  claim if @design().is_sound() { result.are_of(self, catalog, services) }
 
-  design = @proposal.design
+  design = @design()
   weak_points = design.weak_points()
   Obstacles {
     shortfall: not @is_supported(catalog),
@@ -207,13 +245,15 @@ pub fn Service.obstacles(self, catalog: Catalog, services: Services) -> Obstacle
     needs_ruling: weak_points.filter(name => not @rulings.has(name)),
     must_fix: weak_points.filter(name => @rulings.get(name)?.verdict == :must_fix),
     full: @full_components(services),
+    too_large: not @fits(),
   }
 }
 
-// What a service has to meet to be accepted, in terms of its model alone.
+// What a service has to meet to be accepted, in terms of its model and what that reaches.
 pub spec fn Service.is_fit(self, catalog: Catalog) -> Bool {
-  design = @proposal.design
-  design.sustains(@proposal.promise, catalog)
+  design = @design()
+  @fits()
+    and design.sustains(@proposal.promise, catalog)
     and every name: Name {
       if reaches(design.model, design.needs, name) { catalog.row(name)?.confirmed is not none }
     }
@@ -224,17 +264,19 @@ pub spec fn Service.is_fit(self, catalog: Catalog) -> Bool {
 }
 
 pub fn Service.is_ready(self, catalog: Catalog, services: Services) -> Bool {
-  claim if @proposal.design.is_sound() { result == (@is_fit(catalog) and @has_places(services)) }
+  claim if @design().is_sound() { result == (@is_fit(catalog) and @has_places(services)) }
   claim result
-    == (@is_supported(catalog)
+    == (@fits()
+      and @is_supported(catalog)
       and @has_places(services)
-      and every name in @proposal.design.names { catalog.row(name)?.confirmed is not none }
+      and every name in @design().names { catalog.row(name)?.confirmed is not none }
       and every name: Name {
-        not is_stopped_by(@proposal.design.model, @proposal.design.needs, name)
+        not is_stopped_by(@design().model, @design().needs, name)
           or @rulings.get(name)?.verdict == :tolerated
       })
 
-  Obstacles { shortfall, unconfirmed, needs_ruling, must_fix, full } = @obstacles(catalog, services)
+  Obstacles { shortfall, unconfirmed, needs_ruling, must_fix, full, too_large } =
+    @obstacles(catalog, services)
   prove if not full.is_empty() { @lacks_place_on(full[0], services) }
   prove full.is_empty() == @has_places(services)
   not shortfall
@@ -242,16 +284,18 @@ pub fn Service.is_ready(self, catalog: Catalog, services: Services) -> Bool {
     and needs_ruling.is_empty()
     and must_fix.is_empty()
     and full.is_empty()
+    and not too_large
 }
 
 // A weak point that was tolerable under one promise may not be under another, so the rulings go.
-pub fn Service.revise(edit self, take proposal: Proposal) {
+pub fn Service.revise(edit self, take proposal: Proposal, take reach: Reach) {
   claim succeeds == ((old @status) is not :probation(_) | :accepted(_))
   claim if succeeds { @proposal == old proposal and @revision > old @revision }
 
   @check_allowed(:revise)
   if @status is :handed_back(_) { @status = :in_review }
   @proposal = proposal
+  @reach = reach
   @revision += 1
   @rulings.clear()
 }
@@ -260,7 +304,7 @@ pub fn Service.rule(edit self, revision: Int, component: Name, take ruling: Ruli
   claim succeeds
     == ((old @status) is :in_review | :probation(_) | :reopened(_)
       and revision == @revision
-      and is_stopped_by(@proposal.design.model, @proposal.design.needs, component))
+      and is_stopped_by(@design().model, @design().needs, component))
   claim if succeeds {
     every name: Name {
       @rulings.get(name)
@@ -270,7 +314,7 @@ pub fn Service.rule(edit self, revision: Int, component: Name, take ruling: Ruli
 
   @check_allowed(:rule)
   @check_revision(revision)
-  if not @proposal.design.weak_points().has(component) {
+  if not @design().weak_points().has(component) {
     fail error.conflict("that isn't a single point of failure", code: "not_a_weak_point")
   }
 

@@ -44,11 +44,18 @@ spec fn State.has_only_fit_acceptances(self) -> Bool {
 
 pub proof fn new_state_is_valid() { claim State {}.is_valid() }
 
+// A service as it stands with today's needs. Fails with 404 if there's none of that name.
+pub fn State.service(self, key: Text) -> Service {
+  var service = error.found(@services.get(key))
+  service.follow_needs(@components)
+  service
+}
+
 // Whether this is an accepted service whose promise is more than the catalog's figures sustain.
 pub spec fn falls_short(row: Service?, catalog: Catalog) -> Bool {
   row is some(service)
     and service.status is :accepted(_)
-    and not service.proposal.design.sustains(service.proposal.promise, catalog)
+    and not service.design().sustains(service.proposal.promise, catalog)
 }
 
 // Whether the listed services have been reopened for this reason, and nothing else has changed.
@@ -407,7 +414,7 @@ fn is_fair_if_begun(before: Service?, after: Service?, state: State, ends: Momen
 
   // It holds its places by now, so `is_ready` can't say whether they were free.
   has_room =
-    now.proposal.design.names.all(name => places_taken(state.services, name) <= places_on_component)
+    now.design().names.all(name => places_taken(state.services, name) <= places_on_component)
   probation.ends == ends and now.is_ready(state.components, state.services) and has_room
 }
 
@@ -474,7 +481,6 @@ fn is_signed_by(before: Service?, after: Service?, author: Author) -> Bool {
 
 fn State.has_room_for(self, service: Service) -> Bool {
   service.status is not :accepted(_)
-    or service.proposal.design.names.all(
-      name => @services.count_by(it => it.accepted_on, name) <= places_on_component
-    )
+    or service.design().names
+      .all(name => @services.count_by(it => it.accepted_on, name) <= places_on_component)
 }

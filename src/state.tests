@@ -141,8 +141,10 @@ fn broken_by_shop(
 test "only its developer revises a service, and that clears its rulings" {
   rule = "only its developer revises a service, and that clears its rulings"
   proposal = service_on("db", 99.5).proposal
-  expect broken_by_shop(with_shop(), dev, :engineer, shop => shop.revise(proposal)) is none
-  expect broken_by_shop(with_shop(), rita, :admin, shop => shop.revise(proposal)) == rule
+  expect broken_by_shop(with_shop(), dev, :engineer, shop => shop.revise(proposal, :as_written))
+    is none
+  expect broken_by_shop(with_shop(), rita, :admin, shop => shop.revise(proposal, :as_written))
+    == rule
   expect broken_by_shop(with_shop(), dev, :engineer, shop => shop.proposal = proposal) == rule
 }
 
@@ -323,7 +325,7 @@ test "a figure, a reopening and a proposal are signed in the same way" {
     submitted: Signature { ..earlier, by: dev },
   }
 
-  expect broken_by_shop(with_shop(), dev, :engineer, shop => shop.revise(proposal))
+  expect broken_by_shop(with_shop(), dev, :engineer, shop => shop.revise(proposal, :as_written))
     == signature_rule
 }
 

@@ -9,9 +9,7 @@ spec fn is_same_acceptance(before: Service?, now: Service) -> Bool {
 }
 
 spec fn has_same_figures(service: Service, before: Catalog, after: Catalog) -> Bool {
-  every name in service.proposal.design.names {
-    before.row(name)?.figure == after.row(name)?.figure
-  }
+  every name in service.design().names { before.row(name)?.figure == after.row(name)?.figure }
 }
 
 spec fn keeps_confirmations(before: Catalog, after: Catalog) -> Bool {
@@ -25,7 +23,7 @@ spec fn has_weighed_acceptances(before: State, after: State) -> Bool {
   every key: Text {
     if after.services.row(key) is some(now) and now.status is :accepted(_) {
       (now.is_fit(after.components) or is_same_acceptance(before.services.row(key), now))
-        and (now.proposal.design.sustains(now.proposal.promise, after.components)
+        and (now.design().sustains(now.proposal.promise, after.components)
           or has_same_figures(now, before.components, after.components))
     }
   }
@@ -48,9 +46,9 @@ proof fn acceptances_stay_fit(before: State, after: State) {
     if after.services.row(key) is some(now)
         and has_same_figures(now, before.components, after.components) {
       design.only_its_figures_count(
-        now.proposal.design.model,
-        now.proposal.design.needs,
-        now.proposal.design.names,
+        now.design().model,
+        now.design().needs,
+        now.design().names,
         before.components,
         after.components,
         [],
@@ -62,7 +60,7 @@ proof fn acceptances_stay_fit(before: State, after: State) {
 spec fn State.sustains_acceptances_on(self, component: Text) -> Bool {
   every key: Text {
     if @services.row(key) is some(service) and service.is_accepted_on(component) {
-      service.proposal.design.sustains(service.proposal.promise, @components)
+      service.design().sustains(service.proposal.promise, @components)
     }
   }
 }
@@ -84,9 +82,9 @@ proof fn only_dependents_fall_short(before: State, after: Catalog, changed: Text
   } by {
     if before.services.row(key) is some(was) and has_same_figures(was, before.components, after) {
       design.only_its_figures_count(
-        was.proposal.design.model,
-        was.proposal.design.needs,
-        was.proposal.design.names,
+        was.design().model,
+        was.design().needs,
+        was.design().names,
         before.components,
         after,
         [],
