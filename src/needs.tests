@@ -4,8 +4,8 @@ import server/scenarios { Reply, TestClient, kill, move_clock, start }
 import ./percent { Percent }
 import ./plain { two_bare_tiers }
 import ./scenes {
-  admin, begin_probation, revise, rule_on, submit, engineer, list_needs, provide, register,
-  reviewer, set_figure, with_server,
+  admin, give_back, on_power, take_over, begin_probation, revise, rule_on, submit, engineer,
+  list_needs, provide, register, reviewer, set_figure, with_server,
 }
 
 with scenarios
@@ -208,4 +208,195 @@ fn put_machines_on_hosts(ann: TestClient, hosts: Size, figure: Percent) {
     provide(ann, ["host{i}", "web{i}", "db{i}"], figure)
     for machine in ["web{i}", "db{i}"] { expect need(ann, machine, "host{i}") == "[]" }
   }
+}
+
+// Tolerates each weak point, and takes the service through its probation.
+fn accept(rita: TestClient, service: Str) {
+  for weak_point in listed(rita.get("/services/{service}"), "weak_points").words() {
+    expect rule_on(rita, service, weak_point, "tolerated").status() == 200
+  }
+
+  expect begin_probation(rita, service).status() == 200
+  expect take_over(rita, service).text_at("status") == "accepted"
+}
+
+fn team_with_shop_accepted() -> Team {
+  members = team()
+  submit_shop(members.bob)
+  accept(members.rita, "shop")
+  members
+}
+
+fn status_of(reader: TestClient, service: Str) -> Text {
+  reader.get("/services/{service}").text_at("status")
+}
+
+test "a new weak point reopens a service, unless a ruling that was kept tolerates it" {
+  with_server(() => {
+    Team { ann, bob, rita } = team_with_shop_accepted()
+    expect need(ann, "east", "db") == "[]"
+    reply = list_needs(ann, "west", ["db"])
+    expect reply.json_at("reopened") == `["shop"]`
+    var shop = bob.get("/services/shop")
+    expect shop.text_at("status") == "reopened" and shop.json_at("obstacles.shortfall") == "false"
+    at = reply.text_at("component.needs_listed.at")
+    expect shop.json_at("status_details")
+      == json.object().put("by", "ann").put("at", at).put("component", "west").finish()
+
+    accept(rita, "shop")
+    for name in ["west", "east"] {
+      expect list_needs(ann, name, []).json_at("reopened") == "[]"
+      expect bob.get("/services/shop").json_at("weak_points") == "[]"
+    }
+
+    expect need(ann, "east", "db") == "[]" and need(ann, "west", "db") == "[]"
+    shop = bob.get("/services/shop")
+    expect shop.text_at("status") == "accepted" and shop.int_at("revision") == 1
+    expect shop.text_at("weak_points.0.ruling.by") == "rita"
+  })
+}
+
+test "a lower figure on what a service only reaches can reopen it, even after a restart" {
+  with_server(() => {
+    Team { ann, bob, rita } = team()
+    submit_shop(bob)
+    for (name, needed) in [("east", "db"), ("west", "db"), ("db", "power")] {
+      expect need(ann, name, needed) == "[]"
+    }
+
+    accept(rita, "shop")
+    kill()
+    start([])
+    expect set_figure(ann, "power", 99.95).json_at("reopened") == "[]"
+    expect bob.get("/services/shop").json_at("availability_percent") == "99.849950"
+    expect set_figure(ann, "power", 99.8).json_at("reopened") == `["shop"]`
+    expect bob.get("/services/shop").json_at("availability_percent") == "99.700100"
+  })
+}
+
+test "an unconfirmed need reopens an acceptance, and holds up a probation that goes on" {
+  with_server(() => {
+    Team { ann, bob, rita } = team()
+    expect bob.post("/components", `{"name":"dns","availability_percent":99.99}`).status() == 201
+    for name in ["shop", "store"] { submit_shop(bob, name) }
+    probation = begin_probation(rita, "shop").json_at("status_details")
+    accept(rita, "store")
+    expect need(ann, "east", "dns") == `["store"]`
+    for name in ["shop", "store"] {
+      expect bob.get("/services/{name}").json_at("obstacles.unconfirmed") == `["dns"]`
+    }
+
+    expect status_of(bob, "shop") == "probation"
+    expect bob.get("/services/shop").json_at("status_details") == probation
+    expect refusal(take_over(rita, "shop")) == "409 not_ready"
+    expect set_figure(bob, "dns", 99.99).status() == 200
+    expect take_over(rita, "shop").text_at("status") == "accepted"
+    expect status_of(bob, "store") == "reopened"
+  })
+}
+
+fn expect_no_room_for(service: Str, owner: TestClient, component: Str, needed: Str) {
+  paths: List<Text> = ["/components/{component}", "/services/{service}"]
+  before = paths.map(path => owner.get(path).body)
+  reply = list_needs(owner, component, [needed])
+  expect refusal(reply) == "409 no_room" and reply.text_at("message").contains(" {service} ")
+  expect paths.map(path => owner.get(path).body) == before
+}
+
+fn accept_on_power(members: Team, count: Int) {
+  for i in 0..count {
+    expect submit(members.bob, "s{i}", 99.8, on_power).status() == 201
+    accept(members.rita, "s{i}")
+  }
+}
+
+test "a service takes places on what it gains, and frees those on what it loses" {
+  set_time_limit(2m)
+  with_server(() => {
+    members = team_with_shop_accepted()
+    Team { ann, bob, rita } = members
+    accept_on_power(members, 250)
+    expect_no_room_for("shop", ann, "east", "power")
+    expect give_back(rita, "s7").status() == 200
+    expect need(ann, "east", "power") == "[]" and status_of(bob, "shop") == "accepted"
+    expect bob.get("/services/s7").json_at("obstacles.full") == `["power"]`
+    expect list_needs(ann, "east", []).status() == 200
+    expect bob.get("/services/s7").json_at("obstacles.full") == "[]"
+  })
+}
+
+test "a service that's reopened takes no place, and leaves its own to another" {
+  set_time_limit(2m)
+  with_server(() => {
+    members = team_with_shop_accepted()
+    Team { ann, bob, rita } = members
+    accept_on_power(members, 249)
+
+    // This holds the last place on power. It comes after shop, which is about to need that place.
+    backed_up = `{"components":["east"],"groups":[{"at_least":1,"components":["db","power"]}]}`
+    expect submit(bob, "wiki", 99.8, backed_up).status() == 201
+    accept(rita, "wiki")
+    expect submit(bob, "blog", 99.8, `{"components":["east"]}`).status() == 201
+    accept(rita, "blog")
+
+    expect need(ann, "east", "power") == `["blog","wiki"]`
+    expect status_of(bob, "shop") == "accepted"
+    expect bob.get("/services/blog").json_at("obstacles.full") == `["power"]`
+  })
+}
+
+test "needs that wouldn't fit a service in probation or accepted are refused" {
+  with_server(() => {
+    members = team()
+    Team { ann, rita, .. } = members
+    _ = submit_wide(members)
+    expect begin_probation(rita, "wide").status() == 200
+    expect_no_room_for("wide", ann, "c0", "db")
+    expect take_over(rita, "wide").status() == 200
+    expect_no_room_for("wide", ann, "c0", "db")
+    expect give_back(rita, "wide").status() == 200
+    expect need(ann, "c0", "db") == "[]"
+  })
+}
+
+test "250 services on five hosts are reopened once power becomes their weak point" {
+  set_time_limit(2m)
+  with_server(() => {
+    Team { ann, bob, rita } = team()
+    put_machines_on_hosts(ann, 5, 99.9)
+    for i in 0..250 {
+      expect submit(bob, "s{i}", 99.8, json.encode_deep(two_bare_tiers(5, 2, 2))).status() == 201
+      accept(rita, "s{i}")
+    }
+
+    for i in 0..3 { expect need(ann, "host{i}", "power") == "[]" }
+    expect list_needs(ann, "host3", ["power"]).int_at("reopened.size") == 250
+    expect listed(bob.get("/services/s249"), "weak_points") == "power"
+  })
+}
+
+test "an acceptance that races a new need is refused or reopened" {
+  with_server(() => {
+    Team { ann, bob, rita } = team()
+    submit_shop(bob)
+    expect need(ann, "east", "db") == "[]"
+    expect begin_probation(rita, "shop").status() == 200
+    (acceptance, reopened) = simulate(
+      only: [],
+      () => tasks.all(() => take_over(rita, "shop"), () => need(ann, "west", "db")),
+    )
+    expect (status_of(bob, "shop"), reopened)
+      == if acceptance.status() == 200 { ("reopened", `["shop"]`) } else { ("probation", "[]") }
+  })
+}
+
+test "whatever fails, new needs and their reopening are saved together" {
+  with_server(() => {
+    Team { ann, bob, .. } = team_with_shop_accepted()
+    expect need(ann, "east", "db") == "[]"
+    reply = simulate(() => list_needs(ann, "west", ["db"]))
+    is_listed = bob.get("/components/west").json_at("needs") == `["db"]`
+    if reply.end is :status(200) { expect is_listed }
+    expect status_of(bob, "shop") == if is_listed { "reopened" } else { "accepted" }
+  })
 }

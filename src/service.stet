@@ -47,8 +47,8 @@ pub data Policy { probation: Duration }
 pub data Probation { started: Signature, ends: Moment }
 pub data Handback { reason: Reason, signed: Signature }
 
-// The change of figure that ended an acceptance.
-pub data Reopening { component: Name, figure: Percent, signed: Signature }
+// The change to a component that ended an acceptance. It has no figure if the needs changed.
+pub data Reopening { component: Name, figure: Percent?, signed: Signature }
 
 pub type Status =
   | in_review
@@ -90,8 +90,8 @@ pub data Service {
   rulings: Map<Name, Ruling> = Map(),  // These are on the weak points of this revision.
   added_by: Text? = none,  // The id of the member whose quota it uses. Older rows have none.
 
-  // Any number of services may reach a component, so a change of needs can't update them all. Read
-  // a service with `State.service`, which brings this up to date.
+  // Any number of services may reach a component, so a change of needs only updates those that hold
+  // places. Read the others with `State.service`, which brings this up to date.
   reach: Reach = :as_written,
 }
 
@@ -168,7 +168,9 @@ pub spec fn Service.is_in_probation_on(self, component: Text) -> Bool {
 // store gives a change about a second. This leaves room to spare, even with the largest models.
 pub const places_on_component = 250
 
-// A service holds a place on each of its components while it's in probation or accepted.
+// A service holds a place on each component that it reaches while it's in probation or accepted.
+pub fn Service.holds_places(self) -> Bool { @status is :probation(_) | :accepted(_) }
+
 pub fn places_taken(services: Services, component: Text) -> Int {
   services.count_by(it => it.in_probation_on, component)
     + services.count_by(it => it.accepted_on, component)
@@ -263,28 +265,30 @@ pub spec fn Service.is_fit(self, catalog: Catalog) -> Bool {
     }
 }
 
-pub fn Service.is_ready(self, catalog: Catalog, services: Services) -> Bool {
-  claim if @design().is_sound() { result == (@is_fit(catalog) and @has_places(services)) }
+pub fn Service.is_acceptable(self, catalog: Catalog) -> Bool {
+  claim if @design().is_sound() { result == @is_fit(catalog) }
   claim result
     == (@fits()
       and @is_supported(catalog)
-      and @has_places(services)
       and every name in @design().names { catalog.row(name)?.confirmed is not none }
       and every name: Name {
         not is_stopped_by(@design().model, @design().needs, name)
           or @rulings.get(name)?.verdict == :tolerated
       })
 
-  Obstacles { shortfall, unconfirmed, needs_ruling, must_fix, full, too_large } =
-    @obstacles(catalog, services)
+  @fits()
+    and @is_supported(catalog)
+    and @design().names.all(name => catalog.get(name)?.confirmed is not none)
+    and @design().weak_points().all(name => @rulings.get(name)?.verdict == :tolerated)
+}
+
+pub fn Service.is_ready(self, catalog: Catalog, services: Services) -> Bool {
+  claim if @design().is_sound() { result == (@is_fit(catalog) and @has_places(services)) }
+  claim result == (@is_acceptable(catalog) and @has_places(services))
+
+  full = @full_components(services)
   prove if not full.is_empty() { @lacks_place_on(full[0], services) }
-  prove full.is_empty() == @has_places(services)
-  not shortfall
-    and unconfirmed.is_empty()
-    and needs_ruling.is_empty()
-    and must_fix.is_empty()
-    and full.is_empty()
-    and not too_large
+  @is_acceptable(catalog) and full.is_empty()
 }
 
 // A weak point that was tolerable under one promise may not be under another, so the rulings go.

@@ -172,7 +172,54 @@ pub fn State.list_needs(edit self, name: Name, needed: NeedList, signed: Signatu
     fail error.conflict("that would make the component need itself", code: "cycle")
   }
 
-  []
+  holders = @services.all_with_key(it => it.accepted_on, name).keys()
+    + @services.all_with_key(it => it.in_probation_on, name).keys()
+  earlier = copy @services
+  reopened = @recalculate(holders, Reopening { component: name, figure: none, signed })
+
+  // Places are counted last, since a service that was reopened has given its own up.
+  for key in holders {
+    if lacks_a_new_place(earlier.get(key), @services.get(key), @services) {
+      fail no_room(key, "would need a place on a component that has none left")
+    }
+  }
+
+  reopened
+}
+
+// Brings these services up to date with today's needs, and reopens each acceptance that's left with
+// an obstacle. Returns the names of those.
+fn State.recalculate(edit self, holders: [Text], reopening: Reopening) -> List<Text> {
+  var reopened = List<Text>()
+  for key in holders {
+    var service = @services.get(key) else panic("an index lists only rows that exist")
+    earlier = copy service.design().needs
+    service.follow_needs(@components)
+    if not service.fits() { fail no_room(key, "would be too large to calculate") }
+    if service.design().needs == earlier { continue }
+    if service.status is :accepted(_) and not service.is_acceptable(@components) {
+      service.status = :reopened(reopening)
+      reopened.push(key)
+    }
+
+    @services.put(key, service)
+  }
+
+  reopened
+}
+
+// Whether a service that holds places has gained a component that doesn't have enough of them.
+fn lacks_a_new_place(before: Service?, after: Service?, services: Services) -> Bool {
+  (some(was), some(now)) = (before, after) else return false
+  now.holds_places()
+    and now.design().names.any(
+      name => not was.design().names.has(name)
+        and places_taken(services, name) > places_on_component
+    )
+}
+
+fn no_room(service: Text, problem: LogLine) -> error.Error {
+  error.conflict(error.any_text("the service {service} {problem}"), code: "no_room")
 }
 
 pub State is saved_state.Stored {
@@ -282,6 +329,21 @@ pub State is saved_state.Stored {
       services.all_changes(before.services, (_, was, now) => is_ready_if_accepted(was, now, after))
     kept_only_ready = tx.keeps_rule("a service is accepted only if it's ready", only_ready)
     proved require kept_only_ready
+
+    // Only a change of needs can make a service gain a component, so a figure skips this pass.
+    gains_fairly = components.all_changes(
+      before.components,
+      (_, was, now) => was?.needs == now?.needs,
+    )
+      or services.all_changes(
+        before.services,
+        (_, was, now) => has_room_for_gains(was, now, services),
+      )
+    kept_gains_fairly = tx.keeps_rule(
+      "a service that holds places still fits, and gains only free ones",
+      gains_fairly,
+    )
+    proved require kept_gains_fairly
 
     still_supported = components.all_changes(
       before.components,
@@ -418,6 +480,16 @@ fn is_fair_if_begun(before: Service?, after: Service?, state: State, ends: Momen
   probation.ends == ends and now.is_ready(state.components, state.services) and has_room
 }
 
+// This doesn't call `lacks_a_new_place`, as the route does, so that one slip can't change both.
+fn has_room_for_gains(before: Service?, after: Service?, services: Services) -> Bool {
+  (some(was), some(now)) = (before, after) else return true
+  if now.status is not :probation(_) | :accepted(_) { return true }
+  now.fits()
+    and now.design().names.all(
+      name => was.design().names.has(name) or places_taken(services, name) <= places_on_component
+    )
+}
+
 fn respects_probation(before: Service?, after: Service?, time: Moment) -> Bool {
   now = after else return true
   was = before else return now.status is :in_review
@@ -434,7 +506,7 @@ fn respects_probation(before: Service?, after: Service?, time: Moment) -> Bool {
 fn is_ready_if_accepted(before: Service?, after: Service?, state: State) -> Bool {
   now = after else return true
   now.status is not :accepted(_)
-    or before?.status == now.status
+    or (before?.status == now.status and before?.reach == now.reach)
     or now.is_ready(state.components, state.services)
 }
 
@@ -450,7 +522,12 @@ fn State.supports_acceptances_on(self, component: Text) -> Bool {
 fn has_cause_if_reopened(before: Service?, after: Service?, components: Catalog) -> Bool {
   (some(was), some(now)) = (before, after) else return true
   if now.status is not :reopened(_) or now.status == was.status { return true }
-  was.status is :accepted(_) and not was.is_supported(components)
+  was.status is :accepted(_)
+    and if now.reach == was.reach {
+      not was.is_supported(components)
+    } else {
+      not now.is_acceptable(components)
+    }
 }
 
 // Who is making a change, and when. Only a member has a name.

@@ -281,6 +281,54 @@ test "a probation takes only places that are free" {
     == "a probation begins with no obstacles, and has the set length"
 }
 
+// Olga's db comes to need her power, and the shop's row is edited to follow that.
+fn broken_by_gaining_power(
+  with_no_power: State,
+  power: Percent,
+  change: fn(edit Service) fails error.Error,
+) -> Text? {
+  var before = copy with_no_power
+  before.components.insert("power", Component {
+    owner: olga,
+    figure: power,
+    confirmed: signed(olga),
+  })
+
+  expect before.services.update("shop", shop => shop.rulings["power"] = tolerated)
+  broken_rule(before, olga, :engineer, state => {
+    expect state.components.update("db", db => {
+      db.needs = ["power"]
+      db.needs_listed = signed(olga)
+    })
+
+    var shop = state.service("shop")
+    change(edit shop)
+    state.services.put("shop", shop)
+  })
+}
+
+test "new needs leave a service accepted just if it has no obstacle" {
+  before = with_shop_in(:accepted(signed(rita)))
+  reopened = Status.reopened(Reopening { component: "db", figure: none, signed: signed(olga) })
+  expect broken_by_gaining_power(before, 99.9, _ => {}) is none
+  expect broken_by_gaining_power(before, 99, _ => {}) == "a service is accepted only if it's ready"
+  expect broken_by_gaining_power(before, 99, shop => shop.status = reopened) is none
+  expect broken_by_gaining_power(before, 99.9, shop => shop.status = reopened)
+    == "only an unsupported acceptance is reopened"
+}
+
+test "a service that holds places still fits, and gains only free ones" {
+  rule = "a service that holds places still fits, and gains only free ones"
+  var before = with_probation_left(1h)
+  expect broken_by_gaining_power(before, 99.9, shop => shop.reach = :too_large) == rule
+
+  holder = Service { ..service_on("power", 99), status: :accepted(signed(rita)) }
+  for i in 0..249 { before.services.insert("other{i}", holder) }
+  expect broken_by_gaining_power(before, 99.9, _ => {}) is none
+  before.services.insert("another", holder)
+  expect broken_by_gaining_power(before, 99.9, _ => {}) == rule
+}
+
 test "a developer can't start a probation along with a revision" {
   probation = Status.probation(Probation { started: signed(dev), ends: Moment.epoch() })
   revised = Service { ..service_on("db", 99), revision: 2, status: probation }
@@ -398,5 +446,11 @@ test "data that was overbooked before there were places takes no more, and refus
     == "a probation begins with no obstacles, and has the set length"
   expect broken_rule(before, olga, :engineer, state => {
     expect state.confirm_figure("db", 98, signed(olga)).size == 250
+  }) is none
+
+  // The two in probation keep their places on db, and are all that takes one on dns.
+  before.components.insert("dns", Component { owner: olga, figure: 100 })
+  expect broken_rule(before, olga, :engineer, state => {
+    expect state.list_needs("db", ["dns"], signed(olga)).size == 250
   }) is none
 }
