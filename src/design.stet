@@ -24,6 +24,7 @@ pub type Design {
   pub readonly names: List<Name>,
   diagram: Diagram,
   pub readonly needs: Needs = Needs {},
+  forks_tried: Int = 0,  // Older rows have 0.
 }
 
 pub Design is store.Row
@@ -43,9 +44,15 @@ pub fn Design.new(take model: Group, take needs: Needs = Needs {}) -> Design {
   if model.depth() > max_depth_of_groups { fail too_large("its groups may nest 16 deep") }
   names = model.reach(needs)
   if names.size > max_components { fail too_many_components() }
-  compiled = diagram.compile(model, needs, max_forks)
+  var forks_tried = 0
+  compiled = diagram.compile(model, needs, max_forks, edit forks_tried)
     else fail too_large("its sharing is too tangled to calculate")
-  Design { model, names, diagram: compiled, needs }
+  Design { model, names, diagram: compiled, needs, forks_tried }
+}
+
+// Roughly how much work it took to make this design, in steps of about 100 ns.
+pub fn Design.steps(self) -> Int {
+  @forks_tried * @model.total_size() + 50 * @needs.reliances.sum(reliance => reliance.on.size)
 }
 
 pub spec fn Design.is_current(self, catalog: Catalog) -> Bool {

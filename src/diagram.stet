@@ -122,8 +122,8 @@ pub Diagram is store.Row
 
 // Asks about the components in the order that the model names them, or group by group. Returns none
 // if each takes more than `max_forks` forks. With needs, the second is usually far smaller, so it's
-// tried first.
-pub fn compile(model: Group, needs: Needs, max_forks: Int) -> Diagram? {
+// tried first. `forks_tried` counts the forks that it makes, in either order.
+pub fn compile(model: Group, needs: Needs, max_forks: Int, edit forks_tried: Int) -> Diagram? {
   claim if result is some(diagram) { diagram.is_of(model, needs, model.reach(needs)) }
 
   whole_model = [Rest.open(model)]
@@ -141,14 +141,22 @@ pub fn compile(model: Group, needs: Needs, max_forks: Int) -> Diagram? {
       any_order(model, needs, names, model.reach(needs), figures, [])
     }
 
-    if compile_cases(whole_model, needs, names, max_forks) is some(diagram) { return diagram }
+    if compile_cases(whole_model, needs, names, max_forks, edit forks_tried) is some(diagram) {
+      return diagram
+    }
   }
 
   none
 }
 
 // allow(deep-input): it goes one level down for each component, and a Design limits those.
-fn compile_cases(rests: [Rest], needs: Needs, names: [Name], room: Int) -> Diagram? {
+fn compile_cases(
+  rests: [Rest],
+  needs: Needs,
+  names: [Name],
+  room: Int,
+  edit forks_tried: Int,
+) -> Diagram? {
   claim if result is some(diagram) { decides(diagram.ends, diagram.layers, rests, needs, names) }
   decreases names.size
 
@@ -163,13 +171,14 @@ fn compile_cases(rests: [Rest], needs: Needs, names: [Name], room: Int) -> Diagr
   }
 
   if rests.size > room { return none }
+  forks_tried += rests.size
 
   // A failure stops all that relies on it. A component works once the last thing that it relies on
   // is known to be up, since an earlier failure would have taken it out of the case.
   stopped = needs.stopped_by(names[0])
   working = stopped.filter(name => not needs.reach([name]).any(other => names[1..].has(other)))
   (forks, below) = split(rests, working, stopped)
-  var diagram = try compile_cases(below, needs, names[1..], room - rests.size)
+  var diagram = try compile_cases(below, needs, names[1..], room - rests.size, edit forks_tried)
   proof decides_above(
     diagram.ends, diagram.layers, forks, rests, below, needs, names, working, stopped,
   )

@@ -5,9 +5,14 @@ import ./plain {
 }
 import ./scenes { needs_of }
 
+fn compiled(model: Group, needs: Needs, max_forks: Int) -> Diagram? {
+  var forks_tried = 0
+  compile(model, needs, max_forks, edit forks_tried)
+}
+
 fn availability_of(text: Str, figure: Percent) -> Percent {
   model = json.decode_strict<Group>(text)
-  diagram = compile(model, Needs {}, 1_000) else panic("the model is small")
+  diagram = compiled(model, Needs {}, 1_000) else panic("the model is small")
   diagram.availability(Map.of(model.names(), name => (name, figure)))
 }
 
@@ -34,7 +39,14 @@ test "nearly perfect is never rounded up to perfect" {
 
 test "a diagram may have just as many forks as it's allowed" {
   model = Group { at_least: 2, components: ["a", "b", "c"] }
-  expect compile(model, Needs {}, 6) is not none and compile(model, Needs {}, 5) is none
+  expect compiled(model, Needs {}, 6) is not none and compiled(model, Needs {}, 5) is none
+}
+
+test "the forks of an order that's given up count as tried" {
+  var forks_tried = 0
+  model = Group { at_least: 2, components: ["a", "b", "c"] }
+  expect compile(model, Needs {}, 6, edit forks_tried) is not none and forks_tried == 6
+  expect compile(model, Needs {}, 5, edit forks_tried) is none and forks_tried == 6 + 3 + 3
 }
 
 // The proofs are about diagrams that this build compiles, but the store keeps those of earlier
@@ -69,10 +81,11 @@ test "availability and weak points agree with trying every outage" (seed: u32) {
     (needs, plain) = (needs_of(model, lists), written_out(model, lists))
 
     // No model of seven components needs more forks than a full tree has.
-    diagram = compile(model, needs, 127) else panic("it has too many forks")
+    diagram = compiled(model, needs, 127) else panic("it has too many forks")
     expect diagram.availability(figures).units == plain_availability(plain, percents)
     for names in [order.as_listed(model, needs), order.group_by_group(model, needs)] {
-      reordered = compile_cases([:open(model)], needs, names, 127)
+      var forks_tried = 0
+      reordered = compile_cases([:open(model)], needs, names, 127, edit forks_tried)
       expect reordered?.availability(figures) == diagram.availability(figures)
     }
 

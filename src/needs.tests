@@ -400,3 +400,31 @@ test "whatever fails, new needs and their reopening are saved together" {
     expect status_of(bob, "shop") == if is_listed { "reopened" } else { "accepted" }
   })
 }
+
+test "only services that hold places count toward the limit on recalculating" {
+  set_time_limit(2m)
+  with_server(() => {
+    Team { ann, bob, rita } = team()
+    names = List.filled_by(31, i => "c{i}")
+    provide(ann, names.map(name => name[..]), 99.9)
+
+    // Each of these takes about 54,000 steps.
+    repeated = List.filled_by(186, i => copy names[i % 31])
+    model = json.object().put("at_least", 93).put("components", repeated).finish()
+    for i in 0..50 {
+      expect submit(bob, "s{i.zero_pad(2)}", 99.8, model).status() == 201
+    }
+
+    expect need(ann, "c0", "db") == "[]"
+    for i in 0..50 {
+      expect begin_probation(rita, "s{i.zero_pad(2)}").status() == 200
+    }
+
+    refused = list_needs(ann, "c1", ["db"])
+    expect refusal(refused) == "409 no_room"
+    expect refused.text_at("message") == "the service s46 is one too many to recalculate at once"
+    expect ann.get("/components/c1").json_at("needs_listed") == "null"
+    for i in 46..50 { expect give_back(rita, "s{i}").status() == 200 }
+    expect need(ann, "c1", "db") == "[]"
+  })
+}

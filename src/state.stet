@@ -187,16 +187,26 @@ pub fn State.list_needs(edit self, name: Name, needed: NeedList, signed: Signatu
   reopened
 }
 
+// A change of needs recalculates services while other writers wait, and the store gives a change
+// about a second. This is about a third of that, and is more than any two services can take.
+const max_steps = 2_500_000
+
+// Saving a service writes all of its rulings again.
+const steps_for_a_ruling = 300
+
 // Brings these services up to date with today's needs, and reopens each acceptance that's left with
 // an obstacle. Returns the names of those.
 fn State.recalculate(edit self, holders: [Text], reopening: Reopening) -> List<Text> {
-  var reopened = List<Text>()
+  var reopened = List<Text>(), steps = 0
   for key in holders {
     var service = @services.get(key) else panic("an index lists only rows that exist")
     earlier = copy service.design().needs
     service.follow_needs(@components)
     if not service.fits() { fail no_room(key, "would be too large to calculate") }
     if service.design().needs == earlier { continue }
+    steps += steps_for_a_ruling * service.rulings.size
+    if service.reach is :with_needs(design) { steps += design.steps() }
+    if steps > max_steps { fail no_room(key, "is one too many to recalculate at once") }
     if service.status is :accepted(_) and not service.is_acceptable(@components) {
       service.status = :reopened(reopening)
       reopened.push(key)

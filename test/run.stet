@@ -15,7 +15,7 @@ data Report is Json { status: Text, weak_points: List<WeakPoint> }
 pub data Confirmation is Json { reopened: List<Text> }
 
 const password = "a long password"
-const enough_memory: Setting = "512M"  // README.md says that this is enough.
+pub const enough_memory: Setting = "512M"  // README.md says that this is enough.
 pub const service_count = 250
 
 // Starts the server, and waits until it says that it's ready.
