@@ -3,7 +3,9 @@
 import random
 import ./model { Group }
 import ./name { Name }
-import ./plain { is_working, letters, plain_availability, random_group, uses }
+import ./plain {
+  NeedLists, is_working, letters, plain_availability, random_group, uses, written_out,
+}
 
 // Cy is an engineer, and the others are reviewers.
 pub type Member = ann | bo | cy
@@ -11,6 +13,7 @@ pub type Member = ann | bo | cy
 // A component is its position in `letters`, and a promise is in millionths of a percent.
 pub type Step =
   | confirm(component: Int, percent: Int)
+  | list(component: Int, needs: List<Name>)
   | propose(model: Group, promise: Int)
   | rule(component: Int, is_tolerated: Bool, revision: Int)
   | begin(revision: Int)
@@ -33,46 +36,59 @@ pub data PlainService {
   rulings: Map<Name, (Bool, Member)> = Map(),
 }
 
-// Each component begins with an estimate of 100%. `bystanders` counts, for each component, the
-// services that are in probation on it and take no turns.
+// Each component begins with an estimate of 100%. 249 bystanders, which take no turns, are in
+// probation on the `crowded` components.
 pub data PlainReview {
   percents: List<Int> = List.filled(7, 100),
   confirmed: Set<Name> = Set(),
+  needs: NeedLists = NeedLists(),
   services: Map<Text, PlainService> = Map(),
-  bystanders: Map<Name, Int> = Map(),
+  crowded: List<Name> = [],
 }
 
 pub fn owner_of(component: Int) -> Member { Member.all[component % 3] }
 
-pub fn PlainService.weak_points(self) -> List<Name> {
-  letters.filter(name => not is_working(@model, 1 << position_of(name)))
+pub fn PlainReview.whole_model(self, service: PlainService) -> Group {
+  written_out(service.model, @needs)
+}
+
+pub fn PlainReview.weak_points(self, service: PlainService) -> List<Name> {
+  model = @whole_model(service)
+  letters.filter(name => not is_working(model, 1 << position_of(name)))
+}
+
+// Whether `name` is `other`, or needs it through some chain.
+fn PlainReview.leads_to(self, name: Name, other: Name) -> Bool {
+  name == other or (@needs.get(name) is some(list) and list.any(need => @leads_to(need, other)))
 }
 
 fn position_of(name: Name) -> Int { letters.find(name) else panic("it's a letter") }
 
 pub fn PlainReview.unconfirmed(self, service: PlainService) -> List<Name> {
-  letters.filter(name => uses(service.model, name) and not @confirmed.has(name))
+  letters.filter(name => uses(@whole_model(service), name) and not @confirmed.has(name))
 }
 
 pub fn PlainReview.is_short(self, service: PlainService) -> Bool {
-  plain_availability(service.model, @percents) < service.promise
+  plain_availability(@whole_model(service), @percents) < service.promise
 }
 
 pub fn PlainReview.full(self, service: PlainService) -> List<Name> {
   if service.status is :probation | :accepted { return [] }
-  letters.filter(name => {
-    holders = @services.count(
-      (_, other) => other.status is :probation | :accepted and uses(other.model, name)
-    )
-    uses(service.model, name) and holders + (@bystanders.get(name) else 0) >= 250
-  })
+  letters.filter(name => uses(@whole_model(service), name) and @places_held(name) >= 250)
+}
+
+fn PlainReview.places_held(self, name: Name) -> Int {
+  holders = @services.count(
+    (_, other) => other.status is :probation | :accepted and uses(@whole_model(other), name)
+  )
+  holders + if @crowded.any(used => @leads_to(used, name)) { 249 } else { 0 }
 }
 
 pub fn PlainReview.is_ready(self, service: PlainService) -> Bool {
   not @is_short(service)
     and @unconfirmed(service).is_empty()
     and @full(service).is_empty()
-    and service.weak_points().all(name => service.rulings.get(name) is some((true, _)))
+    and @weak_points(service).all(name => service.rulings.get(name) is some((true, _)))
 }
 
 // The error code that a turn should get, if any.
@@ -81,6 +97,13 @@ pub fn PlainReview.refusal(self, turn: Turn) -> Text? {
   match turn.step {
     :wait_half_a_probation => none
     :confirm(component, _) => if turn.by != owner_of(component) { "not_owner" } else { none }
+    :list(component, needs) => {
+      if turn.by != owner_of(component) { return "not_owner" }
+      if needs.any(need => @leads_to(need, letters[component])) { return "cycle" }
+      var after = copy self
+      _ = after.apply(turn)
+      if letters.any(name => after.places_held(name) > 250) { "no_room" } else { none }
+    }
     :propose(_, _) => {
       service = try found
       if turn.by != service.developer { return "not_developer" }
@@ -98,7 +121,7 @@ fn PlainReview.review_refusal(self, service: PlainService, step: Step) -> Text? 
   match (step, service.status) {
     (:rule(component, _, revision), :in_review | :probation | :reopened) => {
       if revision != service.revision { return "revised" }
-      if service.weak_points().has(letters[component]) { none } else { "not_a_weak_point" }
+      if @weak_points(service).has(letters[component]) { none } else { "not_a_weak_point" }
     }
     (:begin(revision), :in_review | :reopened) => {
       if revision != service.revision { return "revised" }
@@ -121,6 +144,7 @@ pub fn PlainReview.apply(edit self, turn: Turn) -> List<Text> {
       @percents[component] = percent
       @confirmed.add(letters[component])
     }
+    :list(component, needs) => @needs[letters[component]] = needs
     :propose(model, promise) => {
       var service = PlainService { developer: turn.by, model, promise }
       if @services.get(turn.service) is some(earlier) {
@@ -143,7 +167,7 @@ pub fn PlainReview.apply(edit self, turn: Turn) -> List<Text> {
   }
 
   reopened = @services.filter_map((name, service) => {
-    if service.status is :accepted and @is_short(service) { some(name) } else { none }
+    if service.status is :accepted and not @is_ready(service) { some(name) } else { none }
   })
 
   for name in reopened { @decide(name, :reopened, turn.by) }
@@ -168,7 +192,7 @@ pub fn PlainReview.draw_turn(self, edit rng: random.Rng) -> Turn {
   }
 
   usual = match step {
-    :confirm(component, _) => owner_of(component)
+    :confirm(component, _) | :list(component, _) => owner_of(component)
     :propose(_, _) => found?.developer else Member.all[rng.below(3)]
     else => if found?.developer == :ann { Member.bo } else { Member.ann }
   }
@@ -177,7 +201,18 @@ pub fn PlainReview.draw_turn(self, edit rng: random.Rng) -> Turn {
 }
 
 fn PlainReview.next_step(self, edit rng: random.Rng, service: PlainService) -> Step {
-  if service.status is :accepted { return :confirm(rng.below(7), draw_percent(edit rng)) }
+  if service.status is :accepted {
+    reached = letters.filter(name => uses(@whole_model(service), name))
+    component = if rng.below(4) == 0 {
+      rng.below(7)
+    } else {
+      position_of(reached[rng.below(reached.size)])
+    }
+
+    if rng.below(2) == 0 { return draw_list(component, edit rng) }
+    return :confirm(component, draw_percent(edit rng))
+  }
+
   if service.status is :probation {
     return if service.halves_served < 1 + rng.below(2) { :wait_half_a_probation } else { :accept }
   }
@@ -190,7 +225,7 @@ fn PlainReview.next_step(self, edit rng: random.Rng, service: PlainService) -> S
     return @proposal(edit rng, service.model)
   }
 
-  for name in service.weak_points() {
+  for name in @weak_points(service) {
     if service.rulings.get(name) is not some((true, _)) {
       return :rule(position_of(name), rng.below(5) > 0, service.revision)
     }
@@ -201,26 +236,33 @@ fn PlainReview.next_step(self, edit rng: random.Rng, service: PlainService) -> S
 
 fn PlainReview.any_step(self, edit rng: random.Rng, revision: Int) -> Step {
   read_revision = revision - Int(rng.below(4) == 0)
-  match rng.below(8) {
+  match rng.below(9) {
     0 => :confirm(rng.below(7), draw_percent(edit rng))
     1 => :rule(rng.below(7), rng.below(2) == 0, read_revision)
     2 => :begin(read_revision)
     3 => :accept
     4 => :hand_back
     5 => :wait_half_a_probation
+    6 => draw_list(rng.below(7), edit rng)
     else => @proposal(edit rng, random_group(edit rng, 2))
   }
 }
 
 // The promise is often at the very edge of what the figures support.
 fn PlainReview.proposal(self, edit rng: random.Rng, model: Group) -> Step {
-  most = plain_availability(model, @percents)
+  most = plain_availability(written_out(model, @needs), @percents)
   :propose(model, [most, most, min(most + 1, 100_000_000), most * 9 / 10][rng.below(4)])
 }
 
 // A review in which these components are confirmed, and have just one place left.
 pub fn crowded_on(components: [Name]) -> PlainReview {
-  PlainReview { confirmed: Set.of(components), bystanders: Map.of(components, name => (name, 249)) }
+  PlainReview { confirmed: Set.of(components), crowded: copy components }
 }
 
 fn draw_percent(edit rng: random.Rng) -> Int { [0, 50, 90, 97, 99, 99, 100][rng.below(7)] }
+
+fn draw_list(component: Int, edit rng: random.Rng) -> Step {
+  var names = copy letters
+  rng.shuffle(edit names)
+  :list(component, copy names[..rng.below(3)])
+}

@@ -4,16 +4,17 @@ import ./percent { Places }
 import ./plain { letters, plain_availability, plain_sharing, uses }
 import ./plain_review { PlainReview, PlainService, Turn, crowded_on, owner_of }
 import ./scenes {
-  Cast, shop_in_review, begin_probation, engineer, give_back, log_in, probation_length, register,
-  reviewer, revise, rule_on, set_figure, submit, take_over, with_server,
+  Cast, shop_in_review, begin_probation, engineer, give_back, list_needs, log_in, probation_length,
+  register, reviewer, revise, rule_on, set_figure, submit, take_over, with_server,
 }
 
-const turns_in_a_run = 80
+const turns_in_a_run = 110
 
 fn send(client: TestClient, turn: Turn, plain: PlainReview) -> Reply {
   name = turn.service
   match turn.step {
     :confirm(component, percent) => set_figure(client, letters[component], Places(percent))
+    :list(component, needs) => list_needs(client, letters[component], needs.map(need => need[..]))
     :propose(model, promise) => if plain.services.has(name) {
       revise(client, name, Places.units(promise), json.encode_deep(model))
     } else {
@@ -41,6 +42,7 @@ fn names_at(reply: Reply, path: Str) -> List<Text> { list_at(reply, path, at => 
 
 // This reads the JSON by its documented names, and not through the server's own types.
 fn expect_report(reply: Reply, plain: PlainReview, service: PlainService) {
+  whole_model = plain.whole_model(service)
   expect reply.text_at("status") == service.status.name
   expect reply.text_at("developer") == service.developer.name
   expect reply.int_at("revision") == service.revision
@@ -48,14 +50,14 @@ fn expect_report(reply: Reply, plain: PlainReview, service: PlainService) {
   expect json.decode<Group>(reply.json_at("model")) == service.model
   expect reply.json_at("promise_percent") == "{Places.units(service.promise)}"
   expect reply.json_at("availability_percent")
-    == "{Places.units(plain_availability(service.model, plain.percents))}"
+    == "{Places.units(plain_availability(whole_model, plain.percents))}"
   expect list_at(reply, "components", at => reply.text_at("{at}.name"))
-    == letters.filter(name => uses(service.model, name))
+    == letters.filter(name => uses(whole_model, name))
   expect list_at(reply, "shared", at => {
     (Name(reply.text_at("{at}.component")), reply.text_at("{at}.group"))
-  }) == plain_sharing(service.model)
+  }) == plain_sharing(whole_model)
 
-  weak_points = service.weak_points()
+  weak_points = plain.weak_points(service)
   expect list_at(reply, "weak_points", at => weak_point_at(reply, at)) == weak_points.map(name => {
     (is_tolerated, by) = service.rulings.get(name) else return "{name}"
     "{name}: {verdict_for(is_tolerated)} by {by.name}"
@@ -63,12 +65,18 @@ fn expect_report(reply: Reply, plain: PlainReview, service: PlainService) {
 
   expect reply.json_at("is_ready") == "{plain.is_ready(service)}"
   expect reply.json_at("obstacles.shortfall") == "{plain.is_short(service)}"
+  expect reply.json_at("obstacles.too_large") == "false"
   expect names_at(reply, "obstacles.unconfirmed") == plain.unconfirmed(service)
   expect names_at(reply, "obstacles.needs_ruling")
     == weak_points.filter(name => not service.rulings.has(name))
   expect names_at(reply, "obstacles.must_fix")
     == weak_points.filter(name => service.rulings.get(name) is some((false, _)))
   shown = List.filled_by(reply.int_at("components.size"), i => reply.text_at("components.{i}.name"))
+  expect shown.filter(name => not uses(service.model, Name(name))).is_sorted()
+  for i, name in shown {
+    expect reply.json_at("components.{i}.needs") == json.encode(plain.needs.get(Name(name)) else [])
+  }
+
   full = plain.full(service)
   expect reply.json_at("obstacles.full") == json.encode(shown.filter(name => full.has(Name(name))))
 }
@@ -103,7 +111,7 @@ fn compare_drawn_turns(take clients: List<TestClient>, take plain: PlainReview, 
       expect reply.status() == if is_new { 201 } else { 200 }
       reopened = plain.apply(turn)
       match turn.step {
-        :confirm(_, _) => expect names_at(reply, "reopened") == reopened
+        :confirm(_, _) | :list(_, _) => expect names_at(reply, "reopened") == reopened
         :wait_half_a_probation => {}
         else =>
           expect_report(reply, plain, plain.services.get(turn.service) else panic("it's saved"))
@@ -146,36 +154,52 @@ test "they agree too when some components have one place left" (seed: u32) with 
   })
 }
 
-test "the drawn turns refuse a probation for lack of a place alone" {
-  var refusals = 0
-  for seed in 0..10 {
+test "the drawn turns refuse a probation, and a list of needs, for lack of a place alone" {
+  var refusals = Map<Text, Int>()
+  for seed in 0..30 {
     var rng = random.new(seed), plain = crowded_on(crowded)
     for _ in 0..turns_in_a_run {
       turn = plain.draw_turn(edit rng)
-      if plain.refusal(turn) is none {
+      if plain.refusal(turn) is some(code) {
+        if PlainReview { ..plain, crowded: [] }.refusal(turn) is none { refusals.increment(code) }
+      } else {
         _ = plain.apply(turn)
-      } else if PlainReview { ..plain, bystanders: Map() }.refusal(turn) is none {
-        refusals += 1
       }
     }
   }
 
-  expect refusals >= 10
+  expect (refusals.get("not_ready") else 0) >= 30 and (refusals.get("no_room") else 0) >= 3
 }
 
-test "the drawn turns reach every refusal, and reopen one service or both" {
+test "the drawn turns reach every refusal, and reopen one service or both in each way" {
   var seen = Set<Text>()
   for seed in 0..30 {
     var rng = random.new(seed), plain = PlainReview {}
     for _ in 0..turns_in_a_run {
       turn = plain.draw_turn(edit rng)
-      seen.add(plain.refusal(turn) else "{plain.apply(turn).size} reopened")
+      way = if turn.step is :list(_, _) { " by needs" } else { "" }
+      seen.add(plain.refusal(turn) else "{plain.apply(turn).size} reopened{way}")
     }
   }
 
   expect seen.keys().sorted() == [
-    "0 reopened", "1 reopened", "2 reopened", "forbidden", "not_a_weak_point", "not_developer",
-    "not_found", "not_owner", "not_ready", "own_service", "revised", "too_early", "wrong_status",
+    "0 reopened",
+    "0 reopened by needs",
+    "1 reopened",
+    "1 reopened by needs",
+    "2 reopened",
+    "2 reopened by needs",
+    "cycle",
+    "forbidden",
+    "not_a_weak_point",
+    "not_developer",
+    "not_found",
+    "not_owner",
+    "not_ready",
+    "own_service",
+    "revised",
+    "too_early",
+    "wrong_status",
   ]
 }
 
