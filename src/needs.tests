@@ -256,6 +256,20 @@ test "a new weak point reopens a service, unless a ruling that was kept tolerate
   })
 }
 
+test "a revision clears the rulings on its service's needs, and no other's" {
+  with_server(() => {
+    Team { ann, bob, rita } = team()
+    expect need(ann, "east", "db") == "[]" and need(ann, "west", "db") == "[]"
+    for name in ["shop", "shop2"] {
+      submit_shop(bob, name)
+      expect rule_on(rita, name, "db", "must_fix").json_at("obstacles.must_fix") == `["db"]`
+    }
+
+    expect revise(bob, "shop", 99.8, either_server).json_at("obstacles.needs_ruling") == `["db"]`
+    expect bob.get("/services/shop2").json_at("obstacles.must_fix") == `["db"]`
+  })
+}
+
 test "a lower figure on what a service only reaches can reopen it, even after a restart" {
   with_server(() => {
     Team { ann, bob, rita } = team()

@@ -9,7 +9,7 @@ import ./model { Group, Sharing, has_sharing, is_stopped_by }
 import ./name { Name }
 import ./percent { Percent }
 import ./person { Signature, SignatureView }
-import ./service { Obstacles, Service, Stage, Status, Verdict }
+import ./service { Obstacles, Ruling, Service, Stage, Status, Verdict }
 import ./state { State }
 
 pub data Summary is Json { name: Text, developer: Text, status: Stage, promise_percent: Percent }
@@ -83,9 +83,10 @@ fn report(name: Str, service: Service, state: State) -> Report {
         names.size,
       )
     })
-      and result.obstacles.are_of(service, state.components, state.services)
+      and result.obstacles.are_of(service, name, state)
       and result.is_ready
-        == (service.is_fit(state.components) and service.has_places(state.services))
+        == (service.is_fit(name, state.components, state.rulings_on_needs)
+          and service.has_places(state.services))
   }
 
   claim every failed: Name {
@@ -94,7 +95,7 @@ fn report(name: Str, service: Service, state: State) -> Report {
   }
 
   claim every point in result.weak_points {
-    ruling = service.rulings.get(point.component)
+    ruling = service.saved_ruling_on(point.component, name, state.rulings_on_needs)
     point.ruling?.verdict == ruling?.verdict and point.ruling?.by == ruling?.signed.by.name
   }
 
@@ -110,7 +111,7 @@ fn report(name: Str, service: Service, state: State) -> Report {
         and state.components.row(used)?.figure == result.components[i].availability_percent
     }
 
-  State { components, services } = state
+  State { components, rulings_on_needs, .. } = state
   design = service.design()
   Report {
     name,
@@ -121,9 +122,11 @@ fn report(name: Str, service: Service, state: State) -> Report {
     submitted: service.proposal.submitted.view(),
     promise_percent: service.proposal.promise,
     availability_percent: if service.fits() { design.availability(components) } else { none },
-    is_ready: service.is_ready(components, services),
-    obstacles: service.obstacles(components, services),
-    weak_points: design.weak_points().map(component => weak_point(service, component)),
+    is_ready: service.is_ready(name, state),
+    obstacles: service.obstacles(name, state),
+    weak_points: design.weak_points().map(
+      component => weak_point(component, service.ruling_on(component, name, rulings_on_needs))
+    ),
     shared: design.model.sharing(design.needs),
     components: design.names.map(used => {
       catalog.view(used, components.get(used) else panic("a model's components are registered"))
@@ -132,8 +135,8 @@ fn report(name: Str, service: Service, state: State) -> Report {
   }
 }
 
-fn weak_point(service: Service, component: Name) -> WeakPoint {
-  ruling = service.rulings.get(component).map(found => RulingView {
+fn weak_point(component: Name, saved: Ruling?) -> WeakPoint {
+  ruling = saved.map(found => RulingView {
     verdict: found.verdict,
     reason: found.reason,
     by: found.signed.by.name,

@@ -23,7 +23,7 @@ fn review(
   reviewer: Reviewer,
   request: Request,
   name: Name,
-  step: pure fn(edit Service, State, Signature) fails error.Error,
+  step: pure fn(edit Service, edit State, Signature) fails error.Error,
 ) -> Response {
   database.write(request, reviewer.caller, (state, tx) => {
     var service = state.service(name)
@@ -31,7 +31,7 @@ fn review(
       fail error.forbidden("nobody reviews their own service", code: "own_service")
     }
 
-    step(edit service, state, person.signature(tx))
+    step(edit service, edit state, person.signature(tx))
     state.services.put(name, service)
     report.respond(200, name, service, state)
   })
@@ -46,8 +46,8 @@ fn rule(
   component: Name,
   new: NewRuling,
 ) -> Response {
-  review(reviewer, request, name, (service, _, signed) => {
-    service.rule(new.revision, component, Ruling {
+  review(reviewer, request, name, (service, state, signed) => {
+    service.rule(name, edit state.rulings_on_needs, new.revision, component, Ruling {
       verdict: new.verdict,
       reason: new.reason,
       signed,
@@ -65,13 +65,13 @@ fn start_probation(
 ) -> Response {
   review(reviewer, request, name, (service, state, signed) => {
     length = settings.Given<Policy>.get().probation
-    service.start_probation(new.revision, state.components, state.services, signed, length)
+    service.start_probation(name, state, new.revision, signed, length)
   })
 }
 
 fn accept(reviewer: Reviewer, request: Request, name: Name) -> Response {
   review(reviewer, request, name, (service, state, signed) => {
-    service.accept(state.components, state.services, signed)
+    service.accept(name, state, signed)
   })
 }
 

@@ -10,6 +10,7 @@ import ./name { Name }
 import ./needs { Needs }
 import ./percent { Percent }
 import ./person { Person, Signature }
+import ./state { State }
 
 // What the developer asks reviewers to believe.
 pub data Proposal { submitted: Signature, promise: Percent, design: Design }
@@ -41,6 +42,10 @@ pub type Verdict = tolerated | must_fix
 pub Verdict is Json
 
 pub data Ruling { verdict: Verdict, reason: Reason, signed: Signature }
+
+// The rulings on components that a model doesn't name, by service and component. A service may
+// gather any number as needs come and go, and in its row they'd make a reopening too large to save.
+pub type RulingsOnNeeds = store.Table<(Text, Text), Ruling>
 
 // The operator sets this, so that no reviewer can shorten a probation.
 pub data Policy { probation: Duration }
@@ -88,7 +93,7 @@ pub data Service {
   proposal: Proposal,
   status: Status = :in_review,
   revision: Int = 1,
-  rulings: Map<Name, Ruling> = Map(),  // These are on the weak points of this revision.
+  rulings: Map<Name, Ruling> = Map(),  // These are on components that this revision names.
   added_by: Text? = none,  // The id of the member whose quota it uses. Older rows have none.
 
   // Any number of services may reach a component, so a change of needs only updates those that hold
@@ -205,6 +210,30 @@ pub fn Service.is_own(self, user_id: Str) -> Bool {
   @developer.id == user_id or @proposal.submitted.by.id == user_id
 }
 
+// `key` is the service's name, here and below.
+pub fn Service.ruling_on(self, component: Name, key: Text, on_needs: RulingsOnNeeds) -> Ruling? {
+  claim identical(result, @saved_ruling_on(component, key, on_needs))
+
+  if @proposal.design.names.has(component) {
+    @rulings.get(component)
+  } else {
+    on_needs.get((key, component))
+  }
+}
+
+pub spec fn Service.saved_ruling_on(
+  self,
+  component: Name,
+  key: Text,
+  on_needs: RulingsOnNeeds,
+) -> Ruling? {
+  if @proposal.design.names.has(component) {
+    @rulings.get(component)
+  } else {
+    on_needs.row((key, component))
+  }
+}
+
 pub fn Service.is_supported(self, catalog: Catalog) -> Bool {
   claim if @design().is_sound() { result == @design().sustains(@proposal.promise, catalog) }
 
@@ -222,13 +251,14 @@ pub data Obstacles is Json {
 }
 
 // Whether these are all of a service's obstacles, and nothing else.
-pub spec fn Obstacles.are_of(self, service: Service, catalog: Catalog, services: Services) -> Bool {
+pub spec fn Obstacles.are_of(self, service: Service, key: Text, state: State) -> Bool {
+  State { components: catalog, services, rulings_on_needs } = state
   design = service.design()
   @too_large == not service.fits()
     and @shortfall == not design.sustains(service.proposal.promise, catalog)
     and every name: Name {
       is_weak = is_stopped_by(design.model, design.needs, name)
-      verdict = service.rulings.get(name)?.verdict
+      verdict = service.saved_ruling_on(name, key, rulings_on_needs)?.verdict
       @unconfirmed.has(name)
           == (reaches(design.model, design.needs, name) and catalog.row(name)?.confirmed is none)
         and @needs_ruling.has(name) == (is_weak and verdict is none)
@@ -237,63 +267,79 @@ pub spec fn Obstacles.are_of(self, service: Service, catalog: Catalog, services:
     }
 }
 
-pub fn Service.obstacles(self, catalog: Catalog, services: Services) -> Obstacles {
-  claim if @design().is_sound() { result.are_of(self, catalog, services) }
+pub fn Service.obstacles(self, key: Text, state: State) -> Obstacles {
+  claim if @design().is_sound() { result.are_of(self, key, state) }
 
-  design = @design()
-  weak_points = design.weak_points()
+  State { components, services, rulings_on_needs } = state
+  weak_points = @design().weak_points()
   Obstacles {
-    shortfall: not @is_supported(catalog),
-    unconfirmed: design.names.filter(name => catalog.get(name)?.confirmed is none),
-    needs_ruling: weak_points.filter(name => not @rulings.has(name)),
-    must_fix: weak_points.filter(name => @rulings.get(name)?.verdict == :must_fix),
+    shortfall: not @is_supported(components),
+    unconfirmed: @design().names.filter(name => components.get(name)?.confirmed is none),
+    needs_ruling: weak_points.filter(name => @ruling_on(name, key, rulings_on_needs) is none),
+    must_fix: weak_points.filter(
+      name => @ruling_on(name, key, rulings_on_needs)?.verdict == :must_fix
+    ),
     full: @full_components(services),
     too_large: not @fits(),
   }
 }
 
 // What a service has to meet to be accepted, in terms of its model and what that reaches.
-pub spec fn Service.is_fit(self, catalog: Catalog) -> Bool {
+pub spec fn Service.is_fit(self, key: Text, catalog: Catalog, on_needs: RulingsOnNeeds) -> Bool {
   design = @design()
   @fits()
     and design.sustains(@proposal.promise, catalog)
     and every name: Name {
       if reaches(design.model, design.needs, name) { catalog.row(name)?.confirmed is not none }
     }
-    and every name: Name {
-      not is_stopped_by(design.model, design.needs, name)
-        or @rulings.get(name)?.verdict == :tolerated
-    }
+    and @has_tolerated_weak_points(key, on_needs)
 }
 
-pub fn Service.is_acceptable(self, catalog: Catalog) -> Bool {
-  claim if @design().is_sound() { result == @is_fit(catalog) }
+pub spec fn Service.has_tolerated_weak_points(self, key: Text, on_needs: RulingsOnNeeds) -> Bool {
+  every name: Name {
+    if is_stopped_by(@design().model, @design().needs, name) {
+      @saved_ruling_on(name, key, on_needs)?.verdict == :tolerated
+    }
+  }
+}
+
+pub fn Service.is_acceptable(self, key: Text, catalog: Catalog, on_needs: RulingsOnNeeds) -> Bool {
+  claim if @design().is_sound() { result == @is_fit(key, catalog, on_needs) }
   claim result
     == (@fits()
       and @is_supported(catalog)
       and every name in @design().names { catalog.row(name)?.confirmed is not none }
-      and every name: Name {
-        not is_stopped_by(@design().model, @design().needs, name)
-          or @rulings.get(name)?.verdict == :tolerated
-      })
+      and @has_tolerated_weak_points(key, on_needs))
 
   @fits()
     and @is_supported(catalog)
     and @design().names.all(name => catalog.get(name)?.confirmed is not none)
-    and @design().weak_points().all(name => @rulings.get(name)?.verdict == :tolerated)
+    and @design().weak_points().all(name => @ruling_on(name, key, on_needs)?.verdict == :tolerated)
 }
 
-pub fn Service.is_ready(self, catalog: Catalog, services: Services) -> Bool {
-  claim if @design().is_sound() { result == (@is_fit(catalog) and @has_places(services)) }
-  claim result == (@is_acceptable(catalog) and @has_places(services))
+pub fn Service.is_ready(self, key: Text, state: State) -> Bool {
+  claim if @design().is_sound() {
+    result
+      == (@is_fit(key, state.components, state.rulings_on_needs) and @has_places(state.services))
+  }
 
-  full = @full_components(services)
-  prove if not full.is_empty() { @lacks_place_on(full[0], services) }
-  @is_acceptable(catalog) and full.is_empty()
+  claim result
+    == (@is_acceptable(key, state.components, state.rulings_on_needs)
+      and @has_places(state.services))
+
+  full = @full_components(state.services)
+  prove if not full.is_empty() { @lacks_place_on(full[0], state.services) }
+  @is_acceptable(key, state.components, state.rulings_on_needs) and full.is_empty()
 }
 
 // A weak point that was tolerable under one promise may not be under another, so the rulings go.
-pub fn Service.revise(edit self, take proposal: Proposal, take reach: Reach) {
+pub fn Service.revise(
+  edit self,
+  key: Text,
+  edit on_needs: RulingsOnNeeds,
+  take proposal: Proposal,
+  take reach: Reach,
+) {
   claim succeeds == ((old @status) is not :probation(_) | :accepted(_))
   claim if succeeds { @proposal == old proposal and @revision > old @revision }
 
@@ -303,17 +349,29 @@ pub fn Service.revise(edit self, take proposal: Proposal, take reach: Reach) {
   @reach = reach
   @revision += 1
   @rulings.clear()
+  _ = on_needs.remove_range(:under(key))
 }
 
-pub fn Service.rule(edit self, revision: Int, component: Name, take ruling: Ruling) {
+pub fn Service.rule(
+  edit self,
+  key: Text,
+  edit on_needs: RulingsOnNeeds,
+  revision: Int,
+  component: Name,
+  take ruling: Ruling,
+) {
   claim succeeds
     == ((old @status) is :in_review | :probation(_) | :reopened(_)
       and revision == @revision
       and is_stopped_by(@design().model, @design().needs, component))
   claim if succeeds {
     every name: Name {
-      @rulings.get(name)
-        == if name == component { some(old ruling) } else { (old @rulings).get(name) }
+      @saved_ruling_on(name, key, on_needs)
+        == if name == component {
+          some(old ruling)
+        } else {
+          (old self).saved_ruling_on(name, key, old on_needs)
+        }
     }
   }
 
@@ -323,36 +381,40 @@ pub fn Service.rule(edit self, revision: Int, component: Name, take ruling: Ruli
     fail error.conflict("that isn't a single point of failure", code: "not_a_weak_point")
   }
 
-  @rulings[component] = ruling
+  if @proposal.design.names.has(component) {
+    @rulings[component] = ruling
+  } else {
+    on_needs.put((key, component), ruling)
+  }
 }
 
 pub fn Service.start_probation(
   edit self,
+  key: Text,
+  state: State,
   revision: Int,
-  catalog: Catalog,
-  services: Services,
   signed: Signature,
   length: Duration,
 ) {
   claim succeeds
     == ((old @status) is :in_review | :reopened(_)
       and revision == @revision
-      and (old self).is_ready(catalog, services))
+      and (old self).is_ready(key, state))
   claim if succeeds {
     @status is :probation(probation) and probation.ends == signed.at + length
   }
 
   @check_allowed(:start_probation)
   @check_revision(revision)
-  @check_ready(catalog, services)
+  @check_ready(key, state)
   @status = :probation(Probation { started: signed, ends: signed.at + length })
 }
 
-pub fn Service.accept(edit self, catalog: Catalog, services: Services, signed: Signature) {
+pub fn Service.accept(edit self, key: Text, state: State, signed: Signature) {
   claim succeeds
     == ((old @status) is :probation(probation)
       and signed.at >= probation.ends
-      and (old self).is_ready(catalog, services))
+      and (old self).is_ready(key, state))
   claim if succeeds { @status == :accepted(signed) }
 
   @check_allowed(:accept)
@@ -361,7 +423,7 @@ pub fn Service.accept(edit self, catalog: Catalog, services: Services, signed: S
   }
 
   // Figures and rulings may have changed since the probation began.
-  @check_ready(catalog, services)
+  @check_ready(key, state)
   @status = :accepted(signed)
 }
 
@@ -383,8 +445,8 @@ fn Service.check_allowed(self, action: Action) {
   }
 }
 
-fn Service.check_ready(self, catalog: Catalog, services: Services) {
-  if not @is_ready(catalog, services) {
+fn Service.check_ready(self, key: Text, state: State) {
+  if not @is_ready(key, state) {
     fail error.conflict("the service's report lists obstacles", code: "not_ready")
   }
 }

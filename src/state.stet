@@ -11,11 +11,17 @@ import ./needs { needs_itself }
 import ./percent { Percent }
 import ./person { Signature }
 import ./quota
-import ./service { Policy, Reopening, Service, Services, places_on_component, places_taken }
+import ./service {
+  Policy, Reopening, Ruling, RulingsOnNeeds, Service, Services, places_on_component, places_taken,
+}
 
 part proofs/state
 
-pub type State { pub components: Catalog = store.Table(), pub services: Services = store.Table() }
+pub type State {
+  pub components: Catalog = store.Table(),
+  pub services: Services = store.Table(),
+  pub rulings_on_needs: RulingsOnNeeds = store.Table(),
+}
 
 pub State is store.Tables
 
@@ -37,7 +43,7 @@ spec fn State.has_sound_designs(self) -> Bool {
 spec fn State.has_only_fit_acceptances(self) -> Bool {
   every key: Text {
     if @services.row(key) is some(service) and service.status is :accepted(_) {
-      service.is_fit(@components)
+      service.is_fit(key, @components, @rulings_on_needs)
     }
   }
 }
@@ -191,7 +197,7 @@ pub fn State.list_needs(edit self, name: Name, needed: NeedList, signed: Signatu
 // about a second. This is about a third of that, and is more than any two services can take.
 const max_steps = 2_500_000
 
-// Saving a service writes all of its rulings again.
+// Saving a service writes the rulings in its row again.
 const steps_for_a_ruling = 300
 
 // Brings these services up to date with today's needs, and reopens each acceptance that's left with
@@ -207,7 +213,8 @@ fn State.recalculate(edit self, holders: [Text], reopening: Reopening) -> List<T
     steps += steps_for_a_ruling * service.rulings.size
     if service.reach is :with_needs(design) { steps += design.steps() }
     if steps > max_steps { fail no_room(key, "is one too many to recalculate at once") }
-    if service.status is :accepted(_) and not service.is_acceptable(@components) {
+    if service.status is :accepted(_)
+        and not service.is_acceptable(key, @components, @rulings_on_needs) {
       service.status = :reopened(reopening)
       reopened.push(key)
     }
@@ -241,7 +248,7 @@ pub State is saved_state.Stored {
   // Each pass over the changed services adds about 4% to the largest reopening.
   fn rules(before: State, after: State, edit tx: Tx) {
     // A new table won't compile until it's listed here.
-    State { components, services } = after
+    State { components, services, rulings_on_needs } = after
     author = Author { id: tx.user_id, name: tx.members.get(tx.user_id)?.name, time: tx.now }
 
     components_stay = components.all_changes(before.components, (_, _, now) => now is not none)
@@ -289,7 +296,10 @@ pub State is saved_state.Stored {
 
     only_developers = services.all_changes(
       before.services,
-      (_, was, now) => respects_developer(was, now, tx.user_id),
+      (key, was, now) => respects_developer(was, now, tx.user_id)
+        and (was is none
+          or was?.revision == now?.revision
+          or rulings_on_needs.count_under(key) == 0),
     )
     kept_only_developers = tx.keeps_rule(
       "only its developer revises a service, and that clears its rulings",
@@ -316,12 +326,27 @@ pub State is saved_state.Stored {
     kept_independent = tx.keeps_rule("nobody reviews their own service", independent)
     proved require kept_independent
 
-    tx.guard_rule("only a reviewer reviews", has_no_review or tx.role >= access.reviewer_rank)
+    ruled_fairly = rulings_on_needs.all_changes(
+      before.rulings_on_needs,
+      ((key, _), _, now) => is_fair_ruling(
+        now,
+        before.services.get(key),
+        services.get(key),
+        author,
+      ),
+    )
+    kept_ruled_fairly =
+      tx.keeps_rule("a ruling on a need is made and kept like any other", ruled_fairly)
+    proved require kept_ruled_fairly
+
+    needs_no_reviewer = has_no_review
+      and rulings_on_needs.all_changes(before.rulings_on_needs, (_, _, now) => now is none)
+    tx.guard_rule("only a reviewer reviews", needs_no_reviewer or tx.role >= access.reviewer_rank)
 
     length = settings.Given<Policy>.get().probation
     begun_fairly = services.all_changes(
       before.services,
-      (_, was, now) => is_fair_if_begun(was, now, after, tx.now + length),
+      (key, was, now) => is_fair_if_begun(key, was, now, after, tx.now + length),
     )
     kept_begun_fairly =
       tx.keeps_rule("a probation begins with no obstacles, and has the set length", begun_fairly)
@@ -335,8 +360,10 @@ pub State is saved_state.Stored {
     )
     proved require kept_after_probation
 
-    only_ready =
-      services.all_changes(before.services, (_, was, now) => is_ready_if_accepted(was, now, after))
+    only_ready = services.all_changes(
+      before.services,
+      (key, was, now) => is_ready_if_accepted(key, was, now, after),
+    )
     kept_only_ready = tx.keeps_rule("a service is accepted only if it's ready", only_ready)
     proved require kept_only_ready
 
@@ -367,7 +394,7 @@ pub State is saved_state.Stored {
 
     with_cause = services.all_changes(
       before.services,
-      (_, was, now) => has_cause_if_reopened(was, now, components),
+      (key, was, now) => has_cause_if_reopened(key, was, now, after),
     )
     kept_with_cause = tx.keeps_rule("only an unsupported acceptance is reopened", with_cause)
     proved require kept_with_cause
@@ -423,7 +450,7 @@ pub State is saved_state.Stored {
       // No rule may refuse an owner's figure, or services would stay accepted on the old one. So
       // this lists each rule that isn't proved for every change.
       proved require if confirms_a_figure(before.components, components) {
-        same_owners and same_developers and has_no_review and within_limit
+        same_owners and same_developers and needs_no_reviewer and within_limit
       }
     }
   }
@@ -479,7 +506,21 @@ fn is_independent(service: Service, reviewer_id: Str) -> Bool {
   reviewer_id != service.developer.id and reviewer_id != service.proposal.submitted.by.id
 }
 
-fn is_fair_if_begun(before: Service?, after: Service?, state: State, ends: Moment) -> Bool {
+// Whether a service's ruling may be replaced by this one, or removed if that's none.
+fn is_fair_ruling(ruling: Ruling?, before: Service?, after: Service?, author: Author) -> Bool {
+  (some(was), some(now)) = (before, after) else return false
+  if was.status is :accepted(_) { return false }
+  made = ruling else return now.revision != was.revision
+  is_independent(was, author.id) and author.gave(made.signed)
+}
+
+fn is_fair_if_begun(
+  key: Text,
+  before: Service?,
+  after: Service?,
+  state: State,
+  ends: Moment,
+) -> Bool {
   now = after else return true
   if before?.status is some(:probation(_)) { return true }
   :probation(probation) = now.status else return true
@@ -487,7 +528,7 @@ fn is_fair_if_begun(before: Service?, after: Service?, state: State, ends: Momen
   // It holds its places by now, so `is_ready` can't say whether they were free.
   has_room =
     now.design().names.all(name => places_taken(state.services, name) <= places_on_component)
-  probation.ends == ends and now.is_ready(state.components, state.services) and has_room
+  probation.ends == ends and now.is_ready(key, state) and has_room
 }
 
 // This doesn't call `lacks_a_new_place`, as the route does, so that one slip can't change both.
@@ -513,11 +554,11 @@ fn respects_probation(before: Service?, after: Service?, time: Moment) -> Bool {
   }
 }
 
-fn is_ready_if_accepted(before: Service?, after: Service?, state: State) -> Bool {
+fn is_ready_if_accepted(key: Text, before: Service?, after: Service?, state: State) -> Bool {
   now = after else return true
   now.status is not :accepted(_)
     or (before?.status == now.status and before?.reach == now.reach)
-    or now.is_ready(state.components, state.services)
+    or now.is_ready(key, state)
 }
 
 fn State.supports_acceptances_on(self, component: Text) -> Bool {
@@ -529,14 +570,14 @@ fn State.supports_acceptances_on(self, component: Text) -> Bool {
     .all(service => service.is_supported(@components))
 }
 
-fn has_cause_if_reopened(before: Service?, after: Service?, components: Catalog) -> Bool {
+fn has_cause_if_reopened(key: Text, before: Service?, after: Service?, state: State) -> Bool {
   (some(was), some(now)) = (before, after) else return true
   if now.status is not :reopened(_) or now.status == was.status { return true }
   was.status is :accepted(_)
     and if now.reach == was.reach {
-      not was.is_supported(components)
+      not was.is_supported(state.components)
     } else {
-      not now.is_acceptable(components)
+      not now.is_acceptable(key, state.components, state.rulings_on_needs)
     }
 }
 

@@ -138,13 +138,17 @@ fn broken_by_shop(
   broken_rule(before, by, role, state => { expect state.services.update("shop", change) })
 }
 
+// This leaves out the rulings on needs, which aren't in the service's row.
+fn revise(edit service: Service, proposal: Proposal) {
+  var none_kept = RulingsOnNeeds()
+  service.revise("shop", edit none_kept, proposal, :as_written)
+}
+
 test "only its developer revises a service, and that clears its rulings" {
   rule = "only its developer revises a service, and that clears its rulings"
   proposal = service_on("db", 99.5).proposal
-  expect broken_by_shop(with_shop(), dev, :engineer, shop => shop.revise(proposal, :as_written))
-    is none
-  expect broken_by_shop(with_shop(), rita, :admin, shop => shop.revise(proposal, :as_written))
-    == rule
+  expect broken_by_shop(with_shop(), dev, :engineer, shop => revise(edit shop, proposal)) is none
+  expect broken_by_shop(with_shop(), rita, :admin, shop => revise(edit shop, proposal)) == rule
   expect broken_by_shop(with_shop(), dev, :engineer, shop => shop.proposal = proposal) == rule
 }
 
@@ -294,7 +298,7 @@ fn broken_by_gaining_power(
     confirmed: signed(olga),
   })
 
-  expect before.services.update("shop", shop => shop.rulings["power"] = tolerated)
+  before.rulings_on_needs.put(("shop", "power"), tolerated)
   broken_rule(before, olga, :engineer, state => {
     expect state.components.update("db", db => {
       db.needs = ["power"]
@@ -327,6 +331,38 @@ test "a service that holds places still fits, and gains only free ones" {
   expect broken_by_gaining_power(before, 99.9, _ => {}) is none
   before.services.insert("another", holder)
   expect broken_by_gaining_power(before, 99.9, _ => {}) == rule
+}
+
+fn broken_by_ruling_on_a_need(
+  before: State,
+  by: Person,
+  role: access.Role,
+  signer: Person,
+) -> Text? {
+  broken_rule(before, by, role, state => {
+    state.rulings_on_needs.put(("shop", "power"), Ruling { ..tolerated, signed: signed(signer) })
+  })
+}
+
+test "a ruling on a need is made and kept like any other" {
+  rule = "a ruling on a need is made and kept like any other"
+  expect broken_by_ruling_on_a_need(with_shop(), rita, :reviewer, rita) is none
+  expect broken_by_ruling_on_a_need(with_shop(), olga, :engineer, olga) == "only a reviewer reviews"
+  expect broken_by_ruling_on_a_need(with_shop(), dev, :reviewer, dev) == rule
+  expect broken_by_ruling_on_a_need(with_shop(), rita, :reviewer, olga) == rule
+  expect broken_by_ruling_on_a_need(with_database(), rita, :reviewer, rita) == rule
+  expect broken_by_ruling_on_a_need(with_shop_in(:accepted(signed(rita))), rita, :reviewer, rita)
+    == rule
+
+  var before = with_shop()
+  before.rulings_on_needs.put(("shop", "power"), tolerated)
+  expect broken_rule(before, rita, :reviewer, state => state.rulings_on_needs.clear()) == rule
+  expect broken_by_shop(
+    before,
+    dev,
+    :engineer,
+    shop => revise(edit shop, service_on("db", 99).proposal),
+  ) == "only its developer revises a service, and that clears its rulings"
 }
 
 test "a developer can't start a probation along with a revision" {
@@ -373,7 +409,7 @@ test "a figure, a reopening and a proposal are signed in the same way" {
     submitted: Signature { ..earlier, by: dev },
   }
 
-  expect broken_by_shop(with_shop(), dev, :engineer, shop => shop.revise(proposal, :as_written))
+  expect broken_by_shop(with_shop(), dev, :engineer, shop => revise(edit shop, proposal))
     == signature_rule
 }
 

@@ -22,7 +22,8 @@ spec fn keeps_confirmations(before: Catalog, after: Catalog) -> Bool {
 spec fn has_weighed_acceptances(before: State, after: State) -> Bool {
   every key: Text {
     if after.services.row(key) is some(now) and now.status is :accepted(_) {
-      (now.is_fit(after.components) or is_same_acceptance(before.services.row(key), now))
+      (now.is_fit(key, after.components, after.rulings_on_needs)
+          or is_same_acceptance(before.services.row(key), now))
         and (now.design().sustains(now.proposal.promise, after.components)
           or has_same_figures(now, before.components, after.components))
     }
@@ -40,7 +41,7 @@ proof fn acceptances_stay_fit(before: State, after: State) {
 
   prove every key: Text {
     if before.is_valid() and after.services.row(key) is some(now) and now.status is :accepted(_) {
-      now.is_fit(after.components)
+      now.is_fit(key, after.components, after.rulings_on_needs)
     }
   } by {
     if after.services.row(key) is some(now)
