@@ -6,7 +6,7 @@ import ./component { Catalog }
 import ./diagram { Diagram, Figures, chance, rounds_to }
 import ./model { Group, depends_on, reaches, works }
 import ./name { Name }
-import ./needs { Needs, are_distinct }
+import ./needs { Needs, are_distinct, listed_needs, only_needs_below_count }
 import ./percent { Percent, whole }
 
 part proofs/design
@@ -56,18 +56,19 @@ pub fn Design.steps(self) -> Int {
 }
 
 pub spec fn Design.is_current(self, catalog: Catalog) -> Bool {
+  are_current(@needs, @model, catalog)
+}
+
+// Whether `needs` say what the catalog does about each component that the model names.
+pub spec fn are_current(needs: Needs, model: Group, catalog: Catalog) -> Bool {
   every name: Name {
-    if depends_on(@model, name) { @needs.is_current_for(name, catalog) }
+    if depends_on(model, name) { needs.is_current_for(name, catalog) }
   }
 }
 
 // What the model's components rely on today. Fails if that's plainly too much to fit.
 pub fn Design.current_needs(self, catalog: Catalog) -> Needs {
-  claim if succeeds {
-    every name: Name {
-      if depends_on(@model, name) { result.is_current_for(name, catalog) }
-    }
-  }
+  claim if succeeds { are_current(result, @model, catalog) }
 
   Needs.read(@model.names(), catalog, max_components) else fail too_many_components()
 }
@@ -77,7 +78,7 @@ pub fn Design.weak_points(self) -> List<Name> { @model.weak_points(@needs) }
 // Carries the proof that a new design is sound into the change that saves it. A Design can't have
 // this claim itself, since the store would have to test it on each row that it reads.
 pub type SoundDesign { inner: Design }
-  claim @inner.is_sound()
+  claim @inner.is_sound() and @inner.needs.is_empty()
 
 pub fn SoundDesign.new(take model: Group) -> SoundDesign {
   claim if succeeds { result.inner.model == old model }
@@ -86,7 +87,7 @@ pub fn SoundDesign.new(take model: Group) -> SoundDesign {
 }
 
 pub fn SoundDesign.design(self) -> read Design {
-  claim result.is_sound()
+  claim result.is_sound() and result.needs.is_empty()
 
   @inner
 }

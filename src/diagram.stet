@@ -6,7 +6,7 @@
 // depend on the figures, and weighing it takes one step for each fork.
 import big { Integer }
 import server/store
-import ./model { Group, works }
+import ./model { Group, same_outage_same_result, works }
 import ./name { Name }
 import ./needs { Needs }
 import ./order
@@ -157,6 +157,7 @@ fn compile_cases(
   room: Int,
   edit forks_tried: Int,
 ) -> Diagram? {
+  require names.size + needs.reliances.size <= 1 << 48  // The proof covers no longer lists.
   claim if result is some(diagram) { decides(diagram.ends, diagram.layers, rests, needs, names) }
   decreases names.size
 

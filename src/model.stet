@@ -4,6 +4,8 @@ import json { Json }
 import ./name { Name }
 import ./needs { Needs, are_distinct }
 
+part proofs/model
+
 // A group works while `at_least` of its components and groups do. Without that, it needs them all.
 pub data Group is Json {
   at_least: Int? = none,
@@ -63,13 +65,21 @@ pub spec fn depends_on(group: Group, name: Name) -> Bool {
 
 // Whether a group names a component, or one that relies on it.
 pub spec fn reaches(group: Group, needs: Needs, other: Name) -> Bool {
-  any name: Name { depends_on(group, name) and needs.ties(name, other) }
+  group.components.count(name => needs.ties(name, other)) > 0
+    or group.groups.count(inner => reaches(inner, needs, other)) > 0
 }
 
 // The components that the model names, and then the rest that it reaches, in order of name.
 pub fn Group.reach(self, needs: Needs) -> List<Name> {
   claim every name: Name { result.has(name) == reaches(self, needs, name) }
   claim are_distinct(result)
+
+  prove every other: Name {
+    reaches(self, needs, other)
+      == any name: Name { depends_on(self, name) and needs.ties(name, other) }
+  } by {
+    reaches_by_a_name(self, needs, other)
+  }
 
   needs.reach(@names())
 }
@@ -90,6 +100,14 @@ fn Group.survives(self, stopped: [Name]) -> Bool {
   working >= @needed()
 }
 
+fn Group.has_weak_point(self, needs: Needs, failed: Name) -> Bool {
+  claim result == is_stopped_by(self, needs, failed)
+
+  stopped = needs.stopped_by(failed)
+  proof same_outage_same_result(self, stopped, needs.stopped([failed]))
+  not @survives(stopped)
+}
+
 // The single points of failure.
 pub fn Group.weak_points(self, needs: Needs) -> List<Name> {
   claim every name: Name { result.has(name) == is_stopped_by(self, needs, name) }
@@ -100,17 +118,7 @@ pub fn Group.weak_points(self, needs: Needs) -> List<Name> {
     survives_others(self, needs, name)
   }
 
-  @reach(needs).filter(name => not @survives(needs.stopped_by(name)))
-}
-
-proof fn survives_others(group: Group, needs: Needs, name: Name) {
-  claim reaches(group, needs, name) or not is_stopped_by(group, needs, name)
-
-  prove every inner in group.groups {
-    reaches(inner, needs, name) or not is_stopped_by(inner, needs, name)
-  } by {
-    survives_others(inner, needs, name)
-  }
+  @reach(needs).filter(name => @has_weak_point(needs, name))
 }
 
 // A component that several members of one group reach, though they're meant to back each other up.
@@ -219,16 +227,4 @@ fn Group.shared_by_backups(self, needs: Needs) -> List<Name> {
   }
 
   @reach(needs).filter(name => used.count(each => each == name) > 1)
-}
-
-proof fn failure_has_cause(group: Group, needs: Needs, name: Name) {
-  claim not defeats_a_backup(group, needs, name)
-    or backups_share(group, needs, name)
-    or any inner in group.groups { defeats_a_backup(inner, needs, name) }
-
-  prove every inner in group.groups {
-    reaches(inner, needs, name) or not is_stopped_by(inner, needs, name)
-  } by {
-    survives_others(inner, needs, name)
-  }
 }

@@ -81,7 +81,8 @@ fn revise(engineer: Engineer, request: Request, name: Name, new: NewProposal) ->
 
     check_registered(design.names, state.components, "model")
     proposal = Proposal { submitted: person.signature(tx), promise: new.promise_percent, design }
-    service.revise(name, edit state.rulings_on_needs, proposal, reach)
+    service.revise(proposal, reach)
+    _ = state.rulings_on_needs.remove_range(:under(name))
     state.services.put(name, service)
     report.respond(200, name, service, state)
   })

@@ -18,12 +18,13 @@ pub fn add_routes(edit router: http.Router<Text>) {
   router.write("POST /services/:name/handback", hand_back)
 }
 
-// Takes one step of a service's review, and responds with its report.
+// Takes one step of a service's review, and responds with its report. The step is given the
+// service's name, since a proof wouldn't know that one which it captured is the same.
 fn review(
   reviewer: Reviewer,
   request: Request,
   name: Name,
-  step: pure fn(edit Service, edit State, Signature) fails error.Error,
+  step: pure fn(edit Service, Text, edit State, Signature) fails error.Error,
 ) -> Response {
   database.write(request, reviewer.caller, (state, tx) => {
     var service = state.service(name)
@@ -31,7 +32,7 @@ fn review(
       fail error.forbidden("nobody reviews their own service", code: "own_service")
     }
 
-    step(edit service, edit state, person.signature(tx))
+    step(edit service, name, edit state, person.signature(tx))
     state.services.put(name, service)
     report.respond(200, name, service, state)
   })
@@ -46,8 +47,8 @@ fn rule(
   component: Name,
   new: NewRuling,
 ) -> Response {
-  review(reviewer, request, name, (service, state, signed) => {
-    service.rule(name, edit state.rulings_on_needs, new.revision, component, Ruling {
+  review(reviewer, request, name, (service, key, state, signed) => {
+    service.rule(key, edit state.rulings_on_needs, new.revision, component, Ruling {
       verdict: new.verdict,
       reason: new.reason,
       signed,
@@ -63,22 +64,22 @@ fn start_probation(
   name: Name,
   new: NewProbation,
 ) -> Response {
-  review(reviewer, request, name, (service, state, signed) => {
+  review(reviewer, request, name, (service, key, state, signed) => {
     length = settings.Given<Policy>.get().probation
-    service.start_probation(name, state, new.revision, signed, length)
+    service.start_probation(key, state, new.revision, signed, length)
   })
 }
 
 fn accept(reviewer: Reviewer, request: Request, name: Name) -> Response {
-  review(reviewer, request, name, (service, state, signed) => {
-    service.accept(name, state, signed)
+  review(reviewer, request, name, (service, key, state, signed) => {
+    service.accept(key, state, signed)
   })
 }
 
 data NewHandback is Json { reason: NewReason }
 
 fn hand_back(reviewer: Reviewer, request: Request, name: Name, new: NewHandback) -> Response {
-  review(reviewer, request, name, (service, _, signed) => {
+  review(reviewer, request, name, (service, _, _, signed) => {
     service.hand_back(Handback { reason: new.reason, signed })
   })
 }

@@ -5,7 +5,7 @@ import unicode
 import server/store
 import ./component { Catalog }
 import ./design { Design }
-import ./model { is_stopped_by, reaches }
+import ./model { Group, is_stopped_by, reaches }
 import ./name { Name }
 import ./needs { Needs }
 import ./percent { Percent }
@@ -19,8 +19,18 @@ pub data Proposal { submitted: Signature, promise: Percent, design: Design }
 // a change copies each row several times, and this keeps the largest reopening a third faster.
 pub type Reach = as_written | with_needs(Frozen<Design>) | too_large
 
+pub spec fn Reach.is_of(self, model: Group, needs: Needs) -> Bool {
+  match self {
+    :as_written => needs.is_empty()
+    :with_needs(design) => design.is_sound() and design.model == model and design.needs == needs
+    :too_large => false
+  }
+}
+
 // Fails if the model doesn't fit with these needs.
 pub fn Reach.new(written: Design, take needs: Needs) -> Reach {
+  claim if succeeds { result.is_of(written.model, old needs) }
+
   if needs.is_empty() { :as_written } else { :with_needs(Frozen.of(Design(written.model, needs))) }
 }
 
@@ -111,12 +121,24 @@ pub fn Service.design(self) -> read Design {
 
 pub fn Service.fits(self) -> Bool { @reach is not :too_large }
 
+// Whether its diagrams are those of its model, as it's written and with the needs that it has
+// saved.
+pub spec fn Service.is_sound(self) -> Bool {
+  @proposal.design.is_sound()
+    and @proposal.design.needs.is_empty()
+    and @design().is_sound()
+    and @design().model == @proposal.design.model
+}
+
 // Whether the service fits, and its design has all of today's needs and no others.
 pub spec fn Service.is_current(self, catalog: Catalog) -> Bool {
   @fits() and @design().is_current(catalog)
 }
 
 pub fn Service.follow_needs(edit self, catalog: Catalog) {
+  claim identical(self, Service { ..old self, reach: @reach })
+  claim if (old self).is_sound() { @is_sound() and (not @fits() or @is_current(catalog)) }
+
   {
     needs = @proposal.design.current_needs(catalog)
     if not @fits() or needs != @design().needs { @reach = Reach(@proposal.design, needs) }
@@ -324,7 +346,10 @@ pub fn Service.is_ready(self, key: Text, state: State) -> Bool {
   }
 
   claim result
-    == (@is_acceptable(key, state.components, state.rulings_on_needs)
+    == (@fits()
+      and @is_supported(state.components)
+      and every name in @design().names { state.components.row(name)?.confirmed is not none }
+      and @has_tolerated_weak_points(key, state.rulings_on_needs)
       and @has_places(state.services))
 
   full = @full_components(state.services)
@@ -333,13 +358,7 @@ pub fn Service.is_ready(self, key: Text, state: State) -> Bool {
 }
 
 // A weak point that was tolerable under one promise may not be under another, so the rulings go.
-pub fn Service.revise(
-  edit self,
-  key: Text,
-  edit on_needs: RulingsOnNeeds,
-  take proposal: Proposal,
-  take reach: Reach,
-) {
+pub fn Service.revise(edit self, take proposal: Proposal, take reach: Reach) {
   claim succeeds == ((old @status) is not :probation(_) | :accepted(_))
   claim if succeeds { @proposal == old proposal and @revision > old @revision }
 
@@ -349,7 +368,6 @@ pub fn Service.revise(
   @reach = reach
   @revision += 1
   @rulings.clear()
-  _ = on_needs.remove_range(:under(key))
 }
 
 pub fn Service.rule(
@@ -374,6 +392,12 @@ pub fn Service.rule(
         }
     }
   }
+
+  // Nothing else changes.
+  claim identical(self, Service { ..old self, rulings: @rulings })
+  claim on_needs.differs_only_at(old on_needs, (key, component))
+  claim identical(on_needs, old on_needs) or on_needs.row((key, component)) == old ruling
+  claim every name, saved in @rulings { saved == old ruling or (old @rulings).get(name) == saved }
 
   @check_allowed(:rule)
   @check_revision(revision)

@@ -7,7 +7,7 @@ import ./access
 import ./component { Catalog, Component, NeedList, check_registered }
 import ./design
 import ./name { Name }
-import ./needs { needs_itself }
+import ./needs { has_no_cycle, listed_needs, needs_itself }
 import ./percent { Percent }
 import ./person { Signature }
 import ./quota
@@ -28,14 +28,27 @@ pub State is store.Tables
 pub const database = saved_state.Database<State>.new()
 
 // What's true of the data at every moment. `State.rules` proves that each change keeps it so.
-pub spec fn State.is_valid(self) -> Bool { @has_sound_designs() and @has_only_fit_acceptances() }
+pub spec fn State.is_valid(self) -> Bool {
+  has_no_cycle(@components)
+    and @has_sound_designs()
+    and @has_current_holders()
+    and @has_only_fit_acceptances()
+}
 
 // The claims about a design's availability and components rest on this.
 spec fn State.has_sound_designs(self) -> Bool {
   every key: Text {
     if @services.row(key) is some(service) {
-      service.proposal.design.is_sound()
+      service.is_sound()
         and every name in service.proposal.design.names { @components.row(name) is not none }
+    }
+  }
+}
+
+spec fn State.has_current_holders(self) -> Bool {
+  every key: Text {
+    if @services.row(key) is some(service) and service.holds_places() {
+      service.is_current(@components)
     }
   }
 }
@@ -52,8 +65,18 @@ pub proof fn new_state_is_valid() { claim State {}.is_valid() }
 
 // A service as it stands with today's needs. Fails with 404 if there's none of that name.
 pub fn State.service(self, key: Text) -> Service {
+  claim succeeds == (@services.row(key) is not none)
+  claim if succeeds and @services.row(key) is some(saved) {
+    identical(result, Service { ..saved, reach: result.reach })
+      and (not saved.holds_places() or identical(result, saved))
+  }
+
+  claim if succeeds and @is_valid() {
+    result.is_sound() and (not result.fits() or result.is_current(@components))
+  }
+
   var service = error.found(@services.get(key))
-  service.follow_needs(@components)
+  if not service.holds_places() { service.follow_needs(@components) }
   service
 }
 
@@ -162,9 +185,50 @@ pub fn State.confirm_figure(
   reopened
 }
 
+// Whether a service has at most had its reach updated, and been reopened if `is_reopened` says so.
+pub spec fn follows_needs(
+  before: Service?,
+  after: Service?,
+  is_reopened: Bool,
+  why: Reopening,
+) -> Bool {
+  (some(was), some(now)) =
+    (before, after) else return before is none and after is none and not is_reopened
+  identical(now, Service { ..was, reach: now.reach, status: now.status })
+    and (now.reach == was.reach or (was.holds_places() and now.fits()))
+    and if is_reopened {
+      was.status is :accepted(_) and now.status == :reopened(why) and now.reach != was.reach
+    } else {
+      now.status == was.status
+    }
+}
+
 // Saves what an owner says that their component needs. Returns the names of the services that this
 // reopens. A failure may leave edits behind, so the caller has to discard them, as the store does.
 pub fn State.list_needs(edit self, name: Name, needed: NeedList, signed: Signature) -> List<Text> {
+  claim if succeeds {
+    @components.differs_only_at(old @components, name)
+      and (old @components).row(name) is some(was)
+      and @components.row(name) == Component { ..was, needs: needed, needs_listed: signed }
+  }
+
+  // The result names exactly the services that were reopened, and each of those has an obstacle.
+  claim if succeeds {
+    every key: Text {
+      follows_needs((old @services).row(key), @services.row(key), result.has(key), Reopening {
+        component: name,
+        figure: none,
+        signed,
+      })
+    }
+  }
+
+  claim if succeeds and (old self).is_valid() {
+    every key in result {
+      @services.row(key) is some(now) and not now.is_fit(key, @components, @rulings_on_needs)
+    }
+  }
+
   var component = error.found(@components.get(name))
   if component.owner.id != signed.by.id {
     fail error.forbidden("only a component's owner lists its needs", code: "not_owner")
@@ -203,13 +267,41 @@ const steps_for_a_ruling = 300
 // Brings these services up to date with today's needs, and reopens each acceptance that's left with
 // an obstacle. Returns the names of those.
 fn State.recalculate(edit self, holders: [Text], reopening: Reopening) -> List<Text> {
+  proved require every i, key in holders { not holders[..i].has(key) }
+  proved require every key in holders {
+    @services.row(key) is some(service) and service.holds_places()
+  }
+
+  claim if succeeds { @has_recalculated(holders, old @services, result, reopening) }
+  claim if succeeds {
+    every key: Text {
+      if (old @services).row(key) is some(was)
+          and @services.row(key) is some(now)
+          and was.status is :accepted(_)
+          and now.reach != was.reach {
+        result.has(key) != now.is_acceptable(key, @components, @rulings_on_needs)
+      }
+    }
+  }
+
   var reopened = List<Text>(), steps = 0
-  for key in holders {
+  for done, key in holders {
+    invariant @has_recalculated(holders[..done], old @services, reopened, reopening)
+    invariant every other: Text {
+      if (old @services).row(other) is some(was)
+          and @services.row(other) is some(now)
+          and was.status is :accepted(_)
+          and now.reach != was.reach {
+        reopened.has(other) != now.is_acceptable(other, @components, @rulings_on_needs)
+      }
+    }
+
+    prove identical(@services.row(key), (old @services).row(key))
     var service = @services.get(key) else panic("an index lists only rows that exist")
-    earlier = copy service.design().needs
+    earlier = copy service.reach
     service.follow_needs(@components)
     if not service.fits() { fail no_room(key, "would be too large to calculate") }
-    if service.design().needs == earlier { continue }
+    if service.reach == earlier { continue }
     steps += steps_for_a_ruling * service.rulings.size
     if service.reach is :with_needs(design) { steps += design.steps() }
     if steps > max_steps { fail no_room(key, "is one too many to recalculate at once") }
@@ -444,6 +536,10 @@ pub State is saved_state.Stored {
     // tests that break a rule on purpose skip them.
     if not tx.skips_proof {
       proved require if before.is_valid() { after.has_sound_designs() }
+      proof needs.stays_free_of_cycles(before.components, components)
+      proved require if before.is_valid() { has_no_cycle(components) }
+      proof holders_stay_current(before, after)
+      proved require if before.is_valid() { after.has_current_holders() }
       proof acceptances_stay_fit(before, after)
       proved require if before.is_valid() { after.has_only_fit_acceptances() }
 
@@ -478,7 +574,7 @@ fn has_sound_needs_if_new(
 ) -> Bool {
   now = after else return true
   if now.needs.is_empty() or before?.needs == now.needs { return true }
-  now.needs.all(need => components.has(need)) and not needs_itself(components, name)
+  now.needs.all(need => components.has(need)) and not needs_itself(components, Name(name))
 }
 
 fn respects_developer(before: Service?, after: Service?, user_id: Str) -> Bool {

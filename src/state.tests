@@ -138,17 +138,13 @@ fn broken_by_shop(
   broken_rule(before, by, role, state => { expect state.services.update("shop", change) })
 }
 
-// This leaves out the rulings on needs, which aren't in the service's row.
-fn revise(edit service: Service, proposal: Proposal) {
-  var none_kept = RulingsOnNeeds()
-  service.revise("shop", edit none_kept, proposal, :as_written)
-}
-
 test "only its developer revises a service, and that clears its rulings" {
   rule = "only its developer revises a service, and that clears its rulings"
   proposal = service_on("db", 99.5).proposal
-  expect broken_by_shop(with_shop(), dev, :engineer, shop => revise(edit shop, proposal)) is none
-  expect broken_by_shop(with_shop(), rita, :admin, shop => revise(edit shop, proposal)) == rule
+  expect broken_by_shop(with_shop(), dev, :engineer, shop => shop.revise(proposal, :as_written))
+    is none
+  expect broken_by_shop(with_shop(), rita, :admin, shop => shop.revise(proposal, :as_written))
+    == rule
   expect broken_by_shop(with_shop(), dev, :engineer, shop => shop.proposal = proposal) == rule
 }
 
@@ -306,6 +302,7 @@ fn broken_by_gaining_power(
     })
 
     var shop = state.service("shop")
+    shop.follow_needs(state.components)
     change(edit shop)
     state.services.put("shop", shop)
   })
@@ -361,7 +358,7 @@ test "a ruling on a need is made and kept like any other" {
     before,
     dev,
     :engineer,
-    shop => revise(edit shop, service_on("db", 99).proposal),
+    shop => shop.revise(service_on("db", 99).proposal, :as_written),
   ) == "only its developer revises a service, and that clears its rulings"
 }
 
@@ -409,7 +406,7 @@ test "a figure, a reopening and a proposal are signed in the same way" {
     submitted: Signature { ..earlier, by: dev },
   }
 
-  expect broken_by_shop(with_shop(), dev, :engineer, shop => revise(edit shop, proposal))
+  expect broken_by_shop(with_shop(), dev, :engineer, shop => shop.revise(proposal, :as_written))
     == signature_rule
 }
 

@@ -263,12 +263,3 @@ proof fn same_outage_same_chance(
     )
   }
 }
-
-proof fn same_outage_same_result(group: Group, down: [Name], also_down: [Name]) {
-  require every name: Name { down.has(name) == also_down.has(name) }
-  claim works(group, down) == works(group, also_down)
-
-  prove every inner in group.groups { works(inner, down) == works(inner, also_down) } by {
-    same_outage_same_result(inner, down, also_down)
-  }
-}

@@ -1,11 +1,15 @@
 part of state
 
-// Whether a service was accepted already, on the same proposal and rulings.
-spec fn is_same_acceptance(before: Service?, now: Service) -> Bool {
-  before is some(was)
+// Whether a service was accepted already, on the same proposal, needs and rulings.
+spec fn is_same_acceptance(key: Text, now: Service, before: State, after: State) -> Bool {
+  before.services.row(key) is some(was)
     and was.status is :accepted(_)
     and was.proposal == now.proposal
+    and was.reach == now.reach
     and was.rulings == now.rulings
+    and every name: Name {
+      before.rulings_on_needs.row((key, name)) == after.rulings_on_needs.row((key, name))
+    }
 }
 
 spec fn has_same_figures(service: Service, before: Catalog, after: Catalog) -> Bool {
@@ -23,7 +27,7 @@ spec fn has_weighed_acceptances(before: State, after: State) -> Bool {
   every key: Text {
     if after.services.row(key) is some(now) and now.status is :accepted(_) {
       (now.is_fit(key, after.components, after.rulings_on_needs)
-          or is_same_acceptance(before.services.row(key), now))
+          or is_same_acceptance(key, now, before, after))
         and (now.design().sustains(now.proposal.promise, after.components)
           or has_same_figures(now, before.components, after.components))
     }
@@ -92,4 +96,58 @@ proof fn only_dependents_fall_short(before: State, after: Catalog, changed: Text
       )
     }
   }
+}
+
+spec fn has_same_needs(service: Service, before: Catalog, after: Catalog) -> Bool {
+  every name in service.design().names { listed_needs(after, name) == listed_needs(before, name) }
+}
+
+// A service that was current stays so, unless the needs of something that it reaches have changed.
+proof fn holders_stay_current(before: State, after: State) {
+  require if before.is_valid() {
+    every key: Text {
+      if after.services.row(key) is some(now) and now.holds_places() {
+        now.is_current(after.components)
+          or (now.is_sound()
+            and now.is_current(before.components)
+            and has_same_needs(now, before.components, after.components))
+      }
+    }
+  }
+
+  claim if before.is_valid() { after.has_current_holders() }
+
+  prove every key: Text {
+    if before.is_valid() and after.services.row(key) is some(now) and now.holds_places() {
+      now.is_current(after.components)
+    }
+  } by {
+    if after.services.row(key) is some(now) and not now.is_current(after.components) {
+      design.stays_current(now.design(), before.components, after.components)
+    }
+  }
+}
+
+// Whether just these services have been brought up to date, and of those just `reopened` reopened.
+spec fn State.has_recalculated(
+  self,
+  keys: [Text],
+  before: Services,
+  reopened: [Text],
+  why: Reopening,
+) -> Bool {
+  (every key: Text {
+    follows_needs(before.row(key), @services.row(key), reopened.has(key), why)
+  })
+    and (every key: Text {
+      keys.has(key) or identical(@services.row(key), before.row(key))
+    })
+    and every key in keys {
+      if before.row(key) is some(was) and was.is_sound() {
+        @services.row(key) is some(now)
+          and now.is_sound()
+          and now.is_current(@components)
+          and not (reopened.has(key) and now.is_fit(key, @components, @rulings_on_needs))
+      }
+    }
 }
