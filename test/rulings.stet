@@ -1,11 +1,10 @@
 // As needs come and go, each of 250 services gathers 94 long rulings, which are all kept. A lower
-// figure still has to reopen them all. This takes about a minute. Run it in an empty folder, with
-// PROGRAM, PORT and URL set as `stet doc TESTS.scripts` says.
+// figure still has to reopen them all.
 import exec
 import json
 import tasks
 import web
-import /test/run {
+import ./run {
   Group, NewService, engineer, enough_memory, provide, put, service_count, set_figure, sign_in,
   start,
 }
