@@ -3,9 +3,10 @@
 An HTTP service that reviews a team's request for operational support. A developer describes what
 their service depends on, and the availability that it promises. The server calculates what those
 dependencies can sustain, and lists each single point of failure. Owners confirm their components'
-figures, a reviewer rules on the weak points, and a probation ends in acceptance or handback.
+figures and list what those need, a reviewer rules on the weak points, and a probation ends in
+acceptance or handback.
 
-    in_review ──▶ probation ──▶ accepted ──(a lower figure)──▶ reopened ──▶ probation again
+    in_review ──▶ probation ──▶ accepted ──(figure or needs)─▶ reopened ──▶ probation again
         ▲             │             │                              │
         └─(revised)─ handed_back ◀──┴──────────────────────────────┘
 
@@ -25,8 +26,9 @@ refuse a lower figure.
 Each member, even an admin, has a quota: they may submit 300 services and register 2,000 components
 in all, whoever owns them or is given them later. The next gets 409 `over_quota`. Refused and repeated
 requests use none of it, and nor do records that were saved before there were quotas. A member who
-uses all of it on the largest models takes about 20 MB. Outside the quotas, the longest rulings on
-those services can take 40 MB more, and a member's idempotency keys about 50 MB for a day.
+uses all of it on the largest models takes about 20 MB, or 50 MB if those reach many needs. Outside
+the quotas, the longest rulings on those services can take 40 MB more, besides any that are kept on
+earlier needs, and a member's idempotency keys about 50 MB for a day.
 
 In another shell, Ann asks for support, and the admin acts as her reviewer:
 
@@ -69,6 +71,7 @@ should hear from a person that a name is theirs before giving it a role.
 | `PUT /members/:name/role` | admin | `role` |
 | `POST /components` | engineer | `name`, an estimated `availability_percent`, and `owner` if it's someone else |
 | `PUT /components/:name/figure` | its owner | `availability_percent`, which is then confirmed. The reply lists what was `reopened` |
+| `PUT /components/:name/needs` | its owner | `needs`, up to eight different registered components, which replace the last list. The reply is like a figure's |
 | `PUT /components/:name/owner` | admin | `owner` |
 | `GET /components`, `GET /components/:name` | engineer | `?owner=` |
 | `POST /services` | engineer | `name`, `promise_percent`, `model` |
@@ -86,24 +89,63 @@ components that are `shared` by backups, and the `obstacles` that block probatio
 list takes `limit`, and `from`, which is the last page's `next`. A refusal has an `error` code and a
 `message`. A write that repeats an `Idempotency-Key` header gets the first reply.
 
-A model may use 32 different components, list 200 components and groups, and nest 16 deep. One with
-over eleven components may also be refused if its sharing is very tangled. Two tiers whose machines
-share up to ten hosts always fit, however many machines each needs, and in any order.
+A model may reach 32 different components, counting their needs. As written, it may list 200
+components and groups, and nest 16 deep. One that reaches over eleven components may also be refused
+if its sharing is very tangled. Two tiers whose machines share up to ten hosts always fit, however
+many machines each needs, in any order, and whether the model or the machines name the hosts.
 
-A component has 250 places. A service takes one on each of its components when its probation begins,
-and gives them up when it's handed back or reopened. The obstacle `full` lists the components that
-have none left, and is empty for a service that's in probation or accepted. Data from before there
-were places may have more than 250 of those on a component. There, only 250 can be accepted, and no
-new probation begins until a place is free.
+A component has 250 places. A service takes one on each component that it reaches when its probation
+begins, and gives them up when it's handed back or reopened. The obstacle `full` lists the components
+that have none left, and is empty for a service that's in probation or accepted. Data from before
+there were places may have more than 250 of those on a component. There, only 250 can be accepted,
+and no new probation begins until a place is free.
+
+## Needs
+
+A component works only while it's up itself, and everything that it needs works. **Its figure covers
+only its own failures,** so leave out the outages that its needs cause. Say that east, west and db are
+each up 99.9% of the time by themselves. Either server will do, which looks like 99.9999%. But once
+their owner says that both need db, every service that uses them counts it:
+
+    api $ann PUT /components/db/figure '{"availability_percent":99.9}'
+    api $ann POST /services '{"name":"blog","promise_percent":99.8,"model":
+      {"at_least":1,"components":["east","west"]}}'         # 99.9999, and no weak point
+    api $ann PUT /components/east/needs '{"needs":["db"]}'  # east now works 99.8001% of the time
+    api $ann PUT /components/west/needs '{"needs":["db"]}'
+    api $ann GET /services/blog                             # 99.8999, and db is a weak point
+
+A component shows its `needs`, and who listed them and when in `needs_listed`. A list that would make
+it need itself, through any chain, gets 409 `cycle`. A report's `components` has those that the model
+names, and then the rest that it reaches, in order of name.
+
+When needs change, every report follows at once. An accepted service is reopened if it's left with a
+shortfall, an unconfirmed figure or a weak point that isn't tolerated, and a probation goes on. A
+service that stays in probation or accepted takes places on what it gains, and frees those on what it
+loses.
+
+A change gets 409 `no_room` if a service in probation or accepted would no longer fit, or couldn't
+get a place. The message names one, which a reviewer can hand back. Other services never block a
+change. One of those that no longer fits has the obstacle `too_large` and no `availability_percent`,
+and the rest of its report covers its model as written, until it's revised or the needs shrink.
+
+A change also gets `no_room` if recalculating the services in probation or accepted takes over
+**2,500,000 steps.** That allows 250 services that need two machines from each of two tiers on five
+hosts, about as many on ten, a few of the most tangled, and always any two. A service counts only if
+what its components rely on changes. It takes 300 steps for each ruling on a component that its
+model names. If it still reaches any needs, it takes 50 more for each thing that each of those
+components relies on, and its model's written size for each case that its calculation tries, which
+is at most 4,096.
 
 ## What's proved, and what's only tested
 
-**Proved of the saved data, after every change.** The server doesn't check these two as it runs.
-- Each saved model names only registered components, and the diagram saved with it gives its true
-  availability. That's the sum of the chances of all the outages that the model survives, with one
-  chance of failing for each component.
-- Every accepted service has a true availability of at least its promise, on the current figures.
-  Each component in its model is confirmed, and each single point of failure is tolerated.
+**Proved of the saved data, after every change.** The server doesn't check these as it runs.
+- No component needs itself, through a chain of any length.
+- Each saved model names only registered components, and each diagram saved with it gives its true
+  availability, for the needs that are saved with that. That's the sum of the chances of all the
+  outages that the model survives, with one chance of failing for each component.
+- Every service in probation or accepted fits, and the needs that are saved with it are today's.
+- Every accepted service has a true availability of at least its promise, on the current figures and
+  needs. Each component that it reaches is confirmed, and each single point of failure is tolerated.
 
 That proof begins with an empty store, and covers this build's routes. One example tests that a
 diagram from an earlier release is still read the same way.
@@ -111,28 +153,33 @@ diagram from an earlier release is still read the same way.
 **Proved for every route, and checked again as each change is saved:**
 - A probation begins only when there are no obstacles, and its end date is that moment plus the
   configured length. That date can't be moved. Counting the new probation, at most 250 services then
-  hold a place on each of its components.
+  hold a place on each component that it reaches. The same goes for each that it gains, or that an
+  accepted service gains, when needs change.
 - A service is accepted only from a probation whose end date has come, and with no obstacles. Its
   model and promise can't change during probation or acceptance.
-- After a figure changes, each accepted service that uses it is still supported. Only an acceptance
-  that's unsupported is reopened.
-- Only a component's owner confirms or changes its figure. Only a service's developer revises it, and
-  that clears its rulings.
+- After a figure changes, each accepted service that reaches it is still supported. Only an
+  acceptance that's unsupported, or that new needs leave with an obstacle, is reopened.
+- Only a component's owner confirms or changes its figure, or lists its needs. Those are registered,
+  and don't lead back to it. Only a service's developer revises it, and that clears its rulings.
 - Nobody rules or decides on a service if they're its developer, or wrote its current proposal.
-- Each figure, proposal, ruling and decision is signed with the member who made it, and the time.
+- Each figure, list of needs, proposal, ruling and decision is signed with the member who made it,
+  and the time.
 - Each new service or component counts for good toward the member who added it, and nobody adds more
   than their quota. That a request within the quota is let through is only tested.
 
 **Proved of a service's report,** through to its JSON:
-- Its availability is the true one on the figures that it shows, rounded down to six places.
+- Its availability is the true one on the figures that it shows, rounded down to six places. It's
+  null just when the service is `too_large`.
 - Its weak points are exactly the components whose failure alone stops the model, each with its saved
   verdict and reviewer. Its obstacles are exactly its shortfall, unconfirmed figures, untolerated
-  weak points and components with no place left, and it's ready just when there are none.
-- It lists as shared exactly the components that two members of a group use, where the group doesn't
+  weak points, components with no place left and `too_large`, and it's ready just when there are none.
+- It lists as shared exactly the components that two members of a group reach, where the group doesn't
   need all of its members. So every weak point is listed as shared, unless the model needs it
   outright, with no backup at any level.
 
-That a route reports on the right service, and the report's other fields, are only tested.
+Those are for the needs that come with the service. It's proved that a service which is looked up
+comes with today's, unless it's `too_large`. That a route reports on the right service, that the reply
+to a proposal has today's needs, and the report's other fields, are only tested.
 
 **Proved of a new figure:**
 - The figure that's saved is the one that was read from the request, for the component that it names.
@@ -146,6 +193,13 @@ is full. It then uses the store's reserve of about 1 MB, and is refused if it ne
 When the memory is full, one that reopens many services is refused. A refusal changes nothing, so
 those services stay accepted until the owner sends the figure again.
 
+**Proved of a change of needs that's saved:** only that component's needs and their signature change.
+The services that it returns as reopened are exactly those that were, and each has an obstacle. No
+other status changes, and no service's proposal or revision does. Which changes are refused, that the
+route passes on the list and the result, and that it finishes in time, are only tested. Checking a
+chain of 30,000 components for a cycle takes about 0.1 s, so one ten times as long may run out of
+time, which changes nothing.
+
 **Proved of each step of a review:** the statuses, revisions and obstacles under which a revision, a
 ruling, a probation, an acceptance or a handback is allowed or refused. That its route lets the right
 member take that step is only tested. So is that a service which got its places is never refused by
@@ -154,10 +208,11 @@ the limit of 250 accepted services.
 **Checked as each change is saved, and tested:** that reviewing takes a reviewer, that transfers take
 an admin, and the limit of 250 accepted services.
 
-**Only tested:** reading requests and `PROBATION`, the lists, the order of `full`, which models fit,
-what counts as a reason, changing a password, opening older data, that whoever joins can be let in,
-who may read and that outsiders learn nothing of the records, and surviving crashes and races. Drawn
-sequences of requests are also run against a plain version of the review, which tries every outage,
-and each refusal, report and `reopened` list has to agree.
+**Only tested:** reading requests and `PROBATION`, the lists, the order of `components` and `full`,
+which models fit or are `too_large`, that a ruling outlasts a change of needs, what counts as a
+reason, changing a password, opening older data, that whoever joins can be let in, who may read and
+that outsiders learn nothing of the records, and surviving crashes and races. Drawn sequences of
+requests are also run against a plain version of the review, which writes out every need and tries
+every outage, and each refusal, report and `reopened` list has to agree.
 
 The proofs cover calls that don't panic, and trust the server library's store, clock and sign-in.
