@@ -45,9 +45,6 @@ proof fn counts_members(group: Group, needs: Needs, name: Name) {
   prove group.components.count(each => not stopped.has(each))
       + group.components.count(each => needs.ties(each, name))
     == group.components.size
-  prove group.groups.count(inner => works(inner, stopped))
-      + group.groups.count(inner => is_stopped_by(inner, needs, name))
-    == group.groups.size
 }
 
 proof fn failure_has_cause(group: Group, needs: Needs, name: Name) {

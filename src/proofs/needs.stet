@@ -27,29 +27,19 @@ proof fn chain_grows(catalog: Catalog, start: Text, end: Text, need: Name, links
   require has_chain(catalog, start, end, links), listed_needs(catalog, end).has(need)
   claim has_chain(catalog, start, need, links + 1)
 
-  prove has_chain(catalog, need, need, 0)
-
   chains_join(catalog, start, end, need, links, 1)
-}
-
-proof fn is_a_reliance(catalog: Catalog, start: Text, end: Text, chain: Chain) {
-  require chain.links > 0, has_chain(catalog, start, end, chain.links)
-  claim relies_on(catalog, start, end)
 }
 
 proof fn relies_on_next(catalog: Catalog, name: Text, next: Text) {
   require next == name or relies_on(catalog, name, next)
   claim every need in listed_needs(catalog, next) { relies_on(catalog, name, need) }
 
-  spec empty = Chain { links: 0 }
-  prove has_chain(catalog, name, name, empty.links)
   prove every chain: Chain, need: Name {
     if has_chain(catalog, name, next, chain.links) and listed_needs(catalog, next).has(need) {
       relies_on(catalog, name, need)
     }
   } by {
     chain_grows(catalog, name, next, need, chain.links)
-    is_a_reliance(catalog, name, need, Chain { links: chain.links + 1 })
   }
 }
 
@@ -141,7 +131,6 @@ proof fn was_a_chain(
 
   if links > 0 {
     chains_join(after, start, end, start, links, back)
-    is_a_reliance(after, start, start, Chain { links: links + back })
     prove every need in listed_needs(after, start) {
       if has_chain(after, need, end, links - 1) { has_chain(before, need, end, links - 1) }
     } by {
