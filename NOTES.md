@@ -1,7 +1,9 @@
 # Notes
 
 ## Open questions
-None.
+- Should a reviewer be able to reinstate a service whose model or promise was changed after it was
+  reopened? It's still `reopened`, so the ticket's words would allow it, but that would accept what
+  never served a probation, against rule 6. For now it's refused, with 409 `needs_probation`.
 
 ## Rules that must always hold
 1. The availability that I'm shown is exact for today's needs, rounded down. A component has one
@@ -13,7 +15,8 @@ None.
    figure or new needs leave it with one.
 5. Nobody but me can confirm or change the figure, or list the needs, of a component that I own.
 6. A service is accepted only after a whole probation, with the model and promise that were reviewed.
-7. Only reviewers rule and decide, and never on their own service.
+   A reinstatement counts the probation that it has already served.
+7. Only reviewers rule, decide and reinstate, and never on their own service.
 8. A probation begins only when nothing stands in the way, and has the length that the operator set.
 9. The name and time on a figure, list of needs, proposal, ruling or decision are those of its making.
 10. My lower figure is never refused for what it does to other people's services, and I'm told
@@ -29,6 +32,7 @@ None.
 16. No component ever needs itself, however long the chain.
 17. A service in probation or accepted always fits, and holds a place on all that it reaches. No other
     service ever blocks a change of needs.
+18. No service is reinstated while it has an obstacle.
 
 ## Other rules
 - Accounts are never renamed or deleted, since records name them. To shut someone out, the admin
@@ -69,8 +73,13 @@ None.
   date is fixed when it begins.
 - A probation goes on after a lower figure or a change of needs, but can't end in acceptance while
   there's an obstacle.
-- A reopened service is accepted again only after a whole new probation, even if the figure has gone
-  back up or the needs have shrunk.
+- A reopened service stays so, even if the figure has gone back up or the needs have shrunk, until a
+  reviewer reinstates it, begins a new probation or hands it back.
+- A reopened service that's been revised can be reinstated only while its model and promise are the
+  ones that served its probation. The model has to be written the same way, in the same order.
+- Data from before there were reinstatements doesn't say what a revision replaced. There, a service
+  that was revised at or after the time of its reopening needs a new probation.
+- A reinstatement gets `needs_probation` only if nothing else is wrong with it.
 - A service keeps only its current status, with who gave it and why. There's no history.
 - A reopened service keeps its rulings until it's revised. Nobody is notified of a reopening: it's in
   the reply to the owner, and in the service's report.
