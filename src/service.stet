@@ -15,6 +15,13 @@ import ./state { State }
 // What the developer asks reviewers to believe.
 pub data Proposal { submitted: Signature, promise: Percent, design: Design }
 
+// The part of a proposal that a probation tries out.
+pub data Terms { promise: Percent, model: Group }
+
+// What a service served its last probation with. A reopened service stays so when it's revised, so
+// the revision keeps the terms that it replaces, if they're known. Older rows are `unrecorded`.
+pub type Served = unrecorded | as_proposed | replaced(Terms?)
+
 // What a proposal's model comes to, with all that its components need. The design is frozen since
 // a change copies each row several times, and this keeps the largest reopening a third faster.
 pub type Reach = as_written | with_needs(Frozen<Design>) | too_large
@@ -109,6 +116,26 @@ pub data Service {
   // Any number of services may reach a component, so a change of needs only updates those that hold
   // places. Read the others with `State.service`, which brings this up to date.
   reach: Reach = :as_written,
+
+  served: Served = :unrecorded,
+}
+
+pub fn Service.terms(self) -> Terms {
+  Terms { promise: @proposal.promise, model: @proposal.design.model }
+}
+
+// The terms on which a reopened service was accepted. It's none for any other status, or if an
+// older row doesn't say.
+pub fn Service.served_terms(self) -> Terms? {
+  :reopened(reopening) = @status else return none
+  match @served {
+    :as_proposed => @terms()
+    :replaced(terms) => terms
+    :unrecorded => {
+      may_be_revised = @revision > 1 and @proposal.submitted.at >= reopening.signed.at
+      if may_be_revised { none } else { @terms() }
+    }
+  }
 }
 
 // What the service is judged by. For one that no longer fits, that's its model as written.
@@ -361,8 +388,10 @@ pub fn Service.is_ready(self, key: Text, state: State) -> Bool {
 pub fn Service.revise(edit self, take proposal: Proposal, take reach: Reach) {
   claim succeeds == ((old @status) is not :probation(_) | :accepted(_))
   claim if succeeds { @proposal == old proposal and @revision > old @revision }
+  claim @served_terms() == (old self).served_terms()
 
   @check_allowed(:revise)
+  @served = :replaced(@served_terms())
   if @status is :handed_back(_) { @status = :in_review }
   @proposal = proposal
   @reach = reach
@@ -432,6 +461,7 @@ pub fn Service.start_probation(
   @check_revision(revision)
   @check_ready(key, state)
   @status = :probation(Probation { started: signed, ends: signed.at + length })
+  @served = :as_proposed
 }
 
 pub fn Service.accept(edit self, key: Text, state: State, signed: Signature) {

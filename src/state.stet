@@ -444,8 +444,10 @@ pub State is saved_state.Stored {
       tx.keeps_rule("a probation begins with no obstacles, and has the set length", begun_fairly)
     proved require kept_begun_fairly
 
-    after_probation =
-      services.all_changes(before.services, (_, was, now) => respects_probation(was, now, tx.now))
+    after_probation = services.all_changes(
+      before.services,
+      (_, was, now) => respects_probation(was, now, tx.now) and remembers_probation(was, now),
+    )
     kept_after_probation = tx.keeps_rule(
       "a service is accepted after a whole probation, as it was reviewed",
       after_probation,
@@ -648,6 +650,20 @@ fn respects_probation(before: Service?, after: Service?, time: Moment) -> Bool {
     (_, :accepted(_)) => false
     else => true
   }
+}
+
+// Whether a service goes on knowing which terms served its probation, through to its reopening and
+// any revisions after that.
+fn remembers_probation(before: Service?, after: Service?) -> Bool {
+  (some(was), some(now)) = (before, after) else return true
+  if was.holds_places() {
+    return now.served == was.served and now.proposal == was.proposal
+  }
+
+  if now.holds_places() { return now.served is not :replaced(_) }
+  now.status is not :reopened(_)
+    or was.status is not :reopened(_)
+    or now.served_terms() == was.served_terms()
 }
 
 fn is_ready_if_accepted(key: Text, before: Service?, after: Service?, state: State) -> Bool {

@@ -8,7 +8,7 @@ import ./model { Group }
 import ./name { Name }
 import ./percent { Percent }
 import ./person { Person, Signature }
-import ./service { Handback, Policy, Probation, Proposal, Ruling, Status }
+import ./service { Handback, Policy, Probation, Proposal, Ruling, Served, Status }
 
 with settings.Given = settings.give(Policy { probation: 24h })
 
@@ -199,6 +199,60 @@ test "a service is accepted after a whole probation, as it was reviewed" {
       ..revised,
       status: shop.status,
     }) == rule
+  }
+}
+
+// Olga's figure reopened the shop an hour ago, and she has put it right since.
+const mistyped = Reopening {
+  component: "db",
+  figure: 9.99,
+  signed: Signature { by: olga, at: Moment.epoch() - 1h },
+}
+
+fn with_shop_reopened(served: Served = :as_proposed) -> State {
+  var state = with_shop_in(:reopened(mistyped))
+  expect state.services.update("shop", shop => shop.served = served)
+  state
+}
+
+test "a revision can't pass its terms off as the ones that served the probation" {
+  rule = "a service is accepted after a whole probation, as it was reviewed"
+  revised = service_on("db", 99.5)
+  expect broken_by_shop(with_shop_reopened(), dev, :engineer, shop => {
+    shop.revise(revised.proposal, :as_written)
+  }) is none
+
+  expect broken_by_shop(with_shop_reopened(), dev, :engineer, shop => {
+    shop.revise(revised.proposal, :as_written)
+    shop.served = each(Served.as_proposed, :replaced(revised.terms()))
+  }) == rule
+
+  // Nor can other terms be slipped in as a probation begins, or once it has.
+  forged = Served.replaced(revised.terms())
+  expect broken_by_shop(with_shop(), rita, :reviewer, shop => {
+    shop.status = :probation(Probation { started: signed(rita), ends: Moment.epoch() + 24h })
+    shop.served = forged
+  }) == rule
+
+  for before in [with_probation_left(1h), with_shop_in(:accepted(signed(rita)))] {
+    expect broken_by_shop(before, dev, :engineer, shop => shop.served = forged) == rule
+  }
+}
+
+test "an older row's terms have served just if they're its first, or older than its reopening" {
+  (revision, delay, has_served) =
+    each((2, -1ms, true), (2, 0s, false), (2, 1ms, false), (1, 0s, true), (1, 1ms, true))
+  var shop = Service { ..service_on("db", 99), revision, status: :reopened(mistyped) }
+  shop.proposal.submitted.at = mistyped.signed.at + delay
+  expected = if has_served { some(shop.terms()) } else { none }
+  expect shop.served_terms() == expected
+
+  // Later revisions don't change the answer, even if the clock has been set back.
+  for promise in [Percent(98), Percent(99)] {
+    var proposal = service_on("db", promise).proposal
+    proposal.submitted.at = mistyped.signed.at - 1h
+    shop.revise(proposal, :as_written)
+    expect shop.served_terms() == expected
   }
 }
 
