@@ -7,8 +7,8 @@ import server/two_worlds
 import ./percent { Percent }
 import ./scenes {
   admin, begin_probation, change_password, list_needs, log_in, engineer, give_back, give_role,
-  probation_length, provide, reviewer, revise, rule_on, set_figure, sign_up, submit, take_over,
-  with_server,
+  probation_length, provide, reinstate, reviewer, revise, rule_on, set_figure, sign_up, submit,
+  take_over, with_server,
 }
 
 with scenarios
@@ -33,6 +33,9 @@ fn set_up_team(name: Str) -> Customer {
 
   move_clock(probation_length)
   for service in [shop, blog] { expect take_over(rita, service).status() == 200 }
+  expect set_figure(dev, db, 99.5).status() == 200
+  expect set_figure(dev, db, 99.9).status() == 200
+  expect reinstate(rita, shop).status() == 200
   expect set_figure(dev, db, 99.5).status() == 200
   expect give_back(rita, shop).status() == 200
   expect revise(dev, shop, 99, model).status() == 200

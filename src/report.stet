@@ -150,7 +150,10 @@ fn details_of(status: Status) -> StatusDetails {
   match status {
     :in_review => StatusDetails {}
     :probation(probation) => StatusDetails { ..signed(probation.started), ends: probation.ends }
-    :accepted(signature) => signed(signature)
+    :accepted(acceptance) => StatusDetails {
+      ..signed(acceptance.signed()),
+      reason: acceptance.reason,
+    }
     :handed_back(handback) => StatusDetails { ..signed(handback.signed), reason: handback.reason }
     :reopened(reopening) => StatusDetails {
       ..signed(reopening.signed),

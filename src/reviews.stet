@@ -15,6 +15,7 @@ pub fn add_routes(edit router: http.Router<Text>) {
   router.write("PUT /services/:name/rulings/:component", rule)
   router.write("POST /services/:name/probation", start_probation)
   router.write("POST /services/:name/acceptance", accept)
+  router.write("POST /services/:name/reinstatement", reinstate)
   router.write("POST /services/:name/handback", hand_back)
 }
 
@@ -73,6 +74,14 @@ fn start_probation(
 fn accept(reviewer: Reviewer, request: Request, name: Name) -> Response {
   review(reviewer, request, name, (service, key, state, signed) => {
     service.accept(key, state, signed)
+  })
+}
+
+data NewReinstatement is Json { reason: NewReason }
+
+fn reinstate(reviewer: Reviewer, request: Request, name: Name, new: NewReinstatement) -> Response {
+  review(reviewer, request, name, (service, key, state, signed) => {
+    service.reinstate(key, state, signed, new.reason)
   })
 }
 

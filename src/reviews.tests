@@ -146,7 +146,7 @@ test "lowering a figure reopens just the acceptances that it no longer supports"
   })
 }
 
-test "a reopened service needs a new probation, even if the figure goes back up" {
+test "a service stays reopened when the figure goes back up, and can serve a new probation" {
   with_server(() => {
     Cast { dev, olga, rita } = shop_accepted()
     expect set_figure(olga, "west", 98).json_at("reopened") == `["shop"]`

@@ -131,6 +131,10 @@ pub fn take_over(by: TestClient, service: Str) -> Reply {
   by.post("/services/{service}/acceptance", "")
 }
 
+pub fn reinstate(by: TestClient, service: Str, reason: Str = "The figure was mistyped.") -> Reply {
+  by.post("/services/{service}/reinstatement", json.object().put("reason", reason).finish())
+}
+
 pub fn give_back(by: TestClient, service: Str, reason: Str = "It pages too often.") -> Reply {
   by.post("/services/{service}/handback", json.object().put("reason", reason).finish())
 }

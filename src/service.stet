@@ -68,6 +68,16 @@ pub type RulingsOnNeeds = store.Table<(Text, Text), Ruling>
 pub data Policy { probation: Duration }
 
 pub data Probation { started: Signature, ends: Moment }
+
+// Only a reinstatement has a reason. Older rows saved a Signature here, so this has its fields.
+pub data Acceptance { by: Person, at: Moment, reason: Reason? = none }
+
+pub fn Acceptance.new(signed: Signature, take reason: Reason? = none) -> Acceptance {
+  Acceptance { by: signed.by, at: signed.at, reason }
+}
+
+pub fn Acceptance.signed(self) -> Signature { Signature { by: @by, at: @at } }
+
 pub data Handback { reason: Reason, signed: Signature }
 
 // The change to a component that ended an acceptance. It has no figure if the needs changed.
@@ -76,7 +86,7 @@ pub data Reopening { component: Name, figure: Percent?, signed: Signature }
 pub type Status =
   | in_review
   | probation(Probation)
-  | accepted(Signature)
+  | accepted(Acceptance)
   | handed_back(Handback)
   | reopened(Reopening)
 
@@ -94,14 +104,14 @@ pub fn Status.stage(self) -> Stage {
   }
 }
 
-pub type Action = revise | rule | start_probation | accept | hand_back
+pub type Action = revise | rule | start_probation | accept | reinstate | hand_back
 
 table allows(stage: Stage, action: Action) -> Bool {
   :in_review   | :revise or :rule or :start_probation => true
   :probation   | :rule or :accept or :hand_back       => true
   :accepted    | :hand_back                           => true
   :handed_back | :revise                              => true
-  :reopened    | :revise or :rule or :start_probation or :hand_back => true
+  :reopened    | :revise or :rule or :start_probation or :reinstate or :hand_back => true
   _            | _                                    => false
 }
 
@@ -469,7 +479,7 @@ pub fn Service.accept(edit self, key: Text, state: State, signed: Signature) {
     == ((old @status) is :probation(probation)
       and signed.at >= probation.ends
       and (old self).is_ready(key, state))
-  claim if succeeds { @status == :accepted(signed) }
+  claim if succeeds { @status == :accepted(Acceptance(signed)) }
 
   @check_allowed(:accept)
   if not @has_served_probation(signed.at) {
@@ -478,11 +488,35 @@ pub fn Service.accept(edit self, key: Text, state: State, signed: Signature) {
 
   // Figures and rulings may have changed since the probation began.
   @check_ready(key, state)
-  @status = :accepted(signed)
+  @status = :accepted(Acceptance(signed))
 }
 
 fn Service.has_served_probation(self, now: Moment) -> Bool {
   @status is :probation(probation) and now >= probation.ends
+}
+
+// Accepts a reopened service again, on the strength of the probation that it has already served.
+pub fn Service.reinstate(edit self, key: Text, state: State, signed: Signature, reason: Reason) {
+  claim succeeds
+    == ((old @status) is :reopened(_)
+      and (old self).is_ready(key, state)
+      and (old self).served_terms() == @terms())
+  claim if succeeds { @status == :accepted(Acceptance(signed, reason)) }
+
+  // It keeps its proposal and its rulings.
+  claim identical(self, Service { ..old self, status: @status, served: @served })
+
+  @check_allowed(:reinstate)
+  @check_ready(key, state)
+  if @served_terms() != @terms() {
+    fail error.conflict(
+      "the service has been revised since it was reopened, so it needs a new probation",
+      code: "needs_probation",
+    )
+  }
+
+  @status = :accepted(Acceptance(signed, reason))
+  @served = :as_proposed
 }
 
 pub fn Service.hand_back(edit self, take handback: Handback) {

@@ -622,11 +622,12 @@ fn is_fair_if_begun(
   now = after else return true
   if before?.status is some(:probation(_)) { return true }
   :probation(probation) = now.status else return true
+  probation.ends == ends and now.is_ready(key, state) and took_free_places(now, state.services)
+}
 
-  // It holds its places by now, so `is_ready` can't say whether they were free.
-  has_room =
-    now.design().names.all(name => places_taken(state.services, name) <= places_on_component)
-  probation.ends == ends and now.is_ready(key, state) and has_room
+// The service holds its places by now, so `is_ready` can't say whether they were free.
+fn took_free_places(service: Service, services: Services) -> Bool {
+  service.design().names.all(name => places_taken(services, name) <= places_on_component)
 }
 
 // This doesn't call `lacks_a_new_place`, as the route does, so that one slip can't change both.
@@ -647,6 +648,7 @@ fn respects_probation(before: Service?, after: Service?, time: Moment) -> Bool {
     (:probation(earlier), :probation(later)) => is_same and later == earlier
     (:probation(probation), :accepted(_)) => is_same and time >= probation.ends
     (:accepted(_), :accepted(_)) => is_same and now.rulings == was.rulings
+    (:reopened(_), :accepted(_)) => is_same and was.served_terms() == now.terms()
     (_, :accepted(_)) => false
     else => true
   }
@@ -670,7 +672,8 @@ fn is_ready_if_accepted(key: Text, before: Service?, after: Service?, state: Sta
   now = after else return true
   now.status is not :accepted(_)
     or (before?.status == now.status and before?.reach == now.reach)
-    or now.is_ready(key, state)
+    or (now.is_ready(key, state)
+      and (before?.status is not some(:reopened(_)) or took_free_places(now, state.services)))
 }
 
 fn State.supports_acceptances_on(self, component: Text) -> Bool {
@@ -707,7 +710,7 @@ fn is_signed_by(before: Service?, after: Service?, author: Author) -> Bool {
   has_signed_status = before?.status == now.status or match now.status {
     :in_review => is_revised
     :probation(probation) => author.gave(probation.started)
-    :accepted(signature) => author.gave(signature)
+    :accepted(acceptance) => author.gave(acceptance.signed())
     :handed_back(handback) => author.gave(handback.signed)
     :reopened(reopening) => author.gave(reopening.signed)
   }

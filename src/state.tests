@@ -8,7 +8,7 @@ import ./model { Group }
 import ./name { Name }
 import ./percent { Percent }
 import ./person { Person, Signature }
-import ./service { Handback, Policy, Probation, Proposal, Ruling, Served, Status }
+import ./service { Acceptance, Handback, Policy, Probation, Proposal, Ruling, Served, Status }
 
 with settings.Given = settings.give(Policy { probation: 24h })
 
@@ -17,6 +17,8 @@ const dev = Person { id: "dev", name: "dev" }
 const rita = Person { id: "rita", name: "rita" }
 
 fn signed(by: Person) -> Signature { Signature { by, at: Moment.epoch() } }
+
+fn accepted_by(reviewer: Person) -> Status { :accepted(Acceptance(signed(reviewer))) }
 
 // Returns the name of the rule that this edit breaks, if any.
 fn broken_rule(
@@ -176,7 +178,7 @@ fn with_probation_left(left: Duration) -> State {
 }
 
 fn broken_by_accepting(before: State) -> Text? {
-  broken_by_shop(before, rita, :reviewer, shop => shop.status = :accepted(signed(rita)))
+  broken_by_shop(before, rita, :reviewer, shop => shop.status = accepted_by(rita))
 }
 
 test "a service is accepted after a whole probation, as it was reviewed" {
@@ -194,7 +196,7 @@ test "a service is accepted after a whole probation, as it was reviewed" {
   ) == rule
 
   revised = Service { ..service_on("db", 99.5), revision: 2 }
-  for before in [with_probation_left(1h), with_shop_in(:accepted(signed(rita)))] {
+  for before in [with_probation_left(1h), with_shop_in(accepted_by(rita))] {
     expect broken_by_shop(before, dev, :engineer, shop => shop = Service {
       ..revised,
       status: shop.status,
@@ -234,7 +236,7 @@ test "a revision can't pass its terms off as the ones that served the probation"
     shop.served = forged
   }) == rule
 
-  for before in [with_probation_left(1h), with_shop_in(:accepted(signed(rita)))] {
+  for before in [with_probation_left(1h), with_shop_in(accepted_by(rita))] {
     expect broken_by_shop(before, dev, :engineer, shop => shop.served = forged) == rule
   }
 }
@@ -274,6 +276,35 @@ test "a service is accepted only if it's ready" {
     == "a service is accepted only if it's ready"
 }
 
+fn broken_by_reinstating(before: State, by: Person = rita, role: access.Role = :reviewer) -> Text? {
+  broken_by_shop(before, by, role, shop => {
+    shop.status = :accepted(Acceptance(signed(by), "It was mistyped."))
+    shop.served = :as_proposed
+  })
+}
+
+test "a reinstatement has to keep the rules of an acceptance" {
+  expect broken_by_reinstating(with_shop_reopened()) is none
+  expect broken_by_reinstating(with_shop_reopened(), dev) == "nobody reviews their own service"
+  expect broken_by_reinstating(with_shop_reopened(), olga, :engineer) == "only a reviewer reviews"
+  expect broken_by_reinstating(with_an_obstacle(with_shop_reopened()))
+    == "a service is accepted only if it's ready"
+  for terms in [none, some(service_on("db", 98).terms()), some(service_on("dns", 99).terms())] {
+    expect broken_by_reinstating(with_shop_reopened(:replaced(terms)))
+      == "a service is accepted after a whole probation, as it was reviewed"
+  }
+}
+
+test "a reinstatement takes only places that are free" {
+  probation = Status.probation(Probation { started: signed(rita), ends: Moment.epoch() })
+  holder = Service { ..service_on("db", 99), status: probation }
+  var before = with_shop_reopened()
+  for i in 0..249 { before.services.insert("other{i}", holder) }
+  expect broken_by_reinstating(before) is none
+  before.services.insert("another", holder)
+  expect broken_by_reinstating(before) == "a service is accepted only if it's ready"
+}
+
 fn broken_by_beginning(before: State, length: Duration) -> Text? {
   probation = Probation { started: signed(rita), ends: Moment.epoch() + length }
   broken_by_shop(before, rita, :reviewer, shop => shop.status = :probation(probation))
@@ -290,7 +321,7 @@ test "a probation begins with no obstacles, and has the set length" {
 }
 
 test "no acceptance outlasts the figures that support it" {
-  before = with_shop_in(:accepted(signed(rita)))
+  before = with_shop_in(accepted_by(rita))
   figure: Percent = each(99, 98.999999)
   broken = broken_rule(before, olga, :engineer, state => {
     expect state.components.update("db", db => db.figure = figure)
@@ -302,7 +333,7 @@ test "no acceptance outlasts the figures that support it" {
 
 test "only an unsupported acceptance is reopened" {
   reopened = Status.reopened(Reopening { component: "db", figure: 99.9, signed: signed(olga) })
-  for before in [with_shop(), with_shop_in(:accepted(signed(rita)))] {
+  for before in [with_shop(), with_shop_in(accepted_by(rita))] {
     expect broken_by_shop(before, olga, :reviewer, shop => shop.status = reopened)
       == "only an unsupported acceptance is reopened"
   }
@@ -316,7 +347,7 @@ test "only an admin transfers a service" {
 
 test "at most 250 accepted services depend on one component" {
   var before = with_probation_left(0s)
-  accepted = Service { ..service_on("db", 99), status: :accepted(signed(rita)) }
+  accepted = Service { ..service_on("db", 99), status: accepted_by(rita) }
   for i in 0..249 { before.services.insert("other{i}", accepted) }
   expect broken_by_accepting(before) is none
   before.services.insert("another", accepted)
@@ -325,7 +356,7 @@ test "at most 250 accepted services depend on one component" {
 
 test "a probation takes only places that are free" {
   probation = Status.probation(Probation { started: signed(rita), ends: Moment.epoch() })
-  holder = Service { ..service_on("db", 99), status: each(probation, :accepted(signed(rita))) }
+  holder = Service { ..service_on("db", 99), status: each(probation, accepted_by(rita)) }
   var before = with_shop()
   for i in 0..249 { before.services.insert("other{i}", holder) }
   before.services.insert("waiting", service_on("db", 99))
@@ -363,7 +394,7 @@ fn broken_by_gaining_power(
 }
 
 test "new needs leave a service accepted just if it has no obstacle" {
-  before = with_shop_in(:accepted(signed(rita)))
+  before = with_shop_in(accepted_by(rita))
   reopened = Status.reopened(Reopening { component: "db", figure: none, signed: signed(olga) })
   expect broken_by_gaining_power(before, 99.9, _ => {}) is none
   expect broken_by_gaining_power(before, 99, _ => {}) == "a service is accepted only if it's ready"
@@ -377,7 +408,7 @@ test "a service that holds places still fits, and gains only free ones" {
   var before = with_probation_left(1h)
   expect broken_by_gaining_power(before, 99.9, shop => shop.reach = :too_large) == rule
 
-  holder = Service { ..service_on("power", 99), status: :accepted(signed(rita)) }
+  holder = Service { ..service_on("power", 99), status: accepted_by(rita) }
   for i in 0..249 { before.services.insert("other{i}", holder) }
   expect broken_by_gaining_power(before, 99.9, _ => {}) is none
   before.services.insert("another", holder)
@@ -402,8 +433,7 @@ test "a ruling on a need is made and kept like any other" {
   expect broken_by_ruling_on_a_need(with_shop(), dev, :reviewer, dev) == rule
   expect broken_by_ruling_on_a_need(with_shop(), rita, :reviewer, olga) == rule
   expect broken_by_ruling_on_a_need(with_database(), rita, :reviewer, rita) == rule
-  expect broken_by_ruling_on_a_need(with_shop_in(:accepted(signed(rita))), rita, :reviewer, rita)
-    == rule
+  expect broken_by_ruling_on_a_need(with_shop_in(accepted_by(rita)), rita, :reviewer, rita) == rule
 
   var before = with_shop()
   before.rulings_on_needs.put(("shop", "power"), tolerated)
@@ -437,7 +467,7 @@ test "a ruling or a decision is signed by the reviewer who makes it, at that tim
     == expected
 
   handback = Handback { reason: "It pages too often.", signed: signature }
-  for status in [Status.accepted(signature), :handed_back(handback)] {
+  for status in [Status.accepted(Acceptance(signature)), :handed_back(handback)] {
     expect broken_by_shop(with_probation_left(0s), rita, :reviewer, shop => shop.status = status)
       == expected
   }
@@ -450,7 +480,7 @@ test "a figure, a reopening and a proposal are signed in the same way" {
   }) == signature_rule
 
   reopening = Reopening { component: "db", figure: 50, signed: signed(rita) }
-  expect broken_rule(with_shop_in(:accepted(signed(rita))), olga, :engineer, state => {
+  expect broken_rule(with_shop_in(accepted_by(rita)), olga, :engineer, state => {
     _ = state.confirm_figure("db", 50, signed(olga))
     expect state.services.update("shop", shop => shop.status = :reopened(reopening))
   }) == signature_rule
@@ -465,7 +495,7 @@ test "a figure, a reopening and a proposal are signed in the same way" {
 }
 
 test "a decision can't be taken back without a signature" {
-  before = with_shop_in(:accepted(signed(rita)))
+  before = with_shop_in(accepted_by(rita))
   expect broken_by_shop(before, rita, :reviewer, shop => shop.status = :in_review) == signature_rule
 }
 
@@ -525,7 +555,7 @@ test "data that was overbooked before there were places takes no more, and refus
   var before = with_shop()
   probation = Status.probation(Probation { started: signed(rita), ends: Moment.epoch() })
   for i in 0..252 {
-    status = if i < 250 { Status.accepted(signed(rita)) } else { probation }
+    status = if i < 250 { accepted_by(rita) } else { probation }
     before.services.insert("other{i}", Service { ..service_on("db", 99), status, added_by: none })
   }
 
