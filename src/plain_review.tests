@@ -18,6 +18,7 @@ pub type Step =
   | rule(component: Int, is_tolerated: Bool, revision: Int)
   | begin(revision: Int)
   | accept
+  | reinstate
   | hand_back
   | wait_half_a_probation
 
@@ -34,6 +35,7 @@ pub data PlainService {
   decided_by: Member? = none,
   halves_served: Int = 0,
   rulings: Map<Name, (Bool, Member)> = Map(),
+  accepted_with: (Group, Int)? = none,  // The model and promise at the end of its last probation.
 }
 
 // Each component begins with an estimate of 100%. 249 bystanders, which take no turns, are in
@@ -131,6 +133,14 @@ fn PlainReview.review_refusal(self, service: PlainService, step: Step) -> Text? 
       if service.halves_served < 2 { return "too_early" }
       if @is_ready(service) { none } else { "not_ready" }
     }
+    (:reinstate, :reopened) => {
+      if not @is_ready(service) { return "not_ready" }
+      if service.accepted_with == (service.model, service.promise) {
+        none
+      } else {
+        "needs_probation"
+      }
+    }
     (:hand_back, :probation | :accepted | :reopened) => none
     else => "wrong_status"
   }
@@ -152,6 +162,7 @@ pub fn PlainReview.apply(edit self, turn: Turn) -> List<Text> {
         if earlier.status is :reopened {
           service.status = :reopened
           service.decided_by = earlier.decided_by
+          service.accepted_with = earlier.accepted_with
         }
       }
 
@@ -162,7 +173,12 @@ pub fn PlainReview.apply(edit self, turn: Turn) -> List<Text> {
       service.rulings[letters[component]] = (is_tolerated, turn.by)
     }
     :begin(_) => @decide(turn.service, :probation, turn.by)
-    :accept => @decide(turn.service, :accepted, turn.by)
+    :accept => {
+      @decide(turn.service, :accepted, turn.by)
+      edit service = @services.get(turn.service) else panic("it wasn't refused")
+      service.accepted_with = (service.model, service.promise)
+    }
+    :reinstate => @decide(turn.service, :accepted, turn.by)
     :hand_back => @decide(turn.service, :handed_back, turn.by)
   }
 
@@ -221,6 +237,22 @@ fn PlainReview.next_step(self, edit rng: random.Rng, service: PlainService) -> S
     return :confirm(position_of(name), draw_percent(edit rng))
   }
 
+  if service.status is :reopened and rng.below(4) > 0 {
+    if service.accepted_with is some((model, promise))
+        and (model, promise) != (service.model, service.promise)
+        and rng.below(3) == 0 {
+      return :propose(model, promise)
+    }
+
+    // An owner puts the lowest figure right.
+    reached = letters.filter(name => uses(@whole_model(service), name))
+    if @is_short(service) and reached.min_by(name => @percents[position_of(name)]) is some(lowest) {
+      return :confirm(position_of(lowest), 100)
+    }
+
+    if @is_ready(service) { return :reinstate }
+  }
+
   if service.status is :handed_back or @is_short(service) {
     return @proposal(edit rng, service.model)
   }
@@ -236,7 +268,7 @@ fn PlainReview.next_step(self, edit rng: random.Rng, service: PlainService) -> S
 
 fn PlainReview.any_step(self, edit rng: random.Rng, revision: Int) -> Step {
   read_revision = revision - Int(rng.below(4) == 0)
-  match rng.below(9) {
+  match rng.below(10) {
     0 => :confirm(rng.below(7), draw_percent(edit rng))
     1 => :rule(rng.below(7), rng.below(2) == 0, read_revision)
     2 => :begin(read_revision)
@@ -244,6 +276,7 @@ fn PlainReview.any_step(self, edit rng: random.Rng, revision: Int) -> Step {
     4 => :hand_back
     5 => :wait_half_a_probation
     6 => draw_list(rng.below(7), edit rng)
+    7 => :reinstate
     else => @proposal(edit rng, random_group(edit rng, 2))
   }
 }

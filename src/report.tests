@@ -5,7 +5,7 @@ import ./plain { letters, plain_availability, plain_sharing, uses }
 import ./plain_review { PlainReview, PlainService, Turn, crowded_on, owner_of }
 import ./scenes {
   Cast, shop_in_review, begin_probation, engineer, give_back, list_needs, log_in, probation_length,
-  register, reviewer, revise, rule_on, set_figure, submit, take_over, with_server,
+  register, reinstate, reviewer, revise, rule_on, set_figure, submit, take_over, with_server,
 }
 
 const turns_in_a_run = 110
@@ -25,6 +25,7 @@ fn send(client: TestClient, turn: Turn, plain: PlainReview) -> Reply {
     }
     :begin(revision) => begin_probation(client, name, revision)
     :accept => take_over(client, name)
+    :reinstate => reinstate(client, name)
     :hand_back => give_back(client, name)
     :wait_half_a_probation => client.get("/services")
   }
@@ -154,9 +155,12 @@ test "they agree too when some components have one place left" (seed: u32) with 
   })
 }
 
+// The rarest outcome below, one figure that reopens both services, comes about once in 25 runs.
+const sampled_runs = 150
+
 test "the drawn turns refuse a probation, and a list of needs, for lack of a place alone" {
   var refusals = Map<Text, Int>()
-  for seed in 0..30 {
+  for seed in 0..sampled_runs {
     var rng = random.new(seed), plain = crowded_on(crowded)
     for _ in 0..turns_in_a_run {
       turn = plain.draw_turn(edit rng)
@@ -168,12 +172,12 @@ test "the drawn turns refuse a probation, and a list of needs, for lack of a pla
     }
   }
 
-  expect (refusals.get("not_ready") else 0) >= 30 and (refusals.get("no_room") else 0) >= 3
+  expect (refusals.get("not_ready") else 0) >= 150 and (refusals.get("no_room") else 0) >= 15
 }
 
 test "the drawn turns reach every refusal, and reopen one service or both in each way" {
   var seen = Set<Text>()
-  for seed in 0..30 {
+  for seed in 0..sampled_runs {
     var rng = random.new(seed), plain = PlainReview {}
     for _ in 0..turns_in_a_run {
       turn = plain.draw_turn(edit rng)
@@ -191,6 +195,7 @@ test "the drawn turns reach every refusal, and reopen one service or both in eac
     "2 reopened by needs",
     "cycle",
     "forbidden",
+    "needs_probation",
     "not_a_weak_point",
     "not_developer",
     "not_found",
@@ -201,6 +206,31 @@ test "the drawn turns reach every refusal, and reopen one service or both in eac
     "too_early",
     "wrong_status",
   ]
+}
+
+test "the drawn turns reinstate services, some of them revised, and refuse others" {
+  var outcomes = Map<Text, Int>()
+  for seed in 0..sampled_runs {
+    var rng = random.new(seed), plain = PlainReview {}, accepted_revisions = Map<Text, Int>()
+    for _ in 0..turns_in_a_run {
+      turn = plain.draw_turn(edit rng)
+      refusal = plain.refusal(turn)
+      if refusal is none { _ = plain.apply(turn) }
+      revision = plain.services.get(turn.service)?.revision else continue
+      if turn.step is :reinstate {
+        is_revised = accepted_revisions.get(turn.service) != revision
+        outcomes.increment(refusal else if is_revised { "revised" } else { "unrevised" })
+      }
+
+      if refusal is none and turn.step is :accept | :reinstate {
+        accepted_revisions[turn.service] = revision
+      }
+    }
+  }
+
+  for outcome in ["unrevised", "revised", "needs_probation", "not_ready", "wrong_status"] {
+    expect (outcomes.get(outcome) else 0) >= 10
+  }
 }
 
 // Each step is an hour after the last, so that a report can't show one's time for another's.
