@@ -1,7 +1,10 @@
 // Runs the slowest change that the limits allow through the built server: one lower figure that
 // reopens as many services as may depend on it, each with a model at the limits. PROGRAM is the
 // server's path, and URL its address.
+import error
 import exec
+import gzip
+import io
 import json { Json }
 import settings
 import tasks
@@ -38,6 +41,35 @@ pub fn start(memory: Setting) -> exec.Child {
   :started(server) = exec.start(program, options) else panic("the server didn't start")
   if Exec.stream(server, :output)?.next() is none { panic("the server didn't start") }
   server
+}
+
+// Fills the data folder with gzipped files that an earlier release saved.
+pub fn restore(files: [(Str, [u8])]) {
+  io.make_folders("data")
+  for (name, bytes) in files {
+    io.save("data/{name.trim_suffix(".gz")}", gzip.decompress(bytes))
+  }
+}
+
+pub fn check(holds: Bool, what: Str) {
+  if not holds { panic("expected that {what}") }
+}
+
+pub fn report(reader: web.Client, service: Str) -> json.Doc {
+  json.parse(reader.request("/services/{service}", web.Request {}).body)
+}
+
+pub fn is_refused(
+  reviewer: web.Client,
+  service: Str,
+  step: Str,
+  take body: web.Body = :empty,
+) -> Bool {
+  _ = reviewer.post("/services/{service}/{step}", body) catch error.Error { code: "409", .. } {
+    return true
+  }
+
+  false
 }
 
 pub fn sign_in(path: Url, name: Str) -> web.Client {
@@ -109,6 +141,12 @@ pub fn take_to_acceptance(developer: web.Client, reviewer: web.Client, service: 
   _ = reviewer.post("/services/{name}/acceptance", :empty)
 }
 
+// Gives the longest reason that there can be.
+pub fn reinstate(reviewer: web.Client, service: Str) {
+  body = json.object().put("reason", "x".repeat(4_000)).finish()
+  _ = reviewer.post("/services/{service}/reinstatement", :json(body))
+}
+
 pub data NewService is Json { name: Text, promise_percent: F64, model: Group }
 
 fn main() { lower_a_figure_under(largest_model) }
@@ -134,6 +172,11 @@ pub fn lower_a_figure_under(make_model: fn([Text]) -> Group) {
   _ = exec.stop(server, :kill, 0s)
   server = start(enough_memory)
   if dev.get_json<Report>("/services/service0").status != "reopened" { panic("the change is lost") }
+
+  // Reinstated services have larger rows, since each has a reason.
+  _ = set_figure(dev, names[31], 99.9)
+  for i in 0..service_count { reinstate(root, "service{i}") }
+  if set_figure(dev, names[31], 50).reopened.size != service_count { panic("one stayed accepted") }
 
   // On Windows, :term is a kill.
   stopped = exec.stop(server, :term, 10s)

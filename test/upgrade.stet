@@ -2,38 +2,18 @@
 // reasons. The release at commit e66a93d wrote the files in earlier/. There, Ann has 301 services
 // on her component `power`, each tolerated for the reason "...". s0 to s248 are accepted, and the
 // rest are at the end of their probations.
-import error
 import exec
-import gzip
-import io
 import json
 import web
-import ./run { Confirmation, Group, NewService, provide, put, set_figure, sign_in, start }
+import ./run {
+  Confirmation, Group, NewService, check, is_refused, provide, put, reinstate, report, restore,
+  set_figure, sign_in, start,
+}
 
 const earlier_files = embed "earlier/"
 
-fn check(holds: Bool, what: Str) {
-  if not holds { panic("expected that {what}") }
-}
-
-fn report(reader: web.Client, service: Str) -> json.Doc {
-  json.parse(reader.request("/services/{service}", web.Request {}).body)
-}
-
-fn is_refused(reviewer: web.Client, service: Str, step: Str, take body: web.Body = :empty) -> Bool {
-  _ = reviewer.post("/services/{service}/{step}", body) catch error.Error { code: "409", .. } {
-    return true
-  }
-
-  false
-}
-
 fn main() {
-  io.make_folders("data")
-  for (name, bytes) in earlier_files {
-    io.save("data/{name.trim_suffix(".gz")}", gzip.decompress(bytes))
-  }
-
+  restore(earlier_files)
   var server = start("128M")
   (root, ann) = (sign_in("/login", "root"), sign_in("/login", "ann"))
   ruling = report(ann, "s0").at("weak_points").item(0).at("ruling").tree()
@@ -54,12 +34,16 @@ fn main() {
   check(set_figure(ann, "power", 99.5).reopened.size == 250, "a lower figure reopens all 250")
   check(not is_refused(root, "new", "probation", :json(`{"revision":1}`)), "that frees places")
 
+  // An older service can be reinstated.
+  _ = set_figure(ann, "power", 99.9)
+  reinstate(root, "s1")
+
   // Older services follow needs like any other.
   provide(ann, ["grid"], 90)
   listed = json.decode<Confirmation>(put(ann, "/components/power/needs", `{"needs":["grid"]}`))
-  check(listed.reopened.is_empty(), "none is left to reopen")
+  check(listed.reopened == ["s1"], "only the reinstated service is left to reopen")
   for service in ["s0", "s299"] {
-    check(report(ann, service).at("availability_percent").float() == 89.55, "a report counts grid")
+    check(report(ann, service).at("availability_percent").float() == 89.91, "a report counts grid")
   }
 
   _ = exec.stop(server, :kill, 0s)
