@@ -399,6 +399,10 @@ pub fn Service.revise(edit self, take proposal: Proposal, take reach: Reach) {
   claim succeeds == ((old @status) is not :probation(_) | :accepted(_))
   claim if succeeds { @proposal == old proposal and @revision > old @revision }
   claim @served_terms() == (old self).served_terms()
+  claim if (old @status) is :reopened(_) and (old @served) is :as_proposed {
+    @served
+      == :replaced(Terms { promise: (old @proposal).promise, model: (old @proposal).design.model })
+  }
 
   @check_allowed(:revise)
   @served = :replaced(@served_terms())
@@ -502,6 +506,13 @@ pub fn Service.reinstate(edit self, key: Text, state: State, signed: Signature, 
       and (old self).is_ready(key, state)
       and (old self).served_terms() == @terms())
   claim if succeeds { @status == :accepted(Acceptance(signed, reason)) }
+
+  // No revision gets a new model or promise accepted without a probation.
+  claim if succeeds and (old @served) is :replaced(replaced) {
+    replaced is some(terms)
+      and terms.promise == @proposal.promise
+      and terms.model == @proposal.design.model
+  }
 
   // It keeps its proposal and its rulings.
   claim identical(self, Service { ..old self, status: @status, served: @served })
