@@ -6,6 +6,8 @@ dependencies can sustain, and lists each single point of failure. Owners confirm
 figures and list what those need, a reviewer rules on the weak points, and a probation ends in
 acceptance or handback.
 
+                                    ┌─────────(reinstated)─────────┐
+                                    ▼                              │
     in_review ──▶ probation ──▶ accepted ──(figure or needs)─▶ reopened ──▶ probation again
         ▲             │             │                              │
         └─(revised)─ handed_back ◀──┴──────────────────────────────┘
@@ -28,7 +30,8 @@ in all, whoever owns them or is given them later. The next gets 409 `over_quota`
 requests use none of it, and nor do records that were saved before there were quotas. A member who
 uses all of it on the largest models takes about 20 MB, or 50 MB if those reach many needs. Outside
 the quotas, the longest rulings on those services can take 40 MB more, besides any that are kept on
-earlier needs, and a member's idempotency keys about 50 MB for a day.
+earlier needs, and a member's idempotency keys about 50 MB for a day. A service that's revised after
+a reopening also keeps the model that served its probation.
 
 In another shell, Ann asks for support, and the admin acts as her reviewer:
 
@@ -48,7 +51,11 @@ In another shell, Ann asks for support, and the admin acts as her reviewer:
     api $root POST /services/shop/probation '{"revision":1}'
     sleep 2
     api $root POST /services/shop/acceptance
-    api $ann PUT /components/db/figure '{"availability_percent":99.5}'  # "reopened":["shop"]
+
+    # Ann mistypes a figure, and corrects it. The shop stays reopened until a reviewer reinstates it.
+    api $ann PUT /components/db/figure '{"availability_percent":9.99}'  # "reopened":["shop"]
+    api $ann PUT /components/db/figure '{"availability_percent":99.9}'
+    api $root POST /services/shop/reinstatement '{"reason":"The figure was mistyped."}'  # accepted
 
 ## The API
 
@@ -81,13 +88,20 @@ should hear from a person that a name is theirs before giving it a role.
 | `PUT /services/:name/rulings/:component` | reviewer | the `revision` that was read, `verdict` (`tolerated` or `must_fix`), `reason` |
 | `POST /services/:name/probation` | reviewer | `revision` |
 | `POST /services/:name/acceptance` | reviewer | |
+| `POST /services/:name/reinstatement` | reviewer | `reason`. Only for a service that's `reopened` |
 | `POST /services/:name/handback` | reviewer | `reason` |
 | `GET /healthz` | anyone | |
 
 A service's report has its `status`, `availability_percent`, `weak_points` with their rulings, the
-components that are `shared` by backups, and the `obstacles` that block probation and acceptance. A
-list takes `limit`, and `from`, which is the last page's `next`. A refusal has an `error` code and a
-`message`. A write that repeats an `Idempotency-Key` header gets the first reply.
+components that are `shared` by backups, and the `obstacles` that block probation, acceptance and
+reinstatement. A list takes `limit`, and `from`, which is the last page's `next`. A refusal has an
+`error` code and a `message`. A write that repeats an `Idempotency-Key` header gets the first reply.
+
+A reinstatement takes a reopened service that has no obstacles straight back to `accepted`, whatever
+reopened it and however long ago. It keeps its rulings, and its `status_details` give the `reason` as
+well as who and when. If a revision has left it with a different model or promise from those that
+served its probation, it gets 409 `needs_probation`. Its developer can put them back, or a reviewer
+can begin a new probation.
 
 A model may reach 32 different components, counting their needs. As written, it may list 200
 components and groups, and nest 16 deep. One that reaches over eleven components may also be refused
@@ -95,10 +109,10 @@ if its sharing is very tangled. Two tiers whose machines share up to ten hosts a
 many machines each needs, in any order, and whether the model or the machines name the hosts.
 
 A component has 250 places. A service takes one on each component that it reaches when its probation
-begins, and gives them up when it's handed back or reopened. The obstacle `full` lists the components
-that have none left, and is empty for a service that's in probation or accepted. Data from before
-there were places may have more than 250 of those on a component. There, only 250 can be accepted,
-and no new probation begins until a place is free.
+begins or it's reinstated, and gives them up when it's handed back or reopened. The obstacle `full`
+lists the components that have none left, and is empty for a service that's in probation or accepted.
+Data from before there were places may have more than 250 of those on a component. There, only 250
+can be accepted, and no probation begins and nothing is reinstated until a place is free.
 
 ## Needs
 
@@ -155,13 +169,18 @@ diagram from an earlier release is still read the same way.
   configured length. That date can't be moved. Counting the new probation, at most 250 services then
   hold a place on each component that it reaches. The same goes for each that it gains, or that an
   accepted service gains, when needs change.
-- A service is accepted only from a probation whose end date has come, and with no obstacles. Its
-  model and promise can't change during probation or acceptance.
+- A service is accepted only with no obstacles, and only from a probation whose end date has come or
+  by reinstating a reopened one. Its model and promise can't change during probation or acceptance.
+- A service is reinstated only with the model and promise that are on record as having served its
+  probation, and no revision of a reopened service changes that record. Counting it, at most 250
+  services then hold a place on each component that it reaches. For a probation that began before
+  there were reinstatements, the record is worked out from the saved times, which is only tested.
 - After a figure changes, each accepted service that reaches it is still supported. Only an
   acceptance that's unsupported, or that new needs leave with an obstacle, is reopened.
 - Only a component's owner confirms or changes its figure, or lists its needs. Those are registered,
   and don't lead back to it. Only a service's developer revises it, and that clears its rulings.
-- Nobody rules or decides on a service if they're its developer, or wrote its current proposal.
+- Nobody rules on, decides on or reinstates a service if they're its developer, or wrote its current
+  proposal.
 - Each figure, list of needs, proposal, ruling and decision is signed with the member who made it,
   and the time.
 - Each new service or component counts for good toward the member who added it, and nobody adds more
@@ -201,9 +220,9 @@ chain of 30,000 components for a cycle takes about 0.1 s, so one ten times as lo
 time, which changes nothing.
 
 **Proved of each step of a review:** the statuses, revisions and obstacles under which a revision, a
-ruling, a probation, an acceptance or a handback is allowed or refused. That its route lets the right
-member take that step is only tested. So is that a service which got its places is never refused by
-the limit of 250 accepted services.
+ruling, a probation, an acceptance, a reinstatement or a handback is allowed or refused. That its
+route lets the right member take that step is only tested. So is that a service which got its places
+is never refused by the limit of 250 accepted services.
 
 **Checked as each change is saved, and tested:** that reviewing takes a reviewer, that transfers take
 an admin, and the limit of 250 accepted services.
