@@ -154,35 +154,34 @@ is at most 4,096.
 
 **Proved of the saved data, after every change.** The server doesn't check these as it runs.
 - No component needs itself, through a chain of any length.
-- Each saved model names only registered components, and each diagram saved with it gives its true
-  availability, for the needs that are saved with that. That's the sum of the chances of all the
-  outages that the model survives, with one chance of failing for each component.
-- Every service in probation or accepted fits, and the needs that are saved with it are today's.
+- Each saved model names only registered components, and the calculation that's saved with it gives
+  its true availability, for the needs that it was made from. The true availability is the sum of the
+  chances of all the outages that the model survives, with one chance of failing for each component.
+- Every service in probation or accepted fits, and its calculation is made from today's needs.
 - Every accepted service has a true availability of at least its promise, on the current figures and
   needs. Each component that it reaches is confirmed, and each single point of failure is tolerated.
 
 That proof begins with an empty store, and covers this build's routes. One example tests that a
-diagram from an earlier release is still read the same way.
+calculation from an earlier release is still read the same way.
 
 **Proved for every route, and checked again as each change is saved:**
 - A probation begins only when there are no obstacles, and its end date is that moment plus the
-  configured length. That date can't be moved. Counting the new probation, at most 250 services then
-  hold a place on each component that it reaches. The same goes for each that it gains, or that an
-  accepted service gains, when needs change.
+  configured length. That date can't be moved.
+- A service takes a place on a component only if one of the 250 is free, whether that's for a
+  probation, a reinstatement or a change of needs.
 - A service is accepted only with no obstacles, and only from a probation whose end date has come or
   by reinstating a reopened one. Its model and promise can't change during probation or acceptance.
 - A service is reinstated only with the model and promise that are on record as having served its
-  probation, and no revision of a reopened service changes that record. Counting it, at most 250
-  services then hold a place on each component that it reaches. For a probation that began before
-  there were reinstatements, the record is worked out from the saved times, which is only tested.
+  probation, and no revision of a reopened service changes that record. For a probation that began
+  before there were reinstatements, the record is worked out from saved times, which is only tested.
 - After a figure changes, each accepted service that reaches it is still supported. Only an
   acceptance that's unsupported, or that new needs leave with an obstacle, is reopened.
 - Only a component's owner confirms or changes its figure, or lists its needs. Those are registered,
   and don't lead back to it. Only a service's developer revises it, and that clears its rulings.
-- Nobody rules on, decides on or reinstates a service if they're its developer, or wrote its current
-  proposal.
-- Each figure, list of needs, proposal, ruling and decision is signed with the member who made it,
-  and the time.
+- Nobody rules on, decides on or reinstates a service if they're its developer, or sent its latest
+  proposal. An earlier developer may, once the new one has sent a proposal, even the same one.
+- Each confirmed figure, list of needs, proposal, ruling and decision is signed with the member who
+  made it, and the time.
 - Each new service or component counts for good toward the member who added it, and nobody adds more
   than their quota. That a request within the quota is let through is only tested.
 
@@ -192,17 +191,19 @@ diagram from an earlier release is still read the same way.
 - Its weak points are exactly the components whose failure alone stops the model, each with its saved
   verdict and reviewer. Its obstacles are exactly its shortfall, unconfirmed figures, untolerated
   weak points, components with no place left and `too_large`, and it's ready just when there are none.
+  Being ready doesn't mean that it has served its probation, or can be reinstated.
 - It lists as shared exactly the components that two members of a group reach, where the group doesn't
   need all of its members. So every weak point is listed as shared, unless the model needs it
   outright, with no backup at any level.
 
-Those are for the needs that come with the service. It's proved that a service which is looked up
-comes with today's, unless it's `too_large`. That a route reports on the right service, that the reply
-to a proposal has today's needs, and the report's other fields, are only tested.
+It's also proved that looking a service up counts today's needs, unless it's `too_large`. That the
+reply to a proposal counts them is only tested. So is that a route reports on the right service, and
+so are the report's other fields, such as its status, reasons and times.
 
 **Proved of a new figure:**
 - The figure that's saved is the one that was read from the request, for the component that it names.
-- It's refused only if the component is missing or someone else's, and no rule on the data refuses it.
+- An engineer's valid request is refused only if the component is missing or someone else's, or by the
+  store's limits below. No rule on the data refuses it.
 - The reply's `reopened` list names exactly the accepted services that it leaves short of their
   promises. Those are reopened, and no other service changes.
 
@@ -212,7 +213,7 @@ is full. It then uses the store's reserve of about 1 MB, and is refused if it ne
 When the memory is full, one that reopens many services is refused. A refusal changes nothing, so
 those services stay accepted until the owner sends the figure again.
 
-**Proved of a change of needs that's saved:** only that component's needs and their signature change.
+**Proved of a change of needs that's saved:** it changes no figure, owner or other component.
 The services that it returns as reopened are exactly those that were, and each has an obstacle. No
 other status changes, and no service's proposal or revision does. Which changes are refused, that the
 route passes on the list and the result, and that it finishes in time, are only tested. Checking a
@@ -221,16 +222,17 @@ time, which changes nothing.
 
 **Proved of each step of a review:** the statuses, revisions and obstacles under which a revision, a
 ruling, a probation, an acceptance, a reinstatement or a handback is allowed or refused. That its
-route lets the right member take that step is only tested. So is that a service which got its places
-is never refused by the limit of 250 accepted services.
+route lets the right member take that step is only tested. So is that a route uses the model, promise,
+revision, verdict or reason that was sent, and that a service which got its places is never refused
+by the limit of 250 accepted services.
 
 **Checked as each change is saved, and tested:** that reviewing takes a reviewer, that transfers take
 an admin, and the limit of 250 accepted services.
 
 **Only tested:** reading requests and `PROBATION`, the lists, the order of `components` and `full`,
 which models fit or are `too_large`, that a ruling outlasts a change of needs, what counts as a
-reason, changing a password, opening older data, that whoever joins can be let in, who may read and
-that outsiders learn nothing of the records, and surviving crashes and races. Drawn sequences of
+reason, changing a password, opening older data, that whoever joins can be let in, that strangers and
+newcomers can't read or change the records, and surviving crashes and races. Random sequences of
 requests are also run against a plain version of the review, which writes out every need and tries
 every outage, and each refusal, report and `reopened` list has to agree.
 
