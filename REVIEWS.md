@@ -75,3 +75,73 @@ point, reopening or reinstatement, no panic, and no way to act without the right
 One more, which no page names: if the data's last bytes are lost after a kill, as in a bad copy, the
 server starts without the last change, and only its log says so. A reopened service was accepted
 again that way. After a clean stop, it refuses to start on such data.
+
+## 2027-01-08, a second review, at commit aaeef31
+
+Two more bugs. The first refuses an ordinary design, and can leave it accepted with a single point of
+failure that nobody is allowed to record. The code hasn't changed, so the three above are still open.
+
+### What I tried, on the built server
+- About 8,000 pairs of tiers whose needs were listed one at a time, down to the hosts' power, with a
+  report after each. That found bug 1. Another 107,000 pairs, with no power and up to 28 machines in a
+  tier, all fit.
+- Odd members' names, password changes racing logins and each other before a kill, and idempotency
+  keys reused on another path, by another member and after a shut-out.
+- 200 races each of two lists that make a cycle, needs against an acceptance, and a ruling on a need
+  against a revision. All ended as they should.
+- Data from four earlier builds, with a service in each status, through an upgrade, needs and
+  reinstatements. No report changed in the upgrade, and each earlier build refused the newer data.
+- Seven shapes of model on a chain of 31 needs, with as many services as the limit on steps allows.
+  Each change took 0.3 s or less.
+- The largest reopenings at `512M`, while up to 200 other callers read reports, guessed passwords or
+  sent tangled models. All were saved in under 0.5 s.
+- Logins, a change of needs, a handback and restarts once the memory had filled, and models up to
+  4,000 deep.
+
+### Bugs, worst first
+
+**1. Two tiers on eight to ten hosts stop fitting once the hosts share a power feed, in one order only.**
+- Input: `web0` to `web9`, `db0` to `db9` and `host0` to `host9` are confirmed at 99.9, and `power` at
+  99.99. `db0` lists `host0` as its need, and so on. `shop` promises 99.8, and needs both of two tiers.
+  The first needs two of the ten groups `{"components":["web0","host0"]}` and so on. The second is
+  `{"at_least":2,"components":["db0",…,"db9"]}`. It's accepted. The hosts' owner sends
+  `{"needs":["power"]}` for each host in turn, and then `power` is lowered to 90.
+- Right answer: 200 for each host, with `host8` reopening `shop`, since `power` is then a weak point.
+  It should end at 89.999999, and that's just what happens if the two tiers are written the other way
+  round. The model reaches 31 components, and README.md says that two tiers on up to ten hosts "always
+  fit, however many machines each needs, in any order, and whether the model or the machines name the
+  hosts". A shared power source is SPEC.md's own example.
+- What it did: `host6` to `host9` each got 409 `no_room`, "the service shop would be too large to
+  calculate". The lower figure then reopened nothing, and `shop` stayed accepted, at 99.999999 with no
+  weak point.
+- A handback doesn't get that model a review. Once every host needs `power`, a service in review is
+  `too_large`, with no weak point, and a new proposal gets 400 `model_too_large`. So does the same
+  design on eight hosts, which is 25 components. With the tiers swapped, both get 201.
+- Of the choices of how many machines each tier needs, 3 of 64 were refused on eight hosts, 28 of 81 on
+  nine, and 48 of 100 on ten. It's the same if the web machines list their hosts too. None was refused
+  with the tiers swapped.
+
+**2. Joining, logging in and changing a password ignore `Idempotency-Key`.**
+- Input: on fresh data, send `POST /join` twice with the same key and body. Do the same with
+  `POST /login`, and with `PUT /password`.
+- Right answer: the first reply. README.md says that of any write, with no exception. The first
+  review's bug 3 breaks the same sentence, but only after hundreds of keys.
+- What it did: the second join got 409 `taken`, and the second login got a different token. The second
+  change of password got 401 `bad_key`, or 403 `bad_password` if it used the new token. So someone
+  whose first reply was lost is told that a request failed, though it was saved.
+
+### More gaps that could hurt, for the owner to decide
+- **One team's service can keep sharing out of another's report.** `wide` is accepted on 32
+  components, so listing `power` as a need of one of them, `w0`, gets `no_room`. `pair` promises 99.99
+  on either `w0` or `east`, which needs `power`, at 99.9. It stayed accepted, at 99.999998 with no weak
+  point. Only the owner is told of the refusal, and only a reviewer can hand `wide` back.
+- **A developer can erase a `must_fix`.** Bob sent the same proposal again, and the report no longer
+  showed Rita's verdict or reason, so the next reviewer can't tell that she objected. Nor can she
+  decline the request, since a handback gets `wrong_status` while it's in review.
+- **A probation counts even if the service fell short throughout it.** `db` was lowered to 9 just after
+  one began, and raised after its end. The acceptance got 200.
+- **Members' names can look the same.** `аnn` and `rіta`, each with one Cyrillic letter, joined beside
+  `ann` and `rita`, and could be given roles. Reports show who signed by name alone.
+- **A stranger can keep an owner from logging in,** if they share an address. While wrong passwords
+  were being sent for Ann, her right one got 429. That's the library's way of holding off guessers, but
+  an owner with no token can't lower a figure meanwhile.
