@@ -1,10 +1,5 @@
 # Notes
 
-## Open questions
-- Should a reviewer be able to reinstate a service whose model or promise was changed after it was
-  reopened? It's still `reopened`, so the ticket's words would allow it, but that would accept what
-  never served a probation, against rule 6. For now it's refused, with 409 `needs_probation`.
-
 ## Rules that must always hold
 1. The availability that I'm shown is exact for today's needs, rounded down. A component has one
    chance of failing, however many paths use it.
