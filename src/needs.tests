@@ -2,7 +2,8 @@ import json
 import tasks
 import server/scenarios { Reply, TestClient, kill, move_clock, start }
 import ./percent { Percent }
-import ./plain { two_bare_tiers }
+import ./model { Group }
+import ./plain { two_bare_tiers, two_tiers }
 import ./scenes {
   admin, give_back, on_power, take_over, begin_probation, revise, rule_on, submit, engineer,
   list_needs, provide, register, reviewer, set_figure, with_server,
@@ -386,6 +387,46 @@ test "250 services on five hosts are reopened once power becomes their weak poin
     for i in 0..3 { expect need(ann, "host{i}", "power") == "[]" }
     expect list_needs(ann, "host3", ["power"]).int_at("reopened.size") == 250
     expect listed(bob.get("/services/s249"), "weak_points") == "power"
+  })
+}
+
+test "a power feed under ten hosts reopens two tiers, whichever is written first" {
+  set_time_limit(2m)
+  with_server(() => {
+    Team { ann, bob, rita } = team()
+    web_lists_hosts = each(false, true)
+    for i in 0..10 {
+      provide(ann, ["host{i}", "web{i}", "db{i}"], 99.9)
+      expect need(ann, "db{i}", "host{i}") == "[]"
+      if web_lists_hosts { expect need(ann, "web{i}", "host{i}") == "[]" }
+    }
+
+    var model = Group {
+      groups: [two_tiers(10, 2, 2).groups[0], two_bare_tiers(10, 2, 2).groups[1]],
+    }
+
+    if each(false, true) { model.groups.reverse() }
+    expect submit(bob, "shop", 99.8, json.encode_deep(model)).status() == 201
+    accept(rita, "shop")
+
+    for i in 0..8 { expect need(ann, "host{i}", "power") == "[]" }
+    var shop = bob.get("/services/shop")
+    expect shop.text_at("status") == "accepted" and shop.json_at("weak_points") == "[]"
+    expect shop.json_at("availability_percent") == "99.999940"
+
+    expect need(ann, "host8", "power") == `["shop"]`
+    shop = bob.get("/services/shop")
+    expect shop.json_at("availability_percent") == "99.989999"
+    expect listed(shop, "weak_points") == "power"
+
+    expect need(ann, "host9", "power") == "[]"
+    eight = Group { groups: [two_tiers(8, 2, 2).groups[0], two_bare_tiers(8, 2, 2).groups[1]] }
+    blog = submit(bob, "blog", 99.8, json.encode_deep(eight))
+    expect blog.status() == 201 and blog.json_at("availability_percent") == "99.989999"
+    expect listed(blog, "weak_points") == "power"
+
+    expect set_figure(ann, "power", 90).status() == 200
+    expect bob.get("/services/shop").json_at("availability_percent") == "89.999999"
   })
 }
 
