@@ -1,6 +1,9 @@
 import random
 import ./percent { Places }
-import ./plain { NeedLists, shuffle, two_bare_tiers, two_tier_availability, two_tiers }
+import ./plain {
+  Naming, NeedLists, powered_tiers, random_hosts, shuffle, two_bare_tiers, two_tier_availability,
+  two_tiers,
+}
 import ./scenes { needs_of }
 
 fn numbered(prefix: Str, count: Size) -> List<Name> {
@@ -118,4 +121,40 @@ test "two tiers on up to ten hosts fit and are exact, in any order" (seed: u32) 
   hosts = 1 + rng.below(10)
   (web_needed, db_needed) = (1 + rng.below(hosts), 1 + rng.below(hosts))
   expect_two_tiers_fit(hosts, web_needed, db_needed, edit rng)
+}
+
+test "two tiers fit and are exact, however they name their hosts and whichever need power" (
+  seed: u32,
+) {
+  set_time_limit(2m)
+  var rng = random.new(seed)
+  hosts = if rng.below(2) == 0 { 10 } else { 1 + rng.below(10) }
+  web = (Naming.all[rng.below(Naming.all.size)], 1 + rng.below(hosts))
+  db = (Naming.all[rng.below(Naming.all.size)], 1 + rng.below(hosts))
+  powered = random_hosts(edit rng, hosts)
+  var (model, lists) = powered_tiers(hosts, web, db, powered)
+  shuffle(edit model, edit rng)
+
+  var percents = Map<Name, Int>()
+  for name in model.reach(needs_of(model, lists)) { percents[name] = 50 + rng.below(51) }
+  figures = Map.of_pairs(percents.map((name, percent) => (name, Percent(Places(percent)))))
+  expected = two_tier_availability(hosts, web.1, db.1, percents, powered)
+  for _ in 0..2 {
+    expect fits(model) and fits(model, lists)
+    expect Design(model, needs_of(model, lists)).diagram.availability(figures).units == expected
+    model.groups.reverse()
+  }
+}
+
+test "named and listed tiers on eight to ten powered hosts fit, however many machines each needs" {
+  set_time_limit(2m)
+  hosts = each(8, 9, 10)
+  (first, second) = (each(Naming.named, Naming.listed), each(Naming.named, Naming.listed))
+  powered = if each(true, false) { List.filled_by(hosts, i => Int(i)) } else { [1, 4, 5, 7] }
+  for first_needed in 1..=hosts {
+    for second_needed in 1..=hosts {
+      (model, lists) = powered_tiers(hosts, (first, first_needed), (second, second_needed), powered)
+      expect fits(model, lists)
+    }
+  }
 }

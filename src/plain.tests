@@ -119,14 +119,70 @@ pub fn two_bare_tiers(hosts: Size, web_needed: Int, db_needed: Int) -> Group {
   }
 }
 
-// The availability of `two_tiers`, in millionths of a percent. This goes host by host, and keeps
-// the chance of each pair of counts of working machines. The figures are whole percentages.
+// How a model says which host a machine is on. `nested` writes out the host's power too.
+pub type Naming = named | listed | both | nested
+
+// Two tiers like those of `two_tiers`, with the needs that go with them. Each tier names its hosts
+// in one of these ways, and the hosts in `powered` need power.
+pub fn powered_tiers(
+  hosts: Size,
+  web: (Naming, Int),
+  db: (Naming, Int),
+  powered: [Int],
+) -> (Group, NeedLists) {
+  var lists = NeedLists(), tiers = List<Group>()
+  for i in powered { lists[Name("host{i}")] = ["power"] }
+  for (kind, (naming, needed)) in [("web", web), ("db", db)] {
+    var components = List<Name>(), groups = List<Group>()
+    for i in 0..hosts {
+      (machine, host) = (Name("{kind}{i}"), Name("host{i}"))
+      if naming is :listed | :both { lists[machine] = [host] }
+      match naming {
+        :listed => components.push(machine)
+        :named | :both => groups.push(Group { components: [machine, host] })
+        :nested => groups.push(Group { components: [machine], groups: [with_its_needs(host, lists)] })
+      }
+    }
+
+    tiers.push(Group { at_least: needed, components, groups })
+  }
+
+  (Group { groups: tiers }, lists)
+}
+
+// None, some or all of the hosts.
+pub fn random_hosts(edit rng: random.Rng, hosts: Size) -> List<Int> {
+  var all = List.filled_by(hosts, i => Int(i))
+  rng.shuffle(edit all)
+  copy all[..rng.below(hosts + 1)]
+}
+
+// The availability of two tiers, in millionths of a percent, if the hosts in `powered` need power.
+// The figures are whole percentages.
 pub fn two_tier_availability(
   hosts: Size,
   web_needed: Int,
   db_needed: Int,
   percents: Map<Name, Int>,
+  powered: [Int] = [],
 ) -> Int {
+  var in_outage = copy percents
+  for i in powered { in_outage[Name("host{i}")] = 0 }
+  power = percents.get("power") else 100
+  total = two_tier_chance(hosts, web_needed, db_needed, percents).mul_int(power)
+    .add(two_tier_chance(hosts, web_needed, db_needed, in_outage).mul_int(100 - power))
+  division = total.mul_int(100_000_000).div_rem_floor(Integer.from_int(100).pow(3 * hosts + 1))
+  division?.quotient.to_int() else panic("a chance is at most 100%")
+}
+
+// Goes host by host, and keeps the chance of each pair of counts of working machines. The result is
+// out of 100^(3 * hosts).
+fn two_tier_chance(
+  hosts: Size,
+  web_needed: Int,
+  db_needed: Int,
+  percents: Map<Name, Int>,
+) -> Integer {
   var chances = Map.of_pairs([((0, 0), Integer.from_int(1))])
   for i in 0..hosts {
     var next = Map<(Int, Int), Integer>()
@@ -152,8 +208,7 @@ pub fn two_tier_availability(
     if webs >= web_needed and dbs >= db_needed { total = total.add(chance) }
   }
 
-  division = total.mul_int(100_000_000).div_rem_floor(Integer.from_int(100).pow(3 * hosts))
-  division?.quotient.to_int() else panic("a chance is at most 100%")
+  total
 }
 
 // Lists the members of each group in a random order, which doesn't change what the model means.
