@@ -106,7 +106,8 @@ can begin a new probation.
 A model may reach 32 different components, counting their needs. As written, it may list 200
 components and groups, and nest 16 deep. One that reaches over eleven components may also be refused
 if its sharing is very tangled. Two tiers whose machines share up to ten hosts always fit, however
-many machines each needs, in any order, and whether the model or the machines name the hosts.
+many machines each needs, in any order, and whether the model or the machines name the hosts. That
+holds whether none, some or all of the hosts need one shared component, such as a power feed.
 
 A component has 250 places. A service takes one on each component that it reaches when its probation
 begins or it's reinstated, and gives them up when it's handed back or reopened. The obstacle `full`

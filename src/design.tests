@@ -61,9 +61,15 @@ fn mesh(count: Size) -> Group {
   Group { at_least: count, groups: pairs }
 }
 
-test "a model is refused if its diagram would be too large in both orders" {
+test "a model is refused if its diagram would be too large in every order" {
   expect fits(tangle(9)) and fits(tangle(16))
   expect fits(mesh(5)) and not fits(mesh(16))
+}
+
+test "a model that fits in only one order still fits" {
+  members = "ik dla mcp gi rc ain kog gtp bjd kas ptb rd jp un ark mj mhs lh gdb".words()
+    .map(word => Group { components: word.char_list().map(letter => Name("{letter}")) })
+  expect fits(Group { at_least: 6, groups: members })
 }
 
 test "eight tiers across three zones fit, with each zone's power and network shared" {

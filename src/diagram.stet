@@ -120,20 +120,17 @@ data Layer { component: Name, forks: List<Fork> }
 pub type Diagram { ends: List<Bool>, layers: List<Layer> }
 pub Diagram is store.Row
 
-// Asks about the components in the order that the model names them, or group by group. Returns none
-// if each takes more than `max_forks` forks. With needs, the second is usually far smaller, so it's
-// tried first. `forks_tried` counts the forks that it makes, in either order.
+// Tries a few orders of asking about the components, and returns none if each takes more than
+// `max_forks` forks. `forks_tried` counts the forks that it makes, in any order.
 pub fn compile(model: Group, needs: Needs, max_forks: Int, edit forks_tried: Int) -> Diagram? {
   claim if result is some(diagram) { diagram.is_of(model, needs, model.reach(needs)) }
 
   whole_model = [Rest.open(model)]
-  for is_listed in [needs.is_empty(), not needs.is_empty()] {
-    names = if is_listed {
-      order.as_listed(model, needs)
-    } else {
-      order.group_by_group(model, needs)
-    }
-
+  var tried = List<List<Name>>()
+  for choice in order.to_try(needs) {
+    names = choice.arrange(model, needs)
+    if tried.has(names) { continue }
+    tried.push(names)
     prove every figures: Figures {
       chance(model, needs, names, figures, [])
         == chance(model, needs, model.reach(needs), figures, [])

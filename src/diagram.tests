@@ -42,11 +42,15 @@ test "a diagram may have just as many forks as it's allowed" {
   expect compiled(model, Needs {}, 6) is not none and compiled(model, Needs {}, 5) is none
 }
 
-test "the forks of an order that's given up count as tried" {
+test "the forks of an order that's given up count as tried, and no order is tried twice" {
   var forks_tried = 0
   model = Group { at_least: 2, components: ["a", "b", "c"] }
   expect compile(model, Needs {}, 6, edit forks_tried) is not none and forks_tried == 6
-  expect compile(model, Needs {}, 5, edit forks_tried) is none and forks_tried == 6 + 3 + 3
+  expect compile(model, Needs {}, 5, edit forks_tried) is none and forks_tried == 6 + 3
+
+  // Going by groups asks about c first.
+  nested = Group { at_least: 2, components: ["a", "b"], groups: [Group { components: ["c"] }] }
+  expect compile(nested, Needs {}, 5, edit forks_tried) is none and forks_tried == 6 + 3 + 3 + 3
 }
 
 // The proofs are about diagrams that this build compiles, but the store keeps those of earlier
@@ -83,7 +87,8 @@ test "availability and weak points agree with trying every outage" (seed: u32) {
     // No model of seven components needs more forks than a full tree has.
     diagram = compiled(model, needs, 127) else panic("it has too many forks")
     expect diagram.availability(figures).units == plain_availability(plain, percents)
-    for names in [order.as_listed(model, needs), order.group_by_group(model, needs)] {
+    for choice in order.Order.all {
+      names = choice.arrange(model, needs)
       var forks_tried = 0
       reordered = compile_cases([:open(model)], needs, names, 127, edit forks_tried)
       expect reordered?.availability(figures) == diagram.availability(figures)

@@ -140,7 +140,8 @@ pub fn powered_tiers(
       match naming {
         :listed => components.push(machine)
         :named | :both => groups.push(Group { components: [machine, host] })
-        :nested => groups.push(Group { components: [machine], groups: [with_its_needs(host, lists)] })
+        :nested =>
+          groups.push(Group { components: [machine], groups: [with_its_needs(host, lists)] })
       }
     }
 
@@ -169,7 +170,8 @@ pub fn two_tier_availability(
   var in_outage = copy percents
   for i in powered { in_outage[Name("host{i}")] = 0 }
   power = percents.get("power") else 100
-  total = two_tier_chance(hosts, web_needed, db_needed, percents).mul_int(power)
+  total = two_tier_chance(hosts, web_needed, db_needed, percents)
+    .mul_int(power)
     .add(two_tier_chance(hosts, web_needed, db_needed, in_outage).mul_int(100 - power))
   division = total.mul_int(100_000_000).div_rem_floor(Integer.from_int(100).pow(3 * hosts + 1))
   division?.quotient.to_int() else panic("a chance is at most 100%")
