@@ -1,22 +1,10 @@
 // Runs the slowest changes of needs through the built server. Each has to be saved or get no_room,
 // and never run out of time.
-import error
 import exec
-import json
 import web
 import ./run {
-  Confirmation, Group, NewService, engineer, enough_memory, provide, put, service_count, set_figure,
+  Group, NewService, engineer, enough_memory, list_needs, provide, service_count, set_figure,
   sign_in, start, take_to_acceptance,
-}
-
-// Returns none if the change gets 409.
-fn list_needs(owner: web.Client, component: Str, needs: [Text]) -> Confirmation? {
-  body = json.object().put("needs", needs).finish()
-  reply = put(owner, "/components/{component}/needs", body) catch error.Error { code: "409", .. } {
-    return none
-  }
-
-  json.decode<Confirmation>(reply)
 }
 
 // Seven feeds are each paired with four of seven racks, which takes nearly all the forks that a

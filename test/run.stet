@@ -89,6 +89,16 @@ pub fn set_figure(owner: web.Client, component: Str, figure: F64) -> Confirmatio
   json.decode<Confirmation>(put(owner, "/components/{component}/figure", body))
 }
 
+// Returns none if the change gets 409.
+pub fn list_needs(owner: web.Client, component: Str, needs: [Text]) -> Confirmation? {
+  body = json.object().put("needs", needs).finish()
+  reply = put(owner, "/components/{component}/needs", body) catch error.Error { code: "409", .. } {
+    return none
+  }
+
+  json.decode<Confirmation>(reply)
+}
+
 pub fn engineer(root: web.Client, name: Str) -> web.Client {
   member = sign_in("/join", name)
   _ = put(root, "/members/{name}/role", `{"role":"engineer"}`)
