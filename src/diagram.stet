@@ -45,37 +45,66 @@ pub spec fn rounds_to(figure: Percent, exact: Int, count: Int) -> Bool {
   figure.units * scale <= exact * whole < (figure.units + 1) * scale
 }
 
-// What's left to decide, once some components are known to work or not.
-type Rest = settled(Bool) | open(Group)
+// A group whose components are positions in `all`, the list of those that its model names. Each
+// fork copies, hashes and compares one of these, which would take far longer with names.
+data Numbered { needed: Int, components: List<Size>, groups: List<Numbered> }
 
-fn group_given(group: Group, known: [Name], is_up: Bool) -> Rest {
-  claim every down: [Name], all_down: [Name] {
-    if is_with(all_down, down, known, is_up) { rest_works(result, down) == works(group, all_down) }
-  }
+fn numbered(group: Group, all: [Name]) -> Numbered {
+  claim every down: [Name] { numbered_works(result, all, down) == works(group, down) }
 
-  var needed = group.needed(), components = List<Name>(), groups = List<Group>()
+  var components = List<Size>(), groups = List<Numbered>()
   for at, name in group.components {
-    invariant every down: [Name], all_down: [Name] {
-      if is_with(all_down, down, known, is_up) {
-        count_up(components, down) - needed
-          == count_up(group.components[..at], all_down) - group.needed()
-      }
+    invariant every down: [Name] {
+      count_up(components, all, down) == group.components[..at].count(done => not down.has(done))
     }
 
-    if not known.has(name) { components.push(name) } else if is_up { needed -= 1 }
+    components.push(all.find(name) else panic("the model names it"))
   }
 
   for at, inner in group.groups {
-    invariant every down: [Name], all_down: [Name] {
-      if is_with(all_down, down, known, is_up) {
-        count_up(components, down) + count_working(groups, down) - needed
-          == count_up(group.components, all_down)
-            + count_working(group.groups[..at], all_down)
-            - group.needed()
+    invariant every down: [Name] {
+      count_working(groups, all, down) == group.groups[..at].count(done => works(done, down))
+    }
+
+    groups.push(numbered(inner, all))
+  }
+
+  Numbered { needed: group.needed(), components, groups }
+}
+
+// What's left to decide, once some components are known to work or not.
+type Rest = settled(Bool) | open(Numbered)
+
+fn group_given(group: Numbered, is_known: [Bool], is_up: Bool) -> Rest {
+  claim every all: [Name], down: [Name], all_down: [Name] {
+    if is_marked_with(all_down, down, all, is_known, is_up) {
+      rest_works(result, all, down) == numbered_works(group, all, all_down)
+    }
+  }
+
+  var needed = group.needed, components = List<Size>(), groups = List<Numbered>()
+  for at, component in group.components {
+    invariant every all: [Name], down: [Name], all_down: [Name] {
+      if is_marked_with(all_down, down, all, is_known, is_up) {
+        count_up(components, all, down) - needed
+          == count_up(group.components[..at], all, all_down) - group.needed
       }
     }
 
-    match group_given(inner, known, is_up) {
+    if not is_known[component] { components.push(component) } else if is_up { needed -= 1 }
+  }
+
+  for at, inner in group.groups {
+    invariant every all: [Name], down: [Name], all_down: [Name] {
+      if is_marked_with(all_down, down, all, is_known, is_up) {
+        count_up(components, all, down) + count_working(groups, all, down) - needed
+          == count_up(group.components, all, all_down)
+            + count_working(group.groups[..at], all, all_down)
+            - group.needed
+      }
+    }
+
+    match group_given(inner, is_known, is_up) {
       :settled(true) => needed -= 1
       :settled(false) => {}
       :open(rest) => groups.push(rest)
@@ -84,15 +113,17 @@ fn group_given(group: Group, known: [Name], is_up: Bool) -> Rest {
 
   if needed <= 0 { return :settled(true) }
   if needed > components.size + groups.size { return :settled(false) }
-  :open(Group { at_least: needed, components, groups })
+  :open(Numbered { needed, components, groups })
 }
 
-fn Rest.given(self, known: [Name], is_up: Bool) -> Rest {
-  claim is_given(result, self, known, is_up)
+fn Rest.given(self, is_known: [Bool], is_up: Bool) -> Rest {
+  claim every all: [Name], known: [Name] {
+    if marks(is_known, all, known) { is_given(result, self, all, known, is_up) }
+  }
 
   match self {
     :settled(_) => self
-    :open(group) => group_given(group, known, is_up)
+    :open(group) => group_given(group, is_known, is_up)
   }
 }
 
@@ -125,7 +156,8 @@ pub Diagram is store.Row
 pub fn compile(model: Group, needs: Needs, max_forks: Int, edit forks_tried: Int) -> Diagram? {
   claim if result is some(diagram) { diagram.is_of(model, needs, model.reach(needs)) }
 
-  whole_model = [Rest.open(model)]
+  all = model.names()
+  whole_model = [Rest.open(numbered(model, all))]
   var tried = List<List<Name>>()
   for choice in order.to_try(needs) {
     names = choice.arrange(model, needs)
@@ -138,7 +170,14 @@ pub fn compile(model: Group, needs: Needs, max_forks: Int, edit forks_tried: Int
       any_order(model, needs, names, model.reach(needs), figures, [])
     }
 
-    if compile_cases(whole_model, needs, names, max_forks, edit forks_tried) is some(diagram) {
+    if compile_cases(whole_model, all, needs, names, max_forks, edit forks_tried) is some(diagram) {
+      prove every figures: Figures {
+        rest_chance(whole_model[0], all, needs, names, figures, [])
+          == chance(model, needs, names, figures, [])
+      } by {
+        numbering_keeps_chance(whole_model[0], model, all, needs, names, figures, [])
+      }
+
       return diagram
     }
   }
@@ -149,13 +188,17 @@ pub fn compile(model: Group, needs: Needs, max_forks: Int, edit forks_tried: Int
 // allow(deep-input): it goes one level down for each component, and a Design limits those.
 fn compile_cases(
   rests: [Rest],
+  all: [Name],
   needs: Needs,
   names: [Name],
   room: Int,
   edit forks_tried: Int,
 ) -> Diagram? {
   require names.size + needs.reliances.size <= 1 << 48  // The proof covers no longer lists.
-  claim if result is some(diagram) { decides(diagram.ends, diagram.layers, rests, needs, names) }
+  claim if result is some(diagram) {
+    decides(diagram.ends, diagram.layers, rests, all, needs, names)
+  }
+
   decreases names.size
 
   if names.is_empty() {
@@ -175,23 +218,26 @@ fn compile_cases(
   // is known to be up, since an earlier failure would have taken it out of the case.
   stopped = needs.stopped_by(names[0])
   working = stopped.filter(name => not needs.reach([name]).any(other => names[1..].has(other)))
-  (forks, below) = split(rests, working, stopped)
-  var diagram = try compile_cases(below, needs, names[1..], room - rests.size, edit forks_tried)
+  (forks, below) = split(rests, all, working, stopped)
+  var diagram =
+    try compile_cases(below, all, needs, names[1..], room - rests.size, edit forks_tried)
   proof decides_above(
-    diagram.ends, diagram.layers, forks, rests, below, needs, names, working, stopped,
+    diagram.ends, diagram.layers, forks, rests, below, all, needs, names, working, stopped,
   )
   diagram.layers.push(Layer { component: names[0], forks })
   diagram
 }
 
 // Returns a fork for each of `rests`, and the cases that those lead to.
-fn split(rests: [Rest], working: [Name], stopped: [Name]) -> (List<Fork>, List<Rest>) {
-  claim splits(result.0, rests, result.1, working, stopped)
+fn split(rests: [Rest], all: [Name], working: [Name], stopped: [Name]) -> (List<Fork>, List<Rest>) {
+  claim splits(result.0, rests, result.1, all, working, stopped)
 
+  is_working = all.map(name => working.has(name))
+  is_stopped = all.map(name => stopped.has(name))
   var forks = List<Fork>(), below = Cases {}
   for rest in rests {
-    if_up = below.add(rest.given(working, true))
-    if_down = below.add(rest.given(stopped, false))
+    if_up = below.add(rest.given(is_working, true))
+    if_down = below.add(rest.given(is_stopped, false))
     forks.push(Fork { if_up, if_down })
   }
 

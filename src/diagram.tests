@@ -90,7 +90,14 @@ test "availability and weak points agree with trying every outage" (seed: u32) {
     for choice in order.Order.all {
       names = choice.arrange(model, needs)
       var forks_tried = 0
-      reordered = compile_cases([:open(model)], needs, names, 127, edit forks_tried)
+      reordered = compile_cases(
+        [:open(numbered(model, letters))],
+        letters,
+        needs,
+        names,
+        127,
+        edit forks_tried,
+      )
       expect reordered?.availability(figures) == diagram.availability(figures)
     }
 

@@ -1,18 +1,24 @@
 part of diagram
 
-spec fn rest_works(rest: Rest, down: [Name]) -> Bool {
+spec fn rest_works(rest: Rest, all: [Name], down: [Name]) -> Bool {
   match rest {
     :settled(is_up) => is_up
-    :open(group) => works(group, down)
+    :open(group) => numbered_works(group, all, down)
   }
 }
 
-spec fn count_up(components: [Name], down: [Name]) -> Int {
-  components.count(name => not down.has(name))
+spec fn numbered_works(group: Numbered, all: [Name], down: [Name]) -> Bool {
+  count_up(group.components, all, down)
+      + group.groups.count(inner => numbered_works(inner, all, down))
+    >= group.needed
 }
 
-spec fn count_working(groups: [Group], down: [Name]) -> Int {
-  groups.count(inner => works(inner, down))
+spec fn count_up(components: [Size], all: [Name], down: [Name]) -> Int {
+  components.count(at => at < all.size and not down.has(all[at]))
+}
+
+spec fn count_working(groups: [Numbered], all: [Name], down: [Name]) -> Int {
+  groups.count(inner => numbered_works(inner, all, down))
 }
 
 // Whether `all_down` is like `down`, except that all of `known` work, or that none of them do.
@@ -22,12 +28,30 @@ spec fn is_with(all_down: [Name], down: [Name], known: [Name], is_up: Bool) -> B
   }
 }
 
+// Whether `is_known` says which of `all` are in `known`.
+spec fn marks(is_known: [Bool], all: [Name], known: [Name]) -> Bool {
+  is_known.size == all.size and every at, name in all { is_known[at] == known.has(name) }
+}
+
+// Like `is_with`, for just the components in `all`.
+spec fn is_marked_with(
+  all_down: [Name],
+  down: [Name],
+  all: [Name],
+  is_known: [Bool],
+  is_up: Bool,
+) -> Bool {
+  is_known.size == all.size and every at, name in all {
+    all_down.has(name) == if is_known[at] { not is_up } else { down.has(name) }
+  }
+}
+
 // Whether `after` is what's left of `before`, once it's known that all of `known` work, or that
 // none of them do.
-spec fn is_given(after: Rest, before: Rest, known: [Name], is_up: Bool) -> Bool {
+spec fn is_given(after: Rest, before: Rest, all: [Name], known: [Name], is_up: Bool) -> Bool {
   every down: [Name], all_down: [Name] {
     if is_with(all_down, down, known, is_up) {
-      rest_works(after, down) == rest_works(before, all_down)
+      rest_works(after, all, down) == rest_works(before, all, all_down)
     }
   }
 }
@@ -36,29 +60,29 @@ spec fn splits(
   forks: [Fork],
   rests: [Rest],
   below: [Rest],
+  all: [Name],
   working: [Name],
   stopped: [Name],
 ) -> Bool {
   forks.size == rests.size and every i, fork in forks {
     fork.if_up < below.size
       and fork.if_down < below.size
-      and is_given(below[fork.if_up], rests[i], working, true)
-      and is_given(below[fork.if_down], rests[i], stopped, false)
+      and is_given(below[fork.if_up], rests[i], all, working, true)
+      and is_given(below[fork.if_down], rests[i], all, stopped, false)
   }
 }
 
 spec fn rest_chance(
   rest: Rest,
+  all: [Name],
   needs: Needs,
   names: [Name],
   figures: Figures,
   down: [Name],
 ) -> Int {
-  claim if rest is :open(group) { result == chance(group, needs, names, figures, down) }
-
-  if names.size == 0 { return Int(rest_works(rest, needs.stopped(down))) }
-  when_up = rest_chance(rest, needs, names[1..], figures, down)
-  when_down = rest_chance(rest, needs, names[1..], figures, down + [names[0]])
+  if names.size == 0 { return Int(rest_works(rest, all, needs.stopped(down))) }
+  when_up = rest_chance(rest, all, needs, names[1..], figures, down)
+  when_down = rest_chance(rest, all, needs, names[1..], figures, down + [names[0]])
   mix(units_of(figures, names[0]), when_up, when_down)
 }
 
@@ -73,10 +97,17 @@ spec fn value(ends: [Bool], layers: [Layer], at: Int, figures: Figures) -> Int {
 }
 
 // Whether each fork of the top layer has the chance of its case.
-spec fn decides(ends: [Bool], layers: [Layer], rests: [Rest], needs: Needs, names: [Name]) -> Bool {
+spec fn decides(
+  ends: [Bool],
+  layers: [Layer],
+  rests: [Rest],
+  all: [Name],
+  needs: Needs,
+  names: [Name],
+) -> Bool {
   layers.size == names.size and every i: Int, figures: Figures {
     if 0 <= i < rests.size {
-      value(ends, layers, i, figures) == rest_chance(rests[i], needs, names, figures, [])
+      value(ends, layers, i, figures) == rest_chance(rests[i], all, needs, names, figures, [])
     }
   }
 }
@@ -87,9 +118,30 @@ pub spec fn Diagram.is_of(self, model: Group, needs: Needs, names: [Name]) -> Bo
   }
 }
 
+proof fn numbering_keeps_chance(
+  rest: Rest,
+  model: Group,
+  all: [Name],
+  needs: Needs,
+  names: [Name],
+  figures: Figures,
+  down: [Name],
+) {
+  require every outage: [Name] { rest_works(rest, all, outage) == works(model, outage) }
+  require down.size + names.size + needs.reliances.size <= 1 << 48
+  claim rest_chance(rest, all, needs, names, figures, down)
+    == chance(model, needs, names, figures, down)
+
+  if names.size > 0 {
+    numbering_keeps_chance(rest, model, all, needs, names[1..], figures, down)
+    numbering_keeps_chance(rest, model, all, needs, names[1..], figures, down + [names[0]])
+  }
+}
+
 proof fn same_chance(
   after: Rest,
   before: Rest,
+  all: [Name],
   known: [Name],
   is_up: Bool,
   needs: Needs,
@@ -98,7 +150,7 @@ proof fn same_chance(
   down: [Name],
   all_down: [Name],
 ) {
-  require is_given(after, before, known, is_up)
+  require is_given(after, before, all, known, is_up)
   require is_with(needs.stopped(all_down), needs.stopped(down), known, is_up)
   require if is_up {
     every name in known {
@@ -108,15 +160,16 @@ proof fn same_chance(
 
   // `every down: [Name]` only covers lists that fit in a machine.
   require max(down.size, all_down.size) + names.size + needs.reliances.size <= 1 << 48
-  claim rest_chance(after, needs, names, figures, down)
-    == rest_chance(before, needs, names, figures, all_down)
+  claim rest_chance(after, all, needs, names, figures, down)
+    == rest_chance(before, all, needs, names, figures, all_down)
 
   if names.size > 0 {
     spec first = [names[0]]
-    same_chance(after, before, known, is_up, needs, names[1..], figures, down, all_down)
+    same_chance(after, before, all, known, is_up, needs, names[1..], figures, down, all_down)
     same_chance(
       after,
       before,
+      all,
       known,
       is_up,
       needs,
@@ -134,6 +187,7 @@ proof fn decides_above(
   forks: List<Fork>,
   rests: [Rest],
   below: [Rest],
+  all: [Name],
   needs: Needs,
   names: [Name],
   working: [Name],
@@ -145,20 +199,32 @@ proof fn decides_above(
     every later in names[1..] { not needs.ties(name, later) }
   }
 
-  require splits(forks, rests, below, working, stopped),
-    decides(ends, layers, below, needs, names[1..])
-  claim decides(ends, layers + [Layer { component: names[0], forks }], rests, needs, names)
+  require splits(forks, rests, below, all, working, stopped),
+    decides(ends, layers, below, all, needs, names[1..])
+  claim decides(ends, layers + [Layer { component: names[0], forks }], rests, all, needs, names)
 
   spec above = layers + [Layer { component: names[0], forks }]
   prove every i: Int, figures: Figures {
     if 0 <= i < rests.size {
-      value(ends, above, i, figures) == rest_chance(rests[i], needs, names, figures, [])
+      value(ends, above, i, figures) == rest_chance(rests[i], all, needs, names, figures, [])
     }
   } by {
-    same_chance(below[forks[i].if_up], rests[i], working, true, needs, names[1..], figures, [], [])
+    same_chance(
+      below[forks[i].if_up],
+      rests[i],
+      all,
+      working,
+      true,
+      needs,
+      names[1..],
+      figures,
+      [],
+      [],
+    )
     same_chance(
       below[forks[i].if_down],
       rests[i],
+      all,
       stopped,
       false,
       needs,
