@@ -52,7 +52,7 @@ pub fn Design.new(take model: Group, take needs: Needs = Needs {}) -> Design {
 
 // Roughly how much work it took to make this design, in steps of about 100 ns.
 pub fn Design.steps(self) -> Int {
-  @forks_tried * @model.total_size() + 50 * @needs.reliances.sum(reliance => reliance.on.size)
+  @forks_tried * @model.total_size() / 4 + 50 * @needs.reliances.sum(reliance => reliance.on.size)
 }
 
 pub spec fn Design.is_current(self, catalog: Catalog) -> Bool {

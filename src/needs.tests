@@ -3,6 +3,7 @@ import tasks
 import server/scenarios { Reply, TestClient, kill, move_clock, start }
 import ./percent { Percent }
 import ./model { Group }
+import ./name { Name }
 import ./plain { two_bare_tiers, two_tiers }
 import ./scenes {
   admin, give_back, on_power, take_over, begin_probation, revise, rule_on, submit, engineer,
@@ -460,12 +461,17 @@ test "only services that hold places count toward the limit on recalculating" {
   set_time_limit(2m)
   with_server(() => {
     Team { ann, bob, rita } = team()
-    names = List.filled_by(31, i => "c{i}")
+    names = List.filled_by(15, i => "c{i}")
     provide(ann, names.map(name => name[..]), 99.9)
 
-    // Each of these takes about 54,000 steps.
-    repeated = List.filled_by(186, i => copy names[i % 31])
-    model = json.object().put("at_least", 93).put("components", repeated).finish()
+    // Each of these takes about 59,000 steps. Most of its size is gone after the first fork, which
+    // keeps it within a scene's limit on CPU, and test/needs.stet has the slowest.
+    pairs = [0, 1, 3].flat_map(offset => List.filled_by(7, i => Group {
+      components: [Name(names[i]), Name(names[7 + (i + offset) % 7])],
+    }))
+
+    repeats = Group { at_least: 1, components: List.filled(136, Name("c14")) }
+    model = json.encode_deep(Group { at_least: 4, groups: [repeats] + pairs })
     for i in 0..50 {
       expect submit(bob, "s{i.zero_pad(2)}", 99.8, model).status() == 201
     }
@@ -477,9 +483,9 @@ test "only services that hold places count toward the limit on recalculating" {
 
     refused = list_needs(ann, "c1", ["db"])
     expect refusal(refused) == "409 no_room"
-    expect refused.text_at("message") == "the service s46 is one too many to recalculate at once"
+    expect refused.text_at("message") == "the service s42 is one too many to recalculate at once"
     expect ann.get("/components/c1").json_at("needs_listed") == "null"
-    for i in 46..50 { expect give_back(rita, "s{i}").status() == 200 }
+    for i in 42..50 { expect give_back(rita, "s{i}").status() == 200 }
     expect need(ann, "c1", "db") == "[]"
   })
 }

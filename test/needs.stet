@@ -31,7 +31,7 @@ fn hand_back(reviewer: web.Client, service: Str) {
 fn change_tangled_services(dev: web.Client, root: web.Client) {
   names = List.filled_by(32, i => "t{i.zero_pad(63)}")
   provide(dev, names, 99.999997)
-  var count = 12
+  var count = 40
   for i in 0..count {
     take_to_acceptance(dev, root, NewService {
       name: "tangled{i}",
@@ -42,7 +42,7 @@ fn change_tangled_services(dev: web.Client, root: web.Client) {
 
   loop {
     if list_needs(dev, names[30], names[31..]) is some(saved) {
-      if not 2 <= count < 12 { panic("the limit isn't where it should be") }
+      if not 7 <= count < 40 { panic("the limit isn't where it should be") }
       if saved.reopened.size != count { panic("one wasn't reopened") }
       return
     }
