@@ -136,7 +136,8 @@ fn largest_model(names: [Text]) -> Group {
   }
 }
 
-pub fn take_to_acceptance(developer: web.Client, reviewer: web.Client, service: NewService) {
+// Gives each weak point the longest ruling that there can be.
+pub fn submit_and_tolerate(developer: web.Client, reviewer: web.Client, service: NewService) {
   (name, body) = (service.name, json.encode_deep(service))
   ruling = json.object()
     .put("revision", 1)
@@ -146,9 +147,12 @@ pub fn take_to_acceptance(developer: web.Client, reviewer: web.Client, service: 
   for weak_point in developer.post_json<Report>("/services", body).weak_points {
     _ = put(reviewer, "/services/{name}/rulings/{weak_point.component}", ruling)
   }
+}
 
-  _ = reviewer.post_json<Report>("/services/{name}/probation", `{"revision":1}`)
-  _ = reviewer.post("/services/{name}/acceptance", :empty)
+pub fn take_to_acceptance(developer: web.Client, reviewer: web.Client, service: NewService) {
+  submit_and_tolerate(developer, reviewer, service)
+  _ = reviewer.post_json<Report>("/services/{service.name}/probation", `{"revision":1}`)
+  _ = reviewer.post("/services/{service.name}/acceptance", :empty)
 }
 
 // Gives the longest reason that there can be.
