@@ -28,6 +28,9 @@
 17. A service in probation or accepted always fits, and holds a place on all that it reaches. No other
     service ever blocks a change of needs.
 18. No service is reinstated while it has an obstacle.
+19. Two tiers on up to ten hosts that share a power feed get the same exact figures, and the same
+    reopening, whichever tier is written first.
+20. My idempotency keys never take more memory than README.md says.
 
 ## Other rules
 - Accounts are never renamed or deleted, since records name them. To shut someone out, the admin
@@ -39,7 +42,8 @@
   reviewer to judge.
 - One developer speaks for each service. The server doesn't know who their teammates are, so one who
   is a reviewer may review it.
-- Only services and components have quotas. Members, reasons and idempotency keys have none.
+- Only services and components have quotas. Members and reasons have none. The limit on idempotency
+  keys is no quota under rule 13: a figure that it refuses can be sent again at once, without a key.
 - A request gets `over_quota` only if nothing else is wrong with it, so a name that's taken gets
   `taken` even from a member who has used up their quota.
 - When the disk is full, a figure that's the same or higher is refused, to keep the store's reserve

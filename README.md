@@ -30,8 +30,8 @@ in all, whoever owns them or is given them later. The next gets 409 `over_quota`
 requests use none of it, and nor do records that were saved before there were quotas. A member who
 uses all of it on the largest models takes about 20 MB, or 50 MB if those reach many needs. Outside
 the quotas, the longest rulings on those services can take 40 MB more, besides any that are kept on
-earlier needs, and a member's idempotency keys about 50 MB for a day. A service that's revised after
-a reopening also keeps the model that served its probation.
+earlier needs, and a member's idempotency keys take 50 MB at most. A service that's revised after a
+reopening also keeps the model that served its probation.
 
 In another shell, Ann asks for support, and the admin acts as her reviewer:
 
@@ -95,7 +95,7 @@ should hear from a person that a name is theirs before giving it a role.
 A service's report has its `status`, `availability_percent`, `weak_points` with their rulings, the
 components that are `shared` by backups, and the `obstacles` that block probation, acceptance and
 reinstatement. A list takes `limit`, and `from`, which is the last page's `next`. A refusal has an
-`error` code and a `message`. A write that repeats an `Idempotency-Key` header gets the first reply.
+`error` code and a `message`.
 
 A reinstatement takes a reopened service that has no obstacles straight back to `accepted`, whatever
 reopened it and however long ago. It keeps its rulings, and its `status_details` give the `reason` as
@@ -114,6 +114,17 @@ begins or it's reinstated, and gives them up when it's handed back or reopened. 
 lists the components that have none left, and is empty for a service that's in probation or accepted.
 Data from before there were places may have more than 250 of those on a component. There, only 250
 can be accepted, and no probation begins and nothing is reinstated until a place is free.
+
+## Retries
+
+Send a new `Idempotency-Key` header with each write, and the same one if you have to send that write
+again. A repeat gets the first reply.
+
+**A member may have 10,000 keys,** each lasts 24 hours, and only a reply of up to 3,000 bytes is kept.
+So a member's keys take 50 MB at most. A write with one more key gets 429 `too_many`, and isn't done.
+Send it without a key, or wait for the oldest to expire. The limit never refuses a repeat, a request
+with no key or another member's. Keys that a release without these limits saved keep their replies
+until they expire.
 
 ## Needs
 

@@ -12,6 +12,7 @@ import server/saved_state
 import ./access
 import ./accounts
 import ./catalog
+import ./quota
 import ./requests
 import ./reviews
 import ./service { Policy }
@@ -38,13 +39,19 @@ pub fn main() {
   policy = Policy { probation: settings.duration("PROBATION") else usual_probation }
   http_config = http.Config {
     max_body: 65_536,
+    max_kept_response: quota.max_kept_reply,
     staff_role: access.admin_rank,
     logged_params: ["name"],
   }
 
+  store_options = saved_state.Options {
+    idempotency_key_ttl: quota.key_lifetime,
+    max_idempotency_keys_per_caller: quota.max_keys,
+  }
+
   // Check the settings first, since opening the data may upgrade it, and that can't be undone.
   http_config.validate(host)
-  with saved_state.Store = database.open(), settings.Given = settings.give(policy) {
+  with saved_state.Store = database.open(store_options), settings.Given = settings.give(policy) {
     members.add_admin_from_env("ADMIN_NAME", "ADMIN_PASSWORD", database, access.admin_rank)
     cores.each(config.core_count(port), _ => {
       http.serve(

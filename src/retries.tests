@@ -1,6 +1,9 @@
 // Tests of writes that have an Idempotency-Key.
-import server/scenarios { Reply, TestClient, move_clock, wait }
-import ./scenes { Cast, rule_on, set_figure, shop_in_review, with_server }
+import json
+import server/scenarios { Reply, TestClient, kill, move_clock, start, wait }
+import ./scenes {
+  Cast, engineer, log_in, register, rule_on, set_figure, shop_in_review, submit, with_server,
+}
 
 with scenarios
 
@@ -39,6 +42,36 @@ test "all the keys that a member may have, each with the longest reply, take 50 
         keys += 1
         expect keys * bytes_for_a_key <= 50_000_000
       }
+    }
+
+    // The limit outlasts a restart and a new login, and refuses only this member's new keys.
+    expect keys == 10_000
+    kill()
+    start([])
+    refused = set_figure(keyed(log_in("olga"), "one-more"), "east", 50)
+    expect refused.status() == 429 and refused.text_at("error") == "too_many"
+    expect olga.get("/components/east").json_at("availability_percent") == "99.000000"
+    expect set_figure(keyed(olga, "key-0"), "east", 99).status() == 200
+    expect set_figure(olga, "east", 50).status() == 200
+    expect rule_at_length(keyed(rita, "one-more"), 1).status() == 200
+
+    wait(24h)
+    expect set_figure(keyed(olga, "one-more"), "east", 50).status() == 200
+  })
+}
+
+test "an engineer can use their whole quota with a key on every request" {
+  set_time_limit(5m)
+  with_server(() => {
+    ann = engineer("ann")
+    for i in 0..2_000 {
+      register(keyed(ann, "register-{i}"), "c{i}")
+      expect set_figure(keyed(ann, "confirm-{i}"), "c{i}", 99.9).status() == 200
+    }
+
+    for i in 0..300 {
+      model = json.object().put("components", ["c{i}"]).finish()
+      expect submit(keyed(ann, "submit-{i}"), "s{i}", 99, model).status() == 201
     }
   })
 }
