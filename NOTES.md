@@ -31,6 +31,8 @@
 19. Two tiers on up to ten hosts that share a power feed get the same exact figures, and the same
     reopening, whichever tier is written first.
 20. My idempotency keys never take more memory than README.md says.
+21. A write that I repeat while its key lasts is never done twice. (Joining, logging in and out, and
+    changing a password ignore keys: see README.md.)
 
 ## Other rules
 - Accounts are never renamed or deleted, since records name them. To shut someone out, the admin

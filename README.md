@@ -118,13 +118,22 @@ can be accepted, and no probation begins and nothing is reinstated until a place
 ## Retries
 
 Send a new `Idempotency-Key` header with each write, and the same one if you have to send that write
-again. A repeat gets the first reply.
+again. **A key lasts 24 hours** from when its write was saved, even across restarts. Until then a
+repeat isn't done again, and gets the first reply if that was kept. After that it's a new write. A
+write that was refused leaves its key unused, and a different request under a used key gets 409
+`key_reused`.
 
-**A member may have 10,000 keys,** each lasts 24 hours, and only a reply of up to 3,000 bytes is kept.
-So a member's keys take 50 MB at most. A write with one more key gets 429 `too_many`, and isn't done.
-Send it without a key, or wait for the oldest to expire. The limit never refuses a repeat, a request
-with no key or another member's. Keys that a release without these limits saved keep their replies
-until they expire.
+**409 `already_done` means that the write was saved,** but its reply wasn't kept. A reply is kept if
+it has up to 3,000 bytes, or 2,000 while the memory is half full. So a report with a dozen components
+or a long reason isn't, and nor is a long `reopened` list. Don't send the write under a new key. Read
+the component or service instead. `GET /services?status=reopened` lists those that are reopened, and
+each one's `status_details` say by which change. A member whose role has since been lowered gets 409
+`role_lowered` for a repeat, or 403 if it's now too low for that request.
+
+**A member may have 10,000 keys,** which with their replies take 50 MB at most. A write with one more
+gets 429 `too_many`, and isn't done. Send it without a key, or wait for the oldest to expire. The
+limit never refuses a repeat, a request with no key or another member's. Keys from a release that
+had none of these limits keep their replies until they expire.
 
 ## Needs
 

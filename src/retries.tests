@@ -1,8 +1,10 @@
 // Tests of writes that have an Idempotency-Key.
 import json
+import tasks
 import server/scenarios { Reply, TestClient, kill, move_clock, start, wait }
 import ./scenes {
-  Cast, engineer, log_in, register, rule_on, set_figure, shop_in_review, submit, with_server,
+  Cast, admin, give_role, reviewer, revise, shared_database, engineer, log_in, register, rule_on,
+  set_figure, shop_in_review, submit, with_server,
 }
 
 with scenarios
@@ -73,5 +75,133 @@ test "an engineer can use their whole quota with a key on every request" {
       model = json.object().put("components", ["c{i}"]).finish()
       expect submit(keyed(ann, "submit-{i}"), "s{i}", 99, model).status() == 201
     }
+  })
+}
+
+test "a repeat gets its first reply, and doesn't undo a later write, until its key expires" {
+  with_server(() => {
+    ann = engineer("ann")
+    register(ann, "db")
+    first = set_figure(keyed(ann, "a"), "db", 99.5)
+    expect set_figure(keyed(ann, "b"), "db", 99.9).status() == 200
+    for _ in 0..2 {
+      repeat = set_figure(keyed(ann, "a"), "db", 99.5)
+      expect repeat.status() == 200 and repeat.body == first.body
+      expect set_figure(keyed(ann, "a"), "db", 50).text_at("error") == "key_reused"
+      expect ann.get("/components/db").json_at("availability_percent") == "99.900000"
+      kill()
+      start([])
+      wait(11h + 55m)
+    }
+
+    wait(15m)
+    expect set_figure(keyed(ann, "a"), "db", 99.5).status() == 200
+    expect ann.get("/components/db").json_at("availability_percent") == "99.500000"
+  })
+}
+
+test "a reply of 3,000 bytes is kept, and a longer one's repeat says that the write was done" {
+  with_server(() => {
+    rita = shop_in_review().rita
+    longest_reason = 3_000 - rule_at_length(rita, 1).body.size + 1
+    kept = rule_at_length(keyed(rita, "a"), longest_reason)
+    expect kept.body.size == 3_000
+    saved = rule_at_length(keyed(rita, "b"), longest_reason + 1)
+    expect saved.status() == 200
+
+    move_clock(1h)
+    expect rule_at_length(keyed(rita, "a"), longest_reason).body == kept.body
+    repeat = rule_at_length(keyed(rita, "b"), longest_reason + 1)
+    expect repeat.status() == 409 and repeat.text_at("error") == "already_done"
+    expect rita.get("/services/shop").body == saved.body
+  })
+}
+
+test "a repeat from a member whose role was lowered says so" {
+  with_server(() => {
+    rita = keyed(reviewer("rita"), "a")
+    register(rita, "db")
+    expect give_role(admin(), "rita", "engineer").status() == 204
+    body = `{"name":"db","availability_percent":100}`
+    expect rita.post("/components", body).text_at("error") == "role_lowered"
+  })
+}
+
+data Write { by: TestClient, method: Text, path: Text, body: Text }
+
+fn Write.send(self, key: Str) -> Reply { keyed(@by, key).call(@method, @path, @body) }
+
+// One of each write that takes a key. They leave the shop's report about as long as `reason`.
+fn every_write(cast: Cast, root: TestClient, reason: Str) -> List<Write> {
+  Cast { dev, olga, rita } = cast
+  why = json.object().put("reason", reason).finish()
+  ruling =
+    json.object().put("revision", 2).put("verdict", "tolerated").put("reason", reason).finish()
+  terms = "\"promise_percent\":99,\"model\":{shared_database}"
+  writes: List<(TestClient, Text, Text, Text)> = [
+    (olga, "POST", "/components", `{"name":"power","availability_percent":100}`),
+    (olga, "PUT", "/components/power/figure", `{"availability_percent":100}`),
+    (olga, "PUT", "/components/east/needs", `{"needs":["power"]}`),
+    (dev, "POST", "/services", "\{\"name\":\"blog\",{terms}}"),
+    (dev, "PUT", "/services/shop/proposal", "\{{terms}}"),
+    (rita, "PUT", "/services/shop/rulings/db", "{ruling}"),
+    (rita, "POST", "/services/shop/probation", `{"revision":2}`),
+    (rita, "POST", "/services/shop/acceptance", ""),
+    (olga, "PUT", "/components/db/figure", `{"availability_percent":50}`),
+    (olga, "PUT", "/components/db/figure", `{"availability_percent":99.9}`),
+    (rita, "POST", "/services/shop/reinstatement", "{why}"),
+    (rita, "POST", "/services/shop/handback", "{why}"),
+    (root, "PUT", "/components/db/owner", `{"owner":"dev"}`),
+    (root, "PUT", "/components/db/owner", `{"owner":"olga"}`),
+    (root, "PUT", "/services/shop/developer", `{"developer":"olga"}`),
+    (root, "PUT", "/services/shop/developer", `{"developer":"dev"}`),
+    (root, "PUT", "/members/dev/role", `{"role":"newcomer"}`),
+    (root, "PUT", "/members/dev/role", `{"role":"reviewer"}`),
+  ]
+
+  writes.map(((by, method, path, body)) => Write { by, method, path, body })
+}
+
+test "no write is done twice, whether or not its reply was kept" {
+  with_server(() => {
+    kill()
+    start(["PROBATION=0"])
+    cast = shop_in_review()
+    writes = every_write(cast, admin(), "x".repeat(each(1, 4_000)))
+    var firsts = List<Reply>()
+    for i, write in writes { firsts.push(write.send("key-{i}")) }
+    paths: List<Text> = ["/components", "/services/shop", "/services/blog"]
+    records = paths.map(path => cast.dev.get(path).body)
+
+    kill()
+    start([])
+    move_clock(23h)
+    for i, write in writes {
+      (first, repeat) = (firsts[i], write.send("key-{i}"))
+      expect first.status() < 300
+      if first.body.size <= 3_000 {
+        expect repeat.status() == first.status() and repeat.body == first.body
+      } else {
+        expect repeat.status() == 409 and repeat.text_at("error") == "already_done"
+      }
+
+      expect paths.map(path => cast.dev.get(path).body) == records
+    }
+  })
+}
+
+test "whatever fails, a revision that several senders repeat at once is made once" {
+  with_server(() => {
+    Cast { dev, .. } = shop_in_review()
+    name = "x".repeat(64)
+    register(dev, name)
+
+    // The reply is kept for the first of these, and not for the second.
+    model = json.object().put("components", List.filled(each(1, 200), name)).finish()
+    sender = keyed(dev, "a")
+    _ = simulate(() => tasks.map_index(3, _ => revise(sender, "shop", 99, model)))
+    last = revise(sender, "shop", 99, model)
+    expect last.status() == 200 or last.text_at("error") == "already_done"
+    expect dev.get("/services/shop").int_at("revision") == 2
   })
 }
