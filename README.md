@@ -135,6 +135,15 @@ gets 429 `too_many`, and isn't done. Send it without a key, or wait for the olde
 limit never refuses a repeat, a request with no key or another member's. Keys from a release that
 had none of these limits keep their replies until they expire.
 
+**Four requests ignore a key,** so that no token is handed out twice. If one of their replies is lost:
+
+| Request | If it was saved, a repeat gets | What to do |
+|-|-|-|
+| `POST /join` | 409 `taken` | Log in with that name and password. If that fails, the join wasn't saved, so join again |
+| `POST /login` | another token | Log in again, and use the new token |
+| `POST /logout` | 401 | Send it again. A 401 means that the token no longer works |
+| `PUT /password` | 401 | Log in with the new password. If that fails, the old one still holds, so send the change again |
+
 ## Needs
 
 A component works only while it's up itself, and everything that it needs works. **Its figure covers
@@ -254,8 +263,9 @@ an admin, and the limit of 250 accepted services.
 **Only tested:** reading requests and `PROBATION`, the lists, the order of `components` and `full`,
 which models fit or are `too_large`, that a ruling outlasts a change of needs, what counts as a
 reason, changing a password, opening older data, that whoever joins can be let in, that strangers and
-newcomers can't read or change the records, and surviving crashes and races. Random sequences of
-requests are also run against a plain version of the review, which writes out every need and tries
-every outage, and each refusal, report and `reopened` list has to agree.
+newcomers can't read or change the records, what a repeat gets, the limits on keys, and surviving
+crashes and races. The memory that a key takes was measured by hand. Random sequences of requests are
+also run against a plain version of the review, which writes out every need and tries every outage,
+and each refusal, report and `reopened` list has to agree.
 
 The proofs cover calls that don't panic, and trust the server library's store, clock and sign-in.

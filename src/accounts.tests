@@ -149,3 +149,26 @@ test "a login with the old password that races its change leaves no token that w
     }
   })
 }
+
+test "joining, logging in and out, and changing a password ignore a key" {
+  with_server(() => {
+    login = `{"name":"cy","password":"a long password"}`
+    joiner = anonymous().with_header("idempotency-key", "join")
+    expect joiner.post("/join", login).status() == 200
+    repeat = joiner.post("/join", login)
+    expect repeat.status() == 409 and repeat.text_at("error") == "taken"
+
+    visitor = anonymous().with_header("idempotency-key", "login")
+    (first, second) = (visitor.post("/login", login), visitor.post("/login", login))
+    expect first.text_at("token") != second.text_at("token")
+
+    leaver = anonymous().with_login(first).with_header("idempotency-key", "logout")
+    expect leaver.post("/logout", "").status() == 204
+    expect leaver.post("/logout", "").status() == 401
+
+    cy = anonymous().with_login(second).with_header("idempotency-key", "password")
+    expect change_password(cy, "a long password", "a new password").status() == 200
+    expect change_password(cy, "a long password", "a new password").status() == 401
+    expect try_login("cy", "a new password").status() == 200
+  })
+}
