@@ -66,8 +66,8 @@ test "a model is refused if its diagram would be too large in every order" {
   expect fits(mesh(5)) and not fits(mesh(16))
 }
 
-test "a model that fits in only one order still fits" {
-  members = "ik dla mcp gi rc ain kog gtp bjd kas ptb rd jp un ark mj mhs lh gdb".words()
+test "a model that fits only group by group still fits" {
+  members = "lo iuq sji sdg emp cn np np sqk qaj hed kha lrt oin gb ftp aet".words()
     .map(word => Group { components: word.char_list().map(letter => Name("{letter}")) })
   expect fits(Group { at_least: 6, groups: members })
 }
@@ -163,4 +163,12 @@ test "named and listed tiers on eight to ten powered hosts fit, however many mac
       expect fits(model, lists)
     }
   }
+}
+
+test "a tier that writes out its hosts' power fits after one that doesn't" {
+  powered = [0, 1, 2, 3, 4, 5, 6, 7, 9]
+  var (model, _) = powered_tiers(10, (:nested, 6), (:named, 3), powered)
+  var rng = random.new(each(0..20))
+  shuffle(edit model, edit rng)
+  expect fits(model)
 }

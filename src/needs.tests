@@ -464,7 +464,7 @@ test "only services that hold places count toward the limit on recalculating" {
     names = List.filled_by(15, i => "c{i}")
     provide(ann, names.map(name => name[..]), 99.9)
 
-    // Each of these takes about 59,000 steps. Most of its size is gone after the first fork, which
+    // Each of these takes about 63,500 steps. Most of its size is gone after the first fork, which
     // keeps it within a scene's limit on CPU, and test/needs.stet has the slowest.
     pairs = [0, 1, 3].flat_map(offset => List.filled_by(7, i => Group {
       components: [Name(names[i]), Name(names[7 + (i + offset) % 7])],
@@ -483,9 +483,9 @@ test "only services that hold places count toward the limit on recalculating" {
 
     refused = list_needs(ann, "c1", ["db"])
     expect refusal(refused) == "409 no_room"
-    expect refused.text_at("message") == "the service s42 is one too many to recalculate at once"
+    expect refused.text_at("message") == "the service s39 is one too many to recalculate at once"
     expect ann.get("/components/c1").json_at("needs_listed") == "null"
-    for i in 42..50 { expect give_back(rita, "s{i}").status() == 200 }
+    for i in 39..50 { expect give_back(rita, "s{i}").status() == 200 }
     expect need(ann, "c1", "db") == "[]"
   })
 }

@@ -35,12 +35,13 @@ fn as_listed(model: Group, needs: Needs) -> List<Name> {
 }
 
 // One of the model's groups, or a component with all that it relies on. `left` is those of its
-// components that have no position yet, and `placed` counts the others.
-data Unfinished { placed: Int = 0, left: List<Name> }
+// components that have no position yet. `placed` counts the others, and `latest` is the last's
+// position.
+data Unfinished { placed: Int = 0, latest: Int = 0, left: List<Name> }
 
 // The group with the lowest rank goes next.
-fn Unfinished.rank(self, prefers_furthest: Bool) -> (Bool, Int, Int) {
-  (@placed == 0, @left.size, if prefers_furthest { -@placed } else { 0 })
+fn Unfinished.rank(self, prefers_furthest: Bool) -> (Bool, Int, (Int, Int)) {
+  (@placed == 0, @left.size, if prefers_furthest { (-@placed, -@latest) } else { (0, 0) })
 }
 
 // A diagram has to tell apart all the states of each group that it has begun and not finished. So
@@ -48,7 +49,8 @@ fn Unfinished.rank(self, prefers_furthest: Bool) -> (Bool, Int, Int) {
 // the machines that are on it.
 //
 // A shared power feed leaves every host one step from its end, just as a host leaves its machines.
-// Preferring the group that's furthest along then finishes those machines before the next host.
+// Preferring the group that's furthest along, and then the one that moved last, finishes those
+// machines before the next host.
 fn by_groups(model: Group, needs: Needs, prefers_furthest: Bool) -> List<Name> {
   claim is_permutation(result, model.reach(needs))
 
@@ -63,6 +65,7 @@ fn by_groups(model: Group, needs: Needs, prefers_furthest: Bool) -> List<Name> {
     for edit group in groups {
       _ = group.left.remove(group.left.find(next) else continue)
       group.placed += 1
+      group.latest = positions.size - 1
     }
 
     groups.retain(group => not group.left.is_empty())
