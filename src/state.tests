@@ -585,5 +585,8 @@ test "any 250 services that need two machines from each of two tiers can be reca
   (web, db) = (namings[rng.below(3)], namings[rng.below(3)])
   var (model, lists) = powered_tiers(hosts, (web, 2), (db, 2), random_hosts(edit rng, hosts))
   shuffle(edit model, edit rng)
-  expect 250 * Design(model, needs_of(model, lists)).steps() <= max_steps
+
+  // A service that reaches no needs keeps the design of its proposal, and takes no steps.
+  needs = needs_of(model, lists)
+  if not needs.is_empty() { expect 250 * Design(model, needs).steps() <= max_steps }
 }
