@@ -3,8 +3,8 @@
 import exec
 import web
 import ./run {
-  Group, NewService, engineer, enough_memory, list_needs, provide, service_count, set_figure,
-  sign_in, start, take_to_acceptance,
+  Group, NewService, accept, engineer, enough_memory, list_needs, provide, service_count,
+  set_figure, sign_in, start, submit_and_tolerate, take_to_acceptance,
 }
 
 // Seven feeds are each paired with four of seven racks, which takes nearly all the forks that a
@@ -57,15 +57,18 @@ fn change_tangled_services(dev: web.Client, root: web.Client) {
 fn change_bulky_services(dev: web.Client, root: web.Client) {
   names = List.filled_by(32, i => "b{i.zero_pad(63)}")
   provide(dev, names, 99.999997)
-  for i in 0..31 { _ = list_needs(dev, names[i], names[i + 1..].first_items(8)) }
   model = Group { components: names + List.filled(168, names[31]) }
   for i in 0..service_count {
-    take_to_acceptance(dev, root, NewService {
+    submit_and_tolerate(dev, root, NewService {
       name: "bulky{i}",
       promise_percent: 99,
       model: copy model,
     })
   }
+
+  // The needs come after the rulings, which would each take far longer with them.
+  for i in 0..31 { _ = list_needs(dev, names[i], names[i + 1..].first_items(8)) }
+  for i in 0..service_count { accept(root, "bulky{i}") }
 
   if list_needs(dev, names[30], []) is not none { panic("they were all recalculated") }
   if list_needs(dev, names[30], names[31..]) is none { panic("the same list was refused") }

@@ -151,8 +151,12 @@ pub fn submit_and_tolerate(developer: web.Client, reviewer: web.Client, service:
 
 pub fn take_to_acceptance(developer: web.Client, reviewer: web.Client, service: NewService) {
   submit_and_tolerate(developer, reviewer, service)
-  _ = reviewer.post_json<Report>("/services/{service.name}/probation", `{"revision":1}`)
-  _ = reviewer.post("/services/{service.name}/acceptance", :empty)
+  accept(reviewer, service.name)
+}
+
+pub fn accept(reviewer: web.Client, service: Str) {
+  _ = reviewer.post_json<Report>("/services/{service}/probation", `{"revision":1}`)
+  _ = reviewer.post("/services/{service}/acceptance", :empty)
 }
 
 // Gives the longest reason that there can be.
