@@ -175,10 +175,11 @@ and the rest of its report covers its model as written, until it's revised or th
 A change also gets `no_room` if recalculating the services in probation or accepted takes over
 **2,500,000 steps.** That allows 250 services that need two machines from each of two tiers on up to
 ten hosts, whether the model or the machines name the hosts, and whichever of them share a power
-feed. It allows at least seven of any kind. A service counts only if what its components rely on
+feed. It allows at least three of any kind. A service counts only if what its components rely on
 changes. It takes 300 steps for each ruling on a component that its model names. If it still reaches
-any needs, it takes 50 more for each thing that each of those components relies on, and a quarter of
-its model's written size for each case that its calculation tries, which is at most 6,144.
+any needs, it takes 50 more for each thing that each of those components relies on. It also takes
+half a step for each group in its model, and an eighth for each component, for each case that its
+calculation tries, which is at most 6,144.
 
 ## What's proved, and what's only tested
 

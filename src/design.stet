@@ -50,9 +50,11 @@ pub fn Design.new(take model: Group, take needs: Needs = Needs {}) -> Design {
   Design { model, names, diagram: compiled, needs, forks_tried }
 }
 
-// Roughly how much work it took to make this design, in steps of about 100 ns.
+// Roughly how much work it took to make this design, in steps of about 100 ns. Each fork copies the
+// model, which takes half a step for a group, and an eighth for a component.
 pub fn Design.steps(self) -> Int {
-  @forks_tried * @model.total_size() / 4 + 50 * @needs.reliances.sum(reliance => reliance.on.size)
+  eighths = @model.total_size() + 3 * @model.total_groups()
+  @forks_tried * eighths / 8 + 50 * @needs.reliances.sum(reliance => reliance.on.size)
 }
 
 pub spec fn Design.is_current(self, catalog: Catalog) -> Bool {

@@ -30,6 +30,9 @@ pub spec fn works(group: Group, down: [Name]) -> Bool {
 // How many components and groups the group has, at every level.
 pub fn Group.total_size(self) -> Int { @size() + @groups.sum(inner => inner.total_size()) }
 
+// How many of those are groups.
+pub fn Group.total_groups(self) -> Int { @groups.size + @groups.sum(inner => inner.total_groups()) }
+
 pub fn Group.depth(self) -> Int { 1 + (@groups.map(inner => inner.depth()).max() else 0) }
 
 // Each component once, in the order that the model first names them.

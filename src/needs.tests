@@ -464,28 +464,28 @@ test "only services that hold places count toward the limit on recalculating" {
     names = List.filled_by(15, i => "c{i}")
     provide(ann, names.map(name => name[..]), 99.9)
 
-    // Each of these takes about 63,500 steps. Most of its size is gone after the first fork, which
+    // Each of these takes about 74,700 steps. Most of its size is gone after the first fork, which
     // keeps it within a scene's limit on CPU, and test/needs.stet has the slowest.
     pairs = [0, 1, 3].flat_map(offset => List.filled_by(7, i => Group {
       components: [Name(names[i]), Name(names[7 + (i + offset) % 7])],
     }))
 
-    repeats = Group { at_least: 1, components: List.filled(136, Name("c14")) }
+    repeats = Group { at_least: 1, groups: List.filled(68, Group { components: ["c14"] }) }
     model = json.encode_deep(Group { at_least: 4, groups: [repeats] + pairs })
-    for i in 0..50 {
+    for i in 0..40 {
       expect submit(bob, "s{i.zero_pad(2)}", 99.8, model).status() == 201
     }
 
     expect need(ann, "c0", "db") == "[]"
-    for i in 0..50 {
+    for i in 0..40 {
       expect begin_probation(rita, "s{i.zero_pad(2)}").status() == 200
     }
 
     refused = list_needs(ann, "c1", ["db"])
     expect refusal(refused) == "409 no_room"
-    expect refused.text_at("message") == "the service s39 is one too many to recalculate at once"
+    expect refused.text_at("message") == "the service s33 is one too many to recalculate at once"
     expect ann.get("/components/c1").json_at("needs_listed") == "null"
-    for i in 39..50 { expect give_back(rita, "s{i}").status() == 200 }
+    for i in 33..40 { expect give_back(rita, "s{i}").status() == 200 }
     expect need(ann, "c1", "db") == "[]"
   })
 }

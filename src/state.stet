@@ -258,7 +258,7 @@ pub fn State.list_needs(edit self, name: Name, needed: NeedList, signed: Signatu
 }
 
 // A change of needs recalculates services while other writers wait, and the store gives a change
-// about a second. This is about a third of that, and is more than any seven services can take.
+// about a second. This is under half of that, and is more than any three services can take.
 const max_steps = 2_500_000
 
 // Saving a service writes the rulings in its row again.

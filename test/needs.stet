@@ -3,7 +3,7 @@
 import exec
 import web
 import ./run {
-  Group, NewService, accept, engineer, enough_memory, list_needs, provide, service_count,
+  Group, NewService, accept, check, engineer, enough_memory, list_needs, provide, service_count,
   set_figure, sign_in, start, submit_and_tolerate, take_to_acceptance,
 }
 
@@ -23,32 +23,45 @@ fn tangled_model(names: [Text]) -> Group {
   }
 }
 
+// Nearly all of this model is groups, which are the slowest thing to copy.
+fn deep_model(names: [Text]) -> Group {
+  var members = names[..31].map(name => Group { components: [name] })
+  for _ in 0..4 { members = members.map(inner => Group { groups: [inner] }) }
+  Group { at_least: 16, groups: members }
+}
+
 fn hand_back(reviewer: web.Client, service: Str) {
   _ = reviewer.post("/services/{service}/handback", :json(`{"reason":"To make room."}`))
 }
 
 // Hands services back until the rest can be recalculated, which is the slowest change that's saved.
-fn change_tangled_services(dev: web.Client, root: web.Client) {
-  names = List.filled_by(32, i => "t{i.zero_pad(63)}")
+// Returns whether that reopens them all.
+fn change_too_many_services(
+  dev: web.Client,
+  root: web.Client,
+  prefix: Str,
+  too_many: Int,
+  make_model: fn([Text]) -> Group,
+) -> Bool {
+  names = List.filled_by(32, i => "{prefix}{i.zero_pad(63)}")
   provide(dev, names, 99.999997)
-  var count = 40
+  var count = too_many
   for i in 0..count {
     take_to_acceptance(dev, root, NewService {
-      name: "tangled{i}",
+      name: "{prefix}{i}",
       promise_percent: 99,
-      model: tangled_model(names),
+      model: make_model(names),
     })
   }
 
   loop {
     if list_needs(dev, names[30], names[31..]) is some(saved) {
-      if not 7 <= count < 40 { panic("the limit isn't where it should be") }
-      if saved.reopened.size != count { panic("one wasn't reopened") }
-      return
+      if not 3 <= count < too_many { panic("the limit isn't where it should be") }
+      return saved.reopened.size == count
     }
 
     count -= 1
-    hand_back(root, "tangled{count}")
+    hand_back(root, "{prefix}{count}")
   }
 }
 
@@ -80,7 +93,11 @@ fn main() {
   var server = start(enough_memory)
   root = sign_in("/login", "root")
   dev = engineer(root, "dev")
-  change_tangled_services(dev, root)
+  check(
+    change_too_many_services(engineer(root, "tangler"), root, "t", 52, tangled_model),
+    "they're all reopened",
+  )
+  _ = change_too_many_services(engineer(root, "deep"), root, "d", 110, deep_model)
   change_bulky_services(dev, root)
   _ = exec.stop(server, :kill, 0s)
 }
