@@ -1,9 +1,10 @@
 import json
 import random
 import tasks
-import server/scenarios { Reply, anonymous, kill, start }
+import server/scenarios { Reply, anonymous }
 import ./scenes {
-  admin, change_password, engineer, reviewer, give_role, shop_in_review, sign_up, with_server,
+  admin, change_password, engineer, give_role, refusal, restart, reviewer, shop_in_review, sign_up,
+  with_server,
 }
 
 with scenarios
@@ -47,7 +48,7 @@ test "an email address is refused as a name, and leaves no account behind" {
   with_server(() => {
     login = `{"name":"ann@example.com","password":"a long password"}`
     refused = anonymous().post("/join", login)
-    expect refused.status() == 400 and refused.text_at("error") == "bad_name"
+    expect refusal(refused) == "400 bad_name"
     expect anonymous().post("/login", login).status() == 401
   })
 }
@@ -102,10 +103,7 @@ test "a new password ends every earlier session, and a restart doesn't bring the
     expect changed.status() == 200 and changed.text_at("name") == "root"
     root = anonymous().with_login(changed)
     for restarts in [false, true] {
-      if restarts {
-        kill()
-        start([])
-      }
+      if restarts { restart() }
 
       expect give_role(root, "ann", "reviewer").status() == 204
       expect ann.get("/services").status() == 200
@@ -156,7 +154,7 @@ test "joining, logging in and out, and changing a password ignore a key" {
     joiner = anonymous().with_header("idempotency-key", "join")
     expect joiner.post("/join", login).status() == 200
     repeat = joiner.post("/join", login)
-    expect repeat.status() == 409 and repeat.text_at("error") == "taken"
+    expect refusal(repeat) == "409 taken"
 
     visitor = anonymous().with_header("idempotency-key", "login")
     (first, second) = (visitor.post("/login", login), visitor.post("/login", login))

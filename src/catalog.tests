@@ -1,5 +1,7 @@
-import server/scenarios { anonymous, kill, start }
-import ./scenes { admin, engineer, register_for, set_figure, sign_up, with_server }
+import server/scenarios { anonymous }
+import ./scenes {
+  admin, engineer, refusal, register_for, restart, set_figure, sign_up, with_server,
+}
 
 with scenarios
 
@@ -11,8 +13,7 @@ test "a component's name is taken once, even across a crash" {
     expect ann.post("/components", body).body
       == `{"name":"db","owner":"ann","availability_percent":99.950000,"confirmed":null,"needs":[],"needs_listed":null}`
 
-    kill()
-    start([])
+    restart()
     expect ann.post("/components", body).text_at("error") == "taken"
   })
 }
@@ -85,7 +86,7 @@ test "a member may register 2,000 components in all, whoever owns them" {
     }
 
     refused = register_for(bob, "extra", "ann")
-    expect refused.status() == 409 and refused.text_at("error") == "over_quota"
+    expect refusal(refused) == "409 over_quota"
     expect refused.text_at("message").contains("2,000")
     expect register_for(ann, "extra", "ann").status() == 201
     for name in ["c0", "c1999"] { expect set_figure(ann, name, 99).status() == 200 }

@@ -6,9 +6,9 @@ import server/scenarios { anonymous, move_clock }
 import server/two_worlds
 import ./percent { Percent }
 import ./scenes {
-  admin, begin_probation, change_password, list_needs, log_in, engineer, give_back, give_role,
-  probation_length, provide, reinstate, reviewer, revise, rule_on, set_figure, sign_up, submit,
-  take_over, with_server,
+  admin, change_password, engineer, give_back, give_role, list_needs, log_in, on_db,
+  probation_length, provide, reinstate, reviewer, revise, set_figure, sign_up, submit, take_over,
+  take_to_probation, with_server,
 }
 
 with scenarios
@@ -27,8 +27,7 @@ fn set_up_team(name: Str) -> Customer {
   expect list_needs(dev, "{name}-queue", [db]).status() == 200
   for (service, promise) in [(shop, Percent(99.9)), (blog, Percent(99))] {
     expect submit(dev, service, promise, model).status() == 201
-    expect rule_on(rita, service, db, "tolerated").status() == 200
-    expect begin_probation(rita, service).status() == 200
+    take_to_probation(rita, service)
   }
 
   move_clock(probation_length)
@@ -77,7 +76,7 @@ test "a newcomer or a stranger can't tell what has been registered or submitted"
     (dev, newcomer) = (engineer("dev"), sign_up("newcomer"))
     _ = worlds.secretly(owner: dev, outsiders: [newcomer, anonymous()], () => {
       provide(dev, ["db"], 99.9)
-      submit(dev, "shop", 99, `{"components":["db"]}`)
+      submit(dev, "shop", 99, on_db)
     })
 
     expect change_password(newcomer, "a wrong password", "a new password").status() == 403

@@ -1,28 +1,17 @@
 import json
 import tasks
-import server/scenarios { Reply, TestClient, kill, move_clock, start }
+import server/scenarios { Reply, TestClient, move_clock }
 import ./percent { Percent }
 import ./model { Group }
 import ./name { Name }
 import ./plain { two_bare_tiers, two_tiers }
 import ./scenes {
-  admin, give_back, on_power, take_over, begin_probation, revise, rule_on, submit, engineer,
-  list_needs, provide, register, reviewer, set_figure, with_server,
+  Cast, admin, begin_probation, components_confirmed, engineer, give_back, list_at, list_needs,
+  on_power, provide, refusal, register, restart, revise, rule_on, set_figure, status_of, submit,
+  take_over, take_to_acceptance, with_instant_probation,
 }
 
 with scenarios
-
-data Team { ann: TestClient, bob: TestClient, rita: TestClient }
-
-// Ann owns the components, Bob develops the services, and Rita reviews them.
-fn team() -> Team {
-  kill()
-  start(["PROBATION=0"])
-  members = Team { ann: engineer("ann"), bob: engineer("bob"), rita: reviewer("rita") }
-  provide(members.ann, ["east", "west", "db"], 99.9)
-  provide(members.ann, ["power"], 99.99)
-  members
-}
 
 // Lists one need, which has to be allowed, and returns the services that it reopens, as JSON.
 fn need(owner: TestClient, component: Str, needed: Str) -> Text {
@@ -31,90 +20,82 @@ fn need(owner: TestClient, component: Str, needed: Str) -> Text {
 
 const either_server = `{"at_least":1,"components":["east","west"]}`
 
-fn submit_shop(bob: TestClient, name: Str = "shop") {
-  expect submit(bob, name, 99.8, either_server).status() == 201
+fn submit_shop(dev: TestClient, name: Str = "shop") {
+  expect submit(dev, name, 99.8, either_server).status() == 201
 }
-
-// One field of each item in a report's list, with spaces between them.
-fn listed(report: Reply, list: Str, field: Str = "component") -> Text {
-  List.filled_by(report.int_at("{list}.size"), i => report.text_at("{list}.{i}.{field}")).join(" ")
-}
-
-fn refusal(reply: Reply) -> Text { "{reply.status()} {reply.text_at("error")}" }
 
 test "a list of needs replaces the last, is signed, and leaves the figure as it was" {
-  with_server(() => {
-    Team { ann, bob, .. } = team()
-    before = bob.get("/components/east")
+  with_instant_probation(() => {
+    Cast { dev, olga, .. } = components_confirmed()
+    before = dev.get("/components/east")
     move_clock(1h)
-    reply = list_needs(ann, "east", ["power", "db"])
+    reply = list_needs(olga, "east", ["power", "db"])
     expect reply.status() == 200 and reply.json_at("reopened") == "[]"
     expect reply.json_at("component.needs") == `["power","db"]`
-    expect reply.text_at("component.needs_listed.by") == "ann"
+    expect reply.text_at("component.needs_listed.by") == "olga"
     expect reply.text_at("component.needs_listed.at").starts_with("2027-03-01T10:00")
     for field in ["availability_percent", "confirmed"] {
       expect reply.json_at("component.{field}") == before.json_at(field)
     }
 
-    kill()
-    start([])
-    expect bob.get("/components?from=").json_at("components.1") == reply.json_at("component")
-    expect set_figure(ann, "east", 99).json_at("component.needs") == `["power","db"]`
-    expect admin().put("/components/east/owner", `{"owner":"bob"}`).int_at("needs.size") == 2
+    restart()
+    expect dev.get("/components?from=").json_at("components.1") == reply.json_at("component")
+    expect set_figure(olga, "east", 99).json_at("component.needs") == `["power","db"]`
+    expect admin().put("/components/east/owner", `{"owner":"dev"}`).int_at("needs.size") == 2
 
-    emptied = list_needs(bob, "east", [])
+    emptied = list_needs(dev, "east", [])
     expect emptied.json_at("component.needs") == "[]"
-    expect emptied.text_at("component.needs_listed.by") == "bob"
+    expect emptied.text_at("component.needs_listed.by") == "dev"
   })
 }
 
 test "a cycle, a bad list or someone else's list is refused, and changes nothing" {
-  with_server(() => {
-    Team { ann, bob, .. } = team()
-    expect need(ann, "east", "db") == "[]" and need(ann, "db", "power") == "[]"
+  with_instant_probation(() => {
+    Cast { dev, olga, .. } = components_confirmed()
+    expect need(olga, "east", "db") == "[]" and need(olga, "db", "power") == "[]"
     for name in ["east", "power"] {
-      expect refusal(list_needs(ann, "power", [name])) == "409 cycle"
+      expect refusal(list_needs(olga, "power", [name])) == "409 cycle"
     }
 
     nine = List.filled_by(9, i => "c{i}")
-    for name in nine { register(bob, name) }
+    for name in nine { register(dev, name) }
     lists = [`["dns"]`, `["west","west"]`, json.encode(nine), `["WEST"]`, `[1]`, `"west"`, "null"]
     for body in lists.map(list => "\{\"needs\":{list}}") + ["\{}"] {
-      reply = ann.put("/components/power/needs", body)
+      reply = olga.put("/components/power/needs", body)
       expect reply.status() == 400 and reply.text_at("field") == "needs"
     }
 
-    for other in [bob, admin()] {
+    for other in [dev, admin()] {
       expect refusal(list_needs(other, "power", ["west"])) == "403 not_owner"
     }
 
-    expect list_needs(ann, "dns", []).status() == 404
-    power = bob.get("/components/power")
+    expect list_needs(olga, "dns", []).status() == 404
+    power = dev.get("/components/power")
     expect power.json_at("needs") == "[]" and power.json_at("needs_listed") == "null"
 
-    expect list_needs(ann, "east", ["db", "power"]).status() == 200
-    expect list_needs(ann, "power", nine[..8].map(name => name[..])).status() == 200
+    expect list_needs(olga, "east", ["db", "power"]).status() == 200
+    expect list_needs(olga, "power", nine[..8].map(name => name[..])).status() == 200
   })
 }
 
 test "the last of a chain of 1,500 components can't need the first" {
   set_time_limit(2m)
-  with_server(() => {
-    ann = engineer("ann")
-    for i in 0..1_500 { register(ann, "c{i}") }
-    for i in 0..1_499 { expect need(ann, "c{i}", "c{i + 1}") == "[]" }
-    expect refusal(list_needs(ann, "c1499", ["c0"])) == "409 cycle"
+  with_instant_probation(() => {
+    olga = engineer("olga")
+    for i in 0..1_500 { register(olga, "c{i}") }
+    for i in 0..1_499 { expect need(olga, "c{i}", "c{i + 1}") == "[]" }
+    expect refusal(list_needs(olga, "c1499", ["c0"])) == "409 cycle"
   })
 }
 
 test "of two components that race to need each other, just one does" {
-  with_server(() => {
-    Team { ann, .. } = team()
+  with_instant_probation(() => {
+    Cast { olga, .. } = components_confirmed()
     (east, west) = simulate(
       only: [],
       () => tasks.all(
-        () => list_needs(ann, "east", ["west"]),
-        () => list_needs(ann, "west", ["east"]),
+        () => list_needs(olga, "east", ["west"]),
+        () => list_needs(olga, "west", ["east"]),
       ),
     )
     expect [east.status(), west.status()].sorted() == [200, 409]
@@ -122,74 +103,75 @@ test "of two components that race to need each other, just one does" {
 }
 
 test "a report follows needs at once, and finds the sharing that its model leaves out" {
-  with_server(() => {
-    Team { ann, bob, .. } = team()
-    submit_shop(bob)
-    first = bob.get("/services/shop")
+  with_instant_probation(() => {
+    Cast { dev, olga, .. } = components_confirmed()
+    submit_shop(dev)
+    first = dev.get("/services/shop")
     expect first.json_at("availability_percent") == "99.999900"
 
-    expect need(ann, "east", "db") == "[]"
-    var shop = bob.get("/services/shop")
+    expect need(olga, "east", "db") == "[]"
+    var shop = dev.get("/services/shop")
     expect shop.json_at("availability_percent") == "99.999800"
     expect shop.json_at("weak_points") == "[]"
-    expect listed(shop, "components", "name") == "east west db"
+    expect list_at(shop, "components", "name") == ["east", "west", "db"]
     expect shop.json_at("components.0.needs") == `["db"]`
 
-    expect need(ann, "west", "db") == "[]"
-    shop = bob.get("/services/shop")
+    expect need(olga, "west", "db") == "[]"
+    shop = dev.get("/services/shop")
     expect shop.json_at("availability_percent") == "99.899900"
-    expect listed(shop, "weak_points") == "db"
+    expect list_at(shop, "weak_points", "component") == ["db"]
       and shop.json_at("obstacles.needs_ruling") == `["db"]`
     expect shop.json_at("shared") == `[{"component":"db","group":"model"}]`
 
-    expect need(ann, "db", "power") == "[]"
-    shop = bob.get("/services/shop")
+    expect need(olga, "db", "power") == "[]"
+    shop = dev.get("/services/shop")
     expect shop.json_at("availability_percent") == "99.889910"
-    expect listed(shop, "weak_points") == "db power" and listed(shop, "shared") == "db power"
+    expect list_at(shop, "weak_points", "component") == ["db", "power"]
+      and list_at(shop, "shared", "component") == ["db", "power"]
     expect shop.int_at("revision") == 1 and shop.json_at("model") == first.json_at("model")
-    expect admin().put("/services/shop/developer", `{"developer":"bob"}`).body == shop.body
+    expect admin().put("/services/shop/developer", `{"developer":"dev"}`).body == shop.body
 
     both = "\{\"components\":[\"db\"],\"groups\":[{either_server}]}"
-    expect submit(bob, "blog", 99.8, both).json_at("availability_percent") == "99.889910"
-    expect revise(bob, "shop", 99.8, both).json_at("availability_percent") == "99.889910"
+    expect submit(dev, "blog", 99.8, both).json_at("availability_percent") == "99.889910"
+    expect revise(dev, "shop", 99.8, both).json_at("availability_percent") == "99.889910"
   })
 }
 
-// Bob's service `wide` names 32 of Ann's components, and needs all but one. Returns its model.
-fn submit_wide(members: Team) -> Text {
+// Dev's service `wide` names 32 of Olga's components, and needs all but one. Returns its model.
+fn submit_wide(cast: Cast) -> Text {
   names = List.filled_by(32, i => "c{i}")
-  provide(members.ann, names.map(name => name[..]), 99.9)
+  provide(cast.olga, names.map(name => name[..]), 99.9)
   model = json.object().put("at_least", 31).put("components", names).finish()
-  expect submit(members.bob, "wide", 99.8, model).json_at("is_ready") == "true"
+  expect submit(cast.dev, "wide", 99.8, model).json_at("is_ready") == "true"
   "{model}"
 }
 
 test "a service in review that no longer fits blocks nothing, and recovers when the needs shrink" {
-  with_server(() => {
-    members = team()
-    Team { ann, bob, rita } = members
-    model = submit_wide(members)
-    first = bob.get("/services/wide")
-    expect need(ann, "c0", "db") == "[]"
+  with_instant_probation(() => {
+    cast = components_confirmed()
+    Cast { dev, olga, rita } = cast
+    model = submit_wide(cast)
+    first = dev.get("/services/wide")
+    expect need(olga, "c0", "db") == "[]"
 
-    wide = admin().put("/services/wide/developer", `{"developer":"bob"}`)
+    wide = admin().put("/services/wide/developer", `{"developer":"dev"}`)
     expect wide.json_at("availability_percent") == "null" and wide.json_at("is_ready") == "false"
     expect wide.json_at("obstacles")
       == `{"shortfall":false,"unconfirmed":[],"needs_ruling":[],"must_fix":[],"full":[],"too_large":true}`
-    expect listed(wide, "components", "name") == listed(first, "components", "name")
-    expect bob.get("/services/wide").body == wide.body
+    expect list_at(wide, "components", "name") == list_at(first, "components", "name")
+    expect dev.get("/services/wide").body == wide.body
     expect refusal(begin_probation(rita, "wide")) == "409 not_ready"
-    for reply in [submit(bob, "wider", 99.8, model), revise(bob, "wide", 99.8, model)] {
+    for reply in [submit(dev, "wider", 99.8, model), revise(dev, "wide", 99.8, model)] {
       expect refusal(reply) == "400 model_too_large" and reply.text_at("field") == "model"
     }
 
     if each(true, false) {
-      expect list_needs(ann, "c0", []).status() == 200
-      recovered = bob.get("/services/wide")
+      expect list_needs(olga, "c0", []).status() == 200
+      recovered = dev.get("/services/wide")
       expect recovered.json_at("availability_percent") == first.json_at("availability_percent")
       expect recovered.json_at("obstacles.too_large") == "false"
     } else {
-      revised = revise(bob, "wide", 99, `{"components":["c0"]}`)
+      revised = revise(dev, "wide", 99, `{"components":["c0"]}`)
       expect revised.json_at("availability_percent") == "99.800100"
       expect rule_on(rita, "wide", "db", "tolerated", revision: 2).status() == 200
     }
@@ -197,117 +179,101 @@ test "a service in review that no longer fits blocks nothing, and recovers when 
 }
 
 test "two tiers fit on ten hosts when each machine lists its host" {
-  with_server(() => {
-    ann = engineer("ann")
-    put_machines_on_hosts(ann, 10, 90)
-    reply = submit(ann, "shop", 99.8, json.encode_deep(two_bare_tiers(10, 2, 2)))
+  with_instant_probation(() => {
+    olga = engineer("olga")
+    put_machines_on_hosts(olga, 10, 90)
+    reply = submit(olga, "shop", 99.8, json.encode_deep(two_bare_tiers(10, 2, 2)))
     expect reply.status() == 201 and reply.json_at("availability_percent") == "99.999468"
   })
 }
 
-fn put_machines_on_hosts(ann: TestClient, hosts: Size, figure: Percent) {
+fn put_machines_on_hosts(olga: TestClient, hosts: Size, figure: Percent) {
   for i in 0..hosts {
-    provide(ann, ["host{i}", "web{i}", "db{i}"], figure)
-    for machine in ["web{i}", "db{i}"] { expect need(ann, machine, "host{i}") == "[]" }
+    provide(olga, ["host{i}", "web{i}", "db{i}"], figure)
+    for machine in ["web{i}", "db{i}"] { expect need(olga, machine, "host{i}") == "[]" }
   }
 }
 
-// Tolerates each weak point, and takes the service through its probation.
-fn accept(rita: TestClient, service: Str) {
-  for weak_point in listed(rita.get("/services/{service}"), "weak_points").words() {
-    expect rule_on(rita, service, weak_point, "tolerated").status() == 200
-  }
-
-  expect begin_probation(rita, service).status() == 200
-  expect take_over(rita, service).text_at("status") == "accepted"
-}
-
-fn team_with_shop_accepted() -> Team {
-  members = team()
-  submit_shop(members.bob)
-  accept(members.rita, "shop")
-  members
-}
-
-fn status_of(reader: TestClient, service: Str) -> Text {
-  reader.get("/services/{service}").text_at("status")
+fn accepted_on_either_server() -> Cast {
+  cast = components_confirmed()
+  cast.add_accepted("shop", either_server)
+  cast
 }
 
 test "a new weak point reopens a service, unless a ruling that was kept tolerates it" {
-  with_server(() => {
-    Team { ann, bob, rita } = team_with_shop_accepted()
-    expect need(ann, "east", "db") == "[]"
-    reply = list_needs(ann, "west", ["db"])
+  with_instant_probation(() => {
+    Cast { dev, olga, rita } = accepted_on_either_server()
+    expect need(olga, "east", "db") == "[]"
+    reply = list_needs(olga, "west", ["db"])
     expect reply.json_at("reopened") == `["shop"]`
-    var shop = bob.get("/services/shop")
+    var shop = dev.get("/services/shop")
     expect shop.text_at("status") == "reopened" and shop.json_at("obstacles.shortfall") == "false"
     at = reply.text_at("component.needs_listed.at")
     expect shop.json_at("status_details")
-      == json.object().put("by", "ann").put("at", at).put("component", "west").finish()
+      == json.object().put("by", "olga").put("at", at).put("component", "west").finish()
 
-    accept(rita, "shop")
+    take_to_acceptance(rita, "shop")
     for name in ["west", "east"] {
-      expect list_needs(ann, name, []).json_at("reopened") == "[]"
-      expect bob.get("/services/shop").json_at("weak_points") == "[]"
+      expect list_needs(olga, name, []).json_at("reopened") == "[]"
+      expect dev.get("/services/shop").json_at("weak_points") == "[]"
     }
 
-    expect need(ann, "east", "db") == "[]" and need(ann, "west", "db") == "[]"
-    shop = bob.get("/services/shop")
+    expect need(olga, "east", "db") == "[]" and need(olga, "west", "db") == "[]"
+    shop = dev.get("/services/shop")
     expect shop.text_at("status") == "accepted" and shop.int_at("revision") == 1
     expect shop.text_at("weak_points.0.ruling.by") == "rita"
   })
 }
 
 test "a revision clears the rulings on its service's needs, and no other's" {
-  with_server(() => {
-    Team { ann, bob, rita } = team()
-    expect need(ann, "east", "db") == "[]" and need(ann, "west", "db") == "[]"
+  with_instant_probation(() => {
+    Cast { dev, olga, rita } = components_confirmed()
+    expect need(olga, "east", "db") == "[]" and need(olga, "west", "db") == "[]"
     for name in ["shop", "shop2"] {
-      submit_shop(bob, name)
+      submit_shop(dev, name)
       expect rule_on(rita, name, "db", "must_fix").json_at("obstacles.must_fix") == `["db"]`
     }
 
-    expect revise(bob, "shop", 99.8, either_server).json_at("obstacles.needs_ruling") == `["db"]`
-    expect bob.get("/services/shop2").json_at("obstacles.must_fix") == `["db"]`
+    expect revise(dev, "shop", 99.8, either_server).json_at("obstacles.needs_ruling") == `["db"]`
+    expect dev.get("/services/shop2").json_at("obstacles.must_fix") == `["db"]`
   })
 }
 
 test "a lower figure on what a service only reaches can reopen it, even after a restart" {
-  with_server(() => {
-    Team { ann, bob, rita } = team()
-    submit_shop(bob)
+  with_instant_probation(() => {
+    Cast { dev, olga, rita } = components_confirmed()
+    submit_shop(dev)
     for (name, needed) in [("east", "db"), ("west", "db"), ("db", "power")] {
-      expect need(ann, name, needed) == "[]"
+      expect need(olga, name, needed) == "[]"
     }
 
-    accept(rita, "shop")
-    kill()
-    start([])
-    expect set_figure(ann, "power", 99.95).json_at("reopened") == "[]"
-    expect bob.get("/services/shop").json_at("availability_percent") == "99.849950"
-    expect set_figure(ann, "power", 99.8).json_at("reopened") == `["shop"]`
-    expect bob.get("/services/shop").json_at("availability_percent") == "99.700100"
+    take_to_acceptance(rita, "shop")
+    restart()
+    expect set_figure(olga, "power", 99.95).json_at("reopened") == "[]"
+    expect dev.get("/services/shop").json_at("availability_percent") == "99.849950"
+    expect set_figure(olga, "power", 99.8).json_at("reopened") == `["shop"]`
+    expect dev.get("/services/shop").json_at("availability_percent") == "99.700100"
   })
 }
 
 test "an unconfirmed need reopens an acceptance, and holds up a probation that goes on" {
-  with_server(() => {
-    Team { ann, bob, rita } = team()
-    expect bob.post("/components", `{"name":"dns","availability_percent":99.99}`).status() == 201
-    for name in ["shop", "store"] { submit_shop(bob, name) }
+  with_instant_probation(() => {
+    Cast { dev, olga, rita } = components_confirmed()
+    expect dev.post("/components", `{"name":"dns","availability_percent":99.99}`).status() == 201
+    for name in ["shop", "store"] { submit_shop(dev, name) }
     probation = begin_probation(rita, "shop").json_at("status_details")
-    accept(rita, "store")
-    expect need(ann, "east", "dns") == `["store"]`
+    take_to_acceptance(rita, "store")
+    expect need(olga, "east", "dns") == `["store"]`
     for name in ["shop", "store"] {
-      expect bob.get("/services/{name}").json_at("obstacles.unconfirmed") == `["dns"]`
+      expect dev.get("/services/{name}").json_at("obstacles.unconfirmed") == `["dns"]`
     }
 
-    expect status_of(bob, "shop") == "probation"
-    expect bob.get("/services/shop").json_at("status_details") == probation
+    expect status_of(dev, "shop") == "probation"
+    expect dev.get("/services/shop").json_at("status_details") == probation
     expect refusal(take_over(rita, "shop")) == "409 not_ready"
-    expect set_figure(bob, "dns", 99.99).status() == 200
+    expect set_figure(dev, "dns", 99.99).status() == 200
     expect take_over(rita, "shop").text_at("status") == "accepted"
-    expect status_of(bob, "store") == "reopened"
+    expect status_of(dev, "store") == "reopened"
   })
 }
 
@@ -319,87 +285,78 @@ fn expect_no_room_for(service: Str, owner: TestClient, component: Str, needed: S
   expect paths.map(path => owner.get(path).body) == before
 }
 
-fn accept_on_power(members: Team, count: Int) {
-  for i in 0..count {
-    expect submit(members.bob, "s{i}", 99.8, on_power).status() == 201
-    accept(members.rita, "s{i}")
-  }
-}
-
 test "a service takes places on what it gains, and frees those on what it loses" {
   set_time_limit(2m)
-  with_server(() => {
-    members = team_with_shop_accepted()
-    Team { ann, bob, rita } = members
-    accept_on_power(members, 250)
-    expect_no_room_for("shop", ann, "east", "power")
+  with_instant_probation(() => {
+    cast = accepted_on_either_server()
+    Cast { dev, olga, rita } = cast
+    for i in 0..250 { cast.add_accepted("s{i}", on_power) }
+    expect_no_room_for("shop", olga, "east", "power")
     expect give_back(rita, "s7").status() == 200
-    expect need(ann, "east", "power") == "[]" and status_of(bob, "shop") == "accepted"
-    expect bob.get("/services/s7").json_at("obstacles.full") == `["power"]`
-    expect list_needs(ann, "east", []).status() == 200
-    expect bob.get("/services/s7").json_at("obstacles.full") == "[]"
+    expect need(olga, "east", "power") == "[]" and status_of(dev, "shop") == "accepted"
+    expect dev.get("/services/s7").json_at("obstacles.full") == `["power"]`
+    expect list_needs(olga, "east", []).status() == 200
+    expect dev.get("/services/s7").json_at("obstacles.full") == "[]"
   })
 }
 
 test "a service that's reopened takes no place, and leaves its own to another" {
   set_time_limit(2m)
-  with_server(() => {
-    members = team_with_shop_accepted()
-    Team { ann, bob, rita } = members
-    accept_on_power(members, 249)
+  with_instant_probation(() => {
+    cast = accepted_on_either_server()
+    Cast { dev, olga, .. } = cast
+    for i in 0..249 { cast.add_accepted("s{i}", on_power) }
 
     // This holds the last place on power. It comes after shop, which is about to need that place.
     backed_up = `{"components":["east"],"groups":[{"at_least":1,"components":["db","power"]}]}`
-    expect submit(bob, "wiki", 99.8, backed_up).status() == 201
-    accept(rita, "wiki")
-    expect submit(bob, "blog", 99.8, `{"components":["east"]}`).status() == 201
-    accept(rita, "blog")
+    cast.add_accepted("wiki", backed_up)
+    cast.add_accepted("blog", `{"components":["east"]}`)
 
-    expect need(ann, "east", "power") == `["blog","wiki"]`
-    expect status_of(bob, "shop") == "accepted"
-    expect bob.get("/services/blog").json_at("obstacles.full") == `["power"]`
+    expect need(olga, "east", "power") == `["blog","wiki"]`
+    expect status_of(dev, "shop") == "accepted"
+    expect dev.get("/services/blog").json_at("obstacles.full") == `["power"]`
   })
 }
 
 test "needs that wouldn't fit a service in probation or accepted are refused" {
-  with_server(() => {
-    members = team()
-    Team { ann, rita, .. } = members
-    _ = submit_wide(members)
+  with_instant_probation(() => {
+    cast = components_confirmed()
+    Cast { olga, rita, .. } = cast
+    _ = submit_wide(cast)
     expect begin_probation(rita, "wide").status() == 200
-    expect_no_room_for("wide", ann, "c0", "db")
+    expect_no_room_for("wide", olga, "c0", "db")
     expect take_over(rita, "wide").status() == 200
-    expect_no_room_for("wide", ann, "c0", "db")
+    expect_no_room_for("wide", olga, "c0", "db")
     expect give_back(rita, "wide").status() == 200
-    expect need(ann, "c0", "db") == "[]"
+    expect need(olga, "c0", "db") == "[]"
   })
 }
 
 test "250 services on five hosts are reopened once power becomes their weak point" {
   set_time_limit(2m)
-  with_server(() => {
-    Team { ann, bob, rita } = team()
-    put_machines_on_hosts(ann, 5, 99.9)
+  with_instant_probation(() => {
+    Cast { dev, olga, rita } = components_confirmed()
+    put_machines_on_hosts(olga, 5, 99.9)
     for i in 0..250 {
-      expect submit(bob, "s{i}", 99.8, json.encode_deep(two_bare_tiers(5, 2, 2))).status() == 201
-      accept(rita, "s{i}")
+      expect submit(dev, "s{i}", 99.8, json.encode_deep(two_bare_tiers(5, 2, 2))).status() == 201
+      take_to_acceptance(rita, "s{i}")
     }
 
-    for i in 0..3 { expect need(ann, "host{i}", "power") == "[]" }
-    expect list_needs(ann, "host3", ["power"]).int_at("reopened.size") == 250
-    expect listed(bob.get("/services/s249"), "weak_points") == "power"
+    for i in 0..3 { expect need(olga, "host{i}", "power") == "[]" }
+    expect list_needs(olga, "host3", ["power"]).int_at("reopened.size") == 250
+    expect list_at(dev.get("/services/s249"), "weak_points", "component") == ["power"]
   })
 }
 
 test "a power feed under ten hosts reopens two tiers, whichever is written first" {
   set_time_limit(2m)
-  with_server(() => {
-    Team { ann, bob, rita } = team()
+  with_instant_probation(() => {
+    Cast { dev, olga, rita } = components_confirmed()
     web_lists_hosts = each(false, true)
     for i in 0..10 {
-      provide(ann, ["host{i}", "web{i}", "db{i}"], 99.9)
-      expect need(ann, "db{i}", "host{i}") == "[]"
-      if web_lists_hosts { expect need(ann, "web{i}", "host{i}") == "[]" }
+      provide(olga, ["host{i}", "web{i}", "db{i}"], 99.9)
+      expect need(olga, "db{i}", "host{i}") == "[]"
+      if web_lists_hosts { expect need(olga, "web{i}", "host{i}") == "[]" }
     }
 
     var model = Group {
@@ -407,62 +364,62 @@ test "a power feed under ten hosts reopens two tiers, whichever is written first
     }
 
     if each(false, true) { model.groups.reverse() }
-    expect submit(bob, "shop", 99.8, json.encode_deep(model)).status() == 201
-    accept(rita, "shop")
+    expect submit(dev, "shop", 99.8, json.encode_deep(model)).status() == 201
+    take_to_acceptance(rita, "shop")
 
-    for i in 0..8 { expect need(ann, "host{i}", "power") == "[]" }
-    var shop = bob.get("/services/shop")
+    for i in 0..8 { expect need(olga, "host{i}", "power") == "[]" }
+    var shop = dev.get("/services/shop")
     expect shop.text_at("status") == "accepted" and shop.json_at("weak_points") == "[]"
     expect shop.json_at("availability_percent") == "99.999940"
 
-    expect need(ann, "host8", "power") == `["shop"]`
-    shop = bob.get("/services/shop")
+    expect need(olga, "host8", "power") == `["shop"]`
+    shop = dev.get("/services/shop")
     expect shop.json_at("availability_percent") == "99.989999"
-    expect listed(shop, "weak_points") == "power"
+    expect list_at(shop, "weak_points", "component") == ["power"]
 
-    expect need(ann, "host9", "power") == "[]"
+    expect need(olga, "host9", "power") == "[]"
     eight = Group { groups: [two_tiers(8, 2, 2).groups[0], two_bare_tiers(8, 2, 2).groups[1]] }
-    blog = submit(bob, "blog", 99.8, json.encode_deep(eight))
+    blog = submit(dev, "blog", 99.8, json.encode_deep(eight))
     expect blog.status() == 201 and blog.json_at("availability_percent") == "99.989999"
-    expect listed(blog, "weak_points") == "power"
+    expect list_at(blog, "weak_points", "component") == ["power"]
 
-    expect set_figure(ann, "power", 90).status() == 200
-    expect bob.get("/services/shop").json_at("availability_percent") == "89.999999"
+    expect set_figure(olga, "power", 90).status() == 200
+    expect dev.get("/services/shop").json_at("availability_percent") == "89.999999"
   })
 }
 
 test "an acceptance that races a new need is refused or reopened" {
-  with_server(() => {
-    Team { ann, bob, rita } = team()
-    submit_shop(bob)
-    expect need(ann, "east", "db") == "[]"
+  with_instant_probation(() => {
+    Cast { dev, olga, rita } = components_confirmed()
+    submit_shop(dev)
+    expect need(olga, "east", "db") == "[]"
     expect begin_probation(rita, "shop").status() == 200
     (acceptance, reopened) = simulate(
       only: [],
-      () => tasks.all(() => take_over(rita, "shop"), () => need(ann, "west", "db")),
+      () => tasks.all(() => take_over(rita, "shop"), () => need(olga, "west", "db")),
     )
-    expect (status_of(bob, "shop"), reopened)
+    expect (status_of(dev, "shop"), reopened)
       == if acceptance.status() == 200 { ("reopened", `["shop"]`) } else { ("probation", "[]") }
   })
 }
 
 test "whatever fails, new needs and their reopening are saved together" {
-  with_server(() => {
-    Team { ann, bob, .. } = team_with_shop_accepted()
-    expect need(ann, "east", "db") == "[]"
-    reply = simulate(() => list_needs(ann, "west", ["db"]))
-    is_listed = bob.get("/components/west").json_at("needs") == `["db"]`
+  with_instant_probation(() => {
+    Cast { dev, olga, .. } = accepted_on_either_server()
+    expect need(olga, "east", "db") == "[]"
+    reply = simulate(() => list_needs(olga, "west", ["db"]))
+    is_listed = dev.get("/components/west").json_at("needs") == `["db"]`
     if reply.end is :status(200) { expect is_listed }
-    expect status_of(bob, "shop") == if is_listed { "reopened" } else { "accepted" }
+    expect status_of(dev, "shop") == if is_listed { "reopened" } else { "accepted" }
   })
 }
 
 test "only services that hold places count toward the limit on recalculating" {
   set_time_limit(2m)
-  with_server(() => {
-    Team { ann, bob, rita } = team()
+  with_instant_probation(() => {
+    Cast { dev, olga, rita } = components_confirmed()
     names = List.filled_by(15, i => "c{i}")
-    provide(ann, names.map(name => name[..]), 99.9)
+    provide(olga, names.map(name => name[..]), 99.9)
 
     // Each of these takes about 74,700 steps. Most of its size is gone after the first fork, which
     // keeps it within a scene's limit on CPU, and test/needs.stet has the slowest.
@@ -473,19 +430,19 @@ test "only services that hold places count toward the limit on recalculating" {
     repeats = Group { at_least: 1, groups: List.filled(68, Group { components: ["c14"] }) }
     model = json.encode_deep(Group { at_least: 4, groups: [repeats] + pairs })
     for i in 0..40 {
-      expect submit(bob, "s{i.zero_pad(2)}", 99.8, model).status() == 201
+      expect submit(dev, "s{i.zero_pad(2)}", 99.8, model).status() == 201
     }
 
-    expect need(ann, "c0", "db") == "[]"
+    expect need(olga, "c0", "db") == "[]"
     for i in 0..40 {
       expect begin_probation(rita, "s{i.zero_pad(2)}").status() == 200
     }
 
-    refused = list_needs(ann, "c1", ["db"])
+    refused = list_needs(olga, "c1", ["db"])
     expect refusal(refused) == "409 no_room"
     expect refused.text_at("message") == "the service s33 is one too many to recalculate at once"
-    expect ann.get("/components/c1").json_at("needs_listed") == "null"
+    expect olga.get("/components/c1").json_at("needs_listed") == "null"
     for i in 33..40 { expect give_back(rita, "s{i}").status() == 200 }
-    expect need(ann, "c1", "db") == "[]"
+    expect need(olga, "c1", "db") == "[]"
   })
 }

@@ -94,7 +94,7 @@ pub fn PlainReview.is_ready(self, service: PlainService) -> Bool {
 }
 
 // The error code that a turn should get, if any.
-pub fn PlainReview.refusal(self, turn: Turn) -> Text? {
+pub fn PlainReview.expected_error(self, turn: Turn) -> Text? {
   found = @services.get(turn.service)
   match turn.step {
     :wait_half_a_probation => none
@@ -114,12 +114,16 @@ pub fn PlainReview.refusal(self, turn: Turn) -> Text? {
     else => {
       if turn.by is :cy { return "forbidden" }
       service = found else return "not_found"
-      if turn.by == service.developer { "own_service" } else { @review_refusal(service, turn.step) }
+      if turn.by == service.developer {
+        "own_service"
+      } else {
+        @expected_review_error(service, turn.step)
+      }
     }
   }
 }
 
-fn PlainReview.review_refusal(self, service: PlainService, step: Step) -> Text? {
+fn PlainReview.expected_review_error(self, service: PlainService, step: Step) -> Text? {
   match (step, service.status) {
     (:rule(component, _, revision), :in_review | :probation | :reopened) => {
       if revision != service.revision { return "revised" }

@@ -1,11 +1,12 @@
 import random
-import server/scenarios { Reply, TestClient, kill, move_clock, start }
+import server/scenarios { Reply, TestClient, move_clock }
 import ./percent { Places }
 import ./plain { letters, plain_availability, plain_sharing, uses }
 import ./plain_review { PlainReview, PlainService, Turn, crowded_on, owner_of }
 import ./scenes {
-  Cast, shop_in_review, begin_probation, engineer, give_back, list_needs, log_in, probation_length,
-  register, reinstate, reviewer, revise, rule_on, set_figure, submit, take_over, with_server,
+  Cast, begin_probation, engineer, give_back, list_at, list_needs, log_in, probation_length,
+  register, reinstate, restart, reviewer, revise, rule_on, set_figure, shop_in_review, submit,
+  take_over, with_server,
 }
 
 const turns_in_a_run = 110
@@ -35,12 +36,6 @@ fn verdict_for(is_tolerated: Bool) -> Str {
   if is_tolerated { "tolerated" } else { "must_fix" }
 }
 
-fn list_at<T: Ordered + Owned>(reply: Reply, path: Str, read_item: fn(Str) -> T) -> List<T> {
-  List.filled_by(reply.int_at("{path}.size"), i => read_item("{path}.{i}")).sorted()
-}
-
-fn names_at(reply: Reply, path: Str) -> List<Text> { list_at(reply, path, at => reply.text_at(at)) }
-
 // This reads the JSON by its documented names, and not through the server's own types.
 fn expect_report(reply: Reply, plain: PlainReview, service: PlainService) {
   whole_model = plain.whole_model(service)
@@ -52,14 +47,15 @@ fn expect_report(reply: Reply, plain: PlainReview, service: PlainService) {
   expect reply.json_at("promise_percent") == "{Places.units(service.promise)}"
   expect reply.json_at("availability_percent")
     == "{Places.units(plain_availability(whole_model, plain.percents))}"
-  expect list_at(reply, "components", at => reply.text_at("{at}.name"))
-    == letters.filter(name => uses(whole_model, name))
-  expect list_at(reply, "shared", at => {
-    (Name(reply.text_at("{at}.component")), reply.text_at("{at}.group"))
-  }) == plain_sharing(whole_model)
+  shown = list_at(reply, "components", "name")
+  expect shown.sorted() == letters.filter(name => uses(whole_model, name))
+  (shared, groups) = (list_at(reply, "shared", "component"), list_at(reply, "shared", "group"))
+  expect List.filled_by(shared.size, i => (Name(shared[i]), groups[i])).sorted()
+    == plain_sharing(whole_model)
 
   weak_points = plain.weak_points(service)
-  expect list_at(reply, "weak_points", at => weak_point_at(reply, at)) == weak_points.map(name => {
+  described = List.filled_by(reply.int_at("weak_points.size"), i => weak_point_at(reply, i))
+  expect described.sorted() == weak_points.map(name => {
     (is_tolerated, by) = service.rulings.get(name) else return "{name}"
     "{name}: {verdict_for(is_tolerated)} by {by.name}"
   })
@@ -67,12 +63,11 @@ fn expect_report(reply: Reply, plain: PlainReview, service: PlainService) {
   expect reply.json_at("is_ready") == "{plain.is_ready(service)}"
   expect reply.json_at("obstacles.shortfall") == "{plain.is_short(service)}"
   expect reply.json_at("obstacles.too_large") == "false"
-  expect names_at(reply, "obstacles.unconfirmed") == plain.unconfirmed(service)
-  expect names_at(reply, "obstacles.needs_ruling")
+  expect list_at(reply, "obstacles.unconfirmed").sorted() == plain.unconfirmed(service)
+  expect list_at(reply, "obstacles.needs_ruling").sorted()
     == weak_points.filter(name => not service.rulings.has(name))
-  expect names_at(reply, "obstacles.must_fix")
+  expect list_at(reply, "obstacles.must_fix").sorted()
     == weak_points.filter(name => service.rulings.get(name) is some((false, _)))
-  shown = List.filled_by(reply.int_at("components.size"), i => reply.text_at("components.{i}.name"))
   expect shown.filter(name => not uses(service.model, Name(name))).is_sorted()
   for i, name in shown {
     expect reply.json_at("components.{i}.needs") == json.encode(plain.needs.get(Name(name)) else [])
@@ -82,7 +77,8 @@ fn expect_report(reply: Reply, plain: PlainReview, service: PlainService) {
   expect reply.json_at("obstacles.full") == json.encode(shown.filter(name => full.has(Name(name))))
 }
 
-fn weak_point_at(reply: Reply, at: Str) -> Text {
+fn weak_point_at(reply: Reply, index: Int) -> Text {
+  at = "weak_points.{index}"
   name = reply.text_at("{at}.component")
   if reply.json_at("{at}.ruling") == "null" { return name }
   "{name}: {reply.text_at("{at}.ruling.verdict")} by {reply.text_at("{at}.ruling.by")}"
@@ -105,24 +101,21 @@ fn compare_drawn_turns(take clients: List<TestClient>, take plain: PlainReview, 
     }
 
     reply = send(clients[Int(turn.by)], turn, plain)
-    if plain.refusal(turn) is some(code) {
+    if plain.expected_error(turn) is some(code) {
       expect reply.text_at("error") == code
     } else {
       is_new = turn.step is :propose(_, _) and not plain.services.has(turn.service)
       expect reply.status() == if is_new { 201 } else { 200 }
       reopened = plain.apply(turn)
       match turn.step {
-        :confirm(_, _) | :list(_, _) => expect names_at(reply, "reopened") == reopened
+        :confirm(_, _) | :list(_, _) => expect list_at(reply, "reopened").sorted() == reopened
         :wait_half_a_probation => {}
         else =>
           expect_report(reply, plain, plain.services.get(turn.service) else panic("it's saved"))
       }
     }
 
-    if rng.below(40) == 0 {
-      kill()
-      start([])
-    }
+    if rng.below(40) == 0 { restart() }
 
     for name, service in plain.services {
       expect_report(clients[2].get("/services/{name}"), plain, service)
@@ -164,8 +157,10 @@ test "the drawn turns refuse a probation, and a list of needs, for lack of a pla
     var rng = random.new(seed), plain = crowded_on(crowded)
     for _ in 0..turns_in_a_run {
       turn = plain.draw_turn(edit rng)
-      if plain.refusal(turn) is some(code) {
-        if PlainReview { ..plain, crowded: [] }.refusal(turn) is none { refusals.increment(code) }
+      if plain.expected_error(turn) is some(code) {
+        if PlainReview { ..plain, crowded: [] }.expected_error(turn) is none {
+          refusals.increment(code)
+        }
       } else {
         _ = plain.apply(turn)
       }
@@ -182,7 +177,7 @@ test "the drawn turns reach every refusal, and reopen one service or both in eac
     for _ in 0..turns_in_a_run {
       turn = plain.draw_turn(edit rng)
       way = if turn.step is :list(_, _) { " by needs" } else { "" }
-      seen.add(plain.refusal(turn) else "{plain.apply(turn).size} reopened{way}")
+      seen.add(plain.expected_error(turn) else "{plain.apply(turn).size} reopened{way}")
     }
   }
 
@@ -214,15 +209,15 @@ test "the drawn turns reinstate services, some of them revised, and refuse other
     var rng = random.new(seed), plain = PlainReview {}, accepted_revisions = Map<Text, Int>()
     for _ in 0..turns_in_a_run {
       turn = plain.draw_turn(edit rng)
-      refusal = plain.refusal(turn)
-      if refusal is none { _ = plain.apply(turn) }
+      code = plain.expected_error(turn)
+      if code is none { _ = plain.apply(turn) }
       revision = plain.services.get(turn.service)?.revision else continue
       if turn.step is :reinstate {
         is_revised = accepted_revisions.get(turn.service) != revision
-        outcomes.increment(refusal else if is_revised { "revised" } else { "unrevised" })
+        outcomes.increment(code else if is_revised { "revised" } else { "unrevised" })
       }
 
-      if refusal is none and turn.step is :accept | :reinstate {
+      if code is none and turn.step is :accept | :reinstate {
         accepted_revisions[turn.service] = revision
       }
     }

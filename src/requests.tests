@@ -1,10 +1,10 @@
 import json
 import tasks
-import server/scenarios { kill, start }
+import server/scenarios
 import ./plain { two_tiers }
 import ./scenes {
-  Cast, admin, give_role, rule_on, shop_accepted, shop_in_review, engineer, provide, set_figure,
-  on_power, shared_database, with_server,
+  Cast, admin, engineer, give_role, on_power, provide, refusal, restart, rule_on, set_figure,
+  shared_database, shop_accepted, shop_in_review, with_server,
 }
 
 with scenarios
@@ -21,8 +21,7 @@ test "a report shows that two backups share a database, and follows its figure" 
     expect reply.int_at("components.size") == 3
 
     expect set_figure(olga, "db", 100).status() == 200
-    kill()
-    start([])
+    restart()
     expect olga.get("/services/shop").json_at("availability_percent") == "99.990000"
     expect scenes.submit(olga, "shop", 99, shared_database).text_at("error") == "taken"
   })
@@ -90,12 +89,11 @@ test "a member may submit 300 services in all" {
     }
 
     refused = scenes.submit(bob, "extra", 99.8, on_power)
-    expect refused.status() == 409 and refused.text_at("error") == "over_quota"
+    expect refusal(refused) == "409 over_quota"
     expect refused.text_at("message").contains("300")
     expect bob.get("/services?limit=1").text_at("services.0.name") == "s0"
 
-    kill()
-    start([])
+    restart()
     expect scenes.submit(bob, "extra", 99.8, on_power).text_at("error") == "over_quota"
     expect admin().put("/services/s0/developer", `{"developer":"ann"}`).status() == 200
     expect scenes.submit(bob, "extra", 99.8, on_power).text_at("error") == "over_quota"

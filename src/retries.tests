@@ -1,10 +1,10 @@
 // Tests of writes that have an Idempotency-Key.
 import json
 import tasks
-import server/scenarios { Reply, TestClient, kill, move_clock, start, wait }
+import server/scenarios { Reply, TestClient, move_clock, wait }
 import ./scenes {
-  Cast, admin, give_role, reviewer, revise, shared_database, engineer, log_in, register, rule_on,
-  set_figure, shop_in_review, submit, with_server,
+  Cast, admin, engineer, give_role, log_in, refusal, register, restart, reviewer, revise, rule_on,
+  set_figure, shared_database, shop_in_review, submit, with_instant_probation, with_server,
 }
 
 with scenarios
@@ -48,10 +48,9 @@ test "all the keys that a member may have, each with the longest reply, take 50 
 
     // The limit outlasts a restart and a new login, and refuses only this member's new keys.
     expect keys == 10_000
-    kill()
-    start([])
+    restart()
     refused = set_figure(keyed(log_in("olga"), "one-more"), "east", 50)
-    expect refused.status() == 429 and refused.text_at("error") == "too_many"
+    expect refusal(refused) == "429 too_many"
     expect olga.get("/components/east").json_at("availability_percent") == "99.000000"
     expect set_figure(keyed(olga, "key-0"), "east", 99).status() == 200
     expect set_figure(olga, "east", 50).status() == 200
@@ -89,8 +88,7 @@ test "a repeat gets its first reply, and doesn't undo a later write, until its k
       expect repeat.status() == 200 and repeat.body == first.body
       expect set_figure(keyed(ann, "a"), "db", 50).text_at("error") == "key_reused"
       expect ann.get("/components/db").json_at("availability_percent") == "99.900000"
-      kill()
-      start([])
+      restart()
       wait(11h + 55m)
     }
 
@@ -112,7 +110,7 @@ test "a reply of 3,000 bytes is kept, and a longer one's repeat says that the wr
     move_clock(1h)
     expect rule_at_length(keyed(rita, "a"), longest_reason).body == kept.body
     repeat = rule_at_length(keyed(rita, "b"), longest_reason + 1)
-    expect repeat.status() == 409 and repeat.text_at("error") == "already_done"
+    expect refusal(repeat) == "409 already_done"
     expect rita.get("/services/shop").body == saved.body
   })
 }
@@ -163,9 +161,7 @@ fn every_write(cast: Cast, root: TestClient, reason: Str) -> List<Write> {
 }
 
 test "no write is done twice, whether or not its reply was kept" {
-  with_server(() => {
-    kill()
-    start(["PROBATION=0"])
+  with_instant_probation(() => {
     cast = shop_in_review()
     writes = every_write(cast, admin(), "x".repeat(each(1, 4_000)))
     var firsts = List<Reply>()
@@ -173,8 +169,7 @@ test "no write is done twice, whether or not its reply was kept" {
     paths: List<Text> = ["/components", "/services/shop", "/services/blog"]
     records = paths.map(path => cast.dev.get(path).body)
 
-    kill()
-    start([])
+    restart()
     move_clock(23h)
     for i, write in writes {
       (first, repeat) = (firsts[i], write.send("key-{i}"))
@@ -182,7 +177,7 @@ test "no write is done twice, whether or not its reply was kept" {
       if first.body.size <= 3_000 {
         expect repeat.status() == first.status() and repeat.body == first.body
       } else {
-        expect repeat.status() == 409 and repeat.text_at("error") == "already_done"
+        expect refusal(repeat) == "409 already_done"
       }
 
       expect paths.map(path => cast.dev.get(path).body) == records

@@ -1,11 +1,12 @@
 import random
 import tasks
-import server/scenarios { Reply, TestClient, kill, main_host, move_clock, power_loss, start }
+import server/scenarios { Reply, TestClient, main_host, move_clock, power_loss, start }
 import ./percent { Percent }
 import ./scenes {
-  Cast, admin, shop_accepted, submit, begin_probation, give_back, probation_length,
-  shop_in_probation, take_over, give_role, register, revise, rule_on, set_figure, shared_database,
-  shop_in_review, with_server, engineer, on_power, provide, reviewer,
+  Cast, admin, begin_probation, components_confirmed, give_back, give_role, on_db, on_power,
+  probation_length, refusal, register, restart, revise, rule_on, set_figure, shared_database,
+  shop_accepted, shop_in_probation, shop_in_review, status_of, submit, take_over, take_to_probation,
+  tolerate_weak_points, with_instant_probation, with_server,
 }
 
 with scenarios
@@ -84,13 +85,12 @@ test "a probation ends in acceptance once it has run its length, whatever the se
   with_server(() => {
     Cast { dev, olga, rita } = shop_in_probation()
     expect revise(dev, "shop", 99, shared_database).text_at("error") == "wrong_status"
-    kill()
-    start(["PROBATION=1s"])
+    restart(["PROBATION=1s"])
     move_clock(probation_length - 1m)
     expect take_over(rita, "shop").text_at("error") == "too_early"
 
     move_clock(1m)
-    expect dev.get("/services/shop").text_at("status") == "probation"
+    expect status_of(dev, "shop") == "probation"
     expect take_over(olga, "shop").status() == 403
     expect take_over(rita, "shop").text_at("status") == "accepted"
     expect revise(dev, "shop", 99, shared_database).text_at("error") == "wrong_status"
@@ -126,10 +126,9 @@ test "after a handback, the developer can ask again from the start" {
 test "lowering a figure reopens just the acceptances that it no longer supports" {
   with_server(() => {
     Cast { dev, olga, rita } = shop_accepted()
-    for (name, model) in [("blog", `{"components":["db"]}`), ("wiki", `{"components":["east"]}`)] {
-      weak_point = submit(dev, name, 99, model).text_at("weak_points.0.component")
-      expect rule_on(rita, name, weak_point, "tolerated").status() == 200
-      expect begin_probation(rita, name).status() == 200
+    for (name, model) in [("blog", on_db), ("wiki", `{"components":["east"]}`)] {
+      expect submit(dev, name, 99, model).status() == 201
+      take_to_probation(rita, name)
     }
 
     move_clock(probation_length)
@@ -138,7 +137,7 @@ test "lowering a figure reopens just the acceptances that it no longer supports"
     expect set_figure(olga, "db", 99.9).json_at("reopened") == "[]"
     expect set_figure(olga, "db", 99.899999).json_at("reopened") == `["shop"]`
     expect set_figure(olga, "db", 0).json_at("reopened") == `["blog"]`
-    expect dev.get("/services/wiki").text_at("status") == "accepted"
+    expect status_of(dev, "wiki") == "accepted"
 
     shop = dev.get("/services/shop")
     expect shop.text_at("status") == "reopened" and shop.text_at("status_details.component") == "db"
@@ -152,7 +151,7 @@ test "a service stays reopened when the figure goes back up, and can serve a new
     expect set_figure(olga, "west", 98).json_at("reopened") == `["shop"]`
     expect begin_probation(rita, "shop").text_at("error") == "not_ready"
     expect set_figure(olga, "west", 99).status() == 200
-    expect dev.get("/services/shop").text_at("status") == "reopened"
+    expect status_of(dev, "shop") == "reopened"
     expect take_over(rita, "shop").text_at("error") == "wrong_status"
     expect begin_probation(rita, "shop").status() == 200
     move_clock(probation_length)
@@ -179,7 +178,7 @@ test "an acceptance that races a lower figure is refused or reopened" {
     )
     expect lowering.status() == 200
     expected = if acceptance.status() == 200 { "reopened" } else { "probation" }
-    expect dev.get("/services/shop").text_at("status") == expected
+    expect status_of(dev, "shop") == expected
   })
 }
 
@@ -192,7 +191,7 @@ test "two lower figures that race reopen a service once, though neither would al
       () => tasks.all(() => set_figure(olga, "east", 98), () => set_figure(olga, "west", 98)),
     )
     expect [east.json_at("reopened"), west.json_at("reopened")].sorted() == [`["shop"]`, "[]"]
-    expect dev.get("/services/shop").text_at("status") == "reopened"
+    expect status_of(dev, "shop") == "reopened"
   })
 }
 
@@ -224,8 +223,7 @@ test "whatever fails, a lower figure and its reopening are saved together" {
     reply = simulate(() => set_figure(olga, "db", 99))
     is_lowered = dev.get("/components/db").json_at("availability_percent") == "99.000000"
     if reply.end is :status(200) { expect is_lowered }
-    expect dev.get("/services/shop").text_at("status")
-      == if is_lowered { "reopened" } else { "accepted" }
+    expect status_of(dev, "shop") == if is_lowered { "reopened" } else { "accepted" }
   })
 }
 
@@ -251,38 +249,20 @@ test "a full disk doesn't keep a service accepted on a figure that its owner has
 
     power_loss()
     start([])
-    expect dev.get("/services/shop").text_at("status") == "reopened"
+    expect status_of(dev, "shop") == "reopened"
   })
 }
 
-// Ann submits a service on power, and Rita tolerates its weak point.
-fn tolerate_on_power(
-  ann: TestClient,
-  rita: TestClient,
-  name: Str,
-  promise: Percent = 99.8,
-) -> Reply {
-  expect submit(ann, name, promise, on_power).status() == 201
-  rule_on(rita, name, "power", "tolerated")
-}
-
-// Has 249 services accepted on Ann's component, and two more ready, a and b. Returns Ann and Rita.
-fn one_place_left() -> (TestClient, TestClient) {
-  kill()
-  start(["PROBATION=0"])
-  (ann, rita) = (engineer("ann"), reviewer("rita"))
-  provide(ann, ["power"], 99.9)
-  for i in 0..249 {
-    _ = tolerate_on_power(ann, rita, "s{i}")
-    expect begin_probation(rita, "s{i}").status() == 200
-    expect take_over(rita, "s{i}").status() == 200
-  }
-
+// Has 249 services accepted on Olga's power, and two more ready, a and b.
+fn one_place_left() -> Cast {
+  cast = components_confirmed()
+  for i in 0..249 { cast.add_accepted("s{i}", on_power) }
   for name in ["a", "b"] {
-    expect tolerate_on_power(ann, rita, name).json_at("is_ready") == "true"
+    expect submit(cast.dev, name, 99.8, on_power).status() == 201
+    expect tolerate_weak_points(cast.rita, name).json_at("is_ready") == "true"
   }
 
-  (ann, rita)
+  cast
 }
 
 fn readiness(report: Reply) -> Text {
@@ -291,30 +271,30 @@ fn readiness(report: Reply) -> Text {
 
 test "a service holds a place from when its probation begins until it's handed back or reopened" {
   set_time_limit(2m)
-  with_server(() => {
-    (ann, rita) = one_place_left()
-    for name in ["a", "b"] { expect readiness(ann.get("/services/{name}")) == "true []" }
+  with_instant_probation(() => {
+    Cast { dev, olga, rita } = one_place_left()
+    for name in ["a", "b"] { expect readiness(dev.get("/services/{name}")) == "true []" }
     expect readiness(begin_probation(rita, "a")) == "true []"
-    expect readiness(ann.get("/services/b")) == `false ["power"]`
-    refused = begin_probation(rita, "b")
-    expect refused.status() == 409 and refused.text_at("error") == "not_ready"
+    expect readiness(dev.get("/services/b")) == `false ["power"]`
+    expect refusal(begin_probation(rita, "b")) == "409 not_ready"
     expect readiness(take_over(rita, "a")) == "true []"
 
     expect give_back(rita, "a").status() == 200
-    expect readiness(ann.get("/services/b")) == "true []"
+    expect readiness(dev.get("/services/b")) == "true []"
     expect begin_probation(rita, "b").status() == 200
     expect take_over(rita, "b").text_at("status") == "accepted"
 
-    expect readiness(tolerate_on_power(ann, rita, "c", promise: 99)) == `false ["power"]`
-    expect set_figure(ann, "power", 99.5).int_at("reopened.size") == 250
-    expect readiness(ann.get("/services/c")) == "true []"
+    expect submit(dev, "c", 99, on_power).status() == 201
+    expect readiness(tolerate_weak_points(rita, "c")) == `false ["power"]`
+    expect set_figure(olga, "power", 99.5).int_at("reopened.size") == 250
+    expect readiness(dev.get("/services/c")) == "true []"
   })
 }
 
 test "of the probations that race for the last place, just one begins, and it can be accepted" {
   set_time_limit(2m)
-  with_server(() => {
-    (_, rita) = one_place_left()
+  with_instant_probation(() => {
+    rita = one_place_left().rita
     (a, b) = tasks.all(() => begin_probation(rita, "a"), () => begin_probation(rita, "b"))
     expect [a.status(), b.status()].sorted() == [200, 409]
     expect take_over(rita, if a.status() == 200 { "a" } else { "b" }).status() == 200
@@ -334,7 +314,7 @@ fn is_taken_as_reason(cast: Cast, reason: Str) -> Bool {
   }
 
   for reply in [ruling, handback] {
-    expect reply.status() == 400 and reply.text_at("error") == "bad_request"
+    expect refusal(reply) == "400 bad_request"
     expect reply.text_at("field") == "reason"
   }
 

@@ -1,6 +1,6 @@
 // Helpers for the tests that run the real server on a simulated network, disk and clock.
 import json
-import server/scenarios { Reply, TestClient, anonymous, as_user, move_clock }
+import server/scenarios { Reply, TestClient, anonymous, as_user, kill, move_clock, start }
 import ./component { Catalog, Component }
 import ./main
 import ./model { Group }
@@ -9,13 +9,44 @@ import ./percent { Percent }
 import ./person { Person }
 import ./plain { NeedLists }
 
-pub fn with_server(scene: fn()) {
+fn run_server(probation: Str, scene: fn()) {
   scenarios.run(
     main.main,
-    settings: ["ADMIN_NAME=root", "ADMIN_PASSWORD=root password", "PROBATION=7d"],
+    settings: ["ADMIN_NAME=root", "ADMIN_PASSWORD=root password", "PROBATION={probation}"],
     scene,
   )
 }
+
+pub const probation_length = 24h * 7
+
+// A probation lasts for `probation_length` here.
+pub fn with_server(scene: fn()) { run_server("7d", scene) }
+
+// Here a service can be accepted as soon as its probation has begun.
+pub fn with_instant_probation(scene: fn()) { run_server("0", scene) }
+
+// Kills the server, and starts it again. Any new settings also apply to later starts.
+pub fn restart(settings: [Text] = []) {
+  kill()
+  start(settings)
+}
+
+// Reading replies
+
+// A refusal's status and error code, as in "409 cycle".
+pub fn refusal(reply: Reply) -> Text { "{reply.status()} {reply.text_at("error")}" }
+
+// The texts in one of a reply's lists, or else one field of each of its items.
+pub fn list_at(reply: Reply, list: Str, field: Str = "") -> List<Text> {
+  suffix = if field.is_empty() { "" } else { ".{field}" }
+  List.filled_by(reply.int_at("{list}.size"), i => reply.text_at("{list}.{i}{suffix}"))
+}
+
+pub fn status_of(reader: TestClient, service: Str) -> Text {
+  reader.get("/services/{service}").text_at("status")
+}
+
+// Members
 
 pub fn sign_up(name: Str) -> TestClient {
   as_user(name).with_login(anonymous().post("/join", "name={name}&password={name}+password", :form))
@@ -45,6 +76,8 @@ fn with_role(name: Str, role: Str) -> TestClient {
 
 pub fn engineer(name: Str) -> TestClient { with_role(name, "engineer") }
 pub fn reviewer(name: Str) -> TestClient { with_role(name, "reviewer") }
+
+// Components
 
 pub fn set_figure(by: TestClient, component: Str, figure: Percent) -> Reply {
   by.put("/components/{component}/figure", "\{\"availability_percent\":{figure}}")
@@ -83,15 +116,18 @@ pub fn provide(owner: TestClient, components: [Str], figure: Percent) {
   }
 }
 
-pub fn submit(by: TestClient, service: Str, promise: Percent, model: Str) -> Reply {
-  by.post("/services", "\{\"name\":\"{service}\",\"promise_percent\":{promise},\"model\":{model}}")
-}
+// Services
 
 // Two application servers that back each other up, and share a database.
 pub const shared_database =
   `{"at_least":1,"groups":[{"components":["east","db"]},{"components":["west","db"]}]}`
 
+pub const on_db = `{"components":["db"]}`
 pub const on_power = `{"components":["power"]}`
+
+pub fn submit(by: TestClient, service: Str, promise: Percent, model: Str) -> Reply {
+  by.post("/services", "\{\"name\":\"{service}\",\"promise_percent\":{promise},\"model\":{model}}")
+}
 
 pub fn revise(by: TestClient, service: Str, promise: Percent, model: Str) -> Reply {
   by.put("/services/{service}/proposal", "\{\"promise_percent\":{promise},\"model\":{model}}")
@@ -109,20 +145,6 @@ pub fn rule_on(
   by.put("/services/{service}/rulings/{component}", body.finish())
 }
 
-pub data Cast { dev: TestClient, olga: TestClient, rita: TestClient }
-
-// Dev's shop promises 99.89001%, which is just what Olga's figures support. Its weak point, db,
-// still needs a ruling from Rita.
-pub fn shop_in_review() -> Cast {
-  cast = Cast { dev: engineer("dev"), olga: engineer("olga"), rita: reviewer("rita") }
-  provide(cast.olga, ["east", "west"], 99)
-  provide(cast.olga, ["db"], 99.9)
-  expect submit(cast.dev, "shop", 99.89001, shared_database).status() == 201
-  cast
-}
-
-pub const probation_length = 24h * 7
-
 pub fn begin_probation(by: TestClient, service: Str, revision: Int = 1) -> Reply {
   by.post("/services/{service}/probation", json.object().put("revision", revision).finish())
 }
@@ -139,10 +161,64 @@ pub fn give_back(by: TestClient, service: Str, reason: Str = "It pages too often
   by.post("/services/{service}/handback", json.object().put("reason", reason).finish())
 }
 
+// Returns the report after the last ruling.
+pub fn tolerate_weak_points(by: TestClient, service: Str) -> Reply {
+  var report = by.get("/services/{service}")
+  for component in list_at(report, "weak_points", "component") {
+    report = rule_on(by, service, component, "tolerated", report.int_at("revision"))
+    expect report.status() == 200
+  }
+
+  report
+}
+
+pub fn take_to_probation(by: TestClient, service: Str) {
+  revision = tolerate_weak_points(by, service).int_at("revision")
+  expect begin_probation(by, service, revision).text_at("status") == "probation"
+}
+
+// This is for a scene `with_instant_probation`.
+pub fn take_to_acceptance(by: TestClient, service: Str) {
+  take_to_probation(by, service)
+  expect take_over(by, service).text_at("status") == "accepted"
+}
+
+// Where scenes begin
+
+// Dev develops the services, Olga owns the components, and Rita reviews.
+pub data Cast { dev: TestClient, olga: TestClient, rita: TestClient }
+
+pub fn Cast.new() -> Cast {
+  Cast { dev: engineer("dev"), olga: engineer("olga"), rita: reviewer("rita") }
+}
+
+// Olga has confirmed east, west and db at 99.9%, and power at 99.99%.
+pub fn components_confirmed() -> Cast {
+  cast = Cast()
+  provide(cast.olga, ["east", "west", "db"], 99.9)
+  provide(cast.olga, ["power"], 99.99)
+  cast
+}
+
+// Dev submits a service that promises 99.8%, and Rita takes it to acceptance.
+pub fn Cast.add_accepted(self, service: Str, model: Str) {
+  expect submit(@dev, service, 99.8, model).status() == 201
+  take_to_acceptance(@rita, service)
+}
+
+// Dev's shop promises 99.89001%, which is just what Olga's figures support. Its weak point, db,
+// still needs a ruling from Rita.
+pub fn shop_in_review() -> Cast {
+  cast = Cast()
+  provide(cast.olga, ["east", "west"], 99)
+  provide(cast.olga, ["db"], 99.9)
+  expect submit(cast.dev, "shop", 99.89001, shared_database).status() == 201
+  cast
+}
+
 pub fn shop_in_probation() -> Cast {
   cast = shop_in_review()
-  expect rule_on(cast.rita, "shop", "db", "tolerated").status() == 200
-  expect begin_probation(cast.rita, "shop").text_at("status") == "probation"
+  take_to_probation(cast.rita, "shop")
   cast
 }
 
