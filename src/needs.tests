@@ -6,9 +6,9 @@ import ./model { Group }
 import ./name { Name }
 import ./plain { two_bare_tiers, two_tiers }
 import ./scenes {
-  Cast, admin, begin_probation, components_confirmed, engineer, give_back, list_at, list_needs,
-  on_power, provide, refusal, register, restart, revise, rule_on, set_figure, status_of, submit,
-  take_over, take_to_acceptance, with_instant_probation,
+  Cast, accepted_on_db_and_power, admin, begin_probation, components_confirmed, engineer, give_back,
+  list_at, list_needs, on_power, provide, refusal, register, restart, revise, rule_on, set_figure,
+  status_of, submit, take_over, take_to_acceptance, with_instant_probation,
 }
 
 with scenarios
@@ -75,6 +75,22 @@ test "a cycle, a bad list or someone else's list is refused, and changes nothing
 
     expect list_needs(olga, "east", ["db", "power"]).status() == 200
     expect list_needs(olga, "power", nine[..8].map(name => name[..])).status() == 200
+  })
+}
+
+test "a list with two things wrong is refused for the one that's checked first" {
+  with_instant_probation(() => {
+    Cast { dev, olga, .. } = accepted_on_db_and_power()
+    expect refusal(list_needs(dev, "db", ["db", "dns"])) == "403 not_owner"
+    expect refusal(list_needs(olga, "db", ["db", "dns"])) == "400 unknown_component"
+    expect refusal(list_needs(olga, "db", ["db", "power"])) == "409 cycle"
+
+    expect need(olga, "db", "power") == "[]"
+    shop = dev.get("/services/shop")
+    expect shop.text_at("status") == "accepted"
+    expect shop.json_at("availability_percent") == "99.890010"
+    expect list_at(shop, "weak_points", "component") == ["db", "power"]
+    expect shop.json_at("shared") == "[]"
   })
 }
 
@@ -175,6 +191,29 @@ test "a service in review that no longer fits blocks nothing, and recovers when 
       expect revised.json_at("availability_percent") == "99.800100"
       expect rule_on(rita, "wide", "db", "tolerated", revision: 2).status() == 200
     }
+  })
+}
+
+test "a service that no longer fits is ruled on as it's written" {
+  with_instant_probation(() => {
+    Cast { dev, olga, rita } = components_confirmed()
+    names = List.filled_by(32, i => "c{i}")
+    provide(olga, names.map(name => name[..]), 99.9)
+    model = json.object().put("components", names).finish()
+    expect submit(dev, "wide", 99.8, model).json_at("availability_percent") == "96.849107"
+    expect need(olga, "c0", "db") == "[]"
+
+    ruled = rule_on(rita, "wide", "c0", "tolerated")
+    expect ruled.status() == 200 and ruled.json_at("availability_percent") == "null"
+    expect ruled.json_at("obstacles.too_large") == "true"
+    expect ruled.json_at("obstacles.shortfall") == "true"
+    expect list_at(ruled, "obstacles.needs_ruling") == names[1..]
+    expect refusal(rule_on(rita, "wide", "db", "tolerated")) == "409 not_a_weak_point"
+
+    expect list_needs(olga, "c0", []).status() == 200
+    wide = dev.get("/services/wide")
+    expect wide.json_at("obstacles.too_large") == "false"
+    expect list_at(wide, "obstacles.needs_ruling") == names[1..]
   })
 }
 

@@ -2,9 +2,9 @@ import tasks
 import server/scenarios { Reply, TestClient, move_clock }
 import ./percent { Percent }
 import ./scenes {
-  Cast, admin, begin_probation, components_confirmed, give_back, give_role, list_needs, on_db,
-  provide, refusal, reinstate, restart, revise, rule_on, set_figure, submit, take_over,
-  take_to_probation, with_instant_probation,
+  Cast, accepted_on_db_and_power, admin, begin_probation, components_confirmed, give_back,
+  give_role, list_needs, on_db, provide, refusal, reinstate, restart, revise, rule_on, set_figure,
+  submit, take_over, take_to_probation, tolerate_weak_points, with_instant_probation,
 }
 
 with scenarios
@@ -219,6 +219,22 @@ test "a revision that changes nothing, or that's undone, doesn't block a reinsta
     _ = expect_reinstated(cast.rita)
     mistype_and_correct(cast.olga)
     _ = expect_reinstated(cast.rita)
+  })
+}
+
+test "a model is the one that served only if it's written the same way, in the same order" {
+  with_instant_probation(() => {
+    Cast { dev, olga, rita } = accepted_on_db_and_power()
+    mistype_and_correct(olga)
+    for model in [`{"components":["power","db"]}`, `{"at_least":2,"components":["db","power"]}`] {
+      expect revise(dev, "shop", 99.8, model).status() == 200
+      expect tolerate_weak_points(rita, "shop").json_at("is_ready") == "true"
+      expect refused_reinstatement(rita) == "409 needs_probation"
+    }
+
+    expect revise(dev, "shop", 99.8, `{"components":["db","power"],"groups":[]}`).status() == 200
+    expect tolerate_weak_points(rita, "shop").json_at("is_ready") == "true"
+    _ = expect_reinstated(rita)
   })
 }
 

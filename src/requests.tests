@@ -3,8 +3,9 @@ import tasks
 import server/scenarios
 import ./plain { two_tiers }
 import ./scenes {
-  Cast, admin, engineer, give_role, on_power, provide, refusal, restart, rule_on, set_figure,
-  shared_database, shop_accepted, shop_in_review, with_server,
+  Cast, accepted_on_db_and_power, admin, engineer, give_role, list_at, on_db, on_power, provide,
+  refusal, restart, rule_on, set_figure, shared_database, shop_accepted, shop_in_review,
+  with_instant_probation, with_server,
 }
 
 with scenarios
@@ -47,6 +48,23 @@ test "a bad model is refused, with the reason" {
   })
 }
 
+test "a proposal with two things wrong is refused for the one that's checked first" {
+  with_instant_probation(() => {
+    Cast { dev, olga, .. } = accepted_on_db_and_power()
+    before = dev.get("/services/shop").body
+    long = json.object().put("components", List.filled(201, "db")).finish()
+    unknown = `{"components":["dns"]}`
+    expect refusal(scenes.submit(dev, "shop", 99.8, long)) == "400 model_too_large"
+    expect refusal(scenes.submit(dev, "shop", 99.8, unknown)) == "409 taken"
+    expect refusal(scenes.revise(dev, "blog", 99.8, long)) == "400 model_too_large"
+    expect scenes.revise(dev, "blog", 99.8, unknown).status() == 404
+    expect refusal(scenes.revise(olga, "shop", 99.8, unknown)) == "403 not_developer"
+    expect refusal(scenes.revise(dev, "shop", 99.8, unknown)) == "400 unknown_component"
+    expect refusal(scenes.revise(dev, "shop", 99.8, on_db)) == "409 wrong_status"
+    expect dev.get("/services/shop").body == before
+  })
+}
+
 test "services are listed in pages, and by status" {
   with_server(() => {
     Cast { dev, olga, .. } = shop_accepted()
@@ -61,6 +79,40 @@ test "services are listed in pages, and by status" {
     expect dev.get("/services?status=reopened").text_at("services.0.name") == "shop"
     expect dev.get("/services?status=accepted").int_at("services.size") == 0
     expect dev.get("/services?status=lost").status() == 400
+  })
+}
+
+test "a page has 50 services unless it asks for another number, from 1 to 200" {
+  with_instant_probation(() => {
+    dev = accepted_on_db_and_power().dev
+    names = List.filled_by(51, i => "s{i.zero_pad(2)}")
+    for name in names { expect scenes.submit(dev, name, 99.8, on_db).status() == 201 }
+    first = dev.get("/services?status=in_review")
+    expect list_at(first, "services", "name") == names[..50]
+    second = dev.get("/services?status=in_review&from={first.text_at("next")}")
+    expect list_at(second, "services", "name") == ["s50"] and second.json_at("next") == "null"
+    expect dev.get("/services?limit=200").int_at("services.size") == 52
+    for limit in [0, 201] { expect dev.get("/services?limit={limit}").status() == 400 }
+  })
+}
+
+test "transfers leave an acceptance as it was, and the new owner's figure can reopen it" {
+  with_instant_probation(() => {
+    dev = accepted_on_db_and_power().dev
+    before = dev.get("/services/shop")
+    expect admin().put("/services/shop/developer", `{"developer":"olga"}`).status() == 200
+    expect admin().put("/components/db/owner", `{"owner":"dev"}`).status() == 200
+    var shop = dev.get("/services/shop")
+    for field in ["status", "status_details", "revision", "submitted", "weak_points"] {
+      expect shop.json_at(field) == before.json_at(field)
+    }
+
+    expect set_figure(dev, "db", 99.809981).json_at("reopened") == "[]"
+    expect dev.get("/services/shop").json_at("availability_percent") == "99.800000"
+    expect set_figure(dev, "db", 99.80998).json_at("reopened") == `["shop"]`
+    shop = dev.get("/services/shop")
+    expect shop.json_at("availability_percent") == "99.799999"
+    expect shop.text_at("status_details.by") == "dev"
   })
 }
 

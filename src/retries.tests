@@ -3,8 +3,9 @@ import json
 import tasks
 import server/scenarios { Reply, TestClient, move_clock, wait }
 import ./scenes {
-  Cast, admin, engineer, give_role, log_in, refusal, register, restart, reviewer, revise, rule_on,
-  set_figure, shared_database, shop_in_review, submit, with_instant_probation, with_server,
+  Cast, accepted_on_db_and_power, admin, engineer, give_role, log_in, provide, refusal, register,
+  reinstate, restart, reviewer, revise, rule_on, set_figure, shared_database, shop_in_review,
+  submit, with_instant_probation, with_server,
 }
 
 with scenarios
@@ -95,6 +96,25 @@ test "a repeat gets its first reply, and doesn't undo a later write, until its k
     wait(15m)
     expect set_figure(keyed(ann, "a"), "db", 99.5).status() == 200
     expect ann.get("/components/db").json_at("availability_percent") == "99.500000"
+  })
+}
+
+test "a key is one member's, isn't used up by a refusal, and never repeats a reopening" {
+  with_instant_probation(() => {
+    Cast { dev, olga, rita } = accepted_on_db_and_power()
+    provide(dev, ["cache"], 99)
+    expect refusal(set_figure(keyed(olga, "k"), "cache", 98)) == "403 not_owner"
+    first = set_figure(keyed(olga, "k"), "db", 99)
+    expect first.status() == 200 and first.json_at("reopened") == `["shop"]`
+    expect set_figure(keyed(dev, "k"), "cache", 98).status() == 200
+
+    expect set_figure(olga, "db", 99.9).status() == 200
+    expect reinstate(rita, "shop").status() == 200
+    repeat = set_figure(keyed(olga, "k"), "db", 99)
+    expect repeat.status() == 200 and repeat.body == first.body
+    shop = dev.get("/services/shop")
+    expect shop.text_at("status") == "accepted"
+    expect shop.json_at("availability_percent") == "99.890010"
   })
 }
 

@@ -124,6 +124,7 @@ pub const shared_database =
 
 pub const on_db = `{"components":["db"]}`
 pub const on_power = `{"components":["power"]}`
+pub const on_db_and_power = `{"components":["db","power"]}`
 
 pub fn submit(by: TestClient, service: Str, promise: Percent, model: Str) -> Reply {
   by.post("/services", "\{\"name\":\"{service}\",\"promise_percent\":{promise},\"model\":{model}}")
@@ -204,6 +205,13 @@ pub fn components_confirmed() -> Cast {
 pub fn Cast.add_accepted(self, service: Str, model: Str) {
   expect submit(@dev, service, 99.8, model).status() == 201
   take_to_acceptance(@rita, service)
+}
+
+// Dev's shop promises 99.8%, and has been accepted at 99.89001% with two weak points.
+pub fn accepted_on_db_and_power() -> Cast {
+  cast = components_confirmed()
+  cast.add_accepted("shop", on_db_and_power)
+  cast
 }
 
 // Dev's shop promises 99.89001%, which is just what Olga's figures support. Its weak point, db,
