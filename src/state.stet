@@ -15,6 +15,7 @@ import ./service {
   Policy, Reopening, Ruling, RulingsOnNeeds, Service, Services, places_on_component, places_taken,
 }
 
+part changes/figure, changes/needs
 part proofs/state
 
 pub type State {
@@ -78,257 +79,6 @@ pub fn State.service(self, key: Text) -> Service {
   var service = error.found(@services.get(key))
   if not service.holds_places() { service.follow_needs(@components) }
   service
-}
-
-// Whether this is an accepted service whose promise is more than the catalog's figures sustain.
-pub spec fn falls_short(row: Service?, catalog: Catalog) -> Bool {
-  row is some(service)
-    and service.status is :accepted(_)
-    and not service.design().sustains(service.proposal.promise, catalog)
-}
-
-// Whether the listed services have been reopened for this reason, and nothing else has changed.
-pub spec fn are_reopened(keys: [Text], before: Services, after: Services, why: Reopening) -> Bool {
-  (every i, key in keys { not keys[..i].has(key) })
-    and (every key: Text { keys.has(key) or identical(after.row(key), before.row(key)) })
-    and every key in keys {
-      before.row(key) is some(was)
-        and was.is_accepted_on(why.component)
-        and identical(after.row(key), some(Service { ..was, status: :reopened(why) }))
-    }
-}
-
-// Saves an owner's figure, and reopens each acceptance that it no longer supports. Returns the
-// names of those services.
-pub fn State.confirm_figure(
-  edit self,
-  name: Name,
-  figure: Percent,
-  signed: Signature,
-) -> List<Text> {
-  // An owner is never turned away, whatever their figure does to the services that depend on it.
-  claim succeeds == ((old @components).row(name)?.owner.id == signed.by.id)
-  claim if succeeds {
-    @components.differs_only_at(old @components, name)
-      and (old @components).row(name) is some(was)
-      and @components.row(name) == Component { ..was, figure, confirmed: signed }
-  }
-
-  // The result names exactly the services that were reopened, which are those that now fall short.
-  claim if succeeds {
-    are_reopened(result, old @services, @services, Reopening { component: name, figure, signed })
-  }
-
-  claim if succeeds and (old self).is_valid() {
-    every key: Text {
-      result.has(key) == falls_short((old @services).row(key), @components)
-    }
-  }
-
-  // `State.rules` needs these.
-  claim if succeeds and (old self).has_sound_designs() { @sustains_acceptances_on(name) }
-  claim if succeeds {
-    every key: Text {
-      if @services.row(key) is some(service) and service.is_accepted_on(name) {
-        service.is_supported(@components)
-      }
-    }
-  }
-
-  claim if succeeds {
-    every key in result {
-      (old @services).row(key) is some(was) and not was.is_supported(@components)
-    }
-  }
-
-  if error.found(@components.get(name)).owner.id != signed.by.id {
-    fail error.forbidden("only a component's owner confirms its figure", code: "not_owner")
-  }
-
-  _ = @components.update(name, component => {
-    component.figure = figure
-    component.confirmed = signed
-  })
-
-  var reopened = List<Text>()
-  reopening = Reopening { component: name, figure, signed }
-  dependents = @services.all_with_key(it => it.accepted_on, name).keys()
-  for done, key in dependents {
-    invariant every other in reopened { dependents[..done].has(other) }
-    invariant are_reopened(reopened, old @services, @services, reopening)
-    invariant every other in reopened {
-      (old @services).row(other) is some(was) and not was.is_supported(@components)
-    }
-
-    invariant every other: Text {
-      if @services.row(other) is some(row) and row.is_accepted_on(name) {
-        dependents[done..].has(other) or row.is_supported(@components)
-      }
-    }
-
-    invariant if (old self).has_sound_designs() {
-      every other in dependents[..done] {
-        reopened.has(other) == falls_short((old @services).row(other), @components)
-      }
-    }
-
-    prove not dependents[..done].has(key)
-    prove identical(@services.row(key), (old @services).row(key))
-    var service = @services.get(key) else panic("an index lists only rows that exist")
-    if service.is_supported(@components) { continue }
-    service.status = :reopened(reopening)
-    @services.put(key, service)
-    reopened.push(key)
-  }
-
-  proof only_dependents_fall_short(old self, @components, name)
-  reopened
-}
-
-// Whether a service has at most had its reach updated, and been reopened if `is_reopened` says so.
-pub spec fn follows_needs(
-  before: Service?,
-  after: Service?,
-  is_reopened: Bool,
-  why: Reopening,
-) -> Bool {
-  (some(was), some(now)) =
-    (before, after) else return before is none and after is none and not is_reopened
-  identical(now, Service { ..was, reach: now.reach, status: now.status })
-    and (now.reach == was.reach or (was.holds_places() and now.fits()))
-    and if is_reopened {
-      was.status is :accepted(_) and now.status == :reopened(why) and now.reach != was.reach
-    } else {
-      now.status == was.status
-    }
-}
-
-// Saves what an owner says that their component needs. Returns the names of the services that this
-// reopens. A failure may leave edits behind, so the caller has to discard them, as the store does.
-pub fn State.list_needs(edit self, name: Name, needed: NeedList, signed: Signature) -> List<Text> {
-  claim if succeeds {
-    @components.differs_only_at(old @components, name)
-      and (old @components).row(name) is some(was)
-      and @components.row(name) == Component { ..was, needs: needed, needs_listed: signed }
-  }
-
-  // The result names exactly the services that were reopened, and each of those has an obstacle.
-  claim if succeeds {
-    every key: Text {
-      follows_needs((old @services).row(key), @services.row(key), result.has(key), Reopening {
-        component: name,
-        figure: none,
-        signed,
-      })
-    }
-  }
-
-  claim if succeeds and (old self).is_valid() {
-    every key in result {
-      @services.row(key) is some(now) and not now.is_fit(key, @components, @rulings_on_needs)
-    }
-  }
-
-  var component = error.found(@components.get(name))
-  if component.owner.id != signed.by.id {
-    fail error.forbidden("only a component's owner lists its needs", code: "not_owner")
-  }
-
-  check_registered(needed, @components, "needs")
-  component.needs = needed
-  component.needs_listed = signed
-  @components.put(name, component)
-  if needs_itself(@components, name) {
-    fail error.conflict("that would make the component need itself", code: "cycle")
-  }
-
-  holders = @services.all_with_key(it => it.accepted_on, name).keys()
-    + @services.all_with_key(it => it.in_probation_on, name).keys()
-  earlier = copy @services
-  reopened = @recalculate(holders, Reopening { component: name, figure: none, signed })
-
-  // Places are counted last, since a service that was reopened has given its own up.
-  for key in holders {
-    if lacks_a_new_place(earlier.get(key), @services.get(key), @services) {
-      fail no_room(key, "would need a place on a component that has none left")
-    }
-  }
-
-  reopened
-}
-
-// A change of needs recalculates services while other writers wait, and the store gives a change
-// about a second. This is under half of that, and is more than any three services can take.
-const max_steps = 2_500_000
-
-// Saving a service writes the rulings in its row again.
-const steps_for_a_ruling = 300
-
-// Brings these services up to date with today's needs, and reopens each acceptance that's left with
-// an obstacle. Returns the names of those.
-fn State.recalculate(edit self, holders: [Text], reopening: Reopening) -> List<Text> {
-  proved require every i, key in holders { not holders[..i].has(key) }
-  proved require every key in holders {
-    @services.row(key) is some(service) and service.holds_places()
-  }
-
-  claim if succeeds { @has_recalculated(holders, old @services, result, reopening) }
-  claim if succeeds {
-    every key: Text {
-      if (old @services).row(key) is some(was)
-          and @services.row(key) is some(now)
-          and was.status is :accepted(_)
-          and now.reach != was.reach {
-        result.has(key) != now.is_acceptable(key, @components, @rulings_on_needs)
-      }
-    }
-  }
-
-  var reopened = List<Text>(), steps = 0
-  for done, key in holders {
-    invariant @has_recalculated(holders[..done], old @services, reopened, reopening)
-    invariant every other: Text {
-      if (old @services).row(other) is some(was)
-          and @services.row(other) is some(now)
-          and was.status is :accepted(_)
-          and now.reach != was.reach {
-        reopened.has(other) != now.is_acceptable(other, @components, @rulings_on_needs)
-      }
-    }
-
-    prove identical(@services.row(key), (old @services).row(key))
-    var service = @services.get(key) else panic("an index lists only rows that exist")
-    earlier = copy service.reach
-    service.follow_needs(@components)
-    if not service.fits() { fail no_room(key, "would be too large to calculate") }
-    if service.reach == earlier { continue }
-    steps += steps_for_a_ruling * service.rulings.size
-    if service.reach is :with_needs(design) { steps += design.steps() }
-    if steps > max_steps { fail no_room(key, "is one too many to recalculate at once") }
-    if service.status is :accepted(_)
-        and not service.is_acceptable(key, @components, @rulings_on_needs) {
-      service.status = :reopened(reopening)
-      reopened.push(key)
-    }
-
-    @services.put(key, service)
-  }
-
-  reopened
-}
-
-// Whether a service that holds places has gained a component that doesn't have enough of them.
-fn lacks_a_new_place(before: Service?, after: Service?, services: Services) -> Bool {
-  (some(was), some(now)) = (before, after) else return false
-  now.holds_places()
-    and now.design().names.any(
-      name => not was.design().names.has(name)
-        and places_taken(services, name) > places_on_component
-    )
-}
-
-fn no_room(service: Text, problem: LogLine) -> error.Error {
-  error.conflict(error.any_text("the service {service} {problem}"), code: "no_room")
 }
 
 pub State is saved_state.Stored {
