@@ -7,8 +7,9 @@ import server/verbs { Verbs }
 import ./access { Reviewer }
 import ./name { Name }
 import ./person { Signature }
+import ./reason { NewReason }
 import ./report
-import ./service { Handback, NewReason, Policy, Ruling, Service, Verdict }
+import ./service { Handback, Policy, Ruling, Service, Verdict }
 import ./state { State, database }
 
 pub fn add_routes(edit router: http.Router<Text>) {
