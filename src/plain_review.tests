@@ -76,10 +76,10 @@ pub fn PlainReview.is_short(self, service: PlainService) -> Bool {
 
 pub fn PlainReview.full(self, service: PlainService) -> List<Name> {
   if service.status is :probation | :accepted { return [] }
-  letters.filter(name => uses(@whole_model(service), name) and @places_held(name) >= 250)
+  letters.filter(name => uses(@whole_model(service), name) and @places_taken(name) >= 250)
 }
 
-fn PlainReview.places_held(self, name: Name) -> Int {
+fn PlainReview.places_taken(self, name: Name) -> Int {
   holders = @services.count(
     (_, other) => other.status is :probation | :accepted and uses(@whole_model(other), name)
   )
@@ -104,7 +104,7 @@ pub fn PlainReview.expected_error(self, turn: Turn) -> Text? {
       if needs.any(need => @leads_to(need, letters[component])) { return "cycle" }
       var after = copy self
       _ = after.apply(turn)
-      if letters.any(name => after.places_held(name) > 250) { "no_room" } else { none }
+      if letters.any(name => after.places_taken(name) > 250) { "no_room" } else { none }
     }
     :propose(_, _) => {
       service = try found

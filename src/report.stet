@@ -85,7 +85,7 @@ fn report(name: Str, service: Service, state: State) -> Report {
     })
       and result.obstacles.are_of(service, name, state)
       and result.is_ready
-        == (service.is_fit(name, state.components, state.rulings_on_needs)
+        == (service.merits_acceptance(name, state.components, state.rulings_on_needs)
           and service.has_places(state.services))
   }
 

@@ -13,7 +13,7 @@ import ./percent { Percent }
 import ./person
 import ./quota
 import ./report { Summary, summary }
-import ./service { Proposal, Reach, Service, Stage }
+import ./service { Proposal, Expansion, Service, Stage }
 import ./state { database }
 
 pub fn add_routes(edit router: http.Router<Text>) {
@@ -53,7 +53,7 @@ fn submit(engineer: Engineer, request: Request, new: NewService) -> Response {
   sound = request.compute(() => SoundDesign(new.model))
   database.write(request, engineer.caller, (state, tx) => {
     design = sound.design()
-    reach = Reach(design, design.current_needs(state.components))
+    expansion = Expansion(design, design.current_needs(state.components))
     if state.services.has(new.name) {
       fail error.conflict("a service already has that name", code: "taken")
     }
@@ -61,7 +61,7 @@ fn submit(engineer: Engineer, request: Request, new: NewService) -> Response {
     check_registered(design.names, state.components, "model")
     quota.check_may_submit(state.services, tx.user_id)
     proposal = Proposal { submitted: person.signature(tx), promise: new.promise_percent, design }
-    service = Service { developer: person.acting(tx), proposal, added_by: tx.user_id, reach }
+    service = Service { developer: person.acting(tx), proposal, added_by: tx.user_id, expansion }
     state.services.insert(new.name, service)
     report.respond(201, new.name, service, state)
   })
@@ -73,7 +73,7 @@ fn revise(engineer: Engineer, request: Request, name: Name, new: NewProposal) ->
   sound = request.compute(() => SoundDesign(new.model))
   database.write(request, engineer.caller, (state, tx) => {
     design = sound.design()
-    reach = Reach(design, design.current_needs(state.components))
+    expansion = Expansion(design, design.current_needs(state.components))
     var service = error.found(state.services.get(name))
     if service.developer.id != tx.user_id {
       fail error.forbidden("only a service's developer revises it", code: "not_developer")
@@ -81,7 +81,7 @@ fn revise(engineer: Engineer, request: Request, name: Name, new: NewProposal) ->
 
     check_registered(design.names, state.components, "model")
     proposal = Proposal { submitted: person.signature(tx), promise: new.promise_percent, design }
-    service.revise(proposal, reach)
+    service.revise(proposal, expansion)
     _ = state.rulings_on_needs.remove_range(:under(name))
     state.services.put(name, service)
     report.respond(200, name, service, state)

@@ -66,10 +66,12 @@ pub data Service {
 
   // Any number of services may reach a component, so a change of needs only updates those that hold
   // places. Read the others with `State.service`, which brings this up to date.
-  reach: Reach = :as_written,
+  expansion: Expansion = :as_written,
 
   served: Served = :unrecorded,
 }
+
+pub Service is store.Row { expansion as "reach" }
 
 // Someone who wrote the proposal still can't review it once the service has a new developer.
 pub fn Service.is_own(self, user_id: Str) -> Bool {

@@ -36,7 +36,7 @@ pub spec fn State.is_valid(self) -> Bool {
   has_no_cycle(@components)
     and @has_sound_designs()
     and @has_current_holders()
-    and @has_only_fit_acceptances()
+    and @has_only_merited_acceptances()
 }
 
 // The claims about a design's availability and components rest on this.
@@ -57,10 +57,10 @@ spec fn State.has_current_holders(self) -> Bool {
   }
 }
 
-spec fn State.has_only_fit_acceptances(self) -> Bool {
+spec fn State.has_only_merited_acceptances(self) -> Bool {
   every key: Text {
     if @services.row(key) is some(service) and service.status is :accepted(_) {
-      service.is_fit(key, @components, @rulings_on_needs)
+      service.merits_acceptance(key, @components, @rulings_on_needs)
     }
   }
 }
@@ -71,7 +71,7 @@ pub proof fn new_state_is_valid() { claim State {}.is_valid() }
 pub fn State.service(self, key: Text) -> Service {
   claim succeeds == (@services.row(key) is not none)
   claim if succeeds and @services.row(key) is some(saved) {
-    identical(result, Service { ..saved, reach: result.reach })
+    identical(result, Service { ..saved, expansion: result.expansion })
       and (not saved.holds_places() or identical(result, saved))
   }
 
@@ -117,8 +117,8 @@ pub State is saved_state.Stored {
       proved require if before.is_valid() { has_no_cycle(components) }
       proof holders_stay_current(before, after)
       proved require if before.is_valid() { after.has_current_holders() }
-      proof acceptances_stay_fit(before, after)
-      proved require if before.is_valid() { after.has_only_fit_acceptances() }
+      proof acceptances_stay_merited(before, after)
+      proved require if before.is_valid() { after.has_only_merited_acceptances() }
     }
   }
 }

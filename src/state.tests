@@ -409,7 +409,7 @@ test "new needs leave a service accepted just if it has no obstacle" {
 test "a service that holds places still fits, and gains only free ones" {
   rule = "a service that holds places still fits, and gains only free ones"
   var before = with_probation_left(1h)
-  expect broken_by_gaining_power(before, 99.9, shop => shop.reach = :too_large) == rule
+  expect broken_by_gaining_power(before, 99.9, shop => shop.expansion = :too_large) == rule
 
   holder = Service { ..service_on("power", 99), status: accepted_by(rita) }
   for i in 0..249 { before.services.insert("other{i}", holder) }

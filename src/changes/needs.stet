@@ -1,7 +1,8 @@
 // An owner's new list of needs, and the services that have to follow it.
 part of state
 
-// Whether a service has at most had its reach updated, and been reopened if `is_reopened` says so.
+// Whether a service has at most had its expansion updated, and been reopened if `is_reopened` says
+// so.
 pub spec fn follows_needs(
   before: Service?,
   after: Service?,
@@ -10,10 +11,10 @@ pub spec fn follows_needs(
 ) -> Bool {
   (some(was), some(now)) =
     (before, after) else return before is none and after is none and not is_reopened
-  identical(now, Service { ..was, reach: now.reach, status: now.status })
-    and (now.reach == was.reach or (was.holds_places() and now.fits()))
+  identical(now, Service { ..was, expansion: now.expansion, status: now.status })
+    and (now.expansion == was.expansion or (was.holds_places() and now.fits()))
     and if is_reopened {
-      was.status is :accepted(_) and now.status == :reopened(why) and now.reach != was.reach
+      was.status is :accepted(_) and now.status == :reopened(why) and now.expansion != was.expansion
     } else {
       now.status == was.status
     }
@@ -41,7 +42,8 @@ pub fn State.list_needs(edit self, name: Name, needed: NeedList, signed: Signatu
 
   claim if succeeds and (old self).is_valid() {
     every key in result {
-      @services.row(key) is some(now) and not now.is_fit(key, @components, @rulings_on_needs)
+      @services.row(key) is some(now)
+        and not now.merits_acceptance(key, @components, @rulings_on_needs)
     }
   }
 
@@ -94,7 +96,7 @@ fn State.recalculate(edit self, holders: [Text], reopening: Reopening) -> List<T
       if (old @services).row(key) is some(was)
           and @services.row(key) is some(now)
           and was.status is :accepted(_)
-          and now.reach != was.reach {
+          and now.expansion != was.expansion {
         result.has(key) != now.is_acceptable(key, @components, @rulings_on_needs)
       }
     }
@@ -107,19 +109,19 @@ fn State.recalculate(edit self, holders: [Text], reopening: Reopening) -> List<T
       if (old @services).row(other) is some(was)
           and @services.row(other) is some(now)
           and was.status is :accepted(_)
-          and now.reach != was.reach {
+          and now.expansion != was.expansion {
         reopened.has(other) != now.is_acceptable(other, @components, @rulings_on_needs)
       }
     }
 
     prove identical(@services.row(key), (old @services).row(key))
     var service = @services.get(key) else panic("an index lists only rows that exist")
-    earlier = copy service.reach
+    earlier = copy service.expansion
     service.follow_needs(@components)
     if not service.fits() { fail no_room(key, "would be too large to calculate") }
-    if service.reach == earlier { continue }
+    if service.expansion == earlier { continue }
     steps += steps_for_a_ruling * service.rulings.size
-    if service.reach is :with_needs(design) { steps += design.steps() }
+    if service.expansion is :with_needs(design) { steps += design.steps() }
     if steps > max_steps { fail no_room(key, "is one too many to recalculate at once") }
     if service.status is :accepted(_)
         and not service.is_acceptable(key, @components, @rulings_on_needs) {

@@ -5,7 +5,7 @@ spec fn is_same_acceptance(key: Text, now: Service, before: State, after: State)
   before.services.row(key) is some(was)
     and was.status is :accepted(_)
     and was.proposal == now.proposal
-    and was.reach == now.reach
+    and was.expansion == now.expansion
     and was.rulings == now.rulings
     and every name: Name {
       before.rulings_on_needs.row((key, name)) == after.rulings_on_needs.row((key, name))
@@ -22,11 +22,12 @@ spec fn keeps_confirmations(before: Catalog, after: Catalog) -> Bool {
   }
 }
 
-// Whether each acceptance is fit, or else is an old one whose figures are the same or still enough.
+// Whether each acceptance is merited, or else is an old one whose figures are the same or still
+// enough.
 spec fn has_weighed_acceptances(before: State, after: State) -> Bool {
   every key: Text {
     if after.services.row(key) is some(now) and now.status is :accepted(_) {
-      (now.is_fit(key, after.components, after.rulings_on_needs)
+      (now.merits_acceptance(key, after.components, after.rulings_on_needs)
           or is_same_acceptance(key, now, before, after))
         and (now.design().sustains(now.proposal.promise, after.components)
           or has_same_figures(now, before.components, after.components))
@@ -35,17 +36,17 @@ spec fn has_weighed_acceptances(before: State, after: State) -> Bool {
 }
 
 // The rules look only at what a change edits. This shows that they're enough for the other rows.
-proof fn acceptances_stay_fit(before: State, after: State) {
+proof fn acceptances_stay_merited(before: State, after: State) {
   require if before.is_valid() {
     keeps_confirmations(before.components, after.components)
       and has_weighed_acceptances(before, after)
   }
 
-  claim if before.is_valid() { after.has_only_fit_acceptances() }
+  claim if before.is_valid() { after.has_only_merited_acceptances() }
 
   prove every key: Text {
     if before.is_valid() and after.services.row(key) is some(now) and now.status is :accepted(_) {
-      now.is_fit(key, after.components, after.rulings_on_needs)
+      now.merits_acceptance(key, after.components, after.rulings_on_needs)
     }
   } by {
     if after.services.row(key) is some(now)
@@ -147,7 +148,7 @@ spec fn State.has_recalculated(
         @services.row(key) is some(now)
           and now.is_sound()
           and now.is_current(@components)
-          and not (reopened.has(key) and now.is_fit(key, @components, @rulings_on_needs))
+          and not (reopened.has(key) and now.merits_acceptance(key, @components, @rulings_on_needs))
       }
     }
 }

@@ -32,7 +32,7 @@ inline fn check_acceptances(before: State, after: State, edit tx: Tx) {
 fn is_ready_if_accepted(key: Text, before: Service?, after: Service?, state: State) -> Bool {
   now = after else return true
   now.status is not :accepted(_)
-    or (before?.status == now.status and before?.reach == now.reach)
+    or (before?.status == now.status and before?.expansion == now.expansion)
     or (now.is_ready(key, state)
       and (before?.status is not some(:reopened(_)) or began_with_free_places(now, state.services)))
 }
@@ -50,7 +50,7 @@ fn has_cause_if_reopened(key: Text, before: Service?, after: Service?, state: St
   (some(was), some(now)) = (before, after) else return true
   if now.status is not :reopened(_) or now.status == was.status { return true }
   was.status is :accepted(_)
-    and if now.reach == was.reach {
+    and if now.expansion == was.expansion {
       not was.is_supported(state.components)
     } else {
       not now.is_acceptable(key, state.components, state.rulings_on_needs)

@@ -1,11 +1,11 @@
 // The design that a service is judged by, which follows its components' needs.
 part of service
 
-// What a proposal's model comes to, with all that its components need. The design is frozen since
+// What a proposal's model expands to, with all that its components need. The design is frozen since
 // a change copies each row several times, and this keeps the largest reopening a third faster.
-pub type Reach = as_written | with_needs(Frozen<Design>) | too_large
+pub type Expansion = as_written | with_needs(Frozen<Design>) | too_large
 
-pub spec fn Reach.is_of(self, model: Group, needs: Needs) -> Bool {
+pub spec fn Expansion.is_of(self, model: Group, needs: Needs) -> Bool {
   match self {
     :as_written => needs.is_empty()
     :with_needs(design) => design.is_sound() and design.model == model and design.needs == needs
@@ -14,7 +14,7 @@ pub spec fn Reach.is_of(self, model: Group, needs: Needs) -> Bool {
 }
 
 // Fails if the model doesn't fit with these needs.
-pub fn Reach.new(written: Design, take needs: Needs) -> Reach {
+pub fn Expansion.new(written: Design, take needs: Needs) -> Expansion {
   claim if succeeds { result.is_of(written.model, old needs) }
 
   if needs.is_empty() { :as_written } else { :with_needs(Frozen.of(Design(written.model, needs))) }
@@ -22,13 +22,14 @@ pub fn Reach.new(written: Design, take needs: Needs) -> Reach {
 
 // What the service is judged by. For one that no longer fits, that's its model as written.
 pub fn Service.design(self) -> read Design {
-  match @reach {
+  match @expansion {
     :with_needs(design) => design
     :as_written | :too_large => @proposal.design
   }
 }
 
-pub fn Service.fits(self) -> Bool { @reach is not :too_large }
+// Whether it's small enough to calculate, with all that it reaches.
+pub fn Service.fits(self) -> Bool { @expansion is not :too_large }
 
 // Whether its diagrams are those of its model, as it's written and with the needs that it has
 // saved.
@@ -45,13 +46,13 @@ pub spec fn Service.is_current(self, catalog: Catalog) -> Bool {
 }
 
 pub fn Service.follow_needs(edit self, catalog: Catalog) {
-  claim identical(self, Service { ..old self, reach: @reach })
+  claim identical(self, Service { ..old self, expansion: @expansion })
   claim if (old self).is_sound() { @is_sound() and (not @fits() or @is_current(catalog)) }
 
   {
     needs = @proposal.design.current_needs(catalog)
-    if not @fits() or needs != @design().needs { @reach = Reach(@proposal.design, needs) }
+    if not @fits() or needs != @design().needs { @expansion = Expansion(@proposal.design, needs) }
   } catch _ {
-    @reach = :too_large
+    @expansion = :too_large
   }
 }

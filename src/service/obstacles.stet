@@ -1,4 +1,8 @@
-// What a service has to meet before it goes any further.
+// What a service has to meet before it goes any further. Each of these asks more than the last:
+// - `is_supported`: the figures sustain its promise. A new figure can change only this.
+// - `is_acceptable`: it also fits, its figures are confirmed and its weak points are tolerated. An
+//   accepted service has to stay so. Claims say this with `merits_acceptance`.
+// - `is_ready`: it also has its places, or they're free. That's to have no obstacles.
 part of service
 
 pub fn Service.is_supported(self, catalog: Catalog) -> Bool {
@@ -51,8 +55,13 @@ pub fn Service.obstacles(self, key: Text, state: State) -> Obstacles {
   }
 }
 
-// What a service has to meet to be accepted, in terms of its model and what that reaches.
-pub spec fn Service.is_fit(self, key: Text, catalog: Catalog, on_needs: RulingsOnNeeds) -> Bool {
+// What `is_acceptable` means, in terms of the model and what that reaches.
+pub spec fn Service.merits_acceptance(
+  self,
+  key: Text,
+  catalog: Catalog,
+  on_needs: RulingsOnNeeds,
+) -> Bool {
   design = @design()
   @fits()
     and design.sustains(@proposal.promise, catalog)
@@ -71,7 +80,10 @@ pub spec fn Service.has_tolerated_weak_points(self, key: Text, on_needs: Rulings
 }
 
 pub fn Service.is_acceptable(self, key: Text, catalog: Catalog, on_needs: RulingsOnNeeds) -> Bool {
-  claim if @design().is_sound() { result == @is_fit(key, catalog, on_needs) }
+  claim if @design().is_sound() { result == @merits_acceptance(key, catalog, on_needs) }
+
+  // That says nothing of a row from an earlier release, whose design isn't proved to be sound. This
+  // says as much as holds for any design. No other proof depends on it.
   claim result
     == (@fits()
       and @is_supported(catalog)
@@ -87,14 +99,13 @@ pub fn Service.is_acceptable(self, key: Text, catalog: Catalog, on_needs: Ruling
 pub fn Service.is_ready(self, key: Text, state: State) -> Bool {
   claim if @design().is_sound() {
     result
-      == (@is_fit(key, state.components, state.rulings_on_needs) and @has_places(state.services))
+      == (@merits_acceptance(key, state.components, state.rulings_on_needs)
+        and @has_places(state.services))
   }
 
+  // Like `is_acceptable`'s second claim, this holds for any design.
   claim result
-    == (@fits()
-      and @is_supported(state.components)
-      and every name in @design().names { state.components.row(name)?.confirmed is not none }
-      and @has_tolerated_weak_points(key, state.rulings_on_needs)
+    == (@is_acceptable(key, state.components, state.rulings_on_needs)
       and @has_places(state.services))
 
   full = @full_components(state.services)

@@ -13,16 +13,18 @@ pub fn places_taken(services: Services, component: Text) -> Int {
     + services.count_by(it => it.accepted_on, component)
 }
 
-pub spec fn places_held(services: Services, component: Text) -> Int {
+// The same count as `places_taken`, for claims. This says which rows it counts.
+pub spec fn true_places_taken(services: Services, component: Text) -> Int {
   services.rows_with(it => it.in_probation_on, component).size()
     + services.rows_with(it => it.accepted_on, component).size()
 }
 
-// Whether a service has yet to get its place on a component, and there's none left.
+// Whether a service has yet to get its place on a component, and there's none left. This doesn't
+// call `holds_places`, as the code does, so that one slip can't change both.
 pub spec fn Service.lacks_place_on(self, component: Name, services: Services) -> Bool {
   @status is not :probation(_) | :accepted(_)
     and @design().names.has(component)
-    and places_held(services, component) >= places_on_component
+    and true_places_taken(services, component) >= places_on_component
 }
 
 pub spec fn Service.has_places(self, services: Services) -> Bool {
@@ -32,6 +34,6 @@ pub spec fn Service.has_places(self, services: Services) -> Bool {
 fn Service.full_components(self, services: Services) -> List<Name> {
   claim every name: Name { result.has(name) == @lacks_place_on(name, services) }
 
-  if @status is :probation(_) | :accepted(_) { return [] }
+  if @holds_places() { return [] }
   @design().names.filter(name => places_taken(services, name) >= places_on_component)
 }

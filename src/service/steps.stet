@@ -16,7 +16,7 @@ table allows(stage: Stage, action: Action) -> Bool {
 }
 
 // A weak point that was tolerable under one promise may not be under another, so the rulings go.
-pub fn Service.revise(edit self, take proposal: Proposal, take reach: Reach) {
+pub fn Service.revise(edit self, take proposal: Proposal, take expansion: Expansion) {
   claim succeeds == ((old @status) is not :probation(_) | :accepted(_))
   claim if succeeds { @proposal == old proposal and @revision > old @revision }
   claim @served_terms() == (old self).served_terms()
@@ -29,7 +29,7 @@ pub fn Service.revise(edit self, take proposal: Proposal, take reach: Reach) {
   @served = :replaced(@served_terms())
   if @status is :handed_back(_) { @status = :in_review }
   @proposal = proposal
-  @reach = reach
+  @expansion = expansion
   @revision += 1
   @rulings.clear()
 }
