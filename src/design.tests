@@ -66,7 +66,7 @@ test "a model is refused if its diagram would be too large in every order" {
   expect fits(mesh(5)) and not fits(mesh(16))
 }
 
-test "a model that fits only group by group still fits" {
+test "a model that fits only if ties go to the first group still fits" {
   members = "lo iuq sji sdg emp cn np np sqk qaj hed kha lrt oin gb ftp aet".words()
     .map(word => Group { components: word.char_list().map(letter => Name("{letter}")) })
   expect fits(Group { at_least: 6, groups: members })

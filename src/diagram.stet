@@ -4,6 +4,12 @@
 // outage takes 2^n steps. So a model is compiled once to a decision diagram, which asks about each
 // component in turn, and merges the cases that leave the same model to decide. The diagram doesn't
 // depend on the figures, and weighing it takes one step for each fork.
+//
+// Here and in the proofs:
+// - `named` is the components that the model names, without those that it only reaches by needs.
+// - `to_ask` is those that it reaches and that haven't been asked about yet, in the order of
+//   asking.
+// - `down` is an outage, and `down_with_known` is the same one, corrected by what's become known.
 import big { Integer }
 import server/store
 import ./model { Group, same_outage_same_result, works }
@@ -16,19 +22,19 @@ part proofs/diagram
 
 pub type Figures = Map<Name, Percent>
 
-// What availability means. Each of `names` is up or down, once and independently, and this adds up
-// the chances of the cases in which the model works. It's out of whole^names.size.
+// What availability means. Each of `to_ask` is up or down, once and independently, and this adds up
+// the chances of the cases in which the model works. It's out of whole^to_ask.size.
 pub spec fn chance(
   model: Group,
   needs: Needs,
-  names: [Name],
+  to_ask: [Name],
   figures: Figures,
   down: [Name],
 ) -> Int {
-  if names.size == 0 { return Int(works(model, needs.stopped(down))) }
-  when_up = chance(model, needs, names[1..], figures, down)
-  when_down = chance(model, needs, names[1..], figures, down + [names[0]])
-  mix(units_of(figures, names[0]), when_up, when_down)
+  if to_ask.size == 0 { return Int(works(model, needs.stopped(down))) }
+  when_up = chance(model, needs, to_ask[1..], figures, down)
+  when_down = chance(model, needs, to_ask[1..], figures, down + [to_ask[0]])
+  mix(units_of(figures, to_ask[0]), when_up, when_down)
 }
 
 spec fn mix(up: Int, when_up: Int, when_down: Int) -> Int {
@@ -45,28 +51,28 @@ pub spec fn rounds_to(figure: Percent, exact: Int, count: Int) -> Bool {
   figure.units * scale <= exact * whole < (figure.units + 1) * scale
 }
 
-// A group whose components are positions in `all`, the list of those that its model names. Each
-// fork copies, hashes and compares one of these, which would take far longer with names.
+// A group whose components are positions in `named`. Each fork copies, hashes and compares one of
+// these, which would take far longer with names.
 data Numbered { needed: Int, components: List<Size>, groups: List<Numbered> }
 
-fn numbered(group: Group, all: [Name]) -> Numbered {
-  claim every down: [Name] { numbered_works(result, all, down) == works(group, down) }
+fn numbered(group: Group, named: [Name]) -> Numbered {
+  claim every down: [Name] { numbered_works(result, named, down) == works(group, down) }
 
   var components = List<Size>(), groups = List<Numbered>()
   for at, name in group.components {
     invariant every down: [Name] {
-      count_up(components, all, down) == group.components[..at].count(done => not down.has(done))
+      count_up(components, named, down) == group.components[..at].count(done => not down.has(done))
     }
 
-    components.push(all.find(name) else panic("the model names it"))
+    components.push(named.find(name) else panic("the model names it"))
   }
 
   for at, inner in group.groups {
     invariant every down: [Name] {
-      count_working(groups, all, down) == group.groups[..at].count(done => works(done, down))
+      count_working(groups, named, down) == group.groups[..at].count(done => works(done, down))
     }
 
-    groups.push(numbered(inner, all))
+    groups.push(numbered(inner, named))
   }
 
   Numbered { needed: group.needed(), components, groups }
@@ -75,19 +81,21 @@ fn numbered(group: Group, all: [Name]) -> Numbered {
 // What's left to decide, once some components are known to work or not.
 type Rest = settled(Bool) | open(Numbered)
 
+// What's left of a group once the components that `is_known` marks all work, or all don't. It has a
+// flag for each of `named`.
 fn group_given(group: Numbered, is_known: [Bool], is_up: Bool) -> Rest {
-  claim every all: [Name], down: [Name], all_down: [Name] {
-    if is_marked_with(all_down, down, all, is_known, is_up) {
-      rest_works(result, all, down) == numbered_works(group, all, all_down)
+  claim every named: [Name], down: [Name], down_with_known: [Name] {
+    if is_marked_with(down_with_known, down, named, is_known, is_up) {
+      rest_works(result, named, down) == numbered_works(group, named, down_with_known)
     }
   }
 
   var needed = group.needed, components = List<Size>(), groups = List<Numbered>()
   for at, component in group.components {
-    invariant every all: [Name], down: [Name], all_down: [Name] {
-      if is_marked_with(all_down, down, all, is_known, is_up) {
-        count_up(components, all, down) - needed
-          == count_up(group.components[..at], all, all_down) - group.needed
+    invariant every named: [Name], down: [Name], down_with_known: [Name] {
+      if is_marked_with(down_with_known, down, named, is_known, is_up) {
+        count_up(components, named, down) - needed
+          == count_up(group.components[..at], named, down_with_known) - group.needed
       }
     }
 
@@ -95,11 +103,11 @@ fn group_given(group: Numbered, is_known: [Bool], is_up: Bool) -> Rest {
   }
 
   for at, inner in group.groups {
-    invariant every all: [Name], down: [Name], all_down: [Name] {
-      if is_marked_with(all_down, down, all, is_known, is_up) {
-        count_up(components, all, down) + count_working(groups, all, down) - needed
-          == count_up(group.components, all, all_down)
-            + count_working(group.groups[..at], all, all_down)
+    invariant every named: [Name], down: [Name], down_with_known: [Name] {
+      if is_marked_with(down_with_known, down, named, is_known, is_up) {
+        count_up(components, named, down) + count_working(groups, named, down) - needed
+          == count_up(group.components, named, down_with_known)
+            + count_working(group.groups[..at], named, down_with_known)
             - group.needed
       }
     }
@@ -117,8 +125,8 @@ fn group_given(group: Numbered, is_known: [Bool], is_up: Bool) -> Rest {
 }
 
 fn Rest.given(self, is_known: [Bool], is_up: Bool) -> Rest {
-  claim every all: [Name], known: [Name] {
-    if marks(is_known, all, known) { is_given(result, self, all, known, is_up) }
+  claim every named: [Name], known: [Name] {
+    if marks(is_known, named, known) { is_given(result, self, named, known, is_up) }
   }
 
   match self {
@@ -156,26 +164,27 @@ pub Diagram is store.Row
 pub fn compile(model: Group, needs: Needs, max_forks: Int, edit forks_tried: Int) -> Diagram? {
   claim if result is some(diagram) { diagram.is_of(model, needs, model.reach(needs)) }
 
-  all = model.names()
-  whole_model = [Rest.open(numbered(model, all))]
+  named = model.names()
+  whole_model = [Rest.open(numbered(model, named))]
   var tried = List<List<Name>>()
   for choice in order.to_try(needs) {
-    names = choice.arrange(model, needs)
-    if tried.has(names) { continue }
-    tried.push(names)
+    asking_order = choice.arrange(model, needs)
+    if tried.has(asking_order) { continue }
+    tried.push(asking_order)
     prove every figures: Figures {
-      chance(model, needs, names, figures, [])
+      chance(model, needs, asking_order, figures, [])
         == chance(model, needs, model.reach(needs), figures, [])
     } by {
-      any_order(model, needs, names, model.reach(needs), figures, [])
+      any_order(model, needs, asking_order, model.reach(needs), figures, [])
     }
 
-    if compile_cases(whole_model, all, needs, names, max_forks, edit forks_tried) is some(diagram) {
+    if compile_cases(whole_model, named, needs, asking_order, max_forks, edit forks_tried)
+        is some(diagram) {
       prove every figures: Figures {
-        rest_chance(whole_model[0], all, needs, names, figures, [])
-          == chance(model, needs, names, figures, [])
+        rest_chance(whole_model[0], named, needs, asking_order, figures, [])
+          == chance(model, needs, asking_order, figures, [])
       } by {
-        numbering_keeps_chance(whole_model[0], model, all, needs, names, figures, [])
+        numbering_keeps_chance(whole_model[0], model, named, needs, asking_order, figures, [])
       }
 
       return diagram
@@ -185,23 +194,24 @@ pub fn compile(model: Group, needs: Needs, max_forks: Int, edit forks_tried: Int
   none
 }
 
+// Makes the layers that decide each of `rests`, or returns none if they take over `room` forks.
 // allow(deep-input): it goes one level down for each component, and a Design limits those.
 fn compile_cases(
   rests: [Rest],
-  all: [Name],
+  named: [Name],
   needs: Needs,
-  names: [Name],
+  to_ask: [Name],
   room: Int,
   edit forks_tried: Int,
 ) -> Diagram? {
-  require names.size + needs.reliances.size <= 1 << 48  // The proof covers no longer lists.
+  require to_ask.size + needs.reliances.size <= 1 << 48  // The proof covers no longer lists.
   claim if result is some(diagram) {
-    decides(diagram.ends, diagram.layers, rests, all, needs, names)
+    decides(diagram.ends, diagram.layers, rests, named, needs, to_ask)
   }
 
-  decreases names.size
+  decreases to_ask.size
 
-  if names.is_empty() {
+  if to_ask.is_empty() {
     var ends = List<Bool>()
     for rest in rests {
       :settled(is_up) = rest else panic("knowing every component settles a model")
@@ -216,24 +226,29 @@ fn compile_cases(
 
   // A failure stops all that relies on it. A component works once the last thing that it relies on
   // is known to be up, since an earlier failure would have taken it out of the case.
-  stopped = needs.stopped_by(names[0])
-  working = stopped.filter(name => not needs.reach([name]).any(other => names[1..].has(other)))
-  (forks, below) = split(rests, all, working, stopped)
+  stopped = needs.stopped_by(to_ask[0])
+  working = stopped.filter(name => not needs.reach([name]).any(other => to_ask[1..].has(other)))
+  (forks, below) = split(rests, named, working, stopped)
   var diagram =
-    try compile_cases(below, all, needs, names[1..], room - rests.size, edit forks_tried)
+    try compile_cases(below, named, needs, to_ask[1..], room - rests.size, edit forks_tried)
   proof decides_above(
-    diagram.ends, diagram.layers, forks, rests, below, all, needs, names, working, stopped,
+    diagram.ends, diagram.layers, forks, rests, below, named, needs, to_ask, working, stopped,
   )
-  diagram.layers.push(Layer { component: names[0], forks })
+  diagram.layers.push(Layer { component: to_ask[0], forks })
   diagram
 }
 
 // Returns a fork for each of `rests`, and the cases that those lead to.
-fn split(rests: [Rest], all: [Name], working: [Name], stopped: [Name]) -> (List<Fork>, List<Rest>) {
-  claim splits(result.0, rests, result.1, all, working, stopped)
+fn split(
+  rests: [Rest],
+  named: [Name],
+  working: [Name],
+  stopped: [Name],
+) -> (List<Fork>, List<Rest>) {
+  claim splits(result.0, rests, result.1, named, working, stopped)
 
-  is_working = all.map(name => working.has(name))
-  is_stopped = all.map(name => stopped.has(name))
+  is_working = named.map(name => working.has(name))
+  is_stopped = named.map(name => stopped.has(name))
   var forks = List<Fork>(), below = Cases {}
   for rest in rests {
     if_up = below.add(rest.given(is_working, true))
@@ -247,9 +262,9 @@ fn split(rests: [Rest], all: [Name], working: [Name], stopped: [Name]) -> (List<
 // Rounding down never flatters a model. A promise has the same six places, so comparing it with
 // this gives the same answer as comparing it with the exact value.
 pub fn Diagram.availability(self, figures: Figures) -> Percent {
-  claim every model: Group, needs: Needs, names: [Name] {
-    if @is_of(model, needs, names) {
-      rounds_to(result, chance(model, needs, names, figures, []), names.size)
+  claim every model: Group, needs: Needs, reached: [Name] {
+    if @is_of(model, needs, reached) {
+      rounds_to(result, chance(model, needs, reached, figures, []), reached.size)
     }
   }
 

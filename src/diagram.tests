@@ -87,14 +87,14 @@ test "availability and weak points agree with trying every outage" (seed: u32) {
     // No model of seven components needs more forks than a full tree has.
     diagram = compiled(model, needs, 127) else panic("it has too many forks")
     expect diagram.availability(figures).units == plain_availability(plain, percents)
-    for choice in order.Order.all {
-      names = choice.arrange(model, needs)
+    for choice in order.to_try(needs) {
+      to_ask = choice.arrange(model, needs)
       var forks_tried = 0
       reordered = compile_cases(
         [:open(numbered(model, letters))],
         letters,
         needs,
-        names,
+        to_ask,
         127,
         edit forks_tried,
       )

@@ -4,15 +4,21 @@ import ./model { Group }
 import ./name { Name }
 import ./needs { Needs }
 
-// `group_by_group` is seldom better than `furthest_group_first`, but some models fit only that way.
-pub type Order = as_listed | furthest_group_first | group_by_group
+pub type Order = as_listed | by_groups(TieBreak)
+
+// Which group goes next, of those that are equally near their ends.
+//
+// A shared power feed leaves every host one step from its end, just as a host leaves its machines.
+// `furthest_along`, which then prefers the group that moved last, finishes those machines before
+// the next host. `first_listed` is seldom better, but some models fit only that way.
+pub type TieBreak = furthest_along | first_listed
 
 // With needs, going by groups usually gives a far smaller diagram, so it's tried first.
 pub fn to_try(needs: Needs) -> [Order; 3] {
   if needs.is_empty() {
-    [:as_listed, :furthest_group_first, :group_by_group]
+    [:as_listed, :by_groups(:furthest_along), :by_groups(:first_listed)]
   } else {
-    [:furthest_group_first, :group_by_group, :as_listed]
+    [:by_groups(:furthest_along), :by_groups(:first_listed), :as_listed]
   }
 }
 
@@ -21,8 +27,7 @@ pub fn Order.arrange(self, model: Group, needs: Needs) -> List<Name> {
 
   match self {
     :as_listed => as_listed(model, needs)
-    :furthest_group_first => by_groups(model, needs, prefers_furthest: true)
-    :group_by_group => by_groups(model, needs, prefers_furthest: false)
+    :by_groups(tie_break) => by_groups(model, needs, tie_break)
   }
 }
 
@@ -40,18 +45,19 @@ fn as_listed(model: Group, needs: Needs) -> List<Name> {
 data Unfinished { placed: Int = 0, latest: Int = 0, left: List<Name> }
 
 // The group with the lowest rank goes next.
-fn Unfinished.rank(self, prefers_furthest: Bool) -> (Bool, Int, (Int, Int)) {
-  (@placed == 0, @left.size, if prefers_furthest { (-@placed, -@latest) } else { (0, 0) })
+fn Unfinished.rank(self, tie_break: TieBreak) -> (Bool, Int, (Int, Int)) {
+  among_equals = match tie_break {
+    :furthest_along => (-@placed, -@latest)
+    :first_listed => (0, 0)
+  }
+
+  (@placed == 0, @left.size, among_equals)
 }
 
 // A diagram has to tell apart all the states of each group that it has begun and not finished. So
 // this always goes on with the begun group that's nearest its end, which keeps a host together with
 // the machines that are on it.
-//
-// A shared power feed leaves every host one step from its end, just as a host leaves its machines.
-// Preferring the group that's furthest along, and then the one that moved last, finishes those
-// machines before the next host.
-fn by_groups(model: Group, needs: Needs, prefers_furthest: Bool) -> List<Name> {
+fn by_groups(model: Group, needs: Needs, tie_break: TieBreak) -> List<Name> {
   claim is_permutation(result, model.reach(needs))
 
   var groups = all_groups(model, needs), positions = Map<Name, Int>()
@@ -59,7 +65,7 @@ fn by_groups(model: Group, needs: Needs, prefers_furthest: Bool) -> List<Name> {
     groups.push(Unfinished { left: needs.reach([reliance.component]) })
   }
 
-  while groups.min_by(group => group.rank(prefers_furthest)) is some(nearest) {
+  while groups.min_by(group => group.rank(tie_break)) is some(nearest) {
     next = copy nearest.left[0]
     positions[next] = positions.size
     for edit group in groups {

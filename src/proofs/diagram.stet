@@ -1,57 +1,58 @@
 part of diagram
 
-spec fn rest_works(rest: Rest, all: [Name], down: [Name]) -> Bool {
+spec fn rest_works(rest: Rest, named: [Name], down: [Name]) -> Bool {
   match rest {
     :settled(is_up) => is_up
-    :open(group) => numbered_works(group, all, down)
+    :open(group) => numbered_works(group, named, down)
   }
 }
 
-spec fn numbered_works(group: Numbered, all: [Name], down: [Name]) -> Bool {
-  count_up(group.components, all, down)
-      + group.groups.count(inner => numbered_works(inner, all, down))
+spec fn numbered_works(group: Numbered, named: [Name], down: [Name]) -> Bool {
+  count_up(group.components, named, down)
+      + group.groups.count(inner => numbered_works(inner, named, down))
     >= group.needed
 }
 
-spec fn count_up(components: [Size], all: [Name], down: [Name]) -> Int {
-  components.count(at => at < all.size and not down.has(all[at]))
+spec fn count_up(components: [Size], named: [Name], down: [Name]) -> Int {
+  components.count(at => at < named.size and not down.has(named[at]))
 }
 
-spec fn count_working(groups: [Numbered], all: [Name], down: [Name]) -> Int {
-  groups.count(inner => numbered_works(inner, all, down))
+spec fn count_working(groups: [Numbered], named: [Name], down: [Name]) -> Int {
+  groups.count(inner => numbered_works(inner, named, down))
 }
 
-// Whether `all_down` is like `down`, except that all of `known` work, or that none of them do.
-spec fn is_with(all_down: [Name], down: [Name], known: [Name], is_up: Bool) -> Bool {
+// Whether `down_with_known` is like `down`, except that all of `known` work, or that none of them
+// do.
+spec fn is_with(down_with_known: [Name], down: [Name], known: [Name], is_up: Bool) -> Bool {
   every name: Name {
-    all_down.has(name) == if known.has(name) { not is_up } else { down.has(name) }
+    down_with_known.has(name) == if known.has(name) { not is_up } else { down.has(name) }
   }
 }
 
-// Whether `is_known` says which of `all` are in `known`.
-spec fn marks(is_known: [Bool], all: [Name], known: [Name]) -> Bool {
-  is_known.size == all.size and every at, name in all { is_known[at] == known.has(name) }
+// Whether `is_known` says which of `named` are in `known`.
+spec fn marks(is_known: [Bool], named: [Name], known: [Name]) -> Bool {
+  is_known.size == named.size and every at, name in named { is_known[at] == known.has(name) }
 }
 
-// Like `is_with`, for just the components in `all`.
+// Like `is_with`, for just the components in `named`.
 spec fn is_marked_with(
-  all_down: [Name],
+  down_with_known: [Name],
   down: [Name],
-  all: [Name],
+  named: [Name],
   is_known: [Bool],
   is_up: Bool,
 ) -> Bool {
-  is_known.size == all.size and every at, name in all {
-    all_down.has(name) == if is_known[at] { not is_up } else { down.has(name) }
+  is_known.size == named.size and every at, name in named {
+    down_with_known.has(name) == if is_known[at] { not is_up } else { down.has(name) }
   }
 }
 
 // Whether `after` is what's left of `before`, once it's known that all of `known` work, or that
 // none of them do.
-spec fn is_given(after: Rest, before: Rest, all: [Name], known: [Name], is_up: Bool) -> Bool {
-  every down: [Name], all_down: [Name] {
-    if is_with(all_down, down, known, is_up) {
-      rest_works(after, all, down) == rest_works(before, all, all_down)
+spec fn is_given(after: Rest, before: Rest, named: [Name], known: [Name], is_up: Bool) -> Bool {
+  every down: [Name], down_with_known: [Name] {
+    if is_with(down_with_known, down, known, is_up) {
+      rest_works(after, named, down) == rest_works(before, named, down_with_known)
     }
   }
 }
@@ -60,30 +61,30 @@ spec fn splits(
   forks: [Fork],
   rests: [Rest],
   below: [Rest],
-  all: [Name],
+  named: [Name],
   working: [Name],
   stopped: [Name],
 ) -> Bool {
   forks.size == rests.size and every i, fork in forks {
     fork.if_up < below.size
       and fork.if_down < below.size
-      and is_given(below[fork.if_up], rests[i], all, working, true)
-      and is_given(below[fork.if_down], rests[i], all, stopped, false)
+      and is_given(below[fork.if_up], rests[i], named, working, true)
+      and is_given(below[fork.if_down], rests[i], named, stopped, false)
   }
 }
 
 spec fn rest_chance(
   rest: Rest,
-  all: [Name],
+  named: [Name],
   needs: Needs,
-  names: [Name],
+  to_ask: [Name],
   figures: Figures,
   down: [Name],
 ) -> Int {
-  if names.size == 0 { return Int(rest_works(rest, all, needs.stopped(down))) }
-  when_up = rest_chance(rest, all, needs, names[1..], figures, down)
-  when_down = rest_chance(rest, all, needs, names[1..], figures, down + [names[0]])
-  mix(units_of(figures, names[0]), when_up, when_down)
+  if to_ask.size == 0 { return Int(rest_works(rest, named, needs.stopped(down))) }
+  when_up = rest_chance(rest, named, needs, to_ask[1..], figures, down)
+  when_down = rest_chance(rest, named, needs, to_ask[1..], figures, down + [to_ask[0]])
+  mix(units_of(figures, to_ask[0]), when_up, when_down)
 }
 
 // The chance that the diagram gives to one fork of its top layer.
@@ -101,82 +102,93 @@ spec fn decides(
   ends: [Bool],
   layers: [Layer],
   rests: [Rest],
-  all: [Name],
+  named: [Name],
   needs: Needs,
-  names: [Name],
+  to_ask: [Name],
 ) -> Bool {
-  layers.size == names.size and every i: Int, figures: Figures {
+  layers.size == to_ask.size and every i: Int, figures: Figures {
     if 0 <= i < rests.size {
-      value(ends, layers, i, figures) == rest_chance(rests[i], all, needs, names, figures, [])
+      value(ends, layers, i, figures) == rest_chance(rests[i], named, needs, to_ask, figures, [])
     }
   }
 }
 
-pub spec fn Diagram.is_of(self, model: Group, needs: Needs, names: [Name]) -> Bool {
-  @layers.size == names.size and every figures: Figures {
-    value(@ends, @layers, 0, figures) == chance(model, needs, names, figures, [])
+pub spec fn Diagram.is_of(self, model: Group, needs: Needs, reached: [Name]) -> Bool {
+  @layers.size == reached.size and every figures: Figures {
+    value(@ends, @layers, 0, figures) == chance(model, needs, reached, figures, [])
   }
 }
 
 proof fn numbering_keeps_chance(
   rest: Rest,
   model: Group,
-  all: [Name],
+  named: [Name],
   needs: Needs,
-  names: [Name],
+  to_ask: [Name],
   figures: Figures,
   down: [Name],
 ) {
-  require every outage: [Name] { rest_works(rest, all, outage) == works(model, outage) }
-  require down.size + names.size + needs.reliances.size <= 1 << 48
-  claim rest_chance(rest, all, needs, names, figures, down)
-    == chance(model, needs, names, figures, down)
+  require every outage: [Name] { rest_works(rest, named, outage) == works(model, outage) }
+  require down.size + to_ask.size + needs.reliances.size <= 1 << 48
+  claim rest_chance(rest, named, needs, to_ask, figures, down)
+    == chance(model, needs, to_ask, figures, down)
 
-  if names.size > 0 {
-    numbering_keeps_chance(rest, model, all, needs, names[1..], figures, down)
-    numbering_keeps_chance(rest, model, all, needs, names[1..], figures, down + [names[0]])
+  if to_ask.size > 0 {
+    numbering_keeps_chance(rest, model, named, needs, to_ask[1..], figures, down)
+    numbering_keeps_chance(rest, model, named, needs, to_ask[1..], figures, down + [to_ask[0]])
   }
 }
 
 proof fn same_chance(
   after: Rest,
   before: Rest,
-  all: [Name],
+  named: [Name],
   known: [Name],
   is_up: Bool,
   needs: Needs,
-  names: [Name],
+  to_ask: [Name],
   figures: Figures,
   down: [Name],
-  all_down: [Name],
+  down_with_known: [Name],
 ) {
-  require is_given(after, before, all, known, is_up)
-  require is_with(needs.stopped(all_down), needs.stopped(down), known, is_up)
+  require is_given(after, before, named, known, is_up)
+  require is_with(needs.stopped(down_with_known), needs.stopped(down), known, is_up)
   require if is_up {
     every name in known {
-      every later in names { not needs.ties(name, later) }
+      every later in to_ask { not needs.ties(name, later) }
     }
   }
 
   // `every down: [Name]` only covers lists that fit in a machine.
-  require max(down.size, all_down.size) + names.size + needs.reliances.size <= 1 << 48
-  claim rest_chance(after, all, needs, names, figures, down)
-    == rest_chance(before, all, needs, names, figures, all_down)
+  require max(down.size, down_with_known.size) + to_ask.size + needs.reliances.size <= 1 << 48
+  claim rest_chance(after, named, needs, to_ask, figures, down)
+    == rest_chance(before, named, needs, to_ask, figures, down_with_known)
 
-  if names.size > 0 {
-    spec first = [names[0]]
-    same_chance(after, before, all, known, is_up, needs, names[1..], figures, down, all_down)
+  if to_ask.size > 0 {
+    spec first = [to_ask[0]]
     same_chance(
       after,
       before,
-      all,
+      named,
       known,
       is_up,
       needs,
-      names[1..],
+      to_ask[1..],
+      figures,
+      down,
+      down_with_known,
+    )
+    same_chance(
+      after,
+      before,
+      named,
+      known,
+      is_up,
+      needs,
+      to_ask[1..],
       figures,
       down + first,
-      all_down + first,
+      down_with_known + first,
     )
   }
 }
@@ -187,36 +199,36 @@ proof fn decides_above(
   forks: List<Fork>,
   rests: [Rest],
   below: [Rest],
-  all: [Name],
+  named: [Name],
   needs: Needs,
-  names: [Name],
+  to_ask: [Name],
   working: [Name],
   stopped: [Name],
 ) {
-  require names.size > 0, names.size + needs.reliances.size <= 1 << 48
-  require every name: Name { stopped.has(name) == needs.ties(name, names[0]) }
+  require to_ask.size > 0, to_ask.size + needs.reliances.size <= 1 << 48
+  require every name: Name { stopped.has(name) == needs.ties(name, to_ask[0]) }
   require every name in working {
-    every later in names[1..] { not needs.ties(name, later) }
+    every later in to_ask[1..] { not needs.ties(name, later) }
   }
 
-  require splits(forks, rests, below, all, working, stopped),
-    decides(ends, layers, below, all, needs, names[1..])
-  claim decides(ends, layers + [Layer { component: names[0], forks }], rests, all, needs, names)
+  require splits(forks, rests, below, named, working, stopped),
+    decides(ends, layers, below, named, needs, to_ask[1..])
+  claim decides(ends, layers + [Layer { component: to_ask[0], forks }], rests, named, needs, to_ask)
 
-  spec above = layers + [Layer { component: names[0], forks }]
+  spec above = layers + [Layer { component: to_ask[0], forks }]
   prove every i: Int, figures: Figures {
     if 0 <= i < rests.size {
-      value(ends, above, i, figures) == rest_chance(rests[i], all, needs, names, figures, [])
+      value(ends, above, i, figures) == rest_chance(rests[i], named, needs, to_ask, figures, [])
     }
   } by {
     same_chance(
       below[forks[i].if_up],
       rests[i],
-      all,
+      named,
       working,
       true,
       needs,
-      names[1..],
+      to_ask[1..],
       figures,
       [],
       [],
@@ -224,14 +236,14 @@ proof fn decides_above(
     same_chance(
       below[forks[i].if_down],
       rests[i],
-      all,
+      named,
       stopped,
       false,
       needs,
-      names[1..],
+      to_ask[1..],
       figures,
       [],
-      [names[0]],
+      [to_ask[0]],
     )
   }
 }
@@ -240,45 +252,46 @@ proof fn decides_above(
 proof fn any_order(
   model: Group,
   needs: Needs,
-  names: [Name],
-  others: [Name],
+  to_ask: [Name],
+  other_order: [Name],
   figures: Figures,
   down: [Name],
 ) {
-  require is_permutation(names, others)
-  claim chance(model, needs, names, figures, down) == chance(model, needs, others, figures, down)
+  require is_permutation(to_ask, other_order)
+  claim chance(model, needs, to_ask, figures, down)
+    == chance(model, needs, other_order, figures, down)
 
-  if names.size > 0 and others.find(names[0]) is some(at) {
-    ask_first(model, needs, others, at, figures, down)
-    any_order(model, needs, names[1..], without(others, at), figures, down)
-    any_order(model, needs, names[1..], without(others, at), figures, down + [names[0]])
+  if to_ask.size > 0 and other_order.find(to_ask[0]) is some(at) {
+    ask_first(model, needs, other_order, at, figures, down)
+    any_order(model, needs, to_ask[1..], without(other_order, at), figures, down)
+    any_order(model, needs, to_ask[1..], without(other_order, at), figures, down + [to_ask[0]])
   }
 }
 
-spec fn without(names: [Name], at: Int) -> [Name] { names[..at] + names[at + 1..] }
+spec fn without(to_ask: [Name], at: Int) -> [Name] { to_ask[..at] + to_ask[at + 1..] }
 
 // Any one of the components can be asked about first.
 proof fn ask_first(
   model: Group,
   needs: Needs,
-  names: [Name],
+  to_ask: [Name],
   at: Int,
   figures: Figures,
   down: [Name],
 ) {
-  require 0 <= at < names.size
-  claim chance(model, needs, names, figures, down) == mix(
-    units_of(figures, names[at]),
-    chance(model, needs, without(names, at), figures, down),
-    chance(model, needs, without(names, at), figures, down + [names[at]]),
+  require 0 <= at < to_ask.size
+  claim chance(model, needs, to_ask, figures, down) == mix(
+    units_of(figures, to_ask[at]),
+    chance(model, needs, without(to_ask, at), figures, down),
+    chance(model, needs, without(to_ask, at), figures, down + [to_ask[at]]),
   )
 
   if at > 0 {
-    spec first = names[0]
-    spec moved = names[at]
-    spec rest = without(names[1..], at - 1)
-    ask_first(model, needs, names[1..], at - 1, figures, down)
-    ask_first(model, needs, names[1..], at - 1, figures, down + [first])
+    spec first = to_ask[0]
+    spec moved = to_ask[at]
+    spec rest = without(to_ask[1..], at - 1)
+    ask_first(model, needs, to_ask[1..], at - 1, figures, down)
+    ask_first(model, needs, to_ask[1..], at - 1, figures, down + [first])
     same_outage_same_chance(
       model,
       needs,
@@ -306,26 +319,26 @@ proof fn mixes_commute(a: Int, b: Int, both_up: Int, b_down: Int, a_down: Int, b
 proof fn same_outage_same_chance(
   model: Group,
   needs: Needs,
-  names: [Name],
+  to_ask: [Name],
   figures: Figures,
   down: [Name],
   also_down: [Name],
 ) {
   require every name: Name { down.has(name) == also_down.has(name) }
-  claim chance(model, needs, names, figures, down)
-    == chance(model, needs, names, figures, also_down)
+  claim chance(model, needs, to_ask, figures, down)
+    == chance(model, needs, to_ask, figures, also_down)
 
-  if names.size == 0 {
+  if to_ask.size == 0 {
     same_outage_same_result(model, needs.stopped(down), needs.stopped(also_down))
   } else {
-    same_outage_same_chance(model, needs, names[1..], figures, down, also_down)
+    same_outage_same_chance(model, needs, to_ask[1..], figures, down, also_down)
     same_outage_same_chance(
       model,
       needs,
-      names[1..],
+      to_ask[1..],
       figures,
-      down + [names[0]],
-      also_down + [names[0]],
+      down + [to_ask[0]],
+      also_down + [to_ask[0]],
     )
   }
 }
