@@ -12,7 +12,7 @@ import ./percent { Percent, whole }
 part proofs/design
 
 // These bound the work of compiling a model, and of weighing it again when a figure changes.
-const max_components = 32
+const max_reached_components = 32
 const max_total_size = 200
 const max_depth_of_groups = 16
 const max_forks = 2_048  // That's enough for any model of eleven components.
@@ -24,7 +24,7 @@ pub type Design {
   pub readonly names: List<Name>,
   diagram: Diagram,
   pub readonly needs: Needs = Needs {},
-  forks_tried: Int = 0,  // Older rows have 0.
+  pub readonly forks_tried: Int = 0,  // How much work its diagram took. Older rows have 0.
 }
 
 pub Design is store.Row
@@ -43,18 +43,11 @@ pub fn Design.new(take model: Group, take needs: Needs = Needs {}) -> Design {
   if model.total_size() > max_total_size { fail too_large("it may list 200 components and groups") }
   if model.depth() > max_depth_of_groups { fail too_large("its groups may nest 16 deep") }
   names = model.reach(needs)
-  if names.size > max_components { fail too_many_components() }
+  if names.size > max_reached_components { fail too_many_components() }
   var forks_tried = 0
   compiled = diagram.compile(model, needs, max_forks, edit forks_tried)
     else fail too_large("its sharing is too tangled to calculate")
   Design { model, names, diagram: compiled, needs, forks_tried }
-}
-
-// Roughly how much work it took to make this design, in steps of about 100 ns. Each fork copies the
-// model, which takes half a step for a group, and an eighth for a component.
-pub fn Design.steps(self) -> Int {
-  eighths = @model.total_size() + 3 * @model.total_groups()
-  @forks_tried * eighths / 8 + 50 * @needs.reliances.sum(reliance => reliance.on.size)
 }
 
 pub spec fn Design.is_current(self, catalog: Catalog) -> Bool {
@@ -72,7 +65,7 @@ pub spec fn are_current(needs: Needs, model: Group, catalog: Catalog) -> Bool {
 pub fn Design.current_needs(self, catalog: Catalog) -> Needs {
   claim if succeeds { are_current(result, @model, catalog) }
 
-  Needs.read(@model.names(), catalog, max_components) else fail too_many_components()
+  Needs.read(@model.names(), catalog, max_reached_components) else fail too_many_components()
 }
 
 pub fn Design.weak_points(self) -> List<Name> { @model.weak_points(@needs) }

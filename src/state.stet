@@ -15,6 +15,7 @@ import ./quota
 import ./service {
   Policy, Reopening, Ruling, RulingsOnNeeds, Service, Services, places_on_component, places_taken,
 }
+import ./workload
 
 part changes/figure, changes/needs
 part rules/components, rules/proposals, rules/reviewers, rules/probations, rules/acceptances

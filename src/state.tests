@@ -1,7 +1,6 @@
 // These tests break each rule in `State.rules` on purpose. The routes never do, so nothing else
 // would notice if a rule were weakened or removed.
 import error
-import random
 import settings
 import server/members
 import ./design { Design }
@@ -9,8 +8,6 @@ import ./model { Group }
 import ./name { Name }
 import ./percent { Percent }
 import ./person { Person, Signature }
-import ./plain { Naming, powered_tiers, random_hosts, shuffle }
-import ./scenes { needs_of }
 import ./service { Acceptance, Handback, Policy, Probation, Proposal, Ruling, Served, Status }
 
 with settings.Given = settings.give(Policy { probation: 24h })
@@ -573,20 +570,4 @@ test "data that was overbooked before there were places takes no more, and refus
   expect broken_rule(before, olga, :engineer, state => {
     expect state.list_needs("db", ["dns"], signed(olga)).size == 250
   }) is none
-}
-
-test "any 250 services that need two machines from each of two tiers can be recalculated" (
-  seed: u32,
-) {
-  set_time_limit(2m)
-  var rng = random.new(seed)
-  hosts = if rng.below(2) == 0 { 10 } else { 2 + rng.below(9) }
-  namings = [Naming.named, Naming.listed, Naming.both]
-  (web, db) = (namings[rng.below(3)], namings[rng.below(3)])
-  var (model, lists) = powered_tiers(hosts, (web, 2), (db, 2), random_hosts(edit rng, hosts))
-  shuffle(edit model, edit rng)
-
-  // A service that reaches no needs keeps the design of its proposal, and takes no steps.
-  needs = needs_of(model, lists)
-  if not needs.is_empty() { expect 250 * Design(model, needs).steps() <= max_steps }
 }

@@ -75,13 +75,6 @@ pub fn State.list_needs(edit self, name: Name, needed: NeedList, signed: Signatu
   reopened
 }
 
-// A change of needs recalculates services while other writers wait, and the store gives a change
-// about a second. This is under half of that, and is more than any three services can take.
-const max_steps = 2_500_000
-
-// Saving a service writes the rulings in its row again.
-const steps_for_a_ruling = 300
-
 // Brings these services up to date with today's needs, and reopens each acceptance that's left with
 // an obstacle. Returns the names of those.
 fn State.recalculate(edit self, holders: [Text], reopening: Reopening) -> List<Text> {
@@ -120,9 +113,8 @@ fn State.recalculate(edit self, holders: [Text], reopening: Reopening) -> List<T
     service.follow_needs(@components)
     if not service.fits() { fail no_room(key, "would be too large to calculate") }
     if service.expansion == earlier { continue }
-    steps += steps_for_a_ruling * service.rulings.size
-    if service.expansion is :with_needs(design) { steps += design.steps() }
-    if steps > max_steps { fail no_room(key, "is one too many to recalculate at once") }
+    steps += workload.steps_to_recalculate(service)
+    if steps > workload.max_steps { fail no_room(key, "is one too many to recalculate at once") }
     if service.status is :accepted(_)
         and not service.is_acceptable(key, @components, @rulings_on_needs) {
       service.status = :reopened(reopening)
