@@ -1,15 +1,19 @@
 // Runs the slowest changes of needs through the built server. Each has to be saved or get no_room,
 // and never run out of time.
-import exec
+import error
 import web
-import ./run {
-  Group, NewService, accept, check, engineer, enough_memory, list_needs, provide, service_count,
-  set_figure, sign_in, start, submit_and_tolerate, take_to_acceptance,
+import /src/model { Group }
+import /src/name { Name }
+import ./support/api {
+  NewService, accept, add_accepted, engineer, give_back, is_refused, list_needs, sign_in,
+  submit_and_tolerate,
 }
+import ./support/harness { check, enough_memory, kill, start }
+import ./support/largest { bulky_model, provide_long_names, reopen_all, service_count }
 
 // Seven feeds are each paired with four of seven racks, which takes nearly all the forks that a
 // diagram may have. The model names 31 components, and repeats bring its size to 200.
-fn tangled_model(names: [Text]) -> Group {
+fn tangled_model(names: [Name]) -> Group {
   pairs = [0, 1, 3, 7].flat_map(offset => {
     List.filled_by(7, i => Group { components: [names[i], names[7 + (i + offset) % 7]] })
   })
@@ -24,14 +28,10 @@ fn tangled_model(names: [Text]) -> Group {
 }
 
 // Nearly all of this model is groups, which are the slowest thing to copy.
-fn deep_model(names: [Text]) -> Group {
+fn deep_model(names: [Name]) -> Group {
   var members = names[..31].map(name => Group { components: [name] })
   for _ in 0..4 { members = members.map(inner => Group { groups: [inner] }) }
   Group { at_least: 16, groups: members }
-}
-
-fn hand_back(reviewer: web.Client, service: Str) {
-  _ = reviewer.post("/services/{service}/handback", :json(`{"reason":"To make room."}`))
 }
 
 // Hands services back until the rest can be recalculated, which is the slowest change that's saved.
@@ -41,13 +41,12 @@ fn change_too_many_services(
   root: web.Client,
   prefix: Str,
   too_many: Int,
-  make_model: fn([Text]) -> Group,
+  make_model: fn([Name]) -> Group,
 ) -> Bool {
-  names = List.filled_by(32, i => "{prefix}{i.zero_pad(63)}")
-  provide(dev, names, 99.999997)
+  names = provide_long_names(dev, prefix)
   var count = too_many
   for i in 0..count {
-    take_to_acceptance(dev, root, NewService {
+    add_accepted(dev, root, NewService {
       name: "{prefix}{i}",
       promise_percent: 99,
       model: make_model(names),
@@ -55,22 +54,22 @@ fn change_too_many_services(
   }
 
   loop {
-    if list_needs(dev, names[30], names[31..]) is some(saved) {
-      if not 3 <= count < too_many { panic("the limit isn't where it should be") }
-      return saved.reopened.size == count
+    saved = list_needs(dev, names[30], names[31..]) catch error.Error { code: "409", .. } {
+      count -= 1
+      give_back(root, "{prefix}{count}")
+      continue
     }
 
-    count -= 1
-    hand_back(root, "{prefix}{count}")
+    check(3 <= count < too_many, "the limit allows at least three, and fewer than {too_many}")
+    return saved.reopened.size == count
   }
 }
 
 // Each component needs the next eight, and is a weak point with a long ruling. So these services
 // have the largest rows that there can be.
 fn change_bulky_services(dev: web.Client, root: web.Client) {
-  names = List.filled_by(32, i => "b{i.zero_pad(63)}")
-  provide(dev, names, 99.999997)
-  model = Group { components: names + List.filled(168, names[31]) }
+  names = provide_long_names(dev, "b")
+  model = bulky_model(names)
   for i in 0..service_count {
     submit_and_tolerate(dev, root, NewService {
       name: "bulky{i}",
@@ -83,14 +82,14 @@ fn change_bulky_services(dev: web.Client, root: web.Client) {
   for i in 0..31 { _ = list_needs(dev, names[i], names[i + 1..].first_items(8)) }
   for i in 0..service_count { accept(root, "bulky{i}") }
 
-  if list_needs(dev, names[30], []) is not none { panic("they were all recalculated") }
-  if list_needs(dev, names[30], names[31..]) is none { panic("the same list was refused") }
-  if set_figure(dev, names[31], 50).reopened.size != service_count { panic("one wasn't reopened") }
-  if list_needs(dev, names[30], []) is none { panic("a reopened service blocked a change") }
+  check(is_refused(() => _ = list_needs(dev, names[30], [])), "they can't all be recalculated")
+  check(not is_refused(() => _ = list_needs(dev, names[30], names[31..])), "the same list is saved")
+  reopen_all(dev, names[31], 50)
+  check(not is_refused(() => _ = list_needs(dev, names[30], [])), "reopened services block nothing")
 }
 
 fn main() {
-  var server = start(enough_memory)
+  server = start(enough_memory)
   root = sign_in("/login", "root")
   dev = engineer(root, "dev")
   check(
@@ -99,5 +98,5 @@ fn main() {
   )
   _ = change_too_many_services(engineer(root, "deep"), root, "d", 110, deep_model)
   change_bulky_services(dev, root)
-  _ = exec.stop(server, :kill, 0s)
+  kill(server)
 }

@@ -1,22 +1,22 @@
 // 250 accepted services each need two machines from each of two tiers on ten hosts. Every host's
 // need of power has to be saved in time, however the tiers name their hosts. The names are as long
 // as they can be, and no two models are written alike.
-import exec
 import random
 import web
-import ./run {
-  Group, NewService, check, engineer, enough_memory, list_needs, provide, service_count, sign_in,
-  start, take_to_acceptance,
-}
+import /src/model { Group }
+import /src/name { Name }
+import ./support/api { NewService, add_accepted, engineer, list_needs, provide, sign_in }
+import ./support/harness { check, enough_memory, kill, start }
+import ./support/largest { service_count }
 
 // A named tier's model names the hosts, and a listed tier's machines list them as needs.
 type Naming = named | listed | both
 
-fn ten_names(prefix: Str) -> List<Text> {
-  List.filled_by(10, i => "{prefix}{i}".pad_start(64, '_'))
+fn ten_names(prefix: Str) -> List<Name> {
+  List.filled_by(10, i => Name("{prefix}{i}".pad_start(64, '_')))
 }
 
-fn tier(machines: [Text], hosts: [Text], naming: Naming, edit rng: random.Rng) -> Group {
+fn tier(machines: [Name], hosts: [Name], naming: Naming, edit rng: random.Rng) -> Group {
   var pairs = List.filled_by(10, i => Group { components: [machines[i], hosts[i]] })
   rng.shuffle(edit pairs)
   if naming is :listed {
@@ -30,7 +30,7 @@ fn put_hosts_on_power(root: web.Client, first: Naming, second: Naming) {
   team = "{first.name}-{second.name}"
   dev = engineer(root, team)
   (webs, dbs, hosts) = (ten_names("{team}-web"), ten_names("{team}-db"), ten_names("{team}-host"))
-  power = "{team}-power"
+  power = Name("{team}-power")
   provide(dev, webs + dbs + hosts, 99.9)
   provide(dev, [power], 99.99)
   for i in 0..10 {
@@ -44,23 +44,23 @@ fn put_hosts_on_power(root: web.Client, first: Naming, second: Naming) {
       groups: [tier(webs, hosts, first, edit rng), tier(dbs, hosts, second, edit rng)],
     }
 
-    take_to_acceptance(dev, root, NewService { name: "{team}{i}", promise_percent: 99.8, model })
+    add_accepted(dev, root, NewService { name: "{team}{i}", promise_percent: 99.8, model })
   }
 
   for i, host in hosts {
-    saved = list_needs(dev, host, [power]) else panic("{team}: host {i} got no_room")
+    saved = list_needs(dev, host, [power])
     expected = if i == 8 { service_count } else { 0 }
     check(saved.reopened.size == expected, "{team}: host {i} reopens {expected}")
   }
 }
 
 fn main() {
-  var server = start(enough_memory)
+  server = start(enough_memory)
   root = sign_in("/login", "root")
   for first in [Naming.named, Naming.listed] {
     for second in [Naming.named, Naming.listed] { put_hosts_on_power(root, first, second) }
   }
 
   put_hosts_on_power(root, :both, :both)
-  _ = exec.stop(server, :kill, 0s)
+  kill(server)
 }
