@@ -1,10 +1,8 @@
 import random
 import ./percent { Places }
-import ./plain {
-  Naming, NeedLists, powered_tiers, random_hosts, shuffle, two_bare_tiers, two_tier_availability,
-  two_tiers,
-}
+import ./plain { NeedLists, random_hosts, shuffle, two_tier_availability }
 import ./scenes { needs_of }
+import /test/support/two_tiers { Naming, Tier, TwoTiers }
 
 fn numbered(prefix: Str, count: Size) -> List<Name> {
   List.filled_by(count, i => Name("{prefix}{i}"))
@@ -84,90 +82,121 @@ test "eight tiers across three zones fit, with each zone's power and network sha
   expect fits(Group { components: ["dns", "balancer"], groups: tiers })
 }
 
-// Lists the model in a drawn order, and weighs it on drawn figures.
-fn expect_two_tiers_fit(hosts: Size, web_needed: Int, db_needed: Int, edit rng: random.Rng) {
-  var model = two_tiers(hosts, web_needed, db_needed), percents = Map<Name, Int>()
-  for name in model.names() { percents[name] = 50 + rng.below(51) }
+// Two tiers on up to ten hosts always fit. There are too many to try them all, so each of the five
+// tests below covers them from another side.
 
-  // A perfect power feed leaves the availability as it is.
+// A whole percentage for each component.
+fn draw_percents(names: [Name], edit rng: random.Rng) -> Map<Name, Int> {
+  var percents = Map<Name, Int>()
+  for name in names { percents[name] = 50 + rng.below(51) }
+  percents
+}
+
+// `model` is one way to write the tiers.
+fn expect_exact(model: Group, tiers: TwoTiers, percents: Map<Name, Int>) {
+  figures = Map.of_pairs(percents.map((name, percent) => (name, Percent(Places(percent)))))
+  expect Design(model, needs_of(model, tiers.lists())).diagram.availability(figures).units
+    == two_tier_availability(tiers, percents)
+}
+
+// Tries the tiers with their hosts named, listed, and both, in a drawn order and on drawn figures.
+// Half of the time, a model that names its hosts also names a perfect power feed outright, and some
+// of the hosts that are listed need it.
+fn expect_exact_when_named_alike(
+  hosts: Size,
+  web_needed: Int,
+  db_needed: Int,
+  edit rng: random.Rng,
+) {
+  var tiers = TwoTiers { hosts, web: Tier { needed: web_needed }, db: Tier { needed: db_needed } }
+  var named = tiers.model(), listed = tiers.with_naming(:listed).model()
+  var percents = draw_percents(named.names(), edit rng)
   if rng.below(2) == 0 {
-    model.components.push("power")
+    named.components.push("power")
     percents["power"] = 100
   }
 
-  shuffle(edit model, edit rng)
-  figures = Map.of_pairs(percents.map((name, percent) => (name, Percent(Places(percent)))))
-  expected = two_tier_availability(hosts, web_needed, db_needed, percents)
-  expect Design(model).diagram.availability(figures).units == expected
+  shuffle(edit named, edit rng)
+  expect_exact(named, tiers, percents)
 
-  // It's the same if each machine lists its host, whether or not the model names the hosts too.
-  var bare = two_bare_tiers(hosts, web_needed, db_needed), lists = NeedLists()
   for i in 0..hosts {
-    for kind in ["web", "db"] { lists[Name("{kind}{i}")] = [Name("host{i}")] }
-    if percents.has("power") and rng.below(2) == 0 { lists[Name("host{i}")] = ["power"] }
+    if percents.has("power") and rng.below(2) == 0 { tiers.powered.push(i) }
   }
 
-  shuffle(edit bare, edit rng)
-  for written in [bare, model] {
-    expect Design(written, needs_of(written, lists)).diagram.availability(figures).units == expected
-  }
+  shuffle(edit listed, edit rng)
+  expect_exact(listed, tiers.with_naming(:listed), percents)
+  expect_exact(named, tiers.with_naming(:both), percents)
 }
 
+// This has every pair of counts on the most hosts, which drawing would seldom cover.
 test "two tiers on ten hosts fit and are exact, however many machines each needs" {
   set_time_limit(2m)
   var rng = random.new(0)
   for web_needed in 1..=10 {
-    for db_needed in 1..=10 { expect_two_tiers_fit(10, web_needed, db_needed, edit rng) }
+    for db_needed in 1..=10 {
+      expect_exact_when_named_alike(10, web_needed, db_needed, edit rng)
+    }
   }
 }
 
+// This adds fewer hosts, and new orders in each run.
 test "two tiers on up to ten hosts fit and are exact, in any order" (seed: u32) {
   set_time_limit(2m)
   var rng = random.new(seed)
   hosts = 1 + rng.below(10)
   (web_needed, db_needed) = (1 + rng.below(hosts), 1 + rng.below(hosts))
-  expect_two_tiers_fit(hosts, web_needed, db_needed, edit rng)
+  expect_exact_when_named_alike(hosts, web_needed, db_needed, edit rng)
 }
 
+fn draw_tier(hosts: Size, edit rng: random.Rng) -> Tier {
+  Tier { naming: Naming.all[rng.below(Naming.all.size)], needed: 1 + rng.below(hosts) }
+}
+
+// This adds tiers that name their hosts differently, with either first, and power that can fail.
 test "two tiers fit and are exact, however they name their hosts and whichever need power" (
   seed: u32,
 ) {
   set_time_limit(2m)
   var rng = random.new(seed)
   hosts = if rng.below(2) == 0 { 10 } else { 1 + rng.below(10) }
-  web = (Naming.all[rng.below(Naming.all.size)], 1 + rng.below(hosts))
-  db = (Naming.all[rng.below(Naming.all.size)], 1 + rng.below(hosts))
-  powered = random_hosts(edit rng, hosts)
-  var (model, lists) = powered_tiers(hosts, web, db, powered)
+  (web, db) = (draw_tier(hosts, edit rng), draw_tier(hosts, edit rng))
+  tiers = TwoTiers { hosts, web, db, powered: random_hosts(edit rng, hosts) }
+  var model = tiers.model()
   shuffle(edit model, edit rng)
 
-  var percents = Map<Name, Int>()
-  for name in model.reach(needs_of(model, lists)) { percents[name] = 50 + rng.below(51) }
-  figures = Map.of_pairs(percents.map((name, percent) => (name, Percent(Places(percent)))))
-  expected = two_tier_availability(hosts, web.1, db.1, percents, powered)
+  percents = draw_percents(model.reach(needs_of(model, tiers.lists())), edit rng)
   for _ in 0..2 {
-    expect fits(model) and fits(model, lists)
-    expect Design(model, needs_of(model, lists)).diagram.availability(figures).units == expected
+    expect fits(model) and fits(model, tiers.lists())
+    expect_exact(model, tiers, percents)
     model.groups.reverse()
   }
 }
 
+// This has every pair of counts for the largest of those, since a poor order refuses only some.
 test "named and listed tiers on eight to ten powered hosts fit, however many machines each needs" {
   set_time_limit(2m)
   hosts = each(8, 9, 10)
-  (first, second) = (each(Naming.named, Naming.listed), each(Naming.named, Naming.listed))
+  (web_naming, db_naming) = (each(Naming.named, Naming.listed), each(Naming.named, Naming.listed))
   powered = if each(true, false) { List.filled_by(hosts, i => Int(i)) } else { [1, 4, 5, 7] }
-  for first_needed in 1..=hosts {
-    for second_needed in 1..=hosts {
-      (model, lists) = powered_tiers(hosts, (first, first_needed), (second, second_needed), powered)
-      expect fits(model, lists)
+  for web_needed in 1..=hosts {
+    for db_needed in 1..=hosts {
+      web = Tier { needed: web_needed, naming: web_naming }
+      db = Tier { needed: db_needed, naming: db_naming }
+      tiers = TwoTiers { hosts, web, db, powered }
+      expect fits(tiers.model(), tiers.lists())
     }
   }
 }
 
+// This keeps a rare case that was once refused, in twenty orders.
 test "a tier that writes out its hosts' power fits after one that doesn't" {
-  powered = [0, 1, 2, 3, 4, 5, 6, 7, 9]
-  var (model, _) = powered_tiers(10, (:nested, 6), (:named, 3), powered)
+  var model = TwoTiers {
+    hosts: 10,
+    web: Tier { needed: 6, naming: :nested },
+    db: Tier { needed: 3 },
+    powered: [0, 1, 2, 3, 4, 5, 6, 7, 9],
+  }.model()
+
   var rng = random.new(each(0..20))
   shuffle(edit model, edit rng)
   expect fits(model)

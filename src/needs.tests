@@ -1,15 +1,14 @@
 import json
 import tasks
 import server/scenarios { Reply, TestClient, move_clock }
-import ./percent { Percent }
 import ./model { Group }
 import ./name { Name }
-import ./plain { two_bare_tiers, two_tiers }
 import ./scenes {
   Cast, accepted_on_db_and_power, admin, begin_probation, components_confirmed, engineer, give_back,
-  list_at, list_needs, on_power, provide, refusal, register, restart, revise, rule_on, set_figure,
-  status_of, submit, take_over, take_to_acceptance, with_instant_probation,
+  list_at, list_needs, on_power, provide, provide_tiers, refusal, register, restart, revise,
+  rule_on, set_figure, status_of, submit, take_over, take_to_acceptance, with_instant_probation,
 }
+import /test/support/two_tiers { Naming, Tier, TwoTiers }
 
 with scenarios
 
@@ -220,17 +219,11 @@ test "a service that no longer fits is ruled on as it's written" {
 test "two tiers fit on ten hosts when each machine lists its host" {
   with_instant_probation(() => {
     olga = engineer("olga")
-    put_machines_on_hosts(olga, 10, 90)
-    reply = submit(olga, "shop", 99.8, json.encode_deep(two_bare_tiers(10, 2, 2)))
+    tiers = TwoTiers { hosts: 10 }.with_naming(:listed)
+    provide_tiers(olga, tiers, 90)
+    reply = submit(olga, "shop", 99.8, json.encode_deep(tiers.model()))
     expect reply.status() == 201 and reply.json_at("availability_percent") == "99.999468"
   })
-}
-
-fn put_machines_on_hosts(olga: TestClient, hosts: Size, figure: Percent) {
-  for i in 0..hosts {
-    provide(olga, ["host{i}", "web{i}", "db{i}"], figure)
-    for machine in ["web{i}", "db{i}"] { expect need(olga, machine, "host{i}") == "[]" }
-  }
 }
 
 fn accepted_on_either_server() -> Cast {
@@ -374,12 +367,11 @@ test "needs that wouldn't fit a service in probation or accepted are refused" {
 test "250 services on five hosts are reopened once power becomes their weak point" {
   set_time_limit(2m)
   with_instant_probation(() => {
-    Cast { dev, olga, rita } = components_confirmed()
-    put_machines_on_hosts(olga, 5, 99.9)
-    for i in 0..250 {
-      expect submit(dev, "s{i}", 99.8, json.encode_deep(two_bare_tiers(5, 2, 2))).status() == 201
-      take_to_acceptance(rita, "s{i}")
-    }
+    cast = components_confirmed()
+    Cast { dev, olga, .. } = cast
+    tiers = TwoTiers { hosts: 5 }.with_naming(:listed)
+    provide_tiers(olga, tiers, 99.9)
+    for i in 0..250 { cast.add_accepted("s{i}", json.encode_deep(tiers.model())) }
 
     for i in 0..3 { expect need(olga, "host{i}", "power") == "[]" }
     expect list_needs(olga, "host3", ["power"]).int_at("reopened.size") == 250
@@ -390,21 +382,14 @@ test "250 services on five hosts are reopened once power becomes their weak poin
 test "a power feed under ten hosts reopens two tiers, whichever is written first" {
   set_time_limit(2m)
   with_instant_probation(() => {
-    Cast { dev, olga, rita } = components_confirmed()
-    web_lists_hosts = each(false, true)
-    for i in 0..10 {
-      provide(olga, ["host{i}", "web{i}", "db{i}"], 99.9)
-      expect need(olga, "db{i}", "host{i}") == "[]"
-      if web_lists_hosts { expect need(olga, "web{i}", "host{i}") == "[]" }
-    }
-
-    var model = Group {
-      groups: [two_tiers(10, 2, 2).groups[0], two_bare_tiers(10, 2, 2).groups[1]],
-    }
-
+    cast = components_confirmed()
+    Cast { dev, olga, .. } = cast
+    web = Tier { naming: each(Naming.named, Naming.both) }
+    tiers = TwoTiers { hosts: 10, web, db: Tier { naming: :listed } }
+    provide_tiers(olga, tiers, 99.9)
+    var model = tiers.model()
     if each(false, true) { model.groups.reverse() }
-    expect submit(dev, "shop", 99.8, json.encode_deep(model)).status() == 201
-    take_to_acceptance(rita, "shop")
+    cast.add_accepted("shop", json.encode_deep(model))
 
     for i in 0..8 { expect need(olga, "host{i}", "power") == "[]" }
     var shop = dev.get("/services/shop")
@@ -417,7 +402,7 @@ test "a power feed under ten hosts reopens two tiers, whichever is written first
     expect list_at(shop, "weak_points", "component") == ["power"]
 
     expect need(olga, "host9", "power") == "[]"
-    eight = Group { groups: [two_tiers(8, 2, 2).groups[0], two_bare_tiers(8, 2, 2).groups[1]] }
+    eight = TwoTiers { ..tiers, hosts: 8 }.model()
     blog = submit(dev, "blog", 99.8, json.encode_deep(eight))
     expect blog.status() == 201 and blog.json_at("availability_percent") == "99.989999"
     expect list_at(blog, "weak_points", "component") == ["power"]

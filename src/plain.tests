@@ -4,6 +4,7 @@ import big { Integer }
 import random
 import ./model { Group }
 import ./name { Name }
+import /test/support/two_tiers { TwoTiers }
 
 pub const letters: List<Name> = ["a", "b", "c", "d", "e", "f", "g"]
 
@@ -98,59 +99,6 @@ pub fn plain_sharing(model: Group) -> List<(Name, Text)> {
   found.sorted()
 }
 
-// Needs both a web tier and a database tier. Each host runs one machine of each, and a tier needs
-// this many of its machines.
-pub fn two_tiers(hosts: Size, web_needed: Int, db_needed: Int) -> Group {
-  Group { groups: [tier("web", hosts, web_needed), tier("db", hosts, db_needed)] }
-}
-
-fn tier(kind: Str, hosts: Size, needed: Int) -> Group {
-  machines = List.filled_by(hosts, i => Group { components: [Name("{kind}{i}"), Name("host{i}")] })
-  Group { at_least: needed, groups: machines }
-}
-
-// The same two tiers, for machines that list their hosts as their needs.
-pub fn two_bare_tiers(hosts: Size, web_needed: Int, db_needed: Int) -> Group {
-  Group {
-    groups: [("web", web_needed), ("db", db_needed)].map(((kind, needed)) => Group {
-      at_least: needed,
-      components: List.filled_by(hosts, i => Name("{kind}{i}")),
-    }),
-  }
-}
-
-// How a model says which host a machine is on. `nested` writes out the host's power too.
-pub type Naming = named | listed | both | nested
-
-// Two tiers like those of `two_tiers`, with the needs that go with them. Each tier names its hosts
-// in one of these ways, and the hosts in `powered` need power.
-pub fn powered_tiers(
-  hosts: Size,
-  web: (Naming, Int),
-  db: (Naming, Int),
-  powered: [Int],
-) -> (Group, NeedLists) {
-  var lists = NeedLists(), tiers = List<Group>()
-  for i in powered { lists[Name("host{i}")] = ["power"] }
-  for (kind, (naming, needed)) in [("web", web), ("db", db)] {
-    var components = List<Name>(), groups = List<Group>()
-    for i in 0..hosts {
-      (machine, host) = (Name("{kind}{i}"), Name("host{i}"))
-      if naming is :listed | :both { lists[machine] = [host] }
-      match naming {
-        :listed => components.push(machine)
-        :named | :both => groups.push(Group { components: [machine, host] })
-        :nested =>
-          groups.push(Group { components: [machine], groups: [with_its_needs(host, lists)] })
-      }
-    }
-
-    tiers.push(Group { at_least: needed, components, groups })
-  }
-
-  (Group { groups: tiers }, lists)
-}
-
 // None, some or all of the hosts.
 pub fn random_hosts(edit rng: random.Rng, hosts: Size) -> List<Int> {
   var all = List.filled_by(hosts, i => Int(i))
@@ -158,35 +106,24 @@ pub fn random_hosts(edit rng: random.Rng, hosts: Size) -> List<Int> {
   copy all[..rng.below(hosts + 1)]
 }
 
-// The availability of two tiers, in millionths of a percent, if the hosts in `powered` need power.
-// The figures are whole percentages.
-pub fn two_tier_availability(
-  hosts: Size,
-  web_needed: Int,
-  db_needed: Int,
-  percents: Map<Name, Int>,
-  powered: [Int] = [],
-) -> Int {
+// The availability of two tiers, in millionths of a percent. The figures are whole percentages.
+pub fn two_tier_availability(tiers: TwoTiers, percents: Map<Name, Int>) -> Int {
   var in_outage = copy percents
-  for i in powered { in_outage[Name("host{i}")] = 0 }
+  for i in tiers.powered { in_outage[Name("host{i}")] = 0 }
   power = percents.get("power") else 100
-  total = two_tier_chance(hosts, web_needed, db_needed, percents)
+  total = two_tier_chance(tiers, percents)
     .mul_int(power)
-    .add(two_tier_chance(hosts, web_needed, db_needed, in_outage).mul_int(100 - power))
-  division = total.mul_int(100_000_000).div_rem_floor(Integer.from_int(100).pow(3 * hosts + 1))
+    .add(two_tier_chance(tiers, in_outage).mul_int(100 - power))
+  division =
+    total.mul_int(100_000_000).div_rem_floor(Integer.from_int(100).pow(3 * tiers.hosts + 1))
   division?.quotient.to_int() else panic("a chance is at most 100%")
 }
 
 // Goes host by host, and keeps the chance of each pair of counts of working machines. The result is
 // out of 100^(3 * hosts).
-fn two_tier_chance(
-  hosts: Size,
-  web_needed: Int,
-  db_needed: Int,
-  percents: Map<Name, Int>,
-) -> Integer {
+fn two_tier_chance(tiers: TwoTiers, percents: Map<Name, Int>) -> Integer {
   var chances = Map.of_pairs([((0, 0), Integer.from_int(1))])
-  for i in 0..hosts {
+  for i in 0..tiers.hosts {
     var next = Map<(Int, Int), Integer>()
     for up in 0..8 {
       (host, web, db) = (up & 1, (up >> 1) & 1, up >> 2)
@@ -207,7 +144,7 @@ fn two_tier_chance(
 
   var total = Integer.from_int(0)
   for (webs, dbs), chance in chances {
-    if webs >= web_needed and dbs >= db_needed { total = total.add(chance) }
+    if webs >= tiers.web.needed and dbs >= tiers.db.needed { total = total.add(chance) }
   }
 
   total

@@ -1,12 +1,12 @@
 import json
 import tasks
 import server/scenarios
-import ./plain { two_tiers }
 import ./scenes {
   Cast, accepted_on_db_and_power, admin, engineer, give_role, list_at, on_db, on_power, provide,
-  refusal, restart, rule_on, set_figure, shared_database, shop_accepted, shop_in_review,
-  with_instant_probation, with_server,
+  provide_tiers, refusal, restart, rule_on, set_figure, shared_database, shop_accepted,
+  shop_in_review, with_instant_probation, with_server,
 }
+import /test/support/two_tiers { Tier, TwoTiers }
 
 with scenarios
 
@@ -182,13 +182,10 @@ test "an admin's last service goes to one of several requests, and repeats and r
 test "two tiers that share up to ten hosts get their availability" {
   with_server(() => {
     dev = engineer("dev")
-    for kind in ["web", "db", "host"] {
-      for i in 0..10 { provide(dev, ["{kind}{i}"], 90) }
-    }
-
+    provide_tiers(dev, TwoTiers { hosts: 10 }, 90)
     cases = [(7, 2, "99.946350"), (8, 2, "99.988269"), (10, 2, "99.999468"), (10, 5, "99.083379")]
     for (hosts, needed, availability) in cases {
-      usual = two_tiers(hosts, needed, needed)
+      usual = TwoTiers { hosts, web: Tier { needed }, db: Tier { needed } }.model()
       var backward = copy usual, hosts_first = copy usual
       backward.groups[1].groups.reverse()
       for edit tier in hosts_first.groups {

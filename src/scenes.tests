@@ -8,6 +8,7 @@ import ./needs { Needs }
 import ./percent { Percent }
 import ./person { Person }
 import ./plain { NeedLists }
+import /test/support/two_tiers { TwoTiers }
 
 fn run_server(probation: Str, scene: fn()) {
   scenarios.run(
@@ -113,6 +114,14 @@ pub fn provide(owner: TestClient, components: [Str], figure: Percent) {
   for component in components {
     register(owner, component)
     expect set_figure(owner, component, figure).status() == 200
+  }
+}
+
+// Provides the tiers' machines and hosts, and lists their needs.
+pub fn provide_tiers(owner: TestClient, tiers: TwoTiers, figure: Percent) {
+  provide(owner, tiers.machines_and_hosts().map(name => name[..]), figure)
+  for component, needed in tiers.lists() {
+    expect list_needs(owner, component, needed.map(name => name[..])).json_at("reopened") == "[]"
   }
 }
 

@@ -1,6 +1,7 @@
 import random
-import ./plain { Naming, powered_tiers, random_hosts, shuffle }
+import ./plain { random_hosts, shuffle }
 import ./scenes { needs_of }
+import /test/support/two_tiers { Naming, Tier, TwoTiers }
 
 test "any 250 services that need two machines from each of two tiers can be recalculated" (
   seed: u32,
@@ -9,12 +10,13 @@ test "any 250 services that need two machines from each of two tiers can be reca
   var rng = random.new(seed)
   hosts = if rng.below(2) == 0 { 10 } else { 2 + rng.below(9) }
   namings = [Naming.named, Naming.listed, Naming.both]
-  (web, db) = (namings[rng.below(3)], namings[rng.below(3)])
-  var (model, lists) = powered_tiers(hosts, (web, 2), (db, 2), random_hosts(edit rng, hosts))
+  (web, db) = (Tier { naming: namings[rng.below(3)] }, Tier { naming: namings[rng.below(3)] })
+  tiers = TwoTiers { hosts, web, db, powered: random_hosts(edit rng, hosts) }
+  var model = tiers.model()
   shuffle(edit model, edit rng)
 
   // A service that reaches no needs keeps the design of its proposal, and takes no steps.
-  needs = needs_of(model, lists)
+  needs = needs_of(model, tiers.lists())
   if not needs.is_empty() {
     expect 250 * steps_to_compile(Design(model, needs)) <= max_steps
   }

@@ -3,52 +3,40 @@
 // as they can be, and no two models are written alike.
 import random
 import web
-import /src/model { Group }
-import /src/name { Name }
 import ./support/api { NewService, add_accepted, engineer, list_needs, provide, sign_in }
 import ./support/harness { check, enough_memory, kill, start }
 import ./support/largest { service_count }
+import ./support/two_tiers { Naming, Tier, TwoTiers }
 
-// A named tier's model names the hosts, and a listed tier's machines list them as needs.
-type Naming = named | listed | both
-
-fn ten_names(prefix: Str) -> List<Name> {
-  List.filled_by(10, i => Name("{prefix}{i}".pad_start(64, '_')))
-}
-
-fn tier(machines: [Name], hosts: [Name], naming: Naming, edit rng: random.Rng) -> Group {
-  var pairs = List.filled_by(10, i => Group { components: [machines[i], hosts[i]] })
-  rng.shuffle(edit pairs)
-  if naming is :listed {
-    Group { at_least: 2, components: pairs.map(pair => copy pair.components[0]) }
-  } else {
-    Group { at_least: 2, groups: pairs }
-  }
-}
-
-fn put_hosts_on_power(root: web.Client, first: Naming, second: Naming) {
-  team = "{first.name}-{second.name}"
+fn put_hosts_on_power(root: web.Client, web_naming: Naming, db_naming: Naming) {
+  team = "{web_naming.name}-{db_naming.name}"
   dev = engineer(root, team)
-  (webs, dbs, hosts) = (ten_names("{team}-web"), ten_names("{team}-db"), ten_names("{team}-host"))
-  power = Name("{team}-power")
-  provide(dev, webs + dbs + hosts, 99.9)
-  provide(dev, [power], 99.99)
-  for i in 0..10 {
-    if first is not :named { _ = list_needs(dev, webs[i], hosts[i..i + 1]) }
-    if second is not :named { _ = list_needs(dev, dbs[i], hosts[i..i + 1]) }
+  tiers = TwoTiers {
+    hosts: 10,
+    web: Tier { naming: web_naming },
+    db: Tier { naming: db_naming },
+    prefix: "{team}-",
+    name_size: 64,
   }
+
+  power = tiers.name("power")
+  provide(dev, tiers.machines_and_hosts(), 99.9)
+  provide(dev, [power], 99.99)
+  for machine, needed in tiers.lists() { _ = list_needs(dev, machine, needed) }
 
   var rng = random.new(0)
   for i in 0..service_count {
-    model = Group {
-      groups: [tier(webs, hosts, first, edit rng), tier(dbs, hosts, second, edit rng)],
+    var model = tiers.model()
+    for edit tier in model.groups {
+      rng.shuffle(edit tier.components)
+      rng.shuffle(edit tier.groups)
     }
 
     add_accepted(dev, root, NewService { name: "{team}{i}", promise_percent: 99.8, model })
   }
 
-  for i, host in hosts {
-    saved = list_needs(dev, host, [power])
+  for i in 0..tiers.hosts {
+    saved = list_needs(dev, tiers.name("host{i}"), [power])
     expected = if i == 8 { service_count } else { 0 }
     check(saved.reopened.size == expected, "{team}: host {i} reopens {expected}")
   }
